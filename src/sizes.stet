@@ -1,0 +1,53 @@
+// A size range says how long the whole animal was, so any two bones can be compared by it.
+
+type Metres = Decimal(2)
+
+// The ends are in centimetres, and both are included.
+pub data SizeRange { low: Int, high: Int } where 0 <= low <= high
+
+// The size of a find that nobody has estimated.
+pub const any_size = SizeRange { low: 0, high: Int.max_value() }
+
+pub fn SizeRange.overlaps(self, other: SizeRange) -> Bool {
+  @low <= other.high and other.low <= @high
+}
+
+// The sizes that are in both ranges.
+pub fn SizeRange.narrowed(self, other: SizeRange) -> SizeRange {
+  require @overlaps(other)
+
+  SizeRange { low: max(@low, other.low), high: min(@high, other.high) }
+}
+
+pub SizeRange is Shown {
+  fn text(self) -> Text {
+    if self == any_size { "-" } else { "{metres_text(@low)}-{metres_text(@high)}m" }
+  }
+}
+
+pub SizeRange is FromText {
+  // Reads "7.5-9m" or "-". The unit is required, so that nobody enters a bone's millimetres.
+  fn read(text: Str) -> SizeRange? {
+    if text == "-" { return any_size }
+
+    (from, to) = (try text.strip_suffix("m")).cut('-')
+    low = (try Metres.read(from)).units
+    high = (try Metres.read(try to)).units
+    if 0 <= low <= high { SizeRange { low, high } } else { none }
+  }
+}
+
+fn metres_text(centimetres: Int) -> Text {
+  Metres.units(centimetres).text().without_trailing_zeros()
+}
+
+test "a size range reads back as it's printed" (size: SizeRange) {
+  expect SizeRange.read("{size}") == size
+}
+
+expect SizeRange.read("7.5-10m") == SizeRange { low: 750, high: 1000 }
+
+test "what isn't a size range is refused" {
+  text = each("", "m", "8m", "7-9", "700-900mm", "9-7m", "-1-2m", "1--2m", "1.001-2m", "?")
+  expect SizeRange.read(text) is none
+}
