@@ -1,0 +1,150 @@
+// Finds a largest set of bones of which no two could be from one animal.
+//
+// It sweeps through each species from small animals to large ones. A bone is *open* while the sweep
+// is inside its size range, and *closed* after that. A closed bone differs in size from all that
+// are still to come, so only open ones limit the choice. Open bones overlap in size, so a set can
+// only hold several if they fill the same slot. Each slot therefore has a `Pile` with a few drafts
+// of the answer, and drops a draft as soon as another is sure to do as well.
+import bitset { BitSet }
+import ./evidence { Evidence, Slot, are_two_animals }
+
+// Returns the positions of the chosen bones, in order. Among sets of the same size, it picks one
+// with the most bones that are preferred.
+pub fn largest_apart(bones: [Evidence], is_preferred: fn(Int) -> Bool) -> List<Size> {
+  var by_species = Map<Text, List<Candidate>>()
+  for position, evidence in bones {
+    candidate = Candidate { position, evidence, is_preferred: is_preferred(position) }
+    by_species.get_or_insert(evidence.species, []).push(candidate)
+  }
+
+  var chosen = List<Size>()
+  for _, candidates in by_species { chosen.append(sweep(candidates)) }
+  chosen.sorted()
+}
+
+type Candidate { position: Size, evidence: Evidence, is_preferred: Bool }
+
+// A number of bones, and how many of them are preferred. The first decides, and the second breaks
+// ties.
+type Score = (Int, Int)
+
+// Sets of closed bones share their beginnings, so each is a chain of links in one list.
+type Link { position: Size, previous: Size? }
+type Closed { score: Score = (0, 0), last: Size? = none }
+
+// `open` has places in the pile's `members`.
+type Draft { closed: Closed, open: BitSet }
+
+type Pile {
+  members: List<Candidate> = [],
+  preferred: BitSet = BitSet.new(),
+  drafts: List<Draft> = [],
+}
+
+// When a bone's range ends, and where to find the bone.
+type Ending { high: Int, pile: Size, member: Size }
+
+type Sweep {
+  piles: List<Pile> = [],
+  pile_of_slot: Map<Slot, Size> = Map(),
+  endings: Heap<Ending> = Heap(),
+  links: List<Link> = [],
+  best: Closed = Closed {},
+}
+
+fn sweep(candidates: [Candidate]) -> List<Size> {
+  var state = Sweep {}
+  for candidate in candidates.sorted_by(one => one.evidence.size.low) {
+    while state.endings.peek() is some(next) and next.high < candidate.evidence.size.low {
+      state.close_next()
+    }
+
+    state.open(candidate)
+  }
+
+  while state.endings.peek() is not none { state.close_next() }
+
+  var chosen = List<Size>(), next = state.best.last
+  while next is some(at) {
+    chosen.push(state.links[at].position)
+    next = state.links[at].previous
+  }
+
+  chosen
+}
+
+fn ends_first(a: Ending, b: Ending) -> Bool { a.high < b.high }
+
+fn Sweep.open(edit self, candidate: Candidate) {
+  // A bone that has no slot gets a pile to itself.
+  pile = if candidate.evidence.slot() is some(slot) {
+    @pile_of_slot.get_or_insert(slot, @piles.size)
+  } else {
+    @piles.size
+  }
+
+  if pile == @piles.size { @piles.push(Pile {}) }
+  member = @piles[pile].members.size
+  @endings.push(Ending { high: candidate.evidence.size.high, pile, member }, ends_first)
+  @piles[pile].add(candidate, @best)
+}
+
+fn Sweep.close_next(edit self) {
+  ending = @endings.pop(ends_first) else panic("a bone is open")
+  edit pile = @piles[ending.pile]
+  bone = pile.members[ending.member]
+  for edit draft in pile.drafts {
+    if not draft.open.remove(ending.member) { continue }
+
+    @links.push(Link { position: bone.position, previous: draft.closed.last })
+    draft.closed.last = @links.size - 1
+    draft.closed.score.0 += 1
+    if bone.is_preferred { draft.closed.score.1 += 1 }
+    if draft.closed.score > @best.score { @best = draft.closed }
+  }
+}
+
+// Each draft either does without the new bone, or takes it and gives up the open bones that could
+// be from the same animal. One more draft starts afresh from the best set of closed bones.
+fn Pile.add(edit self, candidate: Candidate, best: Closed) {
+  var rivals = BitSet.new()
+  for member, other in @members {
+    if not are_two_animals(other.evidence, candidate.evidence) { rivals.add(member) }
+  }
+
+  var drafts = List<Draft>()
+  @drafts.push(Draft { closed: best, open: BitSet.new() })
+  for draft in @drafts {
+    if draft.open.has_any(rivals) { drafts.push(draft) }
+
+    var open = copy draft.open
+    open.remove_all(rivals)
+    open.add(@members.size)
+    drafts.push(Draft { closed: draft.closed, open })
+  }
+
+  if candidate.is_preferred { @preferred.add(@members.size) }
+  @members.push(candidate)
+  @keep_promising(drafts)
+}
+
+fn Pile.keep_promising(edit self, take drafts: List<Draft>) {
+  // In this order, a draft can only be outdone by a later one.
+  drafts.sort_by(draft => (draft.closed.score, draft.open.count()))
+
+  @drafts.clear()
+  while drafts.pop() is some(draft) {
+    var preferred = copy draft.open
+    preferred.retain_all(@preferred)
+    at_best = (draft.closed.score.0 + draft.open.count(), draft.closed.score.1 + preferred.count())
+
+    // A draft is outdone if its best case is matched by one that only counts the bones they share.
+    is_outdone = @drafts.any(kept => {
+      bones = kept.closed.score.0 + kept.open.count_shared(draft.open)
+      bones >= at_best.0
+        and (bones, kept.closed.score.1 + kept.open.count_shared(preferred)) >= at_best
+    })
+
+    if not is_outdone { @drafts.push(draft) }
+  }
+}
