@@ -61,6 +61,15 @@ pub table Side | text: Str {
   unsided      | "-"
 }
 
+// Without a side, two femurs would look like the same bone twice.
+pub fn Bone.can_have(self, side: Side) -> Bool {
+  match @kind {
+    :paired => side != :unsided
+    :single => side == :unsided
+    :many => true
+  }
+}
+
 // A bone is divided into fifths along its length. A piece has a part if more than half of that
 // fifth survives, so two pieces of one bone never have the same part.
 pub type Part = Int where 1 <= it <= 5

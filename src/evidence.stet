@@ -4,6 +4,7 @@ import ./sizes { SizeRange }
 
 // What's known for sure about one bone.
 pub data Evidence { species: Text, bone: Bone, side: Side, size: SizeRange, parts: Parts }
+  where bone.can_have(side)
 
 // A place in a skeleton that only one bone can fill.
 pub data Slot { bone: Bone, side: Side }

@@ -1,0 +1,103 @@
+// What the crew and the laboratory say of one find, doubts included.
+import ./anatomy { Bone, Parts, Side }
+import ./evidence { Evidence }
+import ./sizes { SizeRange }
+
+// These are written as "femur", "femur?" and "?".
+pub type Guess<T> = sure(T) | doubtful(T) | unknown
+
+fn Guess.written(self, name: fn(T) -> Text) -> Text {
+  match self {
+    :sure(value) => name(value)
+    :doubtful(value) => "{name(value)}?"
+    :unknown => "?"
+  }
+}
+
+pub data Description {
+  species: Guess<Text>,
+  bone: Guess<Bone>,
+  side: Guess<Side>,
+  size: SizeRange,
+  parts: Parts,
+} where side_suits(bone, side)
+
+pub fn side_suits(bone: Guess<Bone>, side: Guess<Side>) -> Bool {
+  :sure(known) = bone else return true
+  if side is :sure(given) { known.can_have(given) } else { known.kind != :single }
+}
+
+pub spec fn Description.is_sure(self) -> Bool {
+  @species is :sure(_) and @bone is :sure(_) and @side is :sure(_)
+}
+
+// This is the only way from a description to the count, and any doubt closes it.
+pub fn Description.evidence(self) -> Evidence? {
+  claim (result is not none) == @is_sure()
+  claim if result is some(known) { self == Description.of(known) }
+
+  (:sure(species), :sure(bone), :sure(side)) = (@species, @bone, @side) else return none
+  Evidence { species, bone, side, size: @size, parts: @parts }
+}
+
+pub fn Description.of(known: Evidence) -> Description {
+  Description {
+    species: :sure(known.species),
+    bone: :sure(known.bone),
+    side: :sure(known.side),
+    size: known.size,
+    parts: known.parts,
+  }
+}
+
+// The five columns, as on a sheet.
+pub fn Description.columns(self) -> List<Text> {
+  [
+    @species.written(species => species),
+    @bone.written(bone => bone.name),
+    @side.written(side => side.text),
+    "{@size}",
+    "{@parts}",
+  ]
+}
+
+pub Description is Shown {
+  fn text(self) -> Text { @columns().join(" ") }
+}
+
+// The values to replace in a description.
+pub data Correction {
+  species: Guess<Text>? = none,
+  bone: Guess<Bone>? = none,
+  side: Guess<Side>? = none,
+  size: SizeRange? = none,
+  parts: Parts? = none,
+}
+
+pub data WrongSide { is_paired: Bool }
+
+pub WrongSide is Shown {
+  fn text(self) -> Text {
+    if @is_paired {
+      "that bone needs a side: left, right, or ? if you can't tell"
+    } else {
+      "that bone is on the midline, so its side is -"
+    }
+  }
+}
+
+pub fn Description.corrected(self, correction: Correction) -> Description {
+  bone = correction.bone else @bone
+  side = correction.side else @side
+  if not side_suits(bone, side) {
+    fail WrongSide { is_paired: bone is :sure(known) and known.kind == :paired }
+  }
+
+  Description {
+    species: correction.species else @species,
+    bone,
+    side,
+    size: correction.size else @size,
+    parts: correction.parts else @parts,
+  }
+}
