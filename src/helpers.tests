@@ -1,4 +1,6 @@
+import time { Date }
 import ./anatomy { Bone, Parts, Side }
+import ./description { Description }
 import ./evidence { Evidence }
 import ./sizes { SizeRange }
 
@@ -13,3 +15,7 @@ pub fn bone(text: Str) -> Evidence {
     parts: Parts.read(parts) else panic("parts"),
   }
 }
+
+pub fn described(text: Str) -> Description { Description.of(bone(text)) }
+
+pub fn july(day: Int) -> Date { Date.of(2026, 7, day) else panic("a day in July") }

@@ -1,0 +1,42 @@
+// Field numbers and species' names, in forms that can be compared.
+
+// It's kept in capitals, so that q-12 can't be given out beside Q-12.
+pub type FieldNumber = Text where is_field_number(it)
+
+fn is_field_number(text: Str) -> Bool {
+  not text.is_empty()
+    and text.bytes.all(c => c is 'A'..='Z' | '0'..='9' | '-' | '.' | '/' | '_')
+    and not text.starts_with("-")
+}
+
+pub fn field_number(text: Str) -> FieldNumber? { FieldNumber.of(text.upper_ascii()) }
+
+// A name with one of these is an uncertain identification, which mustn't pass for a species.
+const hedges: List<Text> = ["cf", "aff", "sp", "spp", "indet", "unknown", "unidentified"]
+
+pub fn is_species_name(text: Str) -> Bool {
+  text.split(' ').all(word => {
+    word.bytes.any(c => c.is_letter())
+      and word.bytes.all(c => c.is_letter() or c.is_digit() or c == '-')
+      and not hedges.has(word.lower_ascii())
+  })
+}
+
+// Whether one name is a narrower form of the other, as "Allosaurus fragilis" is of "Allosaurus".
+pub fn are_nested(a: Str, b: Str) -> Bool {
+  (first, second) = (a.lower_ascii(), b.lower_ascii())
+  first.starts_with("{second} ") or second.starts_with("{first} ")
+}
+
+expect field_number("q-26/1.a") == "Q-26/1.A"
+
+test "what isn't a field number is refused" {
+  expect field_number(each("", "-1", "Q 1", "Q1+Q2", "Ö1")) is none
+}
+
+test "a hedged name isn't a species" {
+  expect is_species_name("Allosaurus fragilis") and is_species_name("Diplodocid A")
+  expect not is_species_name(each("", "-", "cf. Allosaurus", "Theropoda indet", "A  b", "A?"))
+}
+
+expect are_nested("allosaurus", "Allosaurus fragilis") and not are_nested("Allo", "Allosaurus")
