@@ -65,6 +65,20 @@ pub Description is Shown {
   fn text(self) -> Text { @columns().join(" ") }
 }
 
+pub type Field = species | bone | side | size
+
+// Returns what rules out that two finds are pieces of one bone. A doubtful guess rules out nothing.
+pub fn disagreement(a: Description, b: Description) -> Field? {
+  if a.bone is :sure(mine) and b.bone is :sure(theirs) and mine != theirs { return :bone }
+  if (a.side, b.side) is (:sure(:left), :sure(:right)) | (:sure(:right), :sure(:left)) {
+    return :side
+  }
+
+  if a.species is :sure(mine) and b.species is :sure(theirs) and mine != theirs { return :species }
+  if not a.size.overlaps(b.size) { return :size }
+  none
+}
+
 // The values to replace in a description.
 pub data Correction {
   species: Guess<Text>? = none,

@@ -1,4 +1,4 @@
-// The quarry's records: its species and its finds.
+// The quarry's records: its species, its finds, and which of those fit together.
 import time { Date }
 import ./description { Correction, Description }
 import ./names { FieldNumber }
@@ -13,14 +13,30 @@ pub data Find {
 
 pub data Superseded { until: Date, description: Description }
 
+// Two pieces that are confirmed to fit. They're in order, so that each pair has one form.
+pub data Fit { first: FieldNumber, second: FieldNumber }
+
+fn Fit.of(a: FieldNumber, b: FieldNumber) -> Fit {
+  if a < b { Fit { first: a, second: b } } else { Fit { first: b, second: a } }
+}
+
 pub type Inventory {
   pub readonly species: List<Text> = [],
   pub readonly finds: Map<FieldNumber, Find> = Map(),
+  pub readonly fits: List<Fit> = [],
 }
+  claim every fit in @fits {
+    is_current(@finds, fit.first) and is_current(@finds, fit.second)
+  }
+
   // A number that has been given out stays taken, and its find keeps its date.
   claim every method {
     every number, find in old @finds { @finds.get(number)?.found == find.found }
   }
+
+fn is_current(finds: Map<FieldNumber, Find>, number: FieldNumber) -> Bool {
+  finds.get(number) is some(find) and find.withdrawn is none
+}
 
 pub fn Inventory.new() -> Inventory { Inventory {} }
 
@@ -28,6 +44,9 @@ pub type Refusal =
   | number_taken(FieldNumber, Date)
   | no_such_find(FieldNumber)
   | withdrawn(FieldNumber)
+  | fits_itself(FieldNumber)
+  | no_such_fit(Fit)
+  | still_fitted(Fit)
   | no_such_species(Text)
   | nested_species(Text, Text)
 
@@ -37,6 +56,9 @@ pub Refusal is Shown {
       :number_taken(number, date) => "{number} was used on {date}, and numbers are never reused"
       :no_such_find(number) => "there's no find {number}"
       :withdrawn(number) => "{number} has been withdrawn"
+      :fits_itself(number) => "{number} can't fit itself"
+      :no_such_fit(fit) => "no fit of {fit.first} and {fit.second} is on record"
+      :still_fitted(fit) => "{fit.first} and {fit.second} fit together, so unfit them first"
       :no_such_species(name) =>
         "{name} isn't one of this quarry's species: check the spelling, or add a species line"
       :nested_species(name, other) =>
@@ -98,5 +120,30 @@ pub fn Inventory.correct(edit self, number: FieldNumber, correction: Correction,
 
 pub fn Inventory.withdraw(edit self, number: FieldNumber, today: Date) {
   find = @current(number)
+
+  // The piece may be all that links two others, so the crew has to say what's left of the bone.
+  if @fits.first_where(fit => fit.first == number or fit.second == number) is some(fit) {
+    fail Refusal.still_fitted(fit)
+  }
+
   @finds[number] = Find { ..find, withdrawn: today }
+}
+
+pub fn Inventory.fit(edit self, a: FieldNumber, b: FieldNumber) {
+  claim if succeeds {
+    @fits.has(Fit { first: a, second: b }) or @fits.has(Fit { first: b, second: a })
+  }
+
+  claim every fit in old @fits { @fits.has(fit) }
+
+  _ = @current(a)
+  _ = @current(b)
+  if a == b { fail Refusal.fits_itself(a) }
+  @fits.push_unique(Fit.of(a, b))
+}
+
+pub fn Inventory.unfit(edit self, a: FieldNumber, b: FieldNumber) {
+  mistaken = Fit.of(a, b)
+  if not @fits.has(mistaken) { fail Refusal.no_such_fit(mistaken) }
+  @fits.retain(fit => fit != mistaken)
 }

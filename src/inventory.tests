@@ -52,3 +52,23 @@ test "a correction keeps what it replaced" {
     earlier: [Superseded { until: july(2), description: femur }],
   }
 }
+
+test "a fit is recorded once, whichever piece is named first" {
+  var inventory = with_one_femur()
+  inventory.add("Q2", femur, july(2))
+  inventory.fit("Q2", "Q1")
+  inventory.fit("Q1", "Q2")
+  fit = Fit { first: "Q1", second: "Q2" }
+  expect inventory.fits == [fit]
+  expect inventory.withdraw("Q2", july(3)) fails Refusal.still_fitted(fit)
+
+  inventory.unfit("Q2", "Q1")
+  expect inventory.unfit("Q1", "Q2") fails Refusal.no_such_fit(fit)
+  inventory.withdraw("Q2", july(3))
+}
+
+test "a fit takes two finds that are on record" {
+  var inventory = with_one_femur()
+  expect inventory.fit("Q1", "Q1") fails Refusal.fits_itself("Q1")
+  expect inventory.fit("Q1", "Q2") fails Refusal.no_such_find("Q2")
+}
