@@ -1,0 +1,167 @@
+// Reads an evening's sheet, which has a date and then one entry on each line.
+import shlex
+import time { Date }
+import ./anatomy { Bone, Parts, Side }
+import ./description { Correction, Description, Guess, WrongSide }
+import ./names { FieldNumber }
+import ./sizes { SizeRange }
+
+pub data Sheet { date: Date, lines: List<Line> }
+pub data Line { number: Int, entry: Entry }
+
+pub type Entry =
+  | species(Text)
+  | find(FieldNumber, Description)
+  | correct(FieldNumber, Correction)
+  | fit(FieldNumber, FieldNumber)
+  | unfit(FieldNumber, FieldNumber)
+  | withdraw(FieldNumber)
+
+// Everything that's wrong with a sheet, so that it can all be mended at once.
+pub data Mistakes { messages: List<Text> }
+
+type Misread { message: Text }
+
+const date_usage = "a sheet begins with its date, as in: date 2026-07-14"
+
+pub fn read_sheet(text: Str) -> Sheet {
+  var date: Date? = none, is_first = true, lines = List<Line>(), messages = List<Text>()
+  for index, line in text.trim_prefix("\u{feff}").lines() {
+    number = index + 1
+    {
+      words = shlex.split(line, skip_comments: true)
+        else fail Misread { message: "a quote is left open" }
+      if words.is_empty() { continue }
+
+      if replace(edit is_first, false) {
+        date = read_date(words) else fail Misread { message: date_usage }
+      } else {
+        lines.push(Line { number, entry: read_entry(words) })
+      }
+    } catch e {
+      messages.push(match e {
+        Misread(misread) => "line {number}: {misread.message}"
+        WrongSide(wrong) => "line {number}: {wrong}"
+      })
+    }
+  }
+
+  if not messages.is_empty() { fail Mistakes { messages } }
+  Sheet { date: date else fail Mistakes { messages: [date_usage] }, lines }
+}
+
+fn read_date(words: [Text]) -> Date? {
+  [keyword, day] = words else return none
+  if keyword.equals_no_case_ascii("date") { Date.read(day) } else { none }
+}
+
+fn read_entry(words: [Text]) -> Entry {
+  keyword = words[0].lower_ascii()
+  match (keyword[..], words[1..]) {
+    ("species", [_, ..]) => :species(read_species(words[1..].join(" ")))
+    ("find", [number, species, bone, side, size, parts]) => {
+      blank = Description {
+        species: :unknown,
+        bone: :unknown,
+        side: :unknown,
+        size: read_size(size),
+        parts: read_parts(parts),
+      }
+
+      :find(
+        read_number(number),
+        blank.corrected(Correction {
+          species: read_guess(species, name => read_species(name)),
+          bone: read_guess(bone, name => read_bone(name)),
+          side: read_guess(side, name => read_side(name)),
+        }),
+      )
+    }
+    ("correct", [number, _, ..]) => :correct(read_number(number), read_correction(words[2..]))
+    ("fit", [a, b]) => :fit(read_number(a), read_number(b))
+    ("unfit", [a, b]) => :unfit(read_number(a), read_number(b))
+    ("withdraw", [number]) => :withdraw(read_number(number))
+    else => fail Misread { message: usage(keyword) }
+  }
+}
+
+table usage(keyword: Str) -> Str {
+  "date"     => "a sheet has only one date"
+  "species"  => "expected: species NAME"
+  "find"     => "expected: find NUMBER SPECIES BONE SIDE SIZE PARTS"
+  "correct"  => "expected: correct NUMBER FIELD=VALUE..."
+  "fit"      => "expected: fit NUMBER NUMBER"
+  "unfit"    => "expected: unfit NUMBER NUMBER"
+  "withdraw" => "expected: withdraw NUMBER"
+  else       => "an entry begins with species, find, correct, fit, unfit or withdraw"
+}
+
+fn read_correction(words: [Text]) -> Correction {
+  var correction = Correction {}, seen = Set<Text>()
+  for word in words {
+    (written, rest) = word.cut('=')
+    field = written.lower_ascii()
+    match (field[..], rest) {
+      ("species", some(value)) => correction.species = read_guess(value, name => read_species(name))
+      ("bone", some(value)) => correction.bone = read_guess(value, name => read_bone(name))
+      ("side", some(value)) => correction.side = read_guess(value, name => read_side(name))
+      ("size", some(value)) => correction.size = read_size(value)
+      ("parts", some(value)) => correction.parts = read_parts(value)
+      else => fail misread(
+        word,
+        "a correction: write species=, bone=, side=, size= or parts=, and a value",
+      )
+    }
+
+    if not seen.add(field) { fail Misread { message: "{field} is corrected twice" } }
+  }
+
+  correction
+}
+
+fn misread(word: Str, expected: Str) -> Misread {
+  Misread { message: "\"{word}\" isn't {expected}" }
+}
+
+fn read_guess<T>(word: Str, read_value: fn(Str) -> T fails Misread) -> Guess<T> {
+  if word == "?" { return :unknown }
+  if word.strip_suffix("?") is some(guess) {
+    :doubtful(read_value(guess))
+  } else {
+    :sure(read_value(word))
+  }
+}
+
+fn read_number(word: Str) -> FieldNumber {
+  names.field_number(word)
+    else fail misread(word, "a field number: use letters, digits and - . / _")
+}
+
+fn read_species(word: Str) -> Text {
+  if not names.is_species_name(word) {
+    fail misread(word, "a species' name: for an uncertain find, write Allosaurus? or just ?")
+  }
+
+  word
+}
+
+fn read_bone(word: Str) -> Bone {
+  Bone.from_name(word.lower_ascii()) else fail misread(word, "a bone that `dinos bones` lists")
+}
+
+fn read_side(word: Str) -> Side {
+  Side.all.first_where(side => side.text.equals_no_case_ascii(word))
+    else fail misread(word, "a side: write left, right, - or ?")
+}
+
+fn read_size(word: Str) -> SizeRange {
+  SizeRange.read(word) else fail misread(
+    word,
+    "a size: write the whole animal's length, as in 7-8.5m, or - if it's unknown",
+  )
+}
+
+fn read_parts(word: Str) -> Parts {
+  Parts.read(word)
+    else fail misread(word, "a list of parts from 1 to 5: write 1-3, 2,4, whole or -")
+}

@@ -1,0 +1,90 @@
+import ./helpers { described, july }
+
+const sample = """
+  # The east wall
+  date 2026-07-14
+
+  species Allosaurus fragilis
+  Find q1 "Allosaurus fragilis" Femur LEFT 7-9m 1-3  # Ann's find
+  find Q2 ? tibia? ? - -
+  correct Q2 species=Stegosaurus? side=right parts=whole
+  fit Q1 Q2
+  unfit Q1 Q2
+  withdraw Q2
+  """
+
+test "each kind of entry is read" {
+  sheet = read_sheet(each(sample, "\u{feff}{sample.replace("\n", "\r\n")}"))
+  femur = Description {
+    ..described("A femur left 7-9m 1-3"),
+    species: :sure("Allosaurus fragilis"),
+  }
+
+  scrap = Description {
+    ..described("A rib - - -"),
+    species: :unknown,
+    bone: :doubtful(:tibia),
+    side: :unknown,
+  }
+
+  correction = Correction {
+    species: :doubtful("Stegosaurus"),
+    side: :sure(:right),
+    parts: Parts.read("1-5"),
+  }
+
+  expect sheet.date == july(14)
+  expect sheet.lines.map(line => line.number) == [4, 5, 6, 7, 8, 9, 10]
+  expect sheet.lines.map(line => line.entry) == [
+    :species("Allosaurus fragilis"),
+    :find("Q1", femur),
+    :find("Q2", scrap),
+    :correct("Q2", correction),
+    :fit("Q1", "Q2"),
+    :unfit("Q1", "Q2"),
+    :withdraw("Q2"),
+  ]
+}
+
+fn mistakes_in(text: Str) -> List<Text> {
+  _ = read_sheet(text) catch e { return e.messages }
+  []
+}
+
+test "a sheet needs a date" {
+  expect mistakes_in("# nothing\n") == [date_usage]
+  expect mistakes_in(each("fit Q1 Q2", "date 2026-02-30", "date")) == ["line 1: {date_usage}"]
+}
+
+test "a bad line is explained" {
+  (line, reason) = each(
+    ("date 2026-07-15", "only one date"),
+    ("found Q1", "an entry begins with"),
+    ("find Q1 A femur left 7-9m", "expected: find"),
+    ("find Q+1 A femur left - -", "isn't a field number"),
+    ("find Q1 'cf. A' femur left - -", "isn't a species' name"),
+    ("find Q1 A?? femur left - -", "isn't a species' name"),
+    ("find Q1 A fmur left - -", "isn't a bone"),
+    ("find Q1 A femur up - -", "isn't a side"),
+    ("find Q1 A femur - - -", "needs a side"),
+    ("find Q1 A sacrum left - -", "on the midline"),
+    ("find Q1 A femur left 700-900 -", "isn't a size"),
+    ("find Q1 A femur left - 6", "isn't a list of parts"),
+    ("find Q1 'A femur left - -", "quote is left open"),
+    ("correct Q1", "expected: correct"),
+    ("correct Q1 colour=red", "isn't a correction"),
+    ("correct Q1 side=left side=right", "corrected twice"),
+  )
+
+  [message] = mistakes_in("date 2026-07-14\n{line}") else panic("one mistake")
+  expect message.starts_with("line 2: ") and message.contains(reason)
+}
+
+expect mistakes_in("date 2026-07-14\nfit Q1\n\nwithdraw").size == 2
+
+test "a damaged sheet is read or refused, and never panics" (position: u16, new_byte: u8?) {
+  var input = copy sample.bytes
+  index = Int(position) % input.size
+  if new_byte is some(byte) { input[index] = byte } else { input.truncate(index) }
+  _ = mistakes_in(input.utf8_lossy())
+}
