@@ -16,6 +16,21 @@ pub fn Specimen.has(self, number: FieldNumber) -> Bool {
 
 pub fn Specimen.name(self) -> Text { @pieces.map(piece => piece.number).join("+") }
 
+// A specimen that can be counted. `lead` is its first sure piece, and stands for it from one
+// evening to the next.
+pub data SureSpecimen { lead: FieldNumber, numbers: List<FieldNumber>, evidence: Evidence }
+
+pub fn SureSpecimen.name(self) -> Text { @numbers.join("+") }
+
+pub fn Specimen.if_sure(self) -> SureSpecimen? {
+  lead = try @pieces.first_where(piece => piece.find.description.evidence() is not none)
+  SureSpecimen {
+    lead: lead.number,
+    numbers: @pieces.map(piece => piece.number),
+    evidence: try @evidence,
+  }
+}
+
 // Two pieces of one bone, whose descriptions can't both be right.
 pub data Contradiction { first: FieldNumber, second: FieldNumber, field: Field }
 

@@ -1,0 +1,61 @@
+// The minimum number of animals. It's never a bare number, but always the specimens that show it.
+import ./evidence { Animal, are_two_animals, could_leave_both }
+import ./search
+import ./specimens { SureSpecimen }
+
+pub type Minimum { pub readonly specimens: List<SureSpecimen> }
+  claim every i in 0..@specimens.size {
+    every j in 0..i {
+      are_two_animals(@specimens[i].evidence, @specimens[j].evidence)
+    }
+  }
+
+// Returns none if two of the specimens could be from one animal.
+pub fn Minimum.of(specimens: [SureSpecimen]) -> Minimum? {
+  claim if result is some(minimum) { minimum.specimens == specimens }
+
+  are_apart = every i in 0..specimens.size {
+    every j in 0..i {
+      are_two_animals(specimens[i].evidence, specimens[j].evidence)
+    }
+  }
+
+  if are_apart { Minimum { specimens } } else { none }
+}
+
+pub fn Minimum.animals(self) -> Size { @specimens.size }
+
+pub fn Minimum.of_species(self, species: Str) -> List<SureSpecimen> {
+  @specimens.filter(specimen => specimen.evidence.species == species)
+}
+
+// Finds the highest minimum that the specimens show, with as many preferred ones as it can have.
+pub fn highest(specimens: [SureSpecimen], is_preferred: fn(SureSpecimen) -> Bool) -> Minimum {
+  claim every counted in result.specimens { specimens.has(counted) }
+
+  chosen =
+    search.largest_apart(specimens.map(one => one.evidence), at => is_preferred(specimens[at]))
+  Minimum.of(chosen.map(at => specimens[at])) else panic("the search keeps its specimens apart")
+}
+
+// The minimum never overstates the herd. Whichever animals really left these specimens, where
+// `owners` says which left each, there are at least as many of them as the minimum says.
+pub proof fn never_overcounts(minimum: Minimum, herd: [Animal], owners: [Int]) {
+  require owners.size == minimum.animals()
+  require every owner in owners { 0 <= owner < herd.size }
+  require every i in 0..owners.size {
+    every j in 0..i {
+      if owners[i] == owners[j] {
+        could_leave_both(
+          herd[owners[i]],
+          minimum.specimens[i].evidence,
+          minimum.specimens[j].evidence,
+        )
+      }
+    }
+  }
+
+  claim herd.size >= minimum.animals()
+
+  pigeonhole_in_range(owners, owner => owner, 0, herd.size)
+}
