@@ -1,4 +1,5 @@
 // What the crew and the laboratory say of one find, doubts included.
+import json { Json }
 import ./anatomy { Bone, Parts, Side }
 import ./evidence { Evidence }
 import ./sizes { SizeRange }
@@ -21,6 +22,8 @@ pub data Description {
   size: SizeRange,
   parts: Parts,
 } where side_suits(bone, side)
+
+pub Description is Json
 
 pub fn side_suits(bone: Guess<Bone>, side: Guess<Side>) -> Bool {
   :sure(known) = bone else return true

@@ -1,4 +1,5 @@
 // The quarry's records: its species, its finds, and which of those fit together.
+import json { Json }
 import time { Date }
 import ./description { Correction, Description }
 import ./names { FieldNumber }
@@ -33,6 +34,8 @@ pub type Inventory {
   claim every method {
     every number, find in old @finds { @finds.get(number)?.found == find.found }
   }
+
+pub Inventory is Json
 
 fn is_current(finds: Map<FieldNumber, Find>, number: FieldNumber) -> Bool {
   finds.get(number) is some(find) and find.withdrawn is none

@@ -1,22 +1,92 @@
 // dinos: keeps a quarry's inventory of bones, and the fewest animals that could account for them.
 import cli
-import ./anatomy { Bone, Kind }
+import io
+import ./quarry { Damaged, Quarry }
+import ./report
+import ./sheet { Mistakes, Sheet }
 
-// Counts the dinosaurs in a quarry.
-data Options { command: Command }
+// Keeps a quarry's inventory of bones, and the fewest animals that could account for them.
+data Options {
+  quarry: cli.File?,  // the quarry's file, in place of quarry.json
+  command: Command,
+}
 
 type Command =
-  | bones  // list the names of the bones
+  | new                              // start an empty quarry
+  | add(sheet: cli.FileOrDash, Add)  // enter an evening's sheet, or - for standard input
+  | count                            // print the minimum and the specimens that show it
+  | bones                            // list the names of the bones
 
-Options is cli.Cli { command as "COMMAND" }
+data Add {
+  dry_run: Bool,  // print the report, but save nothing
+}
+
+Options is cli.Cli { quarry as "--quarry FILE", command as "COMMAND" }
+Add is cli.Cli
+
+// A missing file is never taken for an empty quarry, which would give out its numbers again.
+type NoQuarry {}
+
+fn load(path: Path) -> Quarry {
+  Quarry.decode(io.read(path) catch io.Error { reason: :missing, .. } { fail NoQuarry {} })
+}
+
+fn read_sheet(path: Path?) -> Sheet {
+  contents = io.reader_or_stdin(path).read_all()
+  sheet.read_sheet(contents.utf8() else fail Mistakes { messages: ["the sheet isn't UTF-8 text"] })
+}
+
+fn add(path: Path, entries: Sheet, is_dry_run: Bool) -> Text {
+  claim if is_dry_run { io.update never called }
+
+  if is_dry_run {
+    return report.count(load(path).after(entries)) + "\nNothing was saved.\n"
+  }
+
+  var text = ""
+  io.update(path, contents => {
+    after = Quarry.decode(contents else fail NoQuarry {}).after(entries)
+    text = report.count(after)
+    after.encode().into_bytes()
+  })
+
+  text
+}
+
+// Returns what to print.
+fn run(command: Command, path: Path) -> Text {
+  match command {
+    :new => {
+      io.save_new(path, Quarry.new().encode())
+      "Started an empty quarry.\n"
+    }
+    :add(file, options) => add(path, read_sheet(file.path()), options.dry_run)
+    :count => report.count(load(path))
+    :bones => report.bones()
+  }
+}
+
+fn complain(exit_code: u8, message: Str) -> u8 {
+  io.print_error("dinos: {message}")
+  exit_code
+}
 
 fn main() -> u8 {
   options = cli.read<Options>("dinos") catch e { return cli.report(e) }
-  match options.command {
-    :bones => for kind in Kind.all {
-      names = Bone.all.filter(bone => bone.kind == kind).map(bone => bone.name)
-      Console.print("{kind.name}: {names.join(" ")}")
+  path: Path = if options.quarry is some(file) { file.path() } else { "quarry.json" }
+  text = run(options.command, path) catch e {
+    return match e {
+      Mistakes(mistakes) =>
+        complain(1, "nothing on the sheet was entered:\n  {mistakes.messages.join("\n  ")}")
+      NoQuarry(_) =>
+        complain(2, "there's no quarry here: name its file with --quarry, or run `dinos new`")
+      Damaged(damage) => complain(2, "the quarry's file is damaged: {damage.reason}")
+      io.Error(error) => complain(2, "{error}")
     }
+  }
+
+  io.with_stdout(print => print(text)) catch e {
+    return complain(3, "the command worked, but its output was lost: {e}")
   }
 
   0

@@ -1,0 +1,135 @@
+// These tests run the real main on a simulated machine.
+import server/scenarios {
+  CommandResult, check_all_or_nothing, check_concurrent, read_file, run_command, write_file,
+}
+
+const first_sheet = """
+  date 2026-07-01
+  species Allosaurus
+  species Stegosaurus
+  find Q1 Allosaurus femur left 7-9m 1-3
+  find Q2 Allosaurus femur left 6-8m 3-5
+  find Q3 Allosaurus tibia right 7-9m 1-2
+  find Q4 Stegosaurus? osteoderm - - -
+  """
+
+const first_count = """
+  At least 2 animals so far.
+
+  Allosaurus: 2
+    Q1  femur  left  7-9m  1-3
+    Q2  femur  left  6-8m  3-5
+
+  Not counted: 1 uncertain specimen.
+
+  """
+
+// Runs a test's commands on a machine whose quarry has had its first sheet.
+fn with_quarry(scene: fn()) {
+  scenarios.run(main, autostart: false, files: [("first.txt", first_sheet)], () => {
+    expect run_command("new").exit_code == 0
+    expect run_command("add first.txt").exit_code == 0
+    scene()
+  })
+}
+
+fn second_sheet(entries: Str) -> Text { "date 2026-07-02\n{entries}\n" }
+
+fn add_entries(entries: Str) -> CommandResult { run_command("add -", input: second_sheet(entries)) }
+
+test "the count comes with its specimens" with scenarios {
+  with_quarry(() => expect run_command("count") == CommandResult { stdout: first_count })
+}
+
+test "the count follows a refit and a changed identification" with scenarios {
+  with_quarry(() => {
+    expect add_entries("fit Q1 Q2").stdout.contains("At least 1 animal so far.")
+    expect add_entries("correct Q4 species=Stegosaurus").stdout.contains("Stegosaurus: 1\n  Q4 ")
+  })
+}
+
+test "pieces of one bone are corrected together" with scenarios {
+  with_quarry(() => {
+    expect add_entries("fit Q1 Q2").exit_code == 0
+    expect add_entries("correct Q1 side=right").stderr.contains("Q1 and Q2 would be one bone")
+    expect add_entries("correct Q1 side=right\ncorrect Q2 side=right").exit_code == 0
+  })
+}
+
+test "a sheet with mistakes changes nothing" with scenarios {
+  with_quarry(() => {
+    saved = read_file("quarry.json")
+    expect add_entries("withdraw Q1\nfind q1 Allosaurus rib - - -\nfit Q2 Q9") == CommandResult {
+      exit_code: 1,
+      stderr: """
+        dinos: nothing on the sheet was entered:
+          line 3: Q1 was used on 2026-07-01, and numbers are never reused
+          line 4: there's no find Q9
+
+        """,
+    }
+
+    expect run_command("add -", input: [255]).stderr.contains("isn't UTF-8")
+    expect read_file("quarry.json") == saved
+  })
+}
+
+test "a dry run saves nothing" with scenarios {
+  with_quarry(() => {
+    saved = read_file("quarry.json")
+    expect run_command("add - --dry-run", input: second_sheet("fit Q1 Q2")).stdout
+      .contains("At least 1 ")
+    expect read_file("quarry.json") == saved
+  })
+}
+
+test "a quarry is never replaced, or started by accident" with scenarios {
+  with_quarry(() => {
+    expect run_command("new").exit_code == 2
+    expect run_command("count").stdout == first_count
+    expect run_command("--quarry other.json add first.txt").stderr.contains("there's no quarry")
+    expect read_file("other.json") is none
+    expect run_command("--quarry other.json new").exit_code == 0
+    expect run_command("--quarry other.json count").stdout == "At least 0 animals so far.\n"
+  })
+}
+
+test "a damaged file is refused and left alone" with scenarios {
+  with_quarry(() => {
+    saved = read_file("quarry.json") else panic("it was saved")
+    damaged = each("", saved.first_bytes(200), saved.replace("3-5", "4-5"))
+    write_file("quarry.json", damaged)
+    for result in [run_command("count"), add_entries("withdraw Q3")] {
+      expect result.exit_code == 2 and result.stderr.contains("damaged")
+    }
+
+    expect read_file("quarry.json") == damaged
+  })
+}
+
+test "whatever fails, a sheet is saved whole or not at all" with scenarios {
+  with_quarry(
+    () => check_all_or_nothing(
+      "add -",
+      input: second_sheet("find Q5 Stegosaurus rib - - -\nfit Q1 Q2"),
+      reads: ["count"],
+    )
+  )
+}
+
+test "two sheets at once act as if one came after the other" with scenarios {
+  number = each("Q5", "Q6")
+  with_quarry(
+    () => check_concurrent(
+      "add -",
+      "add -",
+      reads: ["count"],
+      first_input: second_sheet("find Q5 Stegosaurus rib - - -"),
+      second_input: second_sheet("find {number} Allosaurus rib - 1-2m -"),
+    )
+  )
+}
+
+test "the bones are listed" with scenarios {
+  with_quarry(() => expect run_command("bones").stdout.contains("femur"))
+}
