@@ -40,13 +40,15 @@ fn add(path: Path, entries: Sheet, is_dry_run: Bool) -> Text {
   claim if is_dry_run { io.update never called }
 
   if is_dry_run {
-    return report.count(load(path).after(entries)) + "\nNothing was saved.\n"
+    before = load(path)
+    return report.evening(entries, before, before.after(entries)) + "\nNothing was saved.\n"
   }
 
   var text = ""
   io.update(path, contents => {
-    after = Quarry.decode(contents else fail NoQuarry {}).after(entries)
-    text = report.count(after)
+    before = Quarry.decode(contents else fail NoQuarry {})
+    after = before.after(entries)
+    text = report.evening(entries, before, after)
     after.encode().into_bytes()
   })
 

@@ -48,6 +48,34 @@ test "the count follows a refit and a changed identification" with scenarios {
   })
 }
 
+test "the evening's report says what raised or lowered the count" with scenarios {
+  with_quarry(() => {
+    expect add_entries("find Q5 Stegosaurus rib - - -\nfit Q1 Q2").stdout == """
+      2026-07-02: 1 find and 1 other entry.
+
+      At least 2 animals so far.
+
+      Allosaurus: 1
+        Q3  tibia  right  7-9m  1-2
+
+      Stegosaurus: 1
+        Q5  rib  -  -  -
+
+      Not counted: 1 uncertain specimen.
+
+      Raised the count:
+        Stegosaurus  0 to 1  by Q5
+
+      Lowered the count:
+        Allosaurus  2 to 1  by changes to Q1, Q2
+
+      """
+
+    expect add_entries("find Q6 Allosaurus tibia right? 7-9m whole").stdout
+      .contains("count is unchanged")
+  })
+}
+
 test "pieces of one bone are corrected together" with scenarios {
   with_quarry(() => {
     expect add_entries("fit Q1 Q2").exit_code == 0

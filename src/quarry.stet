@@ -1,6 +1,7 @@
 // All that's saved about a quarry, and how an evening's sheet changes it.
 import json { Json }
 import time { Date }
+import ./changes { Snapshot }
 import ./inventory { Inventory }
 import ./minimum { Minimum }
 import ./names { FieldNumber }
@@ -36,7 +37,8 @@ pub fn Quarry.after(self, sheet: Sheet) -> Quarry {
 
   if not messages.is_empty() { fail Mistakes { messages } }
   all = specimens.specimens_in(inventory) catch e { fail Mistakes { messages: ["{e}"] } }
-  Quarry { inventory, specimens: all, minimum: minimum.highest(sure_among(all), _ => false) }
+  minimum = changes.recount(sure_among(all), Snapshot.of(@sure_specimens()), @minimum)
+  Quarry { inventory, specimens: all, minimum }
 }
 
 fn enter(edit inventory: Inventory, entry: Entry, today: Date) {

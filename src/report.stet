@@ -1,8 +1,10 @@
 // The text that the commands print.
 import unicode
 import ./anatomy { Bone, Kind }
+import ./changes { Snapshot }
 import ./description { Description }
 import ./quarry { Quarry }
+import ./sheet { Sheet }
 import ./specimens { SureSpecimen }
 
 fn indented_table(rows: [List<Text>]) -> Text {
@@ -29,6 +31,42 @@ pub fn count(quarry: Quarry) -> Text {
   }
 
   text
+}
+
+// What a sheet changed.
+pub fn evening(sheet: Sheet, before: Quarry, after: Quarry) -> Text {
+  finds = sheet.lines.count(line => line.entry is :find(_, _))
+  others = (sheet.lines.size - finds).with_noun("other entry", "other entries")
+  "{sheet.date}: {finds.with_noun("find", "finds")} and {others}.\n\n"
+    + count(after)
+    + count_changes(before, after)
+}
+
+fn section(title: Str, rows: [List<Text>]) -> Text {
+  if rows.is_empty() { "" } else { "\n{title}:\n{indented_table(rows)}" }
+}
+
+fn name_list(specimens: [SureSpecimen]) -> Text { specimens.map(one => one.name()).join(", ") }
+
+fn count_changes(before: Quarry, after: Quarry) -> Text {
+  earlier = Snapshot.of(before.sure_specimens())
+  later = Snapshot.of(after.sure_specimens())
+
+  var raised = List<List<Text>>(), lowered = List<List<Text>>()
+  for species in after.inventory.species {
+    was = before.minimum.of_species(species)
+    now = after.minimum.of_species(species)
+    step = "{was.size} to {now.size}"
+    if now.size > was.size {
+      raised.push([species, step, "by {name_list(changes.raisers(now, earlier))}"])
+    } else if now.size < was.size {
+      changed = was.filter(specimen => not later.has_unchanged(specimen))
+      lowered.push([species, step, "by changes to {name_list(changed)}"])
+    }
+  }
+
+  if raised.is_empty() and lowered.is_empty() { return "\nThe count is unchanged.\n" }
+  section("Raised the count", raised) + section("Lowered the count", lowered)
 }
 
 table heading(kind: Kind) -> Str {

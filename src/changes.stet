@@ -1,0 +1,72 @@
+// Compares the specimens from before and after a sheet, to say what moved the count.
+import ./evidence { are_two_animals }
+import ./minimum { Minimum }
+import ./names { FieldNumber }
+import ./specimens { SureSpecimen }
+
+// The sure specimens at one time, which can be looked up by any of their pieces.
+pub type Snapshot { specimens: List<SureSpecimen>, position_of: Map<FieldNumber, Size> }
+
+pub fn Snapshot.of(take specimens: List<SureSpecimen>) -> Snapshot {
+  var position_of = Map<FieldNumber, Size>()
+  for at, specimen in specimens {
+    for number in specimen.numbers { position_of[number] = at }
+  }
+
+  Snapshot { specimens, position_of }
+}
+
+// Returns the specimen that had this one's lead piece at that time.
+fn Snapshot.counterpart(self, specimen: SureSpecimen) -> read SureSpecimen? {
+  @specimens[try @position_of.get(specimen.lead)]
+}
+
+// Whether the specimen was there at that time, with the same evidence.
+pub fn Snapshot.has_unchanged(self, specimen: SureSpecimen) -> Bool {
+  @counterpart(specimen) is some(other)
+    and other.lead == specimen.lead
+    and other.evidence == specimen.evidence
+}
+
+// Returns the specimens that a higher count depends on. One that's changed isn't among them if it
+// would have served just as well as it was before.
+pub fn raisers(counted: [SureSpecimen], before: Snapshot) -> List<SureSpecimen> {
+  var standing = copy counted, needed = List<SureSpecimen>()
+  for at, specimen in counted {
+    if before.has_unchanged(specimen) { continue }
+
+    if before.counterpart(specimen) is some(was) and could_stand_at(standing, at, was) {
+      standing[at] = was
+    } else {
+      needed.push(specimen)
+    }
+  }
+
+  needed
+}
+
+fn could_stand_at(standing: [SureSpecimen], at: Int, specimen: SureSpecimen) -> Bool {
+  every i in 0..standing.size {
+    i == at
+      or (standing[i].lead != specimen.lead
+        and are_two_animals(standing[i].evidence, specimen.evidence))
+  }
+}
+
+// Finds the new minimum. It uses as few changed specimens as it can, so that today's finds only get
+// the credit if they're needed, and a species keeps its old specimens while they're still as good.
+pub fn recount(specimens: [SureSpecimen], before: Snapshot, old_minimum: Minimum) -> Minimum {
+  found = minimum.highest(specimens, specimen => before.has_unchanged(specimen))
+  old_leads = Set.of(old_minimum.specimens.map(specimen => specimen.lead))
+  still_good = specimens.filter(one => old_leads.has(one.lead) and before.has_unchanged(one))
+  kept = still_good.group_by(specimen => specimen.evidence.species)
+
+  var counted = List<SureSpecimen>()
+  for species, best in found.specimens.group_by(specimen => specimen.evidence.species) {
+    counted.extend(
+      if kept.get(species) is some(same) and same.size == best.size { same } else { best }
+    )
+  }
+
+  Minimum.of(counted) else panic("each species' specimens are apart")
+}
