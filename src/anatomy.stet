@@ -90,6 +90,12 @@ pub fn Parts.overlaps(self, other: Parts) -> Bool {
   (@bits & other.bits) != 0
 }
 
+pub spec fn Parts.includes(self, other: Parts) -> Bool {
+  every part in 1..6 {
+    if other.has(part) { @has(part) }
+  }
+}
+
 pub fn Parts.union(self, other: Parts) -> Parts {
   claim every part in 1..6 { result.has(part) == (@has(part) or other.has(part)) }
 

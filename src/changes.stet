@@ -21,6 +21,11 @@ fn Snapshot.counterpart(self, specimen: SureSpecimen) -> read SureSpecimen? {
   @specimens[try @position_of.get(specimen.lead)]
 }
 
+// Returns the lead piece of the specimen that had this piece at that time.
+pub fn Snapshot.lead_of(self, number: FieldNumber) -> FieldNumber? {
+  @specimens[try @position_of.get(number)].lead
+}
+
 // Whether the specimen was there at that time, with the same evidence.
 pub fn Snapshot.has_unchanged(self, specimen: SureSpecimen) -> Bool {
   @counterpart(specimen) is some(other)

@@ -12,6 +12,8 @@ pub fn SizeRange.overlaps(self, other: SizeRange) -> Bool {
   @low <= other.high and other.low <= @high
 }
 
+pub fn SizeRange.width(self) -> Int { @high - @low }
+
 // The sizes that are in both ranges.
 pub fn SizeRange.narrowed(self, other: SizeRange) -> SizeRange {
   require @overlaps(other)

@@ -1,0 +1,85 @@
+// Sorts the sure specimens into provisional skeletons, and moves as few as it can after a sheet.
+//
+// A skeleton's number is its position plus one. One that loses all its members stays in the list,
+// empty, so that its number never comes to mean another animal.
+import ./changes { Snapshot }
+import ./evidence { Evidence }
+import ./names { FieldNumber }
+import ./skeleton { Member, Skeleton }
+import ./specimens { SureSpecimen }
+
+// Returns the position of each specimen's skeleton, by the specimen's lead piece.
+pub fn homes(skeletons: [Skeleton]) -> Map<FieldNumber, Size> {
+  var home_of = Map<FieldNumber, Size>()
+  for at, skeleton in skeletons {
+    for member in skeleton.members { home_of[member.lead] = at }
+  }
+
+  home_of
+}
+
+// A specimen that's new or has changed, and the skeletons that its pieces were in.
+type Mover { member: Member, old_homes: List<Size> }
+
+pub fn regroup(
+  skeletons: [Skeleton],
+  before: Snapshot,
+  specimens: [SureSpecimen],
+) -> List<Skeleton> {
+  home_of = homes(skeletons)
+  var unchanged = Set<FieldNumber>(), movers = List<Mover>()
+  for specimen in specimens {
+    if before.has_unchanged(specimen) {
+      unchanged.add(specimen.lead)
+    } else {
+      old_homes = specimen.numbers.filter_map(number => home_of.get(try before.lead_of(number)))
+      member = Member { lead: specimen.lead, evidence: specimen.evidence }
+      movers.push(Mover { member, old_homes: old_homes.sorted() })
+    }
+  }
+
+  var regrouped = skeletons.map(skeleton => {
+    Skeleton.of(skeleton.members.filter(member => unchanged.has(member.lead)))
+      else panic("some of a skeleton's members are a skeleton")
+  })
+
+  // Those that can rejoin their companions go first, before anything else takes their places.
+  var homeless = List<Mover>()
+  for mover in movers {
+    home = mover.old_homes.first_where(at => {
+      skeletons[at].members.size > 1 and regrouped[at].accepts(mover.member.evidence)
+    })
+
+    if home is some(at) { regrouped[at].add(mover.member) } else { homeless.push(mover) }
+  }
+
+  // Going from small to large makes for fewer skeletons.
+  homeless.sort_by(mover => (mover.old_homes.is_empty(), mover.member.evidence.size.high))
+  for mover in homeless { place(edit regrouped, mover) }
+
+  regrouped
+}
+
+// A specimen that was on its own joins another skeleton if it now can, and otherwise keeps its
+// number.
+fn place(edit skeletons: List<Skeleton>, mover: Mover) {
+  at = best_fit(skeletons, mover.member.evidence)
+    else mover.old_homes.first_where(home => skeletons[home].members.is_empty())
+    else skeletons.size
+
+  if at == skeletons.size { skeletons.push(Skeleton.new()) }
+  skeletons[at].add(mover.member)
+}
+
+// Of the skeletons that could take the bone, returns the oldest whose size range it narrows least.
+fn best_fit(skeletons: [Skeleton], bone: Evidence) -> Size? {
+  var best: (Int, Size)? = none
+  for at, skeleton in skeletons {
+    if skeleton.members.is_empty() or not skeleton.accepts(bone) { continue }
+
+    loss = skeleton.size.width() - skeleton.size.narrowed(bone.size).width()
+    if best is not some((least, _)) or loss < least { best = (loss, at) }
+  }
+
+  best.map(((_, at)) => at)
+}
