@@ -15,6 +15,7 @@ type Command =
   | new                              // start an empty quarry
   | add(sheet: cli.FileOrDash, Add)  // enter an evening's sheet, or - for standard input
   | count                            // print the minimum and the specimens that show it
+  | skeletons                        // list the provisional skeletons
   | bones                            // list the names of the bones
 
 data Add {
@@ -64,6 +65,7 @@ fn run(command: Command, path: Path) -> Text {
     }
     :add(file, options) => add(path, read_sheet(file.path()), options.dry_run)
     :count => report.count(load(path))
+    :skeletons => report.skeletons(load(path))
     :bones => report.bones()
   }
 }

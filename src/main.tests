@@ -69,10 +69,34 @@ test "the evening's report says what raised or lowered the count" with scenarios
       Lowered the count:
         Allosaurus  2 to 1  by changes to Q1, Q2
 
+      Provisional skeletons:
+        S1  Allosaurus   is empty without Q2
+        S2  Allosaurus   gains Q2
+        S3  Stegosaurus  begins with Q5
+
       """
 
     expect add_entries("find Q6 Allosaurus tibia right? 7-9m whole").stdout
       .contains("count is unchanged")
+  })
+}
+
+test "the skeletons are listed" with scenarios {
+  with_quarry(() => {
+    expect run_command("skeletons").stdout == """
+      2 provisional skeletons.
+
+      S1, Allosaurus, 6-8m:
+        Q2  femur  left  6-8m  3-5
+
+      S2, Allosaurus, 7-9m:
+        Q1  femur  left   7-9m  1-3
+        Q3  tibia  right  7-9m  1-2
+
+      Uncertain, so in no skeleton:
+        Q4  Stegosaurus?  osteoderm  -  -  -
+
+      """
   })
 }
 
@@ -125,7 +149,12 @@ test "a quarry is never replaced, or started by accident" with scenarios {
 test "a damaged file is refused and left alone" with scenarios {
   with_quarry(() => {
     saved = read_file("quarry.json") else panic("it was saved")
-    damaged = each("", saved.first_bytes(200), saved.replace("3-5", "4-5"))
+    damaged = each(
+      "",
+      saved.first_bytes(200),
+      saved.replace("3-5", "4-5"),
+      saved.replace("6-8m", "7-8m").replace("tibia", "femur").replace("right", "left"),
+    )
     write_file("quarry.json", damaged)
     for result in [run_command("count"), add_entries("withdraw Q3")] {
       expect result.exit_code == 2 and result.stderr.contains("damaged")

@@ -2,10 +2,12 @@
 import json { Json }
 import time { Date }
 import ./changes { Snapshot }
+import ./grouping
 import ./inventory { Inventory }
 import ./minimum { Minimum }
 import ./names { FieldNumber }
 import ./sheet { Entry, Mistakes, Sheet }
+import ./skeleton { Member, Skeleton }
 import ./specimens { Specimen, SureSpecimen }
 
 // The inventory, and what has been worked out from it.
@@ -13,6 +15,7 @@ pub type Quarry {
   pub readonly inventory: Inventory,
   pub readonly specimens: List<Specimen>,
   pub readonly minimum: Minimum,
+  pub readonly skeletons: List<Skeleton> = [],
 }
 
 pub fn Quarry.new() -> Quarry {
@@ -23,6 +26,17 @@ pub fn Quarry.sure_specimens(self) -> List<SureSpecimen> { sure_among(@specimens
 
 fn sure_among(all: [Specimen]) -> List<SureSpecimen> {
   all.filter_map(specimen => specimen.if_sure())
+}
+
+// Returns the position of each piece's skeleton. Uncertain specimens aren't in any.
+pub fn Quarry.skeleton_of_pieces(self) -> Map<FieldNumber, Size> {
+  homes = grouping.homes(@skeletons)
+  var skeleton_of = Map<FieldNumber, Size>()
+  for specimen in @sure_specimens() {
+    for number in specimen.numbers { skeleton_of[number] = homes[specimen.lead] }
+  }
+
+  skeleton_of
 }
 
 // Returns the quarry as it stands after the sheet. Pieces only have to agree once the whole sheet
@@ -37,8 +51,14 @@ pub fn Quarry.after(self, sheet: Sheet) -> Quarry {
 
   if not messages.is_empty() { fail Mistakes { messages } }
   all = specimens.specimens_in(inventory) catch e { fail Mistakes { messages: ["{e}"] } }
-  minimum = changes.recount(sure_among(all), Snapshot.of(@sure_specimens()), @minimum)
-  Quarry { inventory, specimens: all, minimum }
+  sure = sure_among(all)
+  before = Snapshot.of(@sure_specimens())
+  Quarry {
+    inventory,
+    specimens: all,
+    minimum: changes.recount(sure, before, @minimum),
+    skeletons: grouping.regroup(@skeletons, before, sure),
+  }
 }
 
 fn enter(edit inventory: Inventory, entry: Entry, today: Date) {
@@ -52,28 +72,54 @@ fn enter(edit inventory: Inventory, entry: Entry, today: Date) {
   }
 }
 
-// `counted` has the lead piece of each specimen in the minimum.
-data Saved { inventory: Inventory, counted: List<FieldNumber> }
+// Specimens are named by their lead pieces.
+data Saved { inventory: Inventory, counted: List<FieldNumber>, skeletons: List<List<FieldNumber>> }
 Saved is Json { is_saved = true }
 
 pub data Damaged { reason: Text }
 
 pub fn Quarry.encode(self) -> Text {
-  counted = @minimum.specimens.map(specimen => specimen.lead)
-  json.pretty(json.encode(Saved { inventory: @inventory, counted })) + "\n"
+  saved = Saved {
+    inventory: @inventory,
+    counted: @minimum.specimens.map(specimen => specimen.lead),
+    skeletons: @skeletons.map(skeleton => skeleton.members.map(member => member.lead)),
+  }
+
+  json.pretty(json.encode(saved)) + "\n"
 }
 
-// The saved minimum is checked against the inventory, in case somebody has edited the file.
+// What was worked out is checked against the inventory, in case somebody has edited the file.
 pub fn Quarry.decode(contents: [u8]) -> Quarry {
   saved = json.decode_saved<Saved>(contents) catch e { fail Damaged { reason: "{e}" } }
   all = specimens.specimens_in(saved.inventory) catch e { fail Damaged { reason: "{e}" } }
   by_lead = Map.of(sure_among(all), specimen => (specimen.lead, specimen))
+  Quarry {
+    inventory: saved.inventory,
+    specimens: all,
+    minimum: restore_minimum(saved.counted, by_lead),
+    skeletons: restore_skeletons(saved.skeletons, by_lead),
+  }
+}
 
+fn restore_minimum(leads: [FieldNumber], by_lead: Map<FieldNumber, SureSpecimen>) -> Minimum {
   var counted = List<SureSpecimen>()
-  for lead in saved.counted {
+  for lead in leads {
     counted.push(by_lead.get(lead) else fail Damaged { reason: "{lead} can't be counted" })
   }
 
-  minimum = Minimum.of(counted) else fail Damaged { reason: "its count has one animal twice" }
-  Quarry { inventory: saved.inventory, specimens: all, minimum }
+  Minimum.of(counted) else fail Damaged { reason: "its count has one animal twice" }
+}
+
+fn restore_skeletons(
+  groups: [List<FieldNumber>],
+  by_lead: Map<FieldNumber, SureSpecimen>,
+) -> List<Skeleton> {
+  if groups.flat_map(leads => leads).sorted() != by_lead.keys().sorted() {
+    fail Damaged { reason: "its skeletons don't have each sure specimen once" }
+  }
+
+  groups.map(leads => {
+    Skeleton.of(leads.map(lead => Member { lead, evidence: by_lead[lead].evidence }))
+      else fail Damaged { reason: "one of its skeletons can't be one animal" }
+  })
 }

@@ -3,9 +3,11 @@ import unicode
 import ./anatomy { Bone, Kind }
 import ./changes { Snapshot }
 import ./description { Description }
+import ./names { FieldNumber }
 import ./quarry { Quarry }
 import ./sheet { Sheet }
-import ./specimens { SureSpecimen }
+import ./sizes { any_size }
+import ./specimens { Specimen, SureSpecimen }
 
 fn indented_table(rows: [List<Text>]) -> Text {
   unicode.format_table(rows, []).lines().map(line => "  {line}\n").join("")
@@ -40,6 +42,7 @@ pub fn evening(sheet: Sheet, before: Quarry, after: Quarry) -> Text {
   "{sheet.date}: {finds.with_noun("find", "finds")} and {others}.\n\n"
     + count(after)
     + count_changes(before, after)
+    + skeleton_changes(before, after)
 }
 
 fn section(title: Str, rows: [List<Text>]) -> Text {
@@ -67,6 +70,62 @@ fn count_changes(before: Quarry, after: Quarry) -> Text {
 
   if raised.is_empty() and lowered.is_empty() { return "\nThe count is unchanged.\n" }
   section("Raised the count", raised) + section("Lowered the count", lowered)
+}
+
+fn skeleton_name(position: Size) -> Text { "S{position + 1}" }
+
+// For each skeleton, the pieces that are in it by `these` and not by `those`.
+fn pieces_only_in(
+  these: Map<FieldNumber, Size>,
+  those: Map<FieldNumber, Size>,
+) -> Map<Size, List<FieldNumber>> {
+  these.keys()
+    .filter(number => those.get(number) != these[number])
+    .group_by(number => these[number])
+}
+
+fn skeleton_changes(before: Quarry, after: Quarry) -> Text {
+  (was_in, now_in) = (before.skeleton_of_pieces(), after.skeleton_of_pieces())
+  (gained, lost) = (pieces_only_in(now_in, was_in), pieces_only_in(was_in, now_in))
+
+  var rows = List<List<Text>>()
+  for at, skeleton in after.skeletons {
+    if lost.get(at) is some(numbers) {
+      verb = if skeleton.members.is_empty() { "is empty without" } else { "loses" }
+      rows.push([skeleton_name(at), before.skeletons[at].species, "{verb} {numbers.join(", ")}"])
+    }
+
+    if gained.get(at) is some(numbers) {
+      verb = if at < before.skeletons.size { "gains" } else { "begins with" }
+      rows.push([skeleton_name(at), skeleton.species, "{verb} {numbers.join(", ")}"])
+    }
+  }
+
+  section("Provisional skeletons", rows)
+}
+
+// Every skeleton with its specimens, and then the specimens that are too uncertain to place.
+pub fn skeletons(quarry: Quarry) -> Text {
+  in_use = quarry.skeletons.count(skeleton => not skeleton.members.is_empty())
+  var text = "{in_use.with_noun("provisional skeleton", "provisional skeletons")}.\n"
+  if in_use > quarry.minimum.animals() {
+    text.add("That's more than the minimum, so don't take it for a count of animals.\n")
+  }
+
+  by_lead = Map.of(quarry.sure_specimens(), specimen => (specimen.lead, specimen))
+  for at, skeleton in quarry.skeletons {
+    size = if skeleton.size == any_size { "size unknown" } else { "{skeleton.size}" }
+    rows = skeleton.members.map(member => specimen_row(by_lead[member.lead]))
+    text.add(section("{skeleton_name(at)}, {skeleton.species}, {size}", rows))
+  }
+
+  uncertain = quarry.specimens.filter(specimen => specimen.evidence is none)
+  text
+    + section("Uncertain, so in no skeleton", uncertain.flat_map(specimen => piece_rows(specimen)))
+}
+
+fn piece_rows(specimen: Specimen) -> List<List<Text>> {
+  specimen.pieces.map(piece => [piece.number] + piece.find.description.columns())
 }
 
 table heading(kind: Kind) -> Str {
