@@ -90,6 +90,11 @@ pub fn Parts.overlaps(self, other: Parts) -> Bool {
   (@bits & other.bits) != 0
 }
 
+// Whether a part of one is next to a part of the other.
+pub fn Parts.touches(self, other: Parts) -> Bool {
+  (((@bits << 1) | (@bits >> 1)) & other.bits) != 0
+}
+
 pub spec fn Parts.includes(self, other: Parts) -> Bool {
   every part in 1..6 {
     if other.has(part) { @has(part) }

@@ -81,6 +81,24 @@ test "the evening's report says what raised or lowered the count" with scenarios
   })
 }
 
+test "today's fragments are matched with older ones only" with scenarios {
+  with_quarry(() => {
+    report =
+      add_entries("find Q5 Allosaurus tibia ? 8-9m 3\nfind Q6 Allosaurus tibia left - 4").stdout
+    expect report.ends_with("""
+      gains Q6
+
+      Q5 (Allosaurus tibia ? 8-9m 3) might join:
+        Q3  Allosaurus  tibia  right  7-9m  1-2  found 2026-07-01
+
+      """)
+
+    expect add_entries("correct Q6 side=right").stdout
+      .contains("Q6 (Allosaurus tibia right - 4) might join:\n  Q3 ")
+    expect not add_entries("").stdout.contains("might join")
+  })
+}
+
 test "the skeletons are listed" with scenarios {
   with_quarry(() => {
     expect run_command("skeletons").stdout == """

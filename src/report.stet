@@ -3,6 +3,7 @@ import unicode
 import ./anatomy { Bone, Kind }
 import ./changes { Snapshot }
 import ./description { Description }
+import ./joins
 import ./names { FieldNumber }
 import ./quarry { Quarry }
 import ./sheet { Sheet }
@@ -43,6 +44,7 @@ pub fn evening(sheet: Sheet, before: Quarry, after: Quarry) -> Text {
     + count(after)
     + count_changes(before, after)
     + skeleton_changes(before, after)
+    + possible_joins(before, after)
 }
 
 fn section(title: Str, rows: [List<Text>]) -> Text {
@@ -126,6 +128,34 @@ pub fn skeletons(quarry: Quarry) -> Text {
 
 fn piece_rows(specimen: Specimen) -> List<List<Text>> {
   specimen.pieces.map(piece => [piece.number] + piece.find.description.columns())
+}
+
+const joins_shown = 3
+
+// Matches each specimen that's new, corrected or refitted with those that were already in storage.
+fn possible_joins(before: Quarry, after: Quarry) -> Text {
+  earlier = Map.of(before.specimens, specimen => (specimen.pieces[0].number, specimen))
+  stored = after.specimens.filter(specimen => {
+    specimen.pieces.any(piece => before.inventory.finds.has(piece.number))
+  })
+
+  var text = ""
+  for specimen in after.specimens {
+    first = specimen.pieces[0].number
+    if earlier.get(first) == specimen { continue }
+
+    found = joins.candidates(specimen, stored)
+    rows = found.first_items(joins_shown).map(at => join_row(stored[at]))
+    text.add(section("{specimen.name()} ({specimen.best_description()}) might join", rows))
+    if found.size > joins_shown { text.add("  and {found.size - joins_shown} more\n") }
+  }
+
+  text
+}
+
+fn join_row(specimen: Specimen) -> List<Text> {
+  description = Description { ..specimen.best_description(), parts: specimen.parts }
+  [specimen.name()] + description.columns() + ["found {specimen.pieces[0].find.found}"]
 }
 
 table heading(kind: Kind) -> Str {

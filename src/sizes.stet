@@ -14,6 +14,8 @@ pub fn SizeRange.overlaps(self, other: SizeRange) -> Bool {
 
 pub fn SizeRange.width(self) -> Int { @high - @low }
 
+pub fn SizeRange.middle(self) -> Int { @low + @width() / 2 }
+
 // The sizes that are in both ranges.
 pub fn SizeRange.narrowed(self, other: SizeRange) -> SizeRange {
   require @overlaps(other)

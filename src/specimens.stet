@@ -1,20 +1,25 @@
 // A specimen is one bone: a find, together with all that fit it, directly or through other pieces.
 import graph { UnionFind }
-import ./description { Field, disagreement }
+import ./anatomy { Parts, no_parts }
+import ./description { Description, Field, disagreement }
 import ./evidence { Evidence }
 import ./inventory { Find, Inventory }
 import ./names { FieldNumber }
 
 pub data Piece { number: FieldNumber, find: Find }
 
-// `evidence` is none if every piece is uncertain.
-pub data Specimen { pieces: List<Piece>, evidence: Evidence? }
+// `parts` has those of every piece, sure or not. `evidence` is none if every piece is uncertain.
+pub data Specimen { pieces: List<Piece>, parts: Parts, evidence: Evidence? }
 
 pub fn Specimen.has(self, number: FieldNumber) -> Bool {
   @pieces.any(piece => piece.number == number)
 }
 
 pub fn Specimen.name(self) -> Text { @pieces.map(piece => piece.number).join("+") }
+
+pub fn Specimen.best_description(self) -> Description {
+  if @evidence is some(known) { Description.of(known) } else { @pieces[0].find.description }
+}
 
 // A specimen that can be counted. `lead` is its first sure piece, and stands for it from one
 // evening to the next.
@@ -50,7 +55,13 @@ pub fn specimens_in(inventory: Inventory) -> List<Specimen> {
   }
 
   bones = pieces.group_by(piece => labels[position_of(inventory, piece.number)])
-  bones.map((_, group) => Specimen { pieces: group, evidence: combined_evidence(group) })
+  bones.map((_, group) => specimen_of(group))
+}
+
+fn specimen_of(pieces: [Piece]) -> Specimen {
+  var parts = no_parts
+  for piece in pieces { parts = parts.union(piece.find.description.parts) }
+  Specimen { pieces, parts, evidence: combined_evidence(pieces) }
 }
 
 fn position_of(inventory: Inventory, number: FieldNumber) -> Size {

@@ -1,0 +1,47 @@
+// Suggests fragments that are worth trying against each other. A suggestion changes no count.
+import ./anatomy { whole }
+import ./description { Description, Guess, disagreement }
+import ./sizes { any_size }
+import ./specimens { Specimen }
+
+// Whether the two could be fragments of one bone, going by all that's sure about their pieces.
+fn might_join(a: Specimen, b: Specimen) -> Bool {
+  if a.parts.overlaps(b.parts) or a.parts == whole or b.parts == whole { return false }
+
+  a.pieces.all(mine => b.pieces.all(theirs => {
+    disagreement(mine.find.description, theirs.find.description) is none
+      and mine.number != theirs.number
+  }))
+}
+
+// Returns the positions of the stored specimens that might join this one, the likeliest first.
+pub fn candidates(specimen: Specimen, stored: [Specimen]) -> List<Size> {
+  var ranked = List<(Rank, Size)>()
+  for at, other in stored {
+    if might_join(specimen, other) { ranked.push((rank(specimen, other), at)) }
+  }
+
+  ranked.sorted().map(((_, at)) => at)
+}
+
+// Lower is likelier. It goes by the identifications, then by whether the breaks are side by side,
+// and then by size.
+type Rank = (Int, Bool, Int)
+
+fn rank(a: Specimen, b: Specimen) -> Rank {
+  (mine, theirs) = (a.best_description(), b.best_description())
+  likeness = agreement(mine.species, theirs.species)
+    + agreement(mine.bone, theirs.bone)
+    + agreement(mine.side, theirs.side)
+  (-likeness, not a.parts.touches(b.parts), size_gap(mine, theirs))
+}
+
+fn agreement<T: Equal>(a: Guess<T>, b: Guess<T>) -> Int {
+  (:sure(mine) | :doubtful(mine), :sure(theirs) | :doubtful(theirs)) = (a, b) else return 0
+  if mine == theirs { 1 } else { -1 }
+}
+
+fn size_gap(a: Description, b: Description) -> Int {
+  if a.size == any_size or b.size == any_size { return Int.max_value() }
+  (a.size.middle() - b.size.middle()).abs()
+}

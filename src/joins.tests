@@ -1,0 +1,54 @@
+import ./helpers { july }
+import ./quarry { Quarry }
+import ./sheet
+
+// Returns the names of the specimens that might join the first find.
+fn suggested(entries: Str) -> List<Text> {
+  all = Quarry.new()
+    .after(sheet.read_sheet("date {july(1)}\nspecies A\nspecies B\n{entries}")).specimens
+  candidates(all[0], all).map(at => all[at].name())
+}
+
+test "what can't be the same bone isn't suggested" {
+  other = each(
+    "B femur left 7-9m 3",
+    "A tibia left 7-9m 3",
+    "A femur right 7-9m 3",
+    "A femur left 2-3m 3",
+    "A femur left 7-9m 2-3",
+    "B femur? ? - -",
+  )
+
+  expect suggested("find Q1 A femur left 7-9m 1-2\nfind Q2 {other}") == []
+}
+
+test "a scrap joins neither itself nor a whole bone" {
+  expect suggested("find Q1 A rib - - -\nfind Q2 A rib - - whole\nfind Q3 A rib left - 1") == ["Q3"]
+}
+
+test "the likeliest come first" {
+  expect suggested("""
+    find Q1 A femur left 7-9m 1-2
+    find Q2 B? tibia? left - -
+    find Q3 ? ? ? - -
+    find Q4 A femur ? 7-9m 3
+    find Q5 A femur left 7-9m 5
+    find Q6 A femur left - 3
+    find Q7 A femur left 8-12m 3
+    find Q8 A femur left 7-9m 3-4
+    """)
+    == ["Q8", "Q7", "Q6", "Q5", "Q4", "Q3", "Q2"]
+}
+
+test "a refitted bone is matched as a whole, uncertain pieces included" {
+  expect suggested("""
+    find Q1 A femur left 7-9m 1
+    find Q2 ? ? ? - 2
+    find Q3 A femur left 7-9m 2
+    find Q4 A femur left 7-9m 3
+    find Q5 A femur left 7-9m 4
+    fit Q1 Q2
+    fit Q4 Q5
+    """)
+    == ["Q4+Q5"]
+}
