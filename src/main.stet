@@ -1,6 +1,9 @@
 // dinos: keeps a quarry's inventory of bones, and the fewest animals that could account for them.
 import cli
 import io
+import ./inventory { Refusal }
+import ./lookup
+import ./names { FieldNumber }
 import ./quarry { Damaged, Quarry }
 import ./report
 import ./sheet { Mistakes, Sheet }
@@ -12,11 +15,13 @@ data Options {
 }
 
 type Command =
-  | new                              // start an empty quarry
-  | add(sheet: cli.FileOrDash, Add)  // enter an evening's sheet, or - for standard input
-  | count                            // print the minimum and the specimens that show it
-  | skeletons                        // list the provisional skeletons
-  | bones                            // list the names of the bones
+  | new                                 // start an empty quarry
+  | add(sheet: cli.FileOrDash, Add)     // enter an evening's sheet, or - for standard input
+  | count                               // print the minimum and the specimens that show it
+  | skeletons                           // list the provisional skeletons
+  | show(number: Text)                  // print a find's record, and all that might join it
+  | compare(first: Text, second: Text)  // say whether two finds could be from one animal
+  | bones                               // list the names of the bones
 
 data Add {
   dry_run: Bool,  // print the report, but save nothing
@@ -56,6 +61,10 @@ fn add(path: Path, entries: Sheet, is_dry_run: Bool) -> Text {
   text
 }
 
+type NotANumber { text: Text }
+
+fn field_number(text: Str) -> FieldNumber { names.field_number(text) else fail NotANumber { text } }
+
 // Returns what to print.
 fn run(command: Command, path: Path) -> Text {
   match command {
@@ -66,6 +75,8 @@ fn run(command: Command, path: Path) -> Text {
     :add(file, options) => add(path, read_sheet(file.path()), options.dry_run)
     :count => report.count(load(path))
     :skeletons => report.skeletons(load(path))
+    :show(number) => lookup.show(load(path), field_number(number))
+    :compare(first, second) => lookup.compare(load(path), field_number(first), field_number(second))
     :bones => report.bones()
   }
 }
@@ -82,6 +93,8 @@ fn main() -> u8 {
     return match e {
       Mistakes(mistakes) =>
         complain(1, "nothing on the sheet was entered:\n  {mistakes.messages.join("\n  ")}")
+      Refusal(refusal) => complain(1, "{refusal}")
+      NotANumber(word) => complain(2, "\"{word.text}\" isn't a field number")
       NoQuarry(_) =>
         complain(2, "there's no quarry here: name its file with --quarry, or run `dinos new`")
       Damaged(damage) => complain(2, "the quarry's file is damaged: {damage.reason}")

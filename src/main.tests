@@ -99,6 +99,51 @@ test "today's fragments are matched with older ones only" with scenarios {
   })
 }
 
+test "a find is shown with its history and its possible joins" with scenarios {
+  with_quarry(() => {
+    expect add_entries("correct Q2 parts=4\nfind Q5 ? ? ? - 5\nfit Q2 Q5\nwithdraw Q3").exit_code
+      == 0
+    expect run_command("show q2").stdout == """
+      Q2: Allosaurus femur left 6-8m 4, found 2026-07-01.
+      It's in skeleton S2.
+
+      Earlier descriptions:
+        Allosaurus  femur  left  6-8m  3-5  until 2026-07-02
+
+      Its bone's pieces:
+        Q2  Allosaurus  femur  left  6-8m  4
+        Q5  ?           ?      ?     -     5
+
+      It might join:
+        Q1  Allosaurus  femur  left  7-9m  1-3  found 2026-07-01
+
+      """
+
+    expect run_command("show Q1").stdout.contains("one of the specimens that show the minimum")
+    expect run_command("show Q3").stdout.contains("withdrawn on 2026-07-02")
+    expect run_command("show Q4").stdout.contains("isn't counted")
+    expect run_command("show Q9")
+      == CommandResult { exit_code: 1, stderr: "dinos: there's no find Q9\n" }
+    expect run_command("show Q1+Q2").exit_code == 2
+  })
+}
+
+test "two finds are compared" with scenarios {
+  with_quarry(() => {
+    expect run_command("compare Q1 Q2").stdout == """
+      Q1: Allosaurus femur left 7-9m 1-3
+      Q2: Allosaurus femur left 6-8m 3-5
+      They're from two animals, since both have the same part of the same bone.
+
+      """
+
+    expect run_command("compare Q1 Q3").stdout.contains("could be from one animal")
+    expect run_command("compare Q1 Q4").stdout.contains("uncertain")
+    expect add_entries("fit Q1 Q2").exit_code == 0
+    expect run_command("compare Q1 Q2").stdout == "Q1 and Q2 are one bone.\n"
+  })
+}
+
 test "the skeletons are listed" with scenarios {
   with_quarry(() => {
     expect run_command("skeletons").stdout == """

@@ -47,7 +47,7 @@ pub fn evening(sheet: Sheet, before: Quarry, after: Quarry) -> Text {
     + possible_joins(before, after)
 }
 
-fn section(title: Str, rows: [List<Text>]) -> Text {
+pub fn section(title: Str, rows: [List<Text>]) -> Text {
   if rows.is_empty() { "" } else { "\n{title}:\n{indented_table(rows)}" }
 }
 
@@ -74,7 +74,7 @@ fn count_changes(before: Quarry, after: Quarry) -> Text {
   section("Raised the count", raised) + section("Lowered the count", lowered)
 }
 
-fn skeleton_name(position: Size) -> Text { "S{position + 1}" }
+pub fn skeleton_name(position: Size) -> Text { "S{position + 1}" }
 
 // For each skeleton, the pieces that are in it by `these` and not by `those`.
 fn pieces_only_in(
@@ -126,7 +126,7 @@ pub fn skeletons(quarry: Quarry) -> Text {
     + section("Uncertain, so in no skeleton", uncertain.flat_map(specimen => piece_rows(specimen)))
 }
 
-fn piece_rows(specimen: Specimen) -> List<List<Text>> {
+pub fn piece_rows(specimen: Specimen) -> List<List<Text>> {
   specimen.pieces.map(piece => [piece.number] + piece.find.description.columns())
 }
 
@@ -147,13 +147,15 @@ fn possible_joins(before: Quarry, after: Quarry) -> Text {
     found = joins.candidates(specimen, stored)
     rows = found.first_items(joins_shown).map(at => join_row(stored[at]))
     text.add(section("{specimen.name()} ({specimen.best_description()}) might join", rows))
-    if found.size > joins_shown { text.add("  and {found.size - joins_shown} more\n") }
+    if found.size > joins_shown {
+      text.add("  and {found.size - joins_shown} more, which `dinos show {first}` lists\n")
+    }
   }
 
   text
 }
 
-fn join_row(specimen: Specimen) -> List<Text> {
+pub fn join_row(specimen: Specimen) -> List<Text> {
   description = Description { ..specimen.best_description(), parts: specimen.parts }
   [specimen.name()] + description.columns() + ["found {specimen.pieces[0].find.found}"]
 }

@@ -1,0 +1,64 @@
+// The commands that look up particular finds.
+import ./evidence { Conflict }
+import ./inventory { Refusal }
+import ./joins
+import ./names { FieldNumber }
+import ./quarry { Quarry }
+import ./report { join_row, piece_rows, section, skeleton_name }
+import ./specimens { Specimen }
+
+fn specimen_with(quarry: Quarry, number: FieldNumber) -> Specimen {
+  _ = quarry.inventory.current(number)
+  quarry.specimens.first_where(specimen => specimen.has(number))
+    else panic("each find is in a specimen")
+}
+
+// A find's record, its place in the count, and all that might join it.
+pub fn show(quarry: Quarry, number: FieldNumber) -> Text {
+  find = quarry.inventory.finds.get(number) else fail Refusal.no_such_find(number)
+  heading = "{number}: {find.description}, found {find.found}.\n"
+  history = section("Earlier descriptions", find.earlier.map(was => {
+    was.description.columns() + ["until {was.until}"]
+  }))
+
+  if find.withdrawn is some(date) { return "{heading}It was withdrawn on {date}.\n{history}" }
+
+  specimen = specimen_with(quarry, number)
+  candidates = joins.candidates(specimen, quarry.specimens)
+  heading
+    + standing(quarry, number)
+    + history
+    + (if specimen.pieces.size > 1 {
+      section("Its bone's pieces", piece_rows(specimen))
+    } else {
+      ""
+    })
+    + section("It might join", candidates.map(at => join_row(quarry.specimens[at])))
+}
+
+fn standing(quarry: Quarry, number: FieldNumber) -> Text {
+  at = quarry.skeleton_of_pieces().get(number) else return "It's uncertain, so it isn't counted.\n"
+  is_counted = quarry.minimum.specimens.any(specimen => specimen.numbers.has(number))
+  "It's in skeleton {skeleton_name(at)}{if is_counted { ", and is one of the specimens that show the minimum" } else { "" }}.\n"
+}
+
+// Whether two finds could be from one animal, and if not, why.
+pub fn compare(quarry: Quarry, first: FieldNumber, second: FieldNumber) -> Text {
+  (a, b) = (specimen_with(quarry, first), specimen_with(quarry, second))
+  if a.has(second) { return "{first} and {second} are one bone.\n" }
+
+  verdict = if (a.evidence, b.evidence) is (some(mine), some(theirs)) {
+    explanation(evidence.conflict(mine, theirs))
+  } else {
+    "They aren't told apart, since an identification is uncertain."
+  }
+
+  "{a.name()}: {a.best_description()}\n{b.name()}: {b.best_description()}\n{verdict}\n"
+}
+
+table explanation(conflict: Conflict?) -> Str {
+  none             => "They could be from one animal."
+  some(:species)   => "They're from two animals, since the species differ."
+  some(:size)      => "They're from two animals, since the size ranges don't overlap."
+  some(:same_part) => "They're from two animals, since both have the same part of the same bone."
+}
