@@ -1,10 +1,11 @@
 // dinos: keeps a quarry's inventory of bones, and the fewest animals that could account for them.
 import cli
 import io
+import time { Date }
 import ./inventory { Refusal }
 import ./lookup
 import ./names { FieldNumber }
-import ./quarry { Damaged, Quarry }
+import ./quarry { Damaged, Evening, Quarry }
 import ./report
 import ./sheet { Mistakes, Sheet }
 
@@ -21,6 +22,7 @@ type Command =
   | skeletons                           // list the provisional skeletons
   | show(number: Text)                  // print a find's record, and all that might join it
   | compare(first: Text, second: Text)  // say whether two finds could be from one animal
+  | log(date: Date?)                    // print the evenings' reports again, or those of one date
   | bones                               // list the names of the bones
 
 data Add {
@@ -53,8 +55,9 @@ fn add(path: Path, entries: Sheet, is_dry_run: Bool) -> Text {
   var text = ""
   io.update(path, contents => {
     before = Quarry.decode(contents else fail NoQuarry {})
-    after = before.after(entries)
+    var after = before.after(entries)
     text = report.evening(entries, before, after)
+    after.log.push(Evening { date: entries.date, report: text })
     after.encode().into_bytes()
   })
 
@@ -77,6 +80,7 @@ fn run(command: Command, path: Path) -> Text {
     :skeletons => report.skeletons(load(path))
     :show(number) => lookup.show(load(path), field_number(number))
     :compare(first, second) => lookup.compare(load(path), field_number(first), field_number(second))
+    :log(date) => report.log(load(path), date)
     :bones => report.bones()
   }
 }

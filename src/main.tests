@@ -144,6 +144,15 @@ test "two finds are compared" with scenarios {
   })
 }
 
+test "a report can be printed again" with scenarios {
+  with_quarry(() => {
+    report = add_entries("fit Q1 Q2").stdout
+    expect run_command("log 2026-07-02").stdout == report
+    expect run_command("log").stdout == run_command("log 2026-07-01").stdout + "\n----\n\n" + report
+    expect run_command("log 2026-07-03").stdout == "No reports.\n"
+  })
+}
+
 test "the skeletons are listed" with scenarios {
   with_quarry(() => {
     expect run_command("skeletons").stdout == """

@@ -16,7 +16,11 @@ pub type Quarry {
   pub readonly specimens: List<Specimen>,
   pub readonly minimum: Minimum,
   pub readonly skeletons: List<Skeleton> = [],
+  pub log: List<Evening> = [],
 }
+
+// A report as it was printed, since what a sheet changed can't be worked out again later.
+pub data Evening { date: Date, report: Text }
 
 pub fn Quarry.new() -> Quarry {
   Quarry { inventory: Inventory.new(), specimens: [], minimum: minimum.highest([], _ => false) }
@@ -58,6 +62,7 @@ pub fn Quarry.after(self, sheet: Sheet) -> Quarry {
     specimens: all,
     minimum: changes.recount(sure, before, @minimum),
     skeletons: grouping.regroup(@skeletons, before, sure),
+    log: @log,
   }
 }
 
@@ -73,7 +78,13 @@ fn enter(edit inventory: Inventory, entry: Entry, today: Date) {
 }
 
 // Specimens are named by their lead pieces.
-data Saved { inventory: Inventory, counted: List<FieldNumber>, skeletons: List<List<FieldNumber>> }
+data Saved {
+  inventory: Inventory,
+  counted: List<FieldNumber>,
+  skeletons: List<List<FieldNumber>>,
+  log: List<Evening>,
+}
+
 Saved is Json { is_saved = true }
 
 pub data Damaged { reason: Text }
@@ -83,6 +94,7 @@ pub fn Quarry.encode(self) -> Text {
     inventory: @inventory,
     counted: @minimum.specimens.map(specimen => specimen.lead),
     skeletons: @skeletons.map(skeleton => skeleton.members.map(member => member.lead)),
+    log: @log,
   }
 
   json.pretty(json.encode(saved)) + "\n"
@@ -98,6 +110,7 @@ pub fn Quarry.decode(contents: [u8]) -> Quarry {
     specimens: all,
     minimum: restore_minimum(saved.counted, by_lead),
     skeletons: restore_skeletons(saved.skeletons, by_lead),
+    log: saved.log,
   }
 }
 

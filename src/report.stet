@@ -1,4 +1,5 @@
 // The text that the commands print.
+import time { Date }
 import unicode
 import ./anatomy { Bone, Kind }
 import ./changes { Snapshot }
@@ -158,6 +159,15 @@ fn possible_joins(before: Quarry, after: Quarry) -> Text {
 pub fn join_row(specimen: Specimen) -> List<Text> {
   description = Description { ..specimen.best_description(), parts: specimen.parts }
   [specimen.name()] + description.columns() + ["found {specimen.pieces[0].find.found}"]
+}
+
+pub fn log(quarry: Quarry, date: Date?) -> Text {
+  evenings = quarry.log.filter(one => date is none or date == one.date)
+  if evenings.is_empty() {
+    "No reports.\n"
+  } else {
+    evenings.map(one => one.report).join("\n----\n\n")
+  }
 }
 
 table heading(kind: Kind) -> Str {
