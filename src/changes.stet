@@ -51,7 +51,7 @@ pub fn raisers(counted: [SureSpecimen], before: Snapshot) -> List<SureSpecimen> 
 }
 
 fn could_stand_at(standing: [SureSpecimen], at: Int, specimen: SureSpecimen) -> Bool {
-  every i in 0..standing.size {
+  specimen.evidence.species == standing[at].evidence.species and every i in 0..standing.size {
     i == at
       or (standing[i].lead != specimen.lead
         and are_two_animals(standing[i].evidence, specimen.evidence))

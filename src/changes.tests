@@ -29,6 +29,10 @@ test "a correction that tells two animals apart is credited" {
   expect evening([femur, tibia], [smaller, tibia]) == (["Q1", "Q2"], ["Q1"])
 }
 
+test "a specimen that moves to another species is credited there" {
+  expect evening([femur], [specimen("Q1", "B femur left 7-9m 1-3")]) == (["Q1"], ["Q1"])
+}
+
 test "undoing a fit is credited, even if the evidence looks the same" {
   twin = SureSpecimen { ..femur, lead: "Q3", numbers: ["Q3"] }
   joined = SureSpecimen { ..femur, numbers: ["Q1", "Q3"] }

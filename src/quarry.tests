@@ -1,0 +1,128 @@
+import random
+import ./model { Model, ModelFind, random_find }
+import ./sheet
+
+fn after_entries(quarry: Quarry, entries: [Text]) -> Quarry {
+  quarry.after(sheet.read_sheet("date 2026-07-01\nspecies A\nspecies B\n{entries.join("\n")}"))
+}
+
+fn correction(piece: Int, find: ModelFind) -> Text {
+  [species, bone, side, size, parts] = find.words() else panic("five words")
+  "correct {piece} species={species} bone={bone} side={side} size={size} parts={parts}"
+}
+
+// Makes one change to the model, and returns the entry that makes it in the quarry.
+fn random_entry(edit model: Model, edit rng: random.Rng) -> Text {
+  current =
+    List.filled_by(model.finds.size, at => at).filter(at => not model.finds[at].is_withdrawn)
+  find = random_find(edit rng)
+  if current.size >= 2 {
+    (a, b) = (current[rng.below(current.size)], current[rng.below(current.size)])
+    pair = (min(a, b), max(a, b))
+    match rng.below(9) {
+      0 | 1 => {
+        model.finds[a] = find
+        return correction(a, find)
+      }
+      2 | 3 | 4 if a != b => {
+        model.fits.push_unique(pair)
+        return "fit {a} {b}"
+      }
+      5 if model.fits.pop() is some((first, second)) => return "unfit {second} {first}"
+      6 if model.bone_of(a).size == 1 => {
+        model.finds[a].is_withdrawn = true
+        return "withdraw {a}"
+      }
+      else => {}
+    }
+  }
+
+  model.finds.push(find)
+  "find {model.finds.size - 1} {find.words().join(" ")}"
+}
+
+fn piece(number: FieldNumber) -> Int { number.to_int() else panic("the tests' numbers are digits") }
+
+fn check_minimum(quarry: Quarry, model: Model) {
+  counted = quarry.minimum.specimens
+  expect counted.size == model.minimum()
+  for at, specimen in counted {
+    expect specimen.numbers.map(number => piece(number)) == model.bone_of(piece(specimen.lead))
+    expect not model.sure_pieces(piece(specimen.lead)).is_empty()
+    expect counted[..at].all(
+      other => model.are_two_animals(piece(specimen.lead), piece(other.lead))
+    )
+  }
+}
+
+fn check_skeletons(before: Quarry, was: Model, after: Quarry, model: Model) {
+  (was_in, now_in) = (before.skeleton_of_pieces(), after.skeleton_of_pieces())
+  for at in 0..model.finds.size {
+    home = now_in.get("{at}")
+    expect (home is none) == model.sure_pieces(at).is_empty()
+    for other in 0..at {
+      if home is not none and now_in.get("{other}") == home {
+        expect not model.are_two_animals(at, other)
+      }
+    }
+
+    is_untouched = at < was.finds.size
+      and was.bone_of(at) == model.bone_of(at)
+      and was.bone_of(at).all(one => was.finds[one] == model.finds[one])
+    if is_untouched { expect home == was_in.get("{at}") }
+  }
+
+  for at, skeleton in before.skeletons {
+    if skeleton.members.is_empty() { expect after.skeletons[at].members.is_empty() }
+  }
+}
+
+// A rise always has finds to credit, and a fall has changes to blame.
+fn check_causes(before: Quarry, after: Quarry) {
+  (earlier, later) = (Snapshot.of(before.sure_specimens()), Snapshot.of(after.sure_specimens()))
+  for species in ["A", "B"] {
+    (was, now) = (before.minimum.of_species(species), after.minimum.of_species(species))
+    if now.size > was.size {
+      expect changes.raisers(now, earlier).size >= now.size - was.size
+    }
+
+    if now.size < was.size {
+      expect was.any(specimen => not later.has_unchanged(specimen))
+    }
+  }
+}
+
+// Neither a new uncertain find, nor fitting it to a bone, nor doubting an old find, adds an animal.
+fn check_doubt(quarry: Quarry, model: Model, edit rng: random.Rng) {
+  animals = quarry.minimum.animals()
+  entry = "find new {ModelFind { ..random_find(edit rng), doubt: rng.below(2) }.words().join(" ")}"
+  expect after_entries(quarry, [entry]).minimum.animals() == animals
+
+  at = rng.below(model.finds.size)
+  if model.finds[at].is_withdrawn { return }
+  expect after_entries(quarry, ["find new ? ? ? - whole", "fit new {at}"]).minimum.animals()
+    == animals
+  expect after_entries(quarry, ["correct {at} species=B?"]).minimum.animals() <= animals
+}
+
+test "a season of random evenings agrees with the model" {
+  var rng = random.new(u64(each(0..60))), quarry = Quarry.new(), model = Model {}
+  for _ in 0..20 {
+    var next = copy model
+    entries = List.filled_by(1 + rng.below(3), _ => random_entry(edit next, edit rng))
+    if next.has_contradiction() {
+      expect after_entries(quarry, entries) fails Mistakes { .. }
+      continue
+    }
+
+    after = after_entries(quarry, entries)
+    check_minimum(after, next)
+    check_skeletons(quarry, model, after, next)
+    check_causes(quarry, after)
+    check_doubt(after, next, edit rng)
+
+    quarry = Quarry.decode(after.encode())
+    expect quarry == after
+    model = next
+  }
+}
