@@ -61,6 +61,8 @@ fn could_stand_at(standing: [SureSpecimen], at: Int, specimen: SureSpecimen) -> 
 // Finds the new minimum. It uses as few changed specimens as it can, so that today's finds only get
 // the credit if they're needed, and a species keeps its old specimens while they're still as good.
 pub fn recount(specimens: [SureSpecimen], before: Snapshot, old_minimum: Minimum) -> Minimum {
+  claim every counted in result.specimens { specimens.has(counted) }
+
   found = minimum.highest(specimens, specimen => before.has_unchanged(specimen))
   old_leads = Set.of(old_minimum.specimens.map(specimen => specimen.lead))
   still_good = specimens.filter(one => old_leads.has(one.lead) and before.has_unchanged(one))

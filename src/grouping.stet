@@ -26,9 +26,23 @@ pub fn regroup(
   before: Snapshot,
   specimens: [SureSpecimen],
 ) -> List<Skeleton> {
+  // A specimen that hasn't changed stays in its skeleton.
+  claim result.size >= skeletons.size
+  claim every at, skeleton in skeletons {
+    every member in skeleton.members {
+      if specimens.any(one => one.lead == member.lead and before.has_unchanged(one)) {
+        result[at].members.has(member)
+      }
+    }
+  }
+
   home_of = homes(skeletons)
   var unchanged = Set<FieldNumber>(), movers = List<Mover>()
-  for specimen in specimens {
+  for at, specimen in specimens {
+    invariant every done in specimens[..at] {
+      if before.has_unchanged(done) { unchanged.has(done.lead) }
+    }
+
     if before.has_unchanged(specimen) {
       unchanged.add(specimen.lead)
     } else {
@@ -38,16 +52,34 @@ pub fn regroup(
     }
   }
 
-  var regrouped = skeletons.map(skeleton => {
-    Skeleton.of(skeleton.members.filter(member => unchanged.has(member.lead)))
-      else panic("some of a skeleton's members are a skeleton")
-  })
+  var regrouped = skeletons.map(skeleton => keeping(skeleton, unchanged))
+  settle(edit regrouped, skeletons, movers)
+  regrouped
+}
+
+fn keeping(skeleton: Skeleton, leads: Set<FieldNumber>) -> Skeleton {
+  claim every member in skeleton.members {
+    if leads.has(member.lead) { result.members.has(member) }
+  }
+
+  Skeleton.of(skeleton.members.filter(member => leads.has(member.lead)))
+    else panic("some of a skeleton's members are a skeleton")
+}
+
+spec fn only_grew(was: [Skeleton], now: [Skeleton]) -> Bool {
+  now.size >= was.size and every at, skeleton in was {
+    every member in skeleton.members { now[at].members.has(member) }
+  }
+}
+
+fn settle(edit regrouped: List<Skeleton>, earlier: [Skeleton], movers: [Mover]) {
+  claim only_grew(old regrouped, regrouped)
 
   // Those that can rejoin their companions go first, before anything else takes their places.
   var homeless = List<Mover>()
   for mover in movers {
     home = mover.old_homes.first_where(at => {
-      skeletons[at].members.size > 1 and regrouped[at].accepts(mover.member.evidence)
+      earlier[at].members.size > 1 and regrouped[at].accepts(mover.member.evidence)
     })
 
     if home is some(at) { regrouped[at].add(mover.member) } else { homeless.push(mover) }
@@ -56,13 +88,13 @@ pub fn regroup(
   // Going from small to large makes for fewer skeletons.
   homeless.sort_by(mover => (mover.old_homes.is_empty(), mover.member.evidence.size.high))
   for mover in homeless { place(edit regrouped, mover) }
-
-  regrouped
 }
 
 // A specimen that was on its own joins another skeleton if it now can, and otherwise keeps its
 // number.
 fn place(edit skeletons: List<Skeleton>, mover: Mover) {
+  claim only_grew(old skeletons, skeletons)
+
   at = best_fit(skeletons, mover.member.evidence)
     else mover.old_homes.first_where(home => skeletons[home].members.is_empty())
     else skeletons.size

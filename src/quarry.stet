@@ -8,7 +8,7 @@ import ./minimum { Minimum }
 import ./names { FieldNumber }
 import ./sheet { Entry, Mistakes, Sheet }
 import ./skeleton { Member, Skeleton }
-import ./specimens { Specimen, SureSpecimen }
+import ./specimens { Specimen, SureSpecimen, rests_on_sure_pieces }
 
 // The inventory, and what has been worked out from it.
 pub type Quarry {
@@ -18,6 +18,15 @@ pub type Quarry {
   pub readonly skeletons: List<Skeleton> = [],
   pub log: List<Evening> = [],
 }
+  // These hold for a quarry that's loaded, as well as for one that has just had a sheet.
+  claim every specimen in @specimens {
+    every fit in @inventory.fits { specimen.has(fit.first) == specimen.has(fit.second) }
+  }
+
+  claim every specimen in @specimens { rests_on_sure_pieces(specimen.evidence, specimen.pieces) }
+  claim every counted in @minimum.specimens {
+    any specimen in @specimens { specimen.if_sure() == counted }
+  }
 
 // A report as it was printed, since what a sheet changed can't be worked out again later.
 pub data Evening { date: Date, report: Text }
@@ -46,6 +55,19 @@ pub fn Quarry.skeleton_of_pieces(self) -> Map<FieldNumber, Size> {
 // Returns the quarry as it stands after the sheet. Pieces only have to agree once the whole sheet
 // is in, so that the pieces of one bone can be corrected a line at a time.
 pub fn Quarry.after(self, sheet: Sheet) -> Quarry {
+  claim if succeeds {
+    every number, find in @inventory.finds {
+      result.inventory.finds.get(number)?.found == find.found
+    }
+  }
+
+  // A sheet that uses an old number for a find is refused.
+  claim if succeeds {
+    every line in sheet.lines {
+      if line.entry is :find(number, _) { not @inventory.finds.has(number) }
+    }
+  }
+
   var inventory = copy @inventory, messages = List<Text>()
   for line in sheet.lines {
     enter(edit inventory, line.entry, sheet.date) catch e {
@@ -115,6 +137,12 @@ pub fn Quarry.decode(contents: [u8]) -> Quarry {
 }
 
 fn restore_minimum(leads: [FieldNumber], by_lead: Map<FieldNumber, SureSpecimen>) -> Minimum {
+  claim if succeeds {
+    every counted in result.specimens {
+      any _, specimen in by_lead { specimen == counted }
+    }
+  }
+
   var counted = List<SureSpecimen>()
   for lead in leads {
     counted.push(by_lead.get(lead) else fail Damaged { reason: "{lead} can't be counted" })

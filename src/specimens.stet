@@ -28,6 +28,10 @@ pub data SureSpecimen { lead: FieldNumber, numbers: List<FieldNumber>, evidence:
 pub fn SureSpecimen.name(self) -> Text { @numbers.join("+") }
 
 pub fn Specimen.if_sure(self) -> SureSpecimen? {
+  claim if result is some(sure) {
+    @evidence == sure.evidence and sure.numbers == @pieces.map(piece => piece.number)
+  }
+
   lead = try @pieces.first_where(piece => piece.find.description.evidence() is not none)
   SureSpecimen {
     lead: lead.number,
@@ -48,17 +52,96 @@ pub Contradiction is Shown {
 
 // Returns the specimens in the order that their first pieces were entered.
 pub fn specimens_in(inventory: Inventory) -> List<Specimen> {
+  // Pieces that fit are never in different specimens.
+  claim if succeeds {
+    every specimen in result {
+      every fit in inventory.fits { specimen.has(fit.first) == specimen.has(fit.second) }
+    }
+  }
+
+  // No piece is in two specimens.
+  claim if succeeds {
+    every i in 0..result.size {
+      every j in 0..i {
+        every piece in result[i].pieces { not result[j].has(piece.number) }
+      }
+    }
+  }
+
+  claim if succeeds {
+    every specimen in result { rests_on_sure_pieces(specimen.evidence, specimen.pieces) }
+  }
+
+  bones_in(inventory).map(pieces => specimen_of(pieces))
+}
+
+// Returns the pieces of each bone.
+fn bones_in(inventory: Inventory) -> List<List<Piece>> {
+  claim every bone in result {
+    every fit in inventory.fits { has_piece(bone, fit.first) == has_piece(bone, fit.second) }
+  }
+
+  claim every i in 0..result.size {
+    every j in 0..i {
+      every piece in result[i] { not has_piece(result[j], piece.number) }
+    }
+  }
+
   labels = bone_labels(inventory)
+  pieces = current_pieces(inventory)
+  prove every fit in inventory.fits {
+    has_piece(pieces, fit.first) and has_piece(pieces, fit.second)
+  }
+
+  grouped_by_label(pieces, labels)
+}
+
+fn grouped_by_label(pieces: [Piece], labels: Map<FieldNumber, Size>) -> List<List<Piece>> {
+  require every piece in pieces { labels.has(piece.number) }
+  claim every bone in result {
+    every piece in bone { pieces.has(piece) }
+  }
+
+  claim every bone in result {
+    every piece in bone {
+      every other in pieces {
+        bone.has(other) == (labels[other.number] == labels[piece.number])
+      }
+    }
+  }
+
+  claim every i in 0..result.size {
+    every j in 0..i {
+      every piece in result[i] { not has_piece(result[j], piece.number) }
+    }
+  }
+
+  pieces.group_by(piece => labels[piece.number]).values()
+}
+
+spec fn has_piece(pieces: [Piece], number: FieldNumber) -> Bool {
+  pieces.any(piece => piece.number == number)
+}
+
+fn current_pieces(inventory: Inventory) -> List<Piece> {
+  claim every piece in result { inventory.finds.get(piece.number) == piece.find }
+  claim every number, find in inventory.finds {
+    if find.withdrawn is none { has_piece(result, number) }
+  }
+
   var pieces = List<Piece>()
   for number, find in inventory.finds {
     if find.withdrawn is none { pieces.push(Piece { number, find }) }
   }
 
-  bones = pieces.group_by(piece => labels[position_of(inventory, piece.number)])
-  bones.map((_, group) => specimen_of(group))
+  pieces
 }
 
 fn specimen_of(pieces: [Piece]) -> Specimen {
+  claim if succeeds {
+    result.pieces == pieces and rests_on_sure_pieces(result.evidence, pieces)
+  }
+
   var parts = no_parts
   for piece in pieces { parts = parts.union(piece.find.description.parts) }
   Specimen { pieces, parts, evidence: combined_evidence(pieces) }
@@ -69,18 +152,29 @@ fn position_of(inventory: Inventory, number: FieldNumber) -> Size {
 }
 
 // Returns a label for each find, which pieces of one bone share.
-fn bone_labels(inventory: Inventory) -> List<Size> {
+fn bone_labels(inventory: Inventory) -> Map<FieldNumber, Size> {
+  claim every number, _ in inventory.finds { result.has(number) }
+  claim every fit in inventory.fits { result.get(fit.first) == result.get(fit.second) }
+
   var bones = UnionFind.new()
-  for fit in inventory.fits {
+  for at, fit in inventory.fits {
+    invariant every done in inventory.fits[..at] {
+      bones.smallest_in_set(position_of(inventory, done.first))
+        == bones.smallest_in_set(position_of(inventory, done.second))
+    }
+
     _ = bones.union(position_of(inventory, fit.first), position_of(inventory, fit.second))
   }
 
-  bones.labels(inventory.finds.size)
+  labels = bones.labels(inventory.finds.size)
+  Map.of(inventory.finds.keys(), number => (number, labels[position_of(inventory, number)]))
 }
 
 // The bone has every part that its sure pieces have, and a size that suits them all. An uncertain
 // piece adds nothing, since its parts or its size could otherwise raise the minimum.
 fn combined_evidence(pieces: [Piece]) -> Evidence? {
+  claim if succeeds { rests_on_sure_pieces(result, pieces) }
+
   for at, later in pieces {
     for earlier in pieces[..at] {
       if disagreement(earlier.find.description, later.find.description) is some(field) {
@@ -91,10 +185,41 @@ fn combined_evidence(pieces: [Piece]) -> Evidence? {
 
   sure = pieces.filter_map(piece => piece.find.description.evidence())
   var combined = try sure.first()
-  for other in sure {
+  for at, other in sure {
+    invariant combined.species == sure[0].species
+      and combined.bone == sure[0].bone
+      and combined.side == sure[0].side
+    invariant sure.any(one => one.size.low == combined.size.low)
+    invariant sure.any(one => one.size.high == combined.size.high)
+    invariant every part in 1..6 {
+      combined.parts.has(part)
+        == (sure[0].parts.has(part) or sure[..at].any(one => one.parts.has(part)))
+    }
+
     combined.size = combined.size.narrowed(other.size)
     combined.parts = combined.parts.union(other.parts)
   }
 
   combined
+}
+
+// Each fact in the evidence, and so whatever can tell two animals apart, comes from a sure piece.
+pub spec fn rests_on_sure_pieces(evidence: Evidence?, pieces: [Piece]) -> Bool {
+  some(known) = evidence else return every piece in pieces { not piece.find.description.is_sure() }
+  (any piece in pieces {
+    piece.find.description.species == :sure(known.species)
+      and piece.find.description.bone == :sure(known.bone)
+      and piece.find.description.side == :sure(known.side)
+  })
+    and (any piece in pieces {
+      piece.find.description.is_sure() and piece.find.description.size.low == known.size.low
+    })
+    and (any piece in pieces {
+      piece.find.description.is_sure() and piece.find.description.size.high == known.size.high
+    })
+    and every part in 1..6 {
+      known.parts.has(part) == any piece in pieces {
+        piece.find.description.is_sure() and piece.find.description.parts.has(part)
+      }
+    }
 }
