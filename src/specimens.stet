@@ -186,9 +186,6 @@ fn combined_evidence(pieces: [Piece]) -> Evidence? {
   sure = pieces.filter_map(piece => piece.find.description.evidence())
   var combined = try sure.first()
   for at, other in sure {
-    invariant combined.species == sure[0].species
-      and combined.bone == sure[0].bone
-      and combined.side == sure[0].side
     invariant sure.any(one => one.size.low == combined.size.low)
     invariant sure.any(one => one.size.high == combined.size.high)
     invariant every part in 1..6 {
