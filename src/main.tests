@@ -55,6 +55,12 @@ test "the evening's report says what raised or lowered the count" with scenarios
 
       At least 2 animals so far.
 
+      Raised the count:
+        Stegosaurus  0 to 1  by Q5
+
+      Lowered the count:
+        Allosaurus  2 to 1  by changes to Q1, Q2
+
       Allosaurus: 1
         Q3  tibia  right  7-9m  1-2
 
@@ -62,12 +68,6 @@ test "the evening's report says what raised or lowered the count" with scenarios
         Q5  rib  -  -  -
 
       Not counted: 1 uncertain specimen.
-
-      Raised the count:
-        Stegosaurus  0 to 1  by Q5
-
-      Lowered the count:
-        Allosaurus  2 to 1  by changes to Q1, Q2
 
       Provisional skeletons:
         S1  Allosaurus   is empty without Q2

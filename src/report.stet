@@ -21,8 +21,14 @@ fn specimen_row(specimen: SureSpecimen) -> List<Text> {
 }
 
 // The minimum, with the specimens that show it.
-pub fn count(quarry: Quarry) -> Text {
-  var text = "At least {quarry.minimum.animals().with_noun("animal", "animals")} so far.\n"
+pub fn count(quarry: Quarry) -> Text { headline(quarry) + counted_specimens(quarry) }
+
+fn headline(quarry: Quarry) -> Text {
+  "At least {quarry.minimum.animals().with_noun("animal", "animals")} so far.\n"
+}
+
+fn counted_specimens(quarry: Quarry) -> Text {
+  var text = ""
   for species in quarry.inventory.species {
     counted = quarry.minimum.of_species(species)
     if counted.is_empty() { continue }
@@ -42,8 +48,9 @@ pub fn evening(sheet: Sheet, before: Quarry, after: Quarry) -> Text {
   finds = sheet.lines.count(line => line.entry is :find(_, _))
   others = (sheet.lines.size - finds).with_noun("other entry", "other entries")
   "{sheet.date}: {finds.with_noun("find", "finds")} and {others}.\n\n"
-    + count(after)
+    + headline(after)
     + count_changes(before, after)
+    + counted_specimens(after)
     + skeleton_changes(before, after)
     + possible_joins(before, after)
 }

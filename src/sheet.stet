@@ -17,7 +17,7 @@ pub type Entry =
   | unfit(FieldNumber, FieldNumber)
   | withdraw(FieldNumber)
 
-// Everything that's wrong with a sheet, so that it can all be mended at once.
+// A message for each bad line, so that they can be mended together.
 pub data Mistakes { messages: List<Text> }
 
 type Misread { message: Text }
@@ -88,7 +88,7 @@ fn read_entry(words: [Text]) -> Entry {
 table usage(keyword: Str) -> Str {
   "date"     => "a sheet has only one date"
   "species"  => "expected: species NAME"
-  "find"     => "expected: find NUMBER SPECIES BONE SIDE SIZE PARTS"
+  "find"     => "expected: find NUMBER SPECIES BONE SIDE SIZE PARTS, with quotes around a name of two words"
   "correct"  => "expected: correct NUMBER FIELD=VALUE..."
   "fit"      => "expected: fit NUMBER NUMBER"
   "unfit"    => "expected: unfit NUMBER NUMBER"

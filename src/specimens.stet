@@ -46,7 +46,7 @@ pub data Contradiction { first: FieldNumber, second: FieldNumber, field: Field }
 pub Contradiction is Shown {
   fn text(self) -> Text {
     "{@first} and {@second} would be one bone, but they differ in {@field.name}: "
-      + "correct one of them, or leave out the fit"
+      + "correct one of them, or undo the fit"
   }
 }
 
