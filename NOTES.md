@@ -20,3 +20,25 @@
 5. An uncertain identification never raises the minimum.
 6. A skeleton could be one animal, and a specimen stays in it until its own record changes.
 7. An evening's sheet is saved whole or not at all.
+
+## Other rules
+- Field numbers, species and the sheet's words ignore case. A field number has ASCII letters, digits
+  and `- . / _`, and is otherwise compared as it's written, so Q1 and Q01 are two numbers.
+- Declared species are taken to be distinct. So a name is refused if it narrows or widens another
+  ("Allosaurus fragilis" beside "Allosaurus"), or hedges with a word such as cf, sp or indet.
+- A doubtful species needn't be declared.
+- Size ranges that only touch could be one animal.
+- A refitted bone has the parts of all its sure pieces, and the sizes that they share. An uncertain
+  piece adds nothing until it's corrected, though a fit through it still makes its neighbours one bone.
+- A sheet is refused if it leaves two pieces of one bone with different sure species, bones or sides,
+  or with sizes that don't overlap. A correction changes only the piece that it names.
+- A fitted piece has to be unfitted before it's withdrawn. A withdrawal is final.
+- Sheets apply in the order that they're entered, whatever their dates. "Older" fragments are those
+  from earlier sheets.
+- The report names the new or changed specimens that the higher count rests on, which may be more
+  than the rise. A species keeps the same specimens in the minimum while they still show its count.
+- A changed specimen stays with its skeleton if it still suits it. One that was alone joins another
+  skeleton if it can. Skeletons aren't otherwise merged, and an emptied one's number isn't reused.
+- Joins are suggested for each specimen that's new, corrected or refitted, and never for a whole
+  bone. The report has the likeliest three: by identification, then neighbouring parts, then size.
+- A missing or damaged quarry file is an error, and is never taken for an empty quarry.

@@ -1,3 +1,114 @@
 # How Many Dinosaurs So Far
 
-Keeps a quarry's inventory of bones, and the fewest animals that could account for them.
+`dinos` adds each evening's bone finds to a quarry's inventory, and updates the fewest animals that
+could account for them. It follows refits and changed identifications, says which finds raised the
+count, keeps provisional skeletons stable, and suggests older fragments that might join today's.
+
+Build it with `stet build -o dinos`, and put it on your PATH.
+
+## An evening
+
+```sh
+dinos new
+dinos add - <<'END'
+date 2026-07-14
+species Allosaurus
+#    number  species      bone   side   size  parts
+find Q1      Allosaurus   femur  left   7-9m  1-2
+find Q2      Allosaurus   tibia  right  7-9m  whole
+find Q3      Allosaurus?  rib    -      2-3m  3
+END
+dinos add - <<'END'
+date 2026-07-15
+find Q4 Allosaurus femur left  8-10m 3-5
+find Q5 Allosaurus tibia right 6-8m  1
+END
+```
+
+The second sheet prints:
+
+```text
+2026-07-15: 2 finds and 0 other entries.
+
+At least 2 animals so far.
+
+Raised the count:
+  Allosaurus  1 to 2  by Q5
+
+Allosaurus: 2
+  Q2  tibia  right  7-9m  whole
+  Q5  tibia  right  6-8m  1
+
+Not counted: 1 uncertain specimen.
+
+Provisional skeletons:
+  S1  Allosaurus  gains Q4
+  S2  Allosaurus  begins with Q5
+
+Q4 (Allosaurus femur left 8-10m 3-5) might join:
+  Q1  Allosaurus  femur  left  7-9m  1-2  found 2026-07-14
+```
+
+| Command | What it does |
+|-|-|
+| `dinos new` | Starts an empty quarry in quarry.json. Every command takes `--quarry FILE` for another file. |
+| `dinos add SHEET` | Enters a sheet from a file, or `-`. With `--dry-run` it only prints the report. |
+| `dinos count` | Prints the minimum, and the specimens that show it. |
+| `dinos skeletons` | Lists the provisional skeletons, and the uncertain finds. |
+| `dinos show Q1` | Prints a find's record and history, and all that might join it. |
+| `dinos compare Q2 Q5` | Says whether two finds could be from one animal, or why not. |
+| `dinos log [DATE]` | Prints earlier reports again. |
+| `dinos bones` | Lists the names of the bones. |
+
+It exits with 1 if a sheet is refused or a find isn't on record, with 2 for a bad command line or
+file, and with 3 if the command worked but its output was lost. A refused sheet changes nothing.
+
+## Sheets
+
+A sheet begins with its date, and then has one entry on each line. `#` starts a comment.
+
+| Entry | What it means |
+|-|-|
+| `species Stegosaurus` | Declares a species, once, so that a misspelling can't become an animal. |
+| `find Q6 Stegosaurus ulna left 5-6.5m 1-3` | A new find. Put quotes around a name of two words. |
+| `correct Q3 species=Allosaurus size=2-4m` | Changes any of `species`, `bone`, `side`, `size` and `parts`. |
+| `fit Q1 Q4` | The pieces are confirmed to fit, and now count as one bone. |
+| `unfit Q1 Q4` | That fit was a mistake. |
+| `withdraw Q6` | The find was a mistake. Its number stays taken. |
+
+- **Doubt.** Write `femur?` for a doubtful species, bone or side, or `?` for an unknown one. Such a
+  find is stored and matched with other fragments, but it isn't counted until it's corrected.
+- **Side** is `left` or `right`, or `-` for a midline bone. It may be `-` for ribs, teeth and the like.
+- **Size** is the estimated length of the *whole animal* in metres, or `-` if there's no estimate.
+- **Parts** are the bone's fifths, from 1 at the end nearest the body (or the front) to 5. List those
+  of which *more than half* survives, as in `1-3` or `1,2,5`, or write `whole`, or `-` for none.
+
+Two specimens are from two animals if their species differ, if their size ranges don't overlap, or
+if they have the same part of the same bone on the same side. The last doesn't apply to ribs, teeth
+and other bones that an animal has many of. The minimum is the largest set of specimens in which
+every two are told apart like this.
+
+## How sure it is
+
+**Proved**
+- Two specimens are told apart exactly when no one animal could have left both. So if the records
+  are right, the true number of animals is never below the minimum.
+- Pieces that fit are in the same specimen, and no piece is in two specimens.
+- Only a specimen with a sure piece is counted, and all that tells it from another comes from its
+  sure pieces.
+- A sheet that gives a new find the number of one that's on record is refused, and no entry takes a
+  number off the record.
+- No two specimens in a skeleton are told apart, and regrouping never moves a specimen that was
+  found to be unchanged. Finding which ones changed is only tested.
+
+**Checked on every run:** that no two of the minimum's specimens could be from one animal. It's
+proved that a minimum can't exist without passing that check.
+
+**Only tested**, mostly against a slow model that tries every set:
+- that no larger set exists, and so that adding or doubting an uncertain find never raises the count
+- which finds are credited with a rise, and which fragments are suggested
+- reading sheets, printing reports and saving, including through crashes and two sheets at once
+
+An evening takes about a second in a quarry of 15,000 finds. The search is exact, and can take
+minutes if one bone of one species has over a thousand fragments and most have gaps in their parts,
+such as `1,3,5`.
