@@ -59,6 +59,21 @@ pub fn specimens_in(inventory: Inventory) -> List<Specimen> {
     }
   }
 
+  // The pieces are exactly the finds that haven't been withdrawn, as they're recorded.
+  claim if succeeds {
+    every specimen in result {
+      every piece in specimen.pieces { is_on_record(inventory, piece) }
+    }
+  }
+
+  claim if succeeds {
+    every number, find in inventory.finds {
+      if find.withdrawn is none {
+        any specimen in result { specimen.has(number) }
+      }
+    }
+  }
+
   // No piece is in two specimens.
   claim if succeeds {
     every i in 0..result.size {
@@ -77,6 +92,16 @@ pub fn specimens_in(inventory: Inventory) -> List<Specimen> {
 
 // Returns the pieces of each bone.
 fn bones_in(inventory: Inventory) -> List<List<Piece>> {
+  claim every bone in result {
+    every piece in bone { is_on_record(inventory, piece) }
+  }
+
+  claim every number, find in inventory.finds {
+    if find.withdrawn is none {
+      any bone in result { has_piece(bone, number) }
+    }
+  }
+
   claim every bone in result {
     every fit in inventory.fits { has_piece(bone, fit.first) == has_piece(bone, fit.second) }
   }
@@ -98,6 +123,10 @@ fn bones_in(inventory: Inventory) -> List<List<Piece>> {
 
 fn grouped_by_label(pieces: [Piece], labels: Map<FieldNumber, Size>) -> List<List<Piece>> {
   require every piece in pieces { labels.has(piece.number) }
+  claim every piece in pieces {
+    any bone in result { bone.has(piece) }
+  }
+
   claim every bone in result {
     every piece in bone { pieces.has(piece) }
   }
@@ -123,8 +152,12 @@ spec fn has_piece(pieces: [Piece], number: FieldNumber) -> Bool {
   pieces.any(piece => piece.number == number)
 }
 
+spec fn is_on_record(inventory: Inventory, piece: Piece) -> Bool {
+  inventory.finds.get(piece.number) == piece.find and piece.find.withdrawn is none
+}
+
 fn current_pieces(inventory: Inventory) -> List<Piece> {
-  claim every piece in result { inventory.finds.get(piece.number) == piece.find }
+  claim every piece in result { is_on_record(inventory, piece) }
   claim every number, find in inventory.finds {
     if find.withdrawn is none { has_piece(result, number) }
   }
