@@ -155,7 +155,7 @@ fn read_side(word: Str) -> Side {
 }
 
 fn read_size(word: Str) -> SizeRange {
-  SizeRange.read(word) else fail misread(
+  SizeRange.read(word.lower_ascii()) else fail misread(
     word,
     "a size: write the whole animal's length, as in 7-8.5m, or - if it's unknown",
   )

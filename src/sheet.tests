@@ -46,6 +46,21 @@ test "each kind of entry is read" {
   ]
 }
 
+test "every word of a sheet ignores case" {
+  // A species keeps its spelling until the inventory looks it up, so this one is in capitals.
+  text = """
+    date 2026-07-14
+    species A
+    find q1 A femur left 7-9m whole
+    correct q1 species=A? bone=tibia? side=right? size=7.5-8m parts=whole
+    fit q1 q2
+    unfit q1 q2
+    withdraw q1
+    """
+
+  expect read_sheet(text.upper_ascii()) == read_sheet(text)
+}
+
 fn mistakes_in(text: Str) -> List<Text> {
   _ = read_sheet(text) catch e { return e.messages }
   []
