@@ -1,49 +1,115 @@
 // A slow, plain quarry, written from the spec's words. It uses none of the program's code.
 import random
 
+// How the species, the bone or the side is written: as "femur", "femur?" or "?".
+pub type Mark = sure | doubted | unknown
+
 pub data ModelFind {
   species: Text,
   bone: Text,
   side: Text,
-  low: Int,
-  high: Int,
+  // The ends of the range in metres, if there's an estimate.
+  size: (Int, Int)?,
   parts: List<Int>,
-  // Which of the species, the bone and the side has a question mark, if any.
-  doubt: Int?,
+  // For the species, the bone and the side, in that order.
+  marks: List<Mark> = [:sure, :sure, :sure],
   is_withdrawn: Bool = false,
 }
 
 // Few values are used, so that finds often duplicate or fit each other.
 pub fn random_find(edit rng: random.Rng) -> ModelFind {
   bone: Text = ["femur", "femur", "femur", "femur", "sacrum", "rib"][rng.below(6)]
+  has_no_side = bone == "sacrum" or (bone == "rib" and rng.below(2) == 0)
   low = 1 + rng.below(5)
-  first = 1 + rng.below(5)
-  ModelFind {
+  find = ModelFind {
     species: if rng.below(8) == 0 { "B" } else { "A" },
     bone,
-    side: if bone == "sacrum" { "-" } else if rng.below(6) == 0 { "right" } else { "left" },
-    low,
-    high: low + rng.below(6),
-    parts: if rng.below(2) == 0 { [first] } else { [first, 1 + rng.below(5)] },
-    doubt: if rng.below(5) == 0 {
-      rng.below(if bone == "sacrum" { 2 } else { 3 })
-    } else {
-      none
-    },
+    side: if has_no_side { "-" } else if rng.below(6) == 0 { "right" } else { "left" },
+    size: if rng.below(8) == 0 { none } else { (low, low + rng.below(6)) },
+    parts: random_parts(edit rng),
+  }
+
+  if rng.below(5) == 0 { find.with_doubts(edit rng) } else { find }
+}
+
+fn random_parts(edit rng: random.Rng) -> List<Int> {
+  first = 1 + rng.below(5)
+  match rng.below(10) {
+    0 => []
+    1 => [1, 2, 3, 4, 5]
+    2 | 3 => List.filled_by(1 + rng.below(6 - first), at => first + at)
+    4 | 5 | 6 => [first, 1 + rng.below(5)]
+    else => [first]
   }
 }
 
+// Doubts one or two more of the species, the bone and the side.
+pub fn ModelFind.with_doubts(self, edit rng: random.Rng) -> ModelFind {
+  var find = copy self
+  for _ in 0..=rng.below(2) {
+    // A sure sacrum has no side to doubt.
+    has_side = @bone != "sacrum" or find.marks[1] != :sure
+    at = rng.below(if has_side { 3 } else { 2 })
+    find.marks[at] = if rng.below(2) == 0 { :doubted } else { :unknown }
+  }
+
+  find
+}
+
+pub fn ModelFind.is_sure(self) -> Bool { @marks.all(mark => mark == :sure) }
+
 // The five values, as they're written on a sheet.
 pub fn ModelFind.words(self) -> List<Text> {
-  var words: List<Text> = [
-    @species,
-    @bone,
-    @side,
-    "{@low}-{@high}m",
-    @parts.map(part => "{part}").join(","),
-  ]
-  if @doubt is some(at) { words[at].add("?") }
+  var words: List<Text> = [@species, @bone, @side]
+  for at, mark in @marks {
+    if mark == :doubted { words[at].add("?") }
+    if mark == :unknown { words[at] = "?" }
+  }
+
+  words.push(if @size is some((low, high)) { "{low}-{high}m" } else { "-" })
+  words.push(written_parts(@parts))
   words
+}
+
+fn written_parts(parts: [Int]) -> Text {
+  is_run = every at in 1..parts.size { parts[at] == parts[at - 1] + 1 }
+  match parts {
+    [] => "-"
+    [1, 2, 3, 4, 5] => "whole"
+    [first, _, ..] if is_run => "{first}-{first + parts.size - 1}"
+    else => parts.map(part => "{part}").join(",")
+  }
+}
+
+fn differ_in_size(a: ModelFind, b: ModelFind) -> Bool {
+  (some((a_low, a_high)), some((b_low, b_high))) = (a.size, b.size) else return false
+  a_high < b_low or b_high < a_low
+}
+
+test "the random finds are written in every way that a sheet allows" {
+  var rng = random.new(1)
+  drawn = List.filled_by(500, _ => random_find(edit rng).words())
+  for (column, word) in [
+    (0, "?"),
+    (0, "A?"),
+    (1, "?"),
+    (1, "femur?"),
+    (2, "?"),
+    (2, "left?"),
+    (2, "-?"),
+    (3, "-"),
+    (3, "2-2m"),
+    (4, "-"),
+    (4, "whole"),
+    (4, "2-4"),
+    (4, "3,1"),
+  ] {
+    expect drawn.any(words => words[column] == word)
+  }
+
+  for side in ["-", "left"] {
+    expect drawn.any(words => words[1] == "rib" and words[2] == side)
+  }
 }
 
 // A find's number is its position.
@@ -72,21 +138,20 @@ fn contradict(a: ModelFind, b: ModelFind) -> Bool {
     a.bone != b.bone,
     a.side != b.side and a.side != "-" and b.side != "-",
   ]
-  a.high < b.low
-    or b.high < a.low
-    or any at in 0..3 { differs[at] and a.doubt != at and b.doubt != at }
+  differ_in_size(a, b) or any at in 0..3 {
+    differs[at] and a.marks[at] == :sure and b.marks[at] == :sure
+  }
 }
 
 pub fn Model.sure_pieces(self, piece: Int) -> List<ModelFind> {
-  @bone_of(piece).map(at => @finds[at]).filter(find => find.doubt is none and not find.is_withdrawn)
+  @bone_of(piece).map(at => @finds[at]).filter(find => find.is_sure() and not find.is_withdrawn)
 }
 
 // Whether no animal could have left the bones that these two pieces belong to.
 pub fn Model.are_two_animals(self, first: Int, second: Int) -> Bool {
   not @bone_of(first).has(second) and @sure_pieces(first).any(a => @sure_pieces(second).any(b => {
     a.species != b.species
-      or a.high < b.low
-      or b.high < a.low
+      or differ_in_size(a, b)
       or (a.bone == b.bone
         and a.side == b.side
         and a.bone != "rib"

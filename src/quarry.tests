@@ -95,7 +95,7 @@ fn check_causes(before: Quarry, after: Quarry) {
 // Neither a new uncertain find, nor fitting it to a bone, nor doubting an old find, adds an animal.
 fn check_doubt(quarry: Quarry, model: Model, edit rng: random.Rng) {
   animals = quarry.minimum.animals()
-  entry = "find new {ModelFind { ..random_find(edit rng), doubt: rng.below(2) }.words().join(" ")}"
+  entry = "find new {random_find(edit rng).with_doubts(edit rng).words().join(" ")}"
   expect after_entries(quarry, [entry]).minimum.animals() == animals
 
   at = rng.below(model.finds.size)
@@ -103,6 +103,14 @@ fn check_doubt(quarry: Quarry, model: Model, edit rng: random.Rng) {
   expect after_entries(quarry, ["find new ? ? ? - whole", "fit new {at}"]).minimum.animals()
     == animals
   expect after_entries(quarry, ["correct {at} species=B?"]).minimum.animals() <= animals
+
+  doubted = model.finds[at].with_doubts(edit rng)
+  expect after_entries(quarry, [correction(at, doubted)]).minimum.animals() <= animals
+
+  // Once it's doubted, it makes no difference which parts it has.
+  entry_with_parts = correction(at, ModelFind { ..doubted, parts: [1, 2, 3, 4, 5] })
+  expect after_entries(quarry, [entry_with_parts]).minimum.animals()
+    == after_entries(quarry, [correction(at, doubted)]).minimum.animals()
 }
 
 test "a season of random evenings agrees with the model" {
