@@ -218,9 +218,42 @@ test "a quarry is never replaced, or started by accident" with scenarios {
   })
 }
 
+fn saved_quarry() -> Text { read_file("quarry.json") else panic("it was saved") }
+
+// Returns the saved file with another value for one of its lists, which has no lists inside it.
+fn with_list(saved: Str, name: Str, value: Str) -> Text {
+  (before, some(rest)) = saved.cut_text("\"{name}\": [") else panic("the list is there")
+  (_, some(after)) = rest.cut(']') else panic("the list ends")
+  "{before}\"{name}\": {value}{after}"
+}
+
+fn expect_refused(damaged: Str, reason: Str) {
+  write_file("quarry.json", damaged)
+  refusal = CommandResult {
+    exit_code: 2,
+    stderr: "dinos: the quarry's file is damaged: {reason}\n",
+  }
+
+  expect run_command("count") == refusal
+  expect add_entries("") == refusal
+  expect saved_quarry() == damaged
+}
+
+test "a saved count is checked against the finds" with scenarios {
+  (counted, reason) = each(
+    (`["Q1", "Q1"]`, "its count has one animal twice"),
+    (`["Q1", "Q2", "Q1"]`, "its count has one animal twice"),
+    (`["Q1", "Q3"]`, "its count has one animal twice"),
+    (`["Q1", "Q2", "Q4"]`, "Q4 can't be counted"),
+    (`["Q1", "Q9"]`, "Q9 can't be counted"),
+  )
+
+  with_quarry(() => expect_refused(with_list(saved_quarry(), "counted", counted), reason))
+}
+
 test "a damaged file is refused and left alone" with scenarios {
   with_quarry(() => {
-    saved = read_file("quarry.json") else panic("it was saved")
+    saved = saved_quarry()
     damaged = each(
       "",
       saved.first_bytes(200),

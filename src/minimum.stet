@@ -4,23 +4,32 @@ import ./search
 import ./specimens { SureSpecimen }
 
 pub type Minimum { pub readonly specimens: List<SureSpecimen> }
-  claim every i in 0..@specimens.size {
+  claim are_apart(@specimens)
+
+// No two of the specimens could be from one animal. The evidence alone doesn't settle that, since a
+// femur has the same parts as itself, so they also have to be different bones.
+pub spec fn are_apart(specimens: [SureSpecimen]) -> Bool {
+  every i in 0..specimens.size {
     every j in 0..i {
-      are_two_animals(@specimens[i].evidence, @specimens[j].evidence)
+      specimens[i].lead != specimens[j].lead
+        and are_two_animals(specimens[i].evidence, specimens[j].evidence)
     }
   }
+}
 
 // Returns none if two of the specimens could be from one animal.
 pub fn Minimum.of(specimens: [SureSpecimen]) -> Minimum? {
+  claim (result is not none) == are_apart(specimens)
   claim if result is some(minimum) { minimum.specimens == specimens }
 
-  are_apart = every i in 0..specimens.size {
+  is_valid = every i in 0..specimens.size {
     every j in 0..i {
-      are_two_animals(specimens[i].evidence, specimens[j].evidence)
+      specimens[i].lead != specimens[j].lead
+        and are_two_animals(specimens[i].evidence, specimens[j].evidence)
     }
   }
 
-  if are_apart { Minimum { specimens } } else { none }
+  if is_valid { Minimum { specimens } } else { none }
 }
 
 pub fn Minimum.animals(self) -> Size { @specimens.size }

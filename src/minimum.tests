@@ -9,6 +9,11 @@ test "specimens that could be one animal don't make a minimum" {
   expect Minimum.of([left, second_left, right]) is none
 }
 
+test "a bone isn't two animals, though it has the same parts as itself" {
+  expect Minimum.of([left, left]) is none
+  expect Minimum.of([left, second_left, left]) is none
+}
+
 test "a preference breaks a tie, but never costs an animal" {
   expect highest([left, right], one => one == right).specimens == [right]
   expect highest([left, right], one => one == left).specimens == [left]

@@ -8,7 +8,7 @@ import ./minimum { Minimum }
 import ./names { FieldNumber }
 import ./sheet { Entry, Mistakes, Sheet }
 import ./skeleton { Member, Skeleton }
-import ./specimens { Specimen, SureSpecimen, rests_on_sure_pieces }
+import ./specimens { Specimen, SureSpecimen, rests_on_sure_pieces, share_no_piece }
 
 // The inventory, and what has been worked out from it.
 pub type Quarry {
@@ -23,6 +23,7 @@ pub type Quarry {
     every fit in @inventory.fits { specimen.has(fit.first) == specimen.has(fit.second) }
   }
 
+  claim share_no_piece(@specimens)
   claim every specimen in @specimens { rests_on_sure_pieces(specimen.evidence, specimen.pieces) }
   claim every counted in @minimum.specimens {
     any specimen in @specimens { specimen.if_sure() == counted }
@@ -33,6 +34,14 @@ pub data Evening { date: Date, report: Text }
 
 pub fn Quarry.new() -> Quarry {
   Quarry { inventory: Inventory.new(), specimens: [], minimum: minimum.highest([], _ => false) }
+}
+
+// The counted specimens are different bones: no piece is in two of them.
+pub proof fn counts_no_piece_twice(quarry: Quarry, i: Int, j: Int, number: FieldNumber) {
+  require 0 <= j < i < quarry.minimum.animals()
+  require quarry.minimum.specimens[i].numbers.has(number)
+
+  claim not quarry.minimum.specimens[j].numbers.has(number)
 }
 
 pub fn Quarry.sure_specimens(self) -> List<SureSpecimen> { sure_among(@specimens) }

@@ -74,20 +74,22 @@ pub fn specimens_in(inventory: Inventory) -> List<Specimen> {
     }
   }
 
-  // No piece is in two specimens.
-  claim if succeeds {
-    every i in 0..result.size {
-      every j in 0..i {
-        every piece in result[i].pieces { not result[j].has(piece.number) }
-      }
-    }
-  }
+  claim if succeeds { share_no_piece(result) }
 
   claim if succeeds {
     every specimen in result { rests_on_sure_pieces(specimen.evidence, specimen.pieces) }
   }
 
   bones_in(inventory).map(pieces => specimen_of(pieces))
+}
+
+// No piece is in two of the specimens.
+pub spec fn share_no_piece(specimens: [Specimen]) -> Bool {
+  every i in 0..specimens.size {
+    every j in 0..i {
+      every piece in specimens[i].pieces { not specimens[j].has(piece.number) }
+    }
+  }
 }
 
 // Returns the pieces of each bone.
