@@ -41,4 +41,5 @@
   skeleton if it can. Skeletons aren't otherwise merged, and an emptied one's number isn't reused.
 - Joins are suggested for each specimen that's new, corrected or refitted, and never for a whole
   bone. The report has the likeliest three: by identification, then neighbouring parts, then size.
-- A missing or damaged quarry file is an error, and is never taken for an empty quarry.
+- A missing or damaged quarry file is an error, and is never taken for an empty quarry. A file counts
+  as damaged if its count has a bone or an animal twice, or is lower than its finds show.

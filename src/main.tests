@@ -246,9 +246,20 @@ test "a saved count is checked against the finds" with scenarios {
     (`["Q1", "Q3"]`, "its count has one animal twice"),
     (`["Q1", "Q2", "Q4"]`, "Q4 can't be counted"),
     (`["Q1", "Q9"]`, "Q9 can't be counted"),
+    (`[]`, "its count is lower than its finds show"),
+    (`["Q1"]`, "its count is lower than its finds show"),
+    // No specimen can be added to this one, and yet it isn't the largest.
+    (`["Q3"]`, "its count is lower than its finds show"),
   )
 
   with_quarry(() => expect_refused(with_list(saved_quarry(), "counted", counted), reason))
+}
+
+test "a saved count may use any specimens that show the minimum" with scenarios {
+  with_quarry(() => {
+    write_file("quarry.json", with_list(saved_quarry(), "counted", `["Q2", "Q1"]`))
+    expect run_command("count").stdout.starts_with("At least 2 animals so far.")
+  })
 }
 
 test "a damaged file is refused and left alone" with scenarios {

@@ -135,11 +135,19 @@ pub fn Quarry.encode(self) -> Text {
 pub fn Quarry.decode(contents: [u8]) -> Quarry {
   saved = json.decode_saved<Saved>(contents) catch e { fail Damaged { reason: "{e}" } }
   all = specimens.specimens_in(saved.inventory) catch e { fail Damaged { reason: "{e}" } }
-  by_lead = Map.of(sure_among(all), specimen => (specimen.lead, specimen))
+  sure = sure_among(all)
+  by_lead = Map.of(sure, specimen => (specimen.lead, specimen))
+  counted = restore_minimum(saved.counted, by_lead)
+
+  // Only a new search can show that no animal was left out.
+  if counted.animals() < minimum.highest(sure, _ => false).animals() {
+    fail Damaged { reason: "its count is lower than its finds show" }
+  }
+
   Quarry {
     inventory: saved.inventory,
     specimens: all,
-    minimum: restore_minimum(saved.counted, by_lead),
+    minimum: counted,
     skeletons: restore_skeletons(saved.skeletons, by_lead),
     log: saved.log,
   }
