@@ -35,11 +35,7 @@ type Closed { score: Score = (0, 0), last: Size? = none }
 // `open` has places in the pile's `members`.
 type Draft { closed: Closed, open: BitSet }
 
-type Pile {
-  members: List<Candidate> = [],
-  preferred: BitSet = BitSet.new(),
-  drafts: List<Draft> = [],
-}
+type Pile { members: List<Candidate> = [], drafts: List<Draft> = [] }
 
 // When a bone's range ends, and where to find the bone.
 type Ending { high: Int, pile: Size, member: Size }
@@ -123,7 +119,6 @@ fn Pile.add(edit self, candidate: Candidate, best: Closed) {
     drafts.push(Draft { closed: draft.closed, open })
   }
 
-  if candidate.is_preferred { @preferred.add(@members.size) }
   @members.push(candidate)
   @keep_promising(drafts)
 }
@@ -133,18 +128,40 @@ fn Pile.keep_promising(edit self, take drafts: List<Draft>) {
   drafts.sort_by(draft => (draft.closed.score, draft.open.count()))
 
   @drafts.clear()
+
+  // How many bones each kept draft has, closed or open. A smaller draft never outdoes a larger.
+  var totals = List<Int>()
   while drafts.pop() is some(draft) {
-    var preferred = copy draft.open
-    preferred.retain_all(@preferred)
-    at_best = (draft.closed.score.0 + draft.open.count(), draft.closed.score.1 + preferred.count())
+    total = draft.closed.score.0 + draft.open.count()
+    is_outdone = any at, kept in @drafts {
+      totals[at] >= total and might_outdo(kept, draft) and outdoes(kept, draft, @members)
+    }
 
-    // A draft is outdone if its best case is matched by one that only counts the bones they share.
-    is_outdone = @drafts.any(kept => {
-      bones = kept.closed.score.0 + kept.open.count_shared(draft.open)
-      bones >= at_best.0
-        and (bones, kept.closed.score.1 + kept.open.count_shared(preferred)) >= at_best
-    })
-
-    if not is_outdone { @drafts.push(draft) }
+    if not is_outdone {
+      @drafts.push(draft)
+      totals.push(total)
+    }
   }
+}
+
+// A draft is outdone by one whose lead in closed bones makes up for all the open ones that it
+// lacks.
+fn outdoes(kept: Draft, draft: Draft, members: [Candidate]) -> Bool {
+  var lacked = copy draft.open
+  lacked.remove_all(kept.open)
+  bones = lacked.list()
+  preferred = bones.count(member => members[member].is_preferred)
+  kept.closed.score >= (draft.closed.score.0 + bones.size, draft.closed.score.1 + preferred)
+}
+
+// Rules out most pairs quickly. It starts from the newest members, since the oldest are closed.
+fn might_outdo(kept: Draft, draft: Draft) -> Bool {
+  kept_words = kept.open.key()
+  var lead = kept.closed.score.0 - draft.closed.score.0
+  for at, word in reverse draft.open.key() {
+    lead -= (word & ~(kept_words.get(at) else 0)).count_ones()
+    if lead < 0 { return false }
+  }
+
+  true
 }
