@@ -30,6 +30,17 @@ pub type Inventory {
     is_current(@finds, fit.first) and is_current(@finds, fit.second)
   }
 
+  // A fit that was saved the other way round could never be undone.
+  claim every fit in @fits { fit.first < fit.second }
+
+  // The count is listed by species, so a stray or repeated name would hide or repeat specimens.
+  claim every _, find in @finds { is_declared(@species, find.description) }
+
+  // allow(slow-guard): a quarry has only a few species.
+  claim every i in 0..@species.size {
+    every j in 0..i { not names.might_be_one_species(@species[i], @species[j]) }
+  }
+
   // A number that has been given out stays taken, and its find keeps its date.
   claim every method {
     every number, find in old @finds { @finds.get(number)?.found == find.found }
@@ -39,6 +50,10 @@ pub Inventory is Json
 
 fn is_current(finds: Map<FieldNumber, Find>, number: FieldNumber) -> Bool {
   finds.get(number) is some(find) and find.withdrawn is none
+}
+
+fn is_declared(species: [Text], description: Description) -> Bool {
+  if description.species is :sure(name) { species.has(name) } else { true }
 }
 
 pub fn Inventory.new() -> Inventory { Inventory {} }
@@ -72,11 +87,12 @@ pub Refusal is Shown {
 
 // Species have to be declared, or else each misspelling would be one more animal.
 pub fn Inventory.declare_species(edit self, name: Str) {
-  if @species.first_where(other => names.are_nested(name, other)) is some(other) {
+  if @spelling_of(name) is not none { return }
+  if @species.first_where(other => names.might_be_one_species(name, other)) is some(other) {
     fail Refusal.nested_species(name, other)
   }
 
-  if @spelling_of(name) is none { @species.push(name) }
+  @species.push(name)
 }
 
 fn Inventory.spelling_of(self, name: Str) -> Text? {

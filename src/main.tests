@@ -255,6 +255,35 @@ test "a saved count is checked against the finds" with scenarios {
   with_quarry(() => expect_refused(with_list(saved_quarry(), "counted", counted), reason))
 }
 
+fn broken_rule(fields: Str) -> Text { "\"inventory\": breaks a rule on {fields}" }
+
+test "the saved records are checked against each other" with scenarios {
+  contradiction =
+    "Q1 and Q3 would be one bone, but they differ in bone: correct one of them, or undo the fit"
+  (name, value, reason) = each(
+    ("species", `["allosaurus", "Stegosaurus"]`, broken_rule(`"species" and "finds"`)),
+    ("species", `["Allosaurus", "Allosaurus"]`, broken_rule(`"species"`)),
+    ("species", `["Allosaurus", "ALLOSAURUS"]`, broken_rule(`"species"`)),
+    ("species", `["Allosaurus", "Allosaurus fragilis"]`, broken_rule(`"species"`)),
+    ("fits", `[{"first": "Q4", "second": "Q4"}]`, broken_rule(`"fits"`)),
+    ("fits", `[{"first": "Q2", "second": "Q1"}]`, broken_rule(`"fits"`)),
+    ("fits", `[{"first": "Q1", "second": "Q9"}]`, broken_rule(`"finds" and "fits"`)),
+    ("fits", `[{"first": "Q1", "second": "Q3"}]`, contradiction),
+    ("fits", `[{"first": "Q1", "second": "Q2"}]`, "Q2 can't be counted"),
+  )
+
+  with_quarry(() => expect_refused(with_list(saved_quarry(), name, value), reason))
+}
+
+test "a saved file can't have a number twice" with scenarios {
+  with_quarry(
+    () => expect_refused(
+      saved_quarry().replace(`"Q4": {`, `"Q3": {`),
+      `"inventory.finds.*, line 76": appears twice`,
+    )
+  )
+}
+
 test "a saved count may use any specimens that show the minimum" with scenarios {
   with_quarry(() => {
     write_file("quarry.json", with_list(saved_quarry(), "counted", `["Q2", "Q1"]`))

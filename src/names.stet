@@ -22,10 +22,18 @@ pub fn is_species_name(text: Str) -> Bool {
   })
 }
 
-// Whether one name is a narrower form of the other, as "Allosaurus fragilis" is of "Allosaurus".
-pub fn are_nested(a: Str, b: Str) -> Bool {
-  (first, second) = (a.lower_ascii(), b.lower_ascii())
-  first.starts_with("{second} ") or second.starts_with("{first} ")
+// Whether the names differ only in case, or one is a narrower form of the other, as "Allosaurus
+// fragilis" is of "Allosaurus".
+pub fn might_be_one_species(a: Str, b: Str) -> Bool {
+  claim if a == b { result }
+
+  begins_with_words(a, b) or begins_with_words(b, a)
+}
+
+fn begins_with_words(name: [u8], words: [u8]) -> Bool {
+  words.size <= name.size
+    and name[..words.size].equals_no_case_ascii(words)
+    and (words.size == name.size or name[words.size] == ' ')
 }
 
 expect field_number("q-26/1.a") == "Q-26/1.A"
@@ -39,4 +47,8 @@ test "a hedged name isn't a species" {
   expect not is_species_name(each("", "-", "cf. Allosaurus", "Theropoda indet", "A  b", "A?"))
 }
 
-expect are_nested("allosaurus", "Allosaurus fragilis") and not are_nested("Allo", "Allosaurus")
+test "a name might be the species that it narrows or widens" {
+  expect might_be_one_species("allosaurus", each("Allosaurus", "Allosaurus fragilis"))
+  expect might_be_one_species("Allosaurus fragilis", "allosaurus")
+  expect not might_be_one_species("Allo", "Allosaurus")
+}
