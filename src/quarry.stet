@@ -8,7 +8,7 @@ import ./minimum { Minimum }
 import ./names { FieldNumber }
 import ./sheet { Entry, Mistakes, Sheet }
 import ./skeleton { Member, Skeleton }
-import ./specimens { Specimen, SureSpecimen, rests_on_sure_pieces, share_no_piece }
+import ./specimens { Specimen, SureSpecimen, are_linked, rests_on_sure_pieces, share_no_piece }
 
 // The inventory, and what has been worked out from it.
 pub type Quarry {
@@ -23,6 +23,7 @@ pub type Quarry {
     every fit in @inventory.fits { specimen.has(fit.first) == specimen.has(fit.second) }
   }
 
+  claim every specimen in @specimens { are_linked(specimen.pieces, @inventory.fits) }
   claim share_no_piece(@specimens)
   claim every specimen in @specimens { rests_on_sure_pieces(specimen.evidence, specimen.pieces) }
   claim every counted in @minimum.specimens {

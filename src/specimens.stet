@@ -3,7 +3,7 @@ import graph { UnionFind }
 import ./anatomy { Parts, no_parts }
 import ./description { Description, Field, disagreement }
 import ./evidence { Evidence }
-import ./inventory { Find, Inventory }
+import ./inventory { Find, Fit, Inventory }
 import ./names { FieldNumber }
 
 pub data Piece { number: FieldNumber, find: Find }
@@ -59,6 +59,11 @@ pub fn specimens_in(inventory: Inventory) -> List<Specimen> {
     }
   }
 
+  // And only fits make pieces one specimen.
+  claim if succeeds {
+    every specimen in result { are_linked(specimen.pieces, inventory.fits) }
+  }
+
   // The pieces are exactly the finds that haven't been withdrawn, as they're recorded.
   claim if succeeds {
     every specimen in result {
@@ -81,6 +86,22 @@ pub fn specimens_in(inventory: Inventory) -> List<Specimen> {
   }
 
   bones_in(inventory).map(pieces => specimen_of(pieces))
+}
+
+// Whether a fit joins a find in the group to one that's outside it.
+pub spec fn splits_a_fit(group: [FieldNumber], fits: [Fit]) -> Bool {
+  any fit in fits { group.has(fit.first) != group.has(fit.second) }
+}
+
+// A chain of fits leads from each piece to each other, so they can't be parted without undoing one.
+pub spec fn are_linked(pieces: [Piece], fits: [Fit]) -> Bool {
+  every group: List<FieldNumber> {
+    every a in pieces {
+      every b in pieces {
+        if group.has(a.number) and not group.has(b.number) { splits_a_fit(group, fits) }
+      }
+    }
+  }
 }
 
 // No piece is in two of the specimens.
@@ -108,6 +129,7 @@ fn bones_in(inventory: Inventory) -> List<List<Piece>> {
     every fit in inventory.fits { has_piece(bone, fit.first) == has_piece(bone, fit.second) }
   }
 
+  claim every bone in result { are_linked(bone, inventory.fits) }
   claim every i in 0..result.size {
     every j in 0..i {
       every piece in result[i] { not has_piece(result[j], piece.number) }
@@ -190,12 +212,32 @@ fn position_of(inventory: Inventory, number: FieldNumber) -> Size {
 fn bone_labels(inventory: Inventory) -> Map<FieldNumber, Size> {
   claim every number, _ in inventory.finds { result.has(number) }
   claim every fit in inventory.fits { result.get(fit.first) == result.get(fit.second) }
+  claim every group: List<FieldNumber> {
+    every a, _ in inventory.finds {
+      every b, _ in inventory.finds {
+        if result.get(a) == result.get(b) and group.has(a) and not group.has(b) {
+          splits_a_fit(group, inventory.fits)
+        }
+      }
+    }
+  }
 
   var bones = UnionFind.new()
   for at, fit in inventory.fits {
     invariant every done in inventory.fits[..at] {
       bones.smallest_in_set(position_of(inventory, done.first))
         == bones.smallest_in_set(position_of(inventory, done.second))
+    }
+
+    invariant every group: List<FieldNumber> {
+      splits_a_fit(group, inventory.fits) or every a, _ in inventory.finds {
+        every b, _ in inventory.finds {
+          if bones.smallest_in_set(position_of(inventory, a))
+              == bones.smallest_in_set(position_of(inventory, b)) {
+            group.has(a) == group.has(b)
+          }
+        }
+      }
     }
 
     _ = bones.union(position_of(inventory, fit.first), position_of(inventory, fit.second))
