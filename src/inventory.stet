@@ -148,11 +148,13 @@ pub fn Inventory.withdraw(edit self, number: FieldNumber, today: Date) {
   @finds[number] = Find { ..find, withdrawn: today }
 }
 
-pub fn Inventory.fit(edit self, a: FieldNumber, b: FieldNumber) {
-  claim if succeeds {
-    @fits.has(Fit { first: a, second: b }) or @fits.has(Fit { first: b, second: a })
-  }
+pub spec fn Inventory.has_fit(self, a: FieldNumber, b: FieldNumber) -> Bool {
+  @fits.has(Fit { first: a, second: b }) or @fits.has(Fit { first: b, second: a })
+}
 
+pub fn Inventory.fit(edit self, a: FieldNumber, b: FieldNumber) {
+  claim succeeds == (a != b and is_current(@finds, a) and is_current(@finds, b))
+  claim if succeeds { @has_fit(a, b) }
   claim every fit in old @fits { @fits.has(fit) }
 
   _ = @current(a)

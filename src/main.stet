@@ -32,6 +32,10 @@ data Add {
 Options is cli.Cli { quarry as "--quarry FILE", command as "COMMAND" }
 Add is cli.Cli
 
+// The file is only written when it's new, or by a sheet.
+claim never uses files except [files.read, io.save_new, io.update]
+claim never uses io.update except [add]
+
 // A missing file is never taken for an empty quarry, which would give out its numbers again.
 type NoQuarry {}
 
@@ -46,6 +50,8 @@ fn read_sheet(path: Path?) -> Sheet {
 
 fn add(path: Path, entries: Sheet, is_dry_run: Bool) -> Text {
   claim if is_dry_run { io.update never called }
+  claim if succeeds and not is_dry_run { io.update returned _ }
+  claim io.update.calls.size <= 1
 
   if is_dry_run {
     before = load(path)
@@ -54,6 +60,14 @@ fn add(path: Path, entries: Sheet, is_dry_run: Bool) -> Text {
 
   var text = ""
   io.update(path, contents => {
+    // What's saved is the quarry that the sheet makes of the one in the file, apart from its log.
+    claim if succeeds {
+      contents is some(file)
+        and any Quarry.encode(saved) returned encoded {
+          result == encoded.bytes and saved.has_all_but_log_of(Quarry.decode(file).after(entries))
+        }
+    }
+
     before = Quarry.decode(contents else fail NoQuarry {})
     var after = before.after(entries)
     text = report.evening(entries, before, after)

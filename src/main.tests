@@ -180,6 +180,21 @@ test "pieces of one bone are corrected together" with scenarios {
   })
 }
 
+test "a sheet's last word on a fit is what's saved" with scenarios {
+  (entries, is_one_bone) = each(
+    ("fit Q2 Q1", true),
+    ("fit Q1 Q2\nunfit Q2 Q1", false),
+    ("fit Q1 Q2\nunfit Q1 Q2\nfit Q2 Q1", true),
+  )
+
+  with_quarry(() => {
+    expect add_entries(entries).exit_code == 0
+    expect run_command("compare Q1 Q2").stdout.contains("are one bone") == is_one_bone
+    expect run_command("count").stdout
+      .starts_with(if is_one_bone { "At least 1 " } else { "At least 2 " })
+  })
+}
+
 test "a sheet with mistakes changes nothing" with scenarios {
   with_quarry(() => {
     saved = read_file("quarry.json")

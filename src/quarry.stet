@@ -6,7 +6,7 @@ import ./grouping
 import ./inventory { Inventory }
 import ./minimum { Minimum }
 import ./names { FieldNumber }
-import ./sheet { Entry, Mistakes, Sheet }
+import ./sheet { Entry, Line, Mistakes, Sheet }
 import ./skeleton { Member, Skeleton }
 import ./specimens { Specimen, SureSpecimen, are_linked, rests_on_sure_pieces, share_no_piece }
 
@@ -45,6 +45,12 @@ pub proof fn counts_no_piece_twice(quarry: Quarry, i: Int, j: Int, number: Field
   claim not quarry.minimum.specimens[j].numbers.has(number)
 }
 
+pub spec fn Quarry.has_all_but_log_of(self, other: Quarry) -> Bool {
+  identical(@inventory, other.inventory)
+    and @minimum == other.minimum
+    and identical(@skeletons, other.skeletons)
+}
+
 pub fn Quarry.sure_specimens(self) -> List<SureSpecimen> { sure_among(@specimens) }
 
 fn sure_among(all: [Specimen]) -> List<SureSpecimen> {
@@ -78,8 +84,21 @@ pub fn Quarry.after(self, sheet: Sheet) -> Quarry {
     }
   }
 
+  // Each find on the sheet goes on record, under a number that no other has.
+  claim if succeeds { are_entered(@inventory, sheet.lines, result.inventory) }
+
+  // The fits are just what the sheet makes of the old ones.
+  claim if succeeds { follows_fits(@inventory, sheet.lines, result.inventory) }
+
   var inventory = copy @inventory, messages = List<Text>()
-  for line in sheet.lines {
+  for at, line in sheet.lines {
+    invariant every number, find in @inventory.finds {
+      inventory.finds.get(number)?.found == find.found
+    }
+
+    invariant if messages.is_empty() { are_entered(@inventory, sheet.lines[..at], inventory) }
+    invariant if messages.is_empty() { follows_fits(@inventory, sheet.lines[..at], inventory) }
+
     enter(edit inventory, line.entry, sheet.date) catch e {
       messages.push("line {line.number}: {e}")
     }
@@ -98,7 +117,54 @@ pub fn Quarry.after(self, sheet: Sheet) -> Quarry {
   }
 }
 
+spec fn are_entered(before: Inventory, lines: [Line], after: Inventory) -> Bool {
+  every at, line in lines {
+    if line.entry is :find(number, _) {
+      after.finds.has(number) and not before.finds.has(number) and every earlier in lines[..at] {
+        if earlier.entry is :find(other, _) { other != number }
+      }
+    }
+  }
+}
+
+spec fn follows_fits(before: Inventory, lines: [Line], after: Inventory) -> Bool {
+  every a: FieldNumber {
+    every b: FieldNumber { after.has_fit(a, b) == should_fit(before, lines, a, b) }
+  }
+}
+
+// The last line that fits or unfits two pieces decides, whichever it names first.
+spec fn should_fit(before: Inventory, lines: [Line], a: FieldNumber, b: FieldNumber) -> Bool {
+  line = lines.last() else return before.has_fit(a, b)
+  verdict_on_fit(line.entry, a, b) else should_fit(before, lines[..lines.size - 1], a, b)
+}
+
+// Whether the entry says that the two pieces fit, or none if it doesn't say.
+spec fn verdict_on_fit(entry: Entry, a: FieldNumber, b: FieldNumber) -> Bool? {
+  match entry {
+    :fit(x, y) if (x, y) == (a, b) or (y, x) == (a, b) => true
+    :unfit(x, y) if (x, y) == (a, b) or (y, x) == (a, b) => false
+    else => none
+  }
+}
+
 fn enter(edit inventory: Inventory, entry: Entry, today: Date) {
+  claim every number, find in (old inventory).finds {
+    inventory.finds.get(number)?.found == find.found
+  }
+
+  claim if succeeds and entry is :find(number, _) {
+    inventory.finds.has(number) and not (old inventory).finds.has(number)
+  }
+
+  claim if succeeds {
+    every a: FieldNumber {
+      every b: FieldNumber {
+        inventory.has_fit(a, b) == (verdict_on_fit(entry, a, b) else (old inventory).has_fit(a, b))
+      }
+    }
+  }
+
   match entry {
     :species(name) => inventory.declare_species(name)
     :find(number, description) => inventory.add(number, description, today)
@@ -122,6 +188,10 @@ Saved is Json { is_saved = true }
 pub data Damaged { reason: Text }
 
 pub fn Quarry.encode(self) -> Text {
+  claim any json.encode<Saved>(saved) returned text {
+    identical(saved.inventory, @inventory) and result == json.pretty(text) + "\n"
+  }
+
   saved = Saved {
     inventory: @inventory,
     counted: @minimum.specimens.map(specimen => specimen.lead),
@@ -134,6 +204,10 @@ pub fn Quarry.encode(self) -> Text {
 
 // What was worked out is checked against the inventory, in case somebody has edited the file.
 pub fn Quarry.decode(contents: [u8]) -> Quarry {
+  claim if succeeds {
+    identical(result.inventory, json.decode_saved<Saved>(contents).inventory)
+  }
+
   saved = json.decode_saved<Saved>(contents) catch e { fail Damaged { reason: "{e}" } }
   all = specimens.specimens_in(saved.inventory) catch e { fail Damaged { reason: "{e}" } }
   sure = sure_among(all)
