@@ -8,7 +8,10 @@ import ./minimum { Minimum }
 import ./names { FieldNumber }
 import ./sheet { Entry, Line, Mistakes, Sheet }
 import ./skeleton { Member, Skeleton }
-import ./specimens { Specimen, SureSpecimen, are_linked, rests_on_sure_pieces, share_no_piece }
+import ./specimens {
+  Specimen, SureSpecimen, are_linked, rests_on_sure_pieces, share_no_piece, suits_sure_pieces,
+  is_on_record,
+}
 
 // The inventory, and what has been worked out from it.
 pub type Quarry {
@@ -26,6 +29,17 @@ pub type Quarry {
   claim every specimen in @specimens { are_linked(specimen.pieces, @inventory.fits) }
   claim share_no_piece(@specimens)
   claim every specimen in @specimens { rests_on_sure_pieces(specimen.evidence, specimen.pieces) }
+  claim every specimen in @specimens { suits_sure_pieces(specimen.evidence, specimen.pieces) }
+  claim every specimen in @specimens {
+    every piece in specimen.pieces { is_on_record(@inventory, piece) }
+  }
+
+  claim every number, find in @inventory.finds {
+    if find.withdrawn is none {
+      any specimen in @specimens { specimen.has(number) }
+    }
+  }
+
   claim every counted in @minimum.specimens {
     any specimen in @specimens { specimen.if_sure() == counted }
   }
@@ -35,14 +49,6 @@ pub data Evening { date: Date, report: Text }
 
 pub fn Quarry.new() -> Quarry {
   Quarry { inventory: Inventory.new(), specimens: [], minimum: minimum.highest([], _ => false) }
-}
-
-// The counted specimens are different bones: no piece is in two of them.
-pub proof fn counts_no_piece_twice(quarry: Quarry, i: Int, j: Int, number: FieldNumber) {
-  require 0 <= j < i < quarry.minimum.animals()
-  require quarry.minimum.specimens[i].numbers.has(number)
-
-  claim not quarry.minimum.specimens[j].numbers.has(number)
 }
 
 pub spec fn Quarry.has_all_but_log_of(self, other: Quarry) -> Bool {

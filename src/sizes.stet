@@ -12,6 +12,10 @@ pub fn SizeRange.overlaps(self, other: SizeRange) -> Bool {
   @low <= other.high and other.low <= @high
 }
 
+pub spec fn SizeRange.includes(self, other: SizeRange) -> Bool {
+  @low <= other.low and other.high <= @high
+}
+
 pub fn SizeRange.width(self) -> Int { @high - @low }
 
 pub fn SizeRange.middle(self) -> Int { @low + @width() / 2 }

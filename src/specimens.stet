@@ -32,6 +32,12 @@ pub fn Specimen.if_sure(self) -> SureSpecimen? {
     @evidence == sure.evidence and sure.numbers == @pieces.map(piece => piece.number)
   }
 
+  claim if result is some(sure) {
+    any piece in @pieces {
+      piece.number == sure.lead and piece.find.description.is_sure()
+    }
+  }
+
   lead = try @pieces.first_where(piece => piece.find.description.evidence() is not none)
   SureSpecimen {
     lead: lead.number,
@@ -83,6 +89,10 @@ pub fn specimens_in(inventory: Inventory) -> List<Specimen> {
 
   claim if succeeds {
     every specimen in result { rests_on_sure_pieces(specimen.evidence, specimen.pieces) }
+  }
+
+  claim if succeeds {
+    every specimen in result { suits_sure_pieces(specimen.evidence, specimen.pieces) }
   }
 
   bones_in(inventory).map(pieces => specimen_of(pieces))
@@ -176,7 +186,7 @@ spec fn has_piece(pieces: [Piece], number: FieldNumber) -> Bool {
   pieces.any(piece => piece.number == number)
 }
 
-spec fn is_on_record(inventory: Inventory, piece: Piece) -> Bool {
+pub spec fn is_on_record(inventory: Inventory, piece: Piece) -> Bool {
   inventory.finds.get(piece.number) == piece.find and piece.find.withdrawn is none
 }
 
@@ -198,6 +208,8 @@ fn specimen_of(pieces: [Piece]) -> Specimen {
   claim if succeeds {
     result.pieces == pieces and rests_on_sure_pieces(result.evidence, pieces)
   }
+
+  claim if succeeds { suits_sure_pieces(result.evidence, pieces) }
 
   var parts = no_parts
   for piece in pieces { parts = parts.union(piece.find.description.parts) }
@@ -247,10 +259,12 @@ fn bone_labels(inventory: Inventory) -> Map<FieldNumber, Size> {
   Map.of(inventory.finds.keys(), number => (number, labels[position_of(inventory, number)]))
 }
 
-// The bone has every part that its sure pieces have, and a size that suits them all. An uncertain
-// piece adds nothing, since its parts or its size could otherwise raise the minimum.
-fn combined_evidence(pieces: [Piece]) -> Evidence? {
-  claim if succeeds { rests_on_sure_pieces(result, pieces) }
+fn check_agreement(pieces: [Piece]) {
+  claim succeeds == every i in 0..pieces.size {
+    every j in 0..i {
+      disagreement(pieces[j].find.description, pieces[i].find.description) is none
+    }
+  }
 
   for at, later in pieces {
     for earlier in pieces[..at] {
@@ -259,12 +273,27 @@ fn combined_evidence(pieces: [Piece]) -> Evidence? {
       }
     }
   }
+}
 
+// The bone has every part that its sure pieces have, and a size that suits them all. An uncertain
+// piece adds nothing, since its parts or its size could otherwise raise the minimum.
+fn combined_evidence(pieces: [Piece]) -> Evidence? {
+  claim if succeeds { rests_on_sure_pieces(result, pieces) }
+  claim if succeeds { suits_sure_pieces(result, pieces) }
+
+  check_agreement(pieces)
   sure = pieces.filter_map(piece => piece.find.description.evidence())
+  prove every a in sure {
+    every b in sure {
+      a.species == b.species and a.bone == b.bone and (a.side == b.side or a.bone.kind == :many)
+    }
+  }
+
   var combined = try sure.first()
   for at, other in sure {
     invariant sure.any(one => one.size.low == combined.size.low)
     invariant sure.any(one => one.size.high == combined.size.high)
+    invariant sure[..at].all(one => one.size.includes(combined.size))
     invariant every part in 1..6 {
       combined.parts.has(part)
         == (sure[0].parts.has(part) or sure[..at].any(one => one.parts.has(part)))
@@ -296,4 +325,19 @@ pub spec fn rests_on_sure_pieces(evidence: Evidence?, pieces: [Piece]) -> Bool {
         piece.find.description.is_sure() and piece.find.description.parts.has(part)
       }
     }
+}
+
+// No sure piece is left out of the evidence, or is at odds with it. The pieces of a rib needn't all
+// have a side.
+pub spec fn suits_sure_pieces(evidence: Evidence?, pieces: [Piece]) -> Bool {
+  every piece in pieces {
+    said = piece.find.description
+    if said.is_sure() {
+      evidence is some(known)
+        and said.species == :sure(known.species)
+        and said.bone == :sure(known.bone)
+        and (said.side == :sure(known.side) or known.bone.kind == :many)
+        and said.size.includes(known.size)
+    }
+  }
 }
