@@ -5,6 +5,8 @@
 // are still to come, so only open ones limit the choice. Open bones overlap in size, so a set can
 // only hold several if they fill the same slot. Each slot therefore has a `Pile` with a few drafts
 // of the answer, and drops a draft as soon as another is sure to do as well.
+part proofs/search
+
 import bitset { BitSet }
 import ./evidence { Evidence, Slot, are_two_animals }
 
@@ -36,6 +38,7 @@ type Closed { score: Score = (0, 0), last: Size? = none }
 type Draft { closed: Closed, open: BitSet }
 
 type Pile { members: List<Candidate> = [], drafts: List<Draft> = [] }
+  claim every draft in @drafts { is_within(draft.open, @members.size) }
 
 // When a bone's range ends, and where to find the bone.
 type Ending { high: Int, pile: Size, member: Size }
@@ -100,56 +103,135 @@ fn Sweep.close_next(edit self) {
   }
 }
 
-// Each draft either does without the new bone, or takes it and gives up the open bones that could
-// be from the same animal. One more draft starts afresh from the best set of closed bones.
+// One more draft starts afresh from the best set of closed bones, and then each is offered the
+// bone.
 fn Pile.add(edit self, candidate: Candidate, best: Closed) {
+  claim @members == old @members + [candidate]
+  claim every draft in @drafts { grew_from(draft, best, old @drafts, old @members.size) }
+
+  claim every picks: List<Size> {
+    every goal: Int {
+      if suits(picks, old @members, candidate)
+          and (best.score.0 >= goal or (old self).reaches(picks, goal)) {
+        @reaches(picks, goal + Int(picks.has(candidate.position)))
+      }
+    }
+  }
+
+  spec was = self
   var rivals = BitSet.new()
   for member, other in @members {
+    invariant every at: Int {
+      rivals.has(at)
+        == (0 <= at < member and not are_two_animals(@members[at].evidence, candidate.evidence))
+    }
+
     if not are_two_animals(other.evidence, candidate.evidence) { rivals.add(member) }
   }
 
-  var drafts = List<Draft>()
   @drafts.push(Draft { closed: best, open: BitSet.new() })
-  for draft in @drafts {
-    if draft.open.has_any(rivals) { drafts.push(draft) }
+  spec started = @drafts
+  drafts = offered(@drafts, @members.size, rivals)
+  spec extended = drafts
+  @members.push(candidate)
+  @drafts = promising(drafts, @members)
+  prove every picks: List<Size> {
+    every goal: Int {
+      if suits(picks, was.members, candidate)
+          and (best.score.0 >= goal or was.reaches(picks, goal)) {
+        @reaches(picks, goal + Int(picks.has(candidate.position)))
+      }
+    }
+  } by {
+    prove any_reaches(started, was.members, picks, goal)
+    offer_keeps_up(started, extended, was.members, candidate, rivals, picks, goal)
+    pruning_keeps_up(extended, @drafts, @members, picks, goal + Int(picks.has(candidate.position)))
+  }
+}
+
+// Each draft either does without the new bone, or takes it and gives up its rivals, which are the
+// open bones that could be from the same animal.
+fn offered(drafts: [Draft], member: Size, rivals: BitSet) -> List<Draft> {
+  claim every draft in drafts {
+    any next in result { is_taking(draft, next, member, rivals) }
+  }
+
+  claim every draft in drafts {
+    any next in result { keeps_all(draft, next) }
+  }
+
+  claim every next in result {
+    any draft in drafts { adds_at_most(draft, next, member) }
+  }
+
+  var extended = List<Draft>()
+  for at, draft in drafts {
+    invariant every done in drafts[..at] {
+      any next in extended { is_taking(done, next, member, rivals) }
+    }
+
+    invariant every done in drafts[..at] {
+      any next in extended { keeps_all(done, next) }
+    }
+
+    invariant every next in extended {
+      any done in drafts { adds_at_most(done, next, member) }
+    }
+
+    if draft.open.has_any(rivals) { extended.push(draft) }
 
     var open = copy draft.open
     open.remove_all(rivals)
-    open.add(@members.size)
-    drafts.push(Draft { closed: draft.closed, open })
+    open.add(member)
+    extended.push(Draft { closed: draft.closed, open })
   }
 
-  @members.push(candidate)
-  @keep_promising(drafts)
+  extended
 }
 
-fn Pile.keep_promising(edit self, take drafts: List<Draft>) {
-  // In this order, a draft can only be outdone by a later one.
+// Drops the drafts that others outdo.
+fn promising(take drafts: List<Draft>, members: [Candidate]) -> List<Draft> {
+  claim every kept in result { is_among(kept, old drafts) }
+  claim every draft in old drafts {
+    any kept in result { covers(kept, draft, members.size) }
+  }
+
+  // In this order, a draft can only be outdone by an earlier one.
   drafts.sort_by(draft => (draft.closed.score, draft.open.count()))
+  drafts.reverse()
 
-  @drafts.clear()
+  // `totals` has each kept draft's bones, closed or open. A smaller draft never outdoes a larger.
+  var kept = List<Draft>(), totals = List<Int>()
+  spec sorted = drafts
+  for at, draft in take drafts {
+    invariant every one in kept { is_among(one, sorted) }
+    invariant every done in sorted[..at] {
+      any one in kept { covers(one, done, members.size) }
+    }
 
-  // How many bones each kept draft has, closed or open. A smaller draft never outdoes a larger.
-  var totals = List<Int>()
-  while drafts.pop() is some(draft) {
     total = draft.closed.score.0 + draft.open.count()
-    is_outdone = any at, kept in @drafts {
-      totals[at] >= total and might_outdo(kept, draft) and outdoes(kept, draft, @members)
+    is_outdone = any place, other in kept {
+      totals[place] >= total and might_outdo(other, draft) and outdoes(other, draft, members)
     }
 
     if not is_outdone {
-      @drafts.push(draft)
+      prove covers(draft, draft, members.size)
+      kept.push(draft)
       totals.push(total)
     }
   }
+
+  kept
 }
 
-// A draft is outdone by one whose lead in closed bones makes up for all the open ones that it
-// lacks.
+// A draft is outdone by one whose lead in closed bones makes up for the open ones that it lacks.
 fn outdoes(kept: Draft, draft: Draft, members: [Candidate]) -> Bool {
+  claim if result { covers(kept, draft, members.size) }
+
   var lacked = copy draft.open
   lacked.remove_all(kept.open)
   bones = lacked.list()
+  proof lists_all_lacked(kept, draft, members.size, bones)
   preferred = bones.count(member => members[member].is_preferred)
   kept.closed.score >= (draft.closed.score.0 + bones.size, draft.closed.score.1 + preferred)
 }
