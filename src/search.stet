@@ -13,15 +13,56 @@ import ./evidence { Evidence, Slot, are_two_animals }
 // Returns the positions of the chosen bones, in order. Among sets of the same size, it picks one
 // with the most bones that are preferred.
 pub fn largest_apart(bones: [Evidence], is_preferred: fn(Int) -> Bool) -> List<Size> {
-  var by_species = Map<Text, List<Candidate>>()
-  for position, evidence in bones {
-    candidate = Candidate { position, evidence, is_preferred: is_preferred(position) }
-    by_species.get_or_insert(evidence.species, []).push(candidate)
+  claim every picks: List<Size> {
+    if are_apart_at(bones, picks) { picks.size <= result.size }
   }
 
+  candidates = List.filled_by(bones.size, position => {
+    Candidate { position, evidence: bones[position], is_preferred: is_preferred(position) }
+  })
+
+  by_species = candidates.group_by(one => one.evidence.species)
+  groups = by_species.values()
   var chosen = List<Size>()
-  for _, candidates in by_species { chosen.append(sweep(candidates)) }
+  for at, group in groups {
+    invariant every picks: List<Size> {
+      if are_fair_picks(picks, candidates) {
+        chosen.size >= groups[..at].sum(done => picked(picks, done))
+      }
+    }
+
+    prove every one in group { candidates.has(one) }
+    prove every picks: List<Size> {
+      if are_fair_picks(picks, candidates) { are_fair_picks(picks, group) }
+    }
+
+    proof some_are_distinct(candidates, by_species.keys()[at])
+    chosen.append(sweep(group))
+  }
+
+  prove every picks: List<Size> {
+    if are_apart_at(bones, picks) { picks.size <= chosen.size }
+  } by {
+    all_picks_are_candidates(bones, candidates, picks)
+    sum_by_groups(
+      candidates,
+      one => one.evidence.species,
+      by_species,
+      one => Int(picks.has(one.position)),
+    )
+    prove groups.sum(done => picked(picks, done)) == picked(picks, candidates)
+  }
+
   chosen.sorted()
+}
+
+// These are the positions of different bones, of which no two could be from one animal.
+pub spec fn are_apart_at(bones: [Evidence], picks: [Size]) -> Bool {
+  (every pick in picks { pick < bones.size }) and every i in 0..picks.size {
+    every j in 0..i {
+      picks[i] != picks[j] and are_two_animals(bones[picks[i]], bones[picks[j]])
+    }
+  }
 }
 
 type Candidate { position: Size, evidence: Evidence, is_preferred: Bool }
@@ -31,7 +72,7 @@ type Candidate { position: Size, evidence: Evidence, is_preferred: Bool }
 type Score = (Int, Int)
 
 // Sets of closed bones share their beginnings, so each is a chain of links in one list.
-type Link { position: Size, previous: Size? }
+type Link { position: Size, previous: Size?, length: ProofOnly<Int> }
 type Closed { score: Score = (0, 0), last: Size? = none }
 
 // `open` has places in the pile's `members`.
@@ -50,31 +91,84 @@ type Sweep {
   links: List<Link> = [],
   best: Closed = Closed {},
 }
+  claim is_heap(@endings.items(), ends_first)
+  claim are_chains(@links) and is_counted(@best, @links)
+  claim every pile in @piles { are_behind(pile.drafts, @best, @links) }
+  claim every at, pile in @piles { will_close(pile, at, @endings.items()) }
+  claim every at, pile in @piles { is_filed(pile, at, @pile_of_slot) }
 
+// The candidates are all of one species.
 fn sweep(candidates: [Candidate]) -> List<Size> {
+  proved require candidates.all_distinct(one => one.position)
+  proved require every a in candidates {
+    every b in candidates { a.evidence.species == b.evidence.species }
+  }
+
+  claim every picks: List<Size> {
+    if are_fair_picks(picks, candidates) { result.size >= picked(picks, candidates) }
+  }
+
   var state = Sweep {}
-  for candidate in candidates.sorted_by(one => one.evidence.size.low) {
-    while state.endings.peek() is some(next) and next.high < candidate.evidence.size.low {
-      state.close_next()
+  sorted = candidates.sorted_by(one => one.evidence.size.low)
+  proof permutation_distinct(sorted, candidates, one => one.position)
+  for at, candidate in sorted {
+    invariant state.has_only(sorted[..at])
+    invariant every picks: List<Size> {
+      if are_fair_picks(picks, candidates) { state.reaches(picks, picked(picks, sorted[..at])) }
     }
 
-    state.open(candidate)
+    state.close_below(candidate.evidence.size.low)
+    prove every picks: List<Size> {
+      if are_fair_picks(picks, candidates) { suits(picks, sorted[..at], candidate) }
+    }
+
+    state.open(candidate, proof_only(sorted[..at]))
   }
 
-  while state.endings.peek() is not none { state.close_next() }
+  prove every picks: List<Size> { picked(picks, sorted) == picked(picks, candidates) } by {
+    permutation_filter(sorted, candidates, one => picks.has(one.position))
+  }
 
-  var chosen = List<Size>(), next = state.best.last
+  state.close_all()
+  positions_in(state.best, state.links)
+}
+
+fn positions_in(closed: Closed, links: [Link]) -> List<Size> {
+  proved require are_chains(links) and is_counted(closed, links)
+  claim result.size == closed.score.0
+
+  var positions = List<Size>(), next = closed.last
   while next is some(at) {
-    chosen.push(state.links[at].position)
-    next = state.links[at].previous
+    invariant positions.size + length_of(next, links) == closed.score.0
+
+    positions.push(links[at].position)
+    next = links[at].previous
   }
 
-  chosen
+  positions
 }
 
 fn ends_first(a: Ending, b: Ending) -> Bool { a.high < b.high }
 
-fn Sweep.open(edit self, candidate: Candidate) {
+fn Sweep.open(edit self, candidate: Candidate, seen: ProofOnly<List<Candidate>>) {
+  proved require @has_only(seen)
+  proved require every one in seen {
+    one.evidence.species == candidate.evidence.species
+      and one.evidence.size.low <= candidate.evidence.size.low
+  }
+
+  proved require every ending in @endings.items() { ending.high >= candidate.evidence.size.low }
+  claim @has_only(seen + [candidate])
+  claim every picks: List<Size> {
+    every goal: Int {
+      if suits(picks, seen, candidate) and (old self).reaches(picks, goal) {
+        @reaches(picks, goal + Int(picks.has(candidate.position)))
+      }
+    }
+  }
+
+  spec was = self
+
   // A bone that has no slot gets a pile to itself.
   pile = if candidate.evidence.slot() is some(slot) {
     @pile_of_slot.get_or_insert(slot, @piles.size)
@@ -86,20 +180,98 @@ fn Sweep.open(edit self, candidate: Candidate) {
   member = @piles[pile].members.size
   @endings.push(Ending { high: candidate.evidence.size.high, pile, member }, ends_first)
   @piles[pile].add(candidate, @best)
+  prove every picks: List<Size> {
+    every goal: Int {
+      if suits(picks, seen, candidate) and was.reaches(picks, goal) {
+        any one in @piles {
+          one.reaches(picks, goal + Int(picks.has(candidate.position)))
+        } or @best.score.0 >= goal + Int(picks.has(candidate.position))
+      }
+    }
+  } by {
+    prove suits(picks, @piles[pile].members[..member], candidate)
+    if picks.has(candidate.position) { open_picks_share_a_pile(was, seen, candidate, picks, goal) }
+  }
+}
+
+// Closes the bones whose ranges end below this size.
+fn Sweep.close_below(edit self, size: Int) {
+  claim keeps_up(old self, self)
+  claim every ending in @endings.items() { ending.high >= size }
+
+  while @endings.peek() is some(next) and next.high < size {
+    invariant keeps_up(old self, self)
+
+    @close_next()
+  }
+}
+
+fn Sweep.close_all(edit self) {
+  claim every picks: List<Size> {
+    every goal: Int {
+      if (old self).reaches(picks, goal) { @best.score.0 >= goal }
+    }
+  }
+
+  while @endings.peek() is not none {
+    invariant keeps_up(old self, self)
+
+    @close_next()
+  }
 }
 
 fn Sweep.close_next(edit self) {
-  ending = @endings.pop(ends_first) else panic("a bone is open")
-  edit pile = @piles[ending.pile]
-  bone = pile.members[ending.member]
-  for edit draft in pile.drafts {
-    if not draft.open.remove(ending.member) { continue }
+  claim keeps_up(old self, self)
 
-    @links.push(Link { position: bone.position, previous: draft.closed.last })
-    draft.closed.last = @links.size - 1
+  spec was = self
+  ending = @endings.pop(ends_first) else panic("a bone is open")
+  @piles[ending.pile].close(ending.member, edit @links, edit @best)
+}
+
+fn Pile.close(edit self, member: Size, edit links: List<Link>, edit best: Closed) {
+  proved require are_chains(links) and is_counted(best, links) and are_behind(@drafts, best, links)
+  claim are_chains(links) and is_counted(best, links) and are_behind(@drafts, best, links)
+  claim only_grew(old links, links) and best.score.0 >= (old best).score.0
+  claim @members == old @members
+  claim every draft in @drafts {
+    any was in old @drafts { is_closing(was, draft, member) }
+  }
+
+  claim every picks: List<Size> {
+    every goal: Int {
+      if (old self).reaches(picks, goal) { @reaches(picks, goal) }
+    }
+  }
+
+  bone = @members[member]
+  for at in 0..@drafts.size {
+    invariant @drafts.size == old @drafts.size and @members == old @members
+    invariant are_chains(links) and is_counted(best, links) and are_behind(@drafts, best, links)
+    invariant only_grew(old links, links) and best.score.0 >= (old best).score.0
+    invariant every done in 0..at { is_closing((old @drafts)[done], @drafts[done], member) }
+    invariant every later in at..@drafts.size { identical(@drafts[later], (old @drafts)[later]) }
+
+    edit draft = @drafts[at]
+    if not draft.open.remove(member) { continue }
+
     draft.closed.score.0 += 1
     if bone.is_preferred { draft.closed.score.1 += 1 }
-    if draft.closed.score > @best.score { @best = draft.closed }
+    links.push(Link {
+      position: bone.position,
+      previous: draft.closed.last,
+      length: proof_only(draft.closed.score.0),
+    })
+
+    draft.closed.last = links.size - 1
+    if draft.closed.score > best.score { best = draft.closed }
+  }
+
+  prove every picks: List<Size> {
+    every at, draft in @drafts {
+      held(draft, @members, picks) >= held((old @drafts)[at], @members, picks)
+    }
+  } by {
+    closing_keeps_up((old @drafts)[at], draft, member, @members, picks)
   }
 }
 

@@ -170,3 +170,168 @@ proof fn pruning_keeps_up(
   some(better) = kept.first_where(one => covers(one, draft, members.size)) else return
   prove held(better, members, picks) >= held(draft, members, picks)
 }
+
+// ### Closing a bone
+
+spec fn is_closing(draft: Draft, next: Draft, member: Size) -> Bool {
+  next.closed.score.0 == draft.closed.score.0 + Int(draft.open.has(member))
+    and every at: Int { next.open.has(at) == (at != member and draft.open.has(at)) }
+}
+
+proof fn closing_keeps_up(
+  draft: Draft,
+  next: Draft,
+  member: Size,
+  members: [Candidate],
+  picks: [Size],
+) {
+  require is_closing(draft, next, member), member < members.size
+
+  claim held(next, members, picks) >= held(draft, members, picks)
+
+  count_differs_at(
+    range_list(0, members.size),
+    member,
+    at => holds(draft, members, picks, at),
+    at => holds(next, members, picks, at),
+  )
+}
+
+// ### Scores are the lengths of chains
+
+spec fn length_of(last: Size?, links: [Link]) -> Int {
+  some(at) = last else return 0
+  if at < links.size { links[at].length } else { -1 }
+}
+
+spec fn are_chains(links: [Link]) -> Bool {
+  every link in links {
+    link.length >= 1 and link.length == length_of(link.previous, links) + 1
+  }
+}
+
+spec fn is_counted(closed: Closed, links: [Link]) -> Bool {
+  closed.score.0 >= 0 and closed.score.0 == length_of(closed.last, links)
+}
+
+spec fn are_behind(drafts: [Draft], best: Closed, links: [Link]) -> Bool {
+  every draft in drafts {
+    is_counted(draft.closed, links) and draft.closed.score.0 <= best.score.0
+  }
+}
+
+spec fn only_grew(was: [Link], now: [Link]) -> Bool {
+  was.size <= now.size and every at, link in was { now[at].length == link.length }
+}
+
+// ### The whole sweep
+
+// The picks among these candidates are all from different animals.
+spec fn are_fair_picks(picks: [Size], candidates: [Candidate]) -> Bool {
+  every a in candidates {
+    every b in candidates {
+      if a.position != b.position and picks.has(a.position) and picks.has(b.position) {
+        are_two_animals(a.evidence, b.evidence)
+      }
+    }
+  }
+}
+
+spec fn picked(picks: [Size], candidates: [Candidate]) -> Int {
+  candidates.count(one => picks.has(one.position))
+}
+
+spec fn Sweep.reaches(self, picks: [Size], goal: Int) -> Bool {
+  @best.score.0 >= goal or any pile in @piles { pile.reaches(picks, goal) }
+}
+
+spec fn Sweep.has_only(self, seen: [Candidate]) -> Bool {
+  every pile in @piles {
+    every member in pile.members { seen.has(member) }
+  }
+}
+
+spec fn keeps_up(was: Sweep, now: Sweep) -> Bool {
+  now.piles.size == was.piles.size
+    and (every at, pile in now.piles { pile.members == was.piles[at].members })
+    and every picks: List<Size> {
+      every goal: Int {
+        if was.reaches(picks, goal) { now.reaches(picks, goal) }
+      }
+    }
+}
+
+// Each bone that's open in a draft has its ending still to come.
+spec fn will_close(pile: Pile, position: Int, endings: [Ending]) -> Bool {
+  every draft in pile.drafts {
+    every at, member in pile.members {
+      if draft.open.has(at) {
+        any ending in endings {
+          ending.pile == position
+            and ending.member == at
+            and ending.high == member.evidence.size.high
+        }
+      }
+    }
+  }
+}
+
+spec fn is_filed(pile: Pile, position: Int, pile_of_slot: Map<Slot, Size>) -> Bool {
+  every member in pile.members {
+    if member.evidence.slot() is some(slot) {
+      pile_of_slot.get(slot) is some(at) and at == position
+    }
+  }
+}
+
+// An open pick overlaps the new one in size, so it can only be another animal if it has its slot.
+proof fn open_picks_share_a_pile(
+  state: Sweep,
+  seen: [Candidate],
+  candidate: Candidate,
+  picks: [Size],
+  goal: Int,
+) {
+  require state.has_only(seen), suits(picks, seen, candidate), picks.has(candidate.position)
+  require every one in seen {
+    one.evidence.species == candidate.evidence.species
+      and one.evidence.size.low <= candidate.evidence.size.low
+  }
+
+  require every ending in state.endings.items() { ending.high >= candidate.evidence.size.low }
+  require state.reaches(picks, goal)
+
+  claim state.best.score.0 >= goal
+    or (candidate.evidence.slot() is some(slot)
+      and state.pile_of_slot.get(slot) is some(at)
+      and at < state.piles.size
+      and state.piles[at].reaches(picks, goal))
+
+  some(at) = state.piles.find_where(pile => pile.reaches(picks, goal)) else return
+  pile = state.piles[at]
+  some(draft) = pile.drafts.first_where(one => held(one, pile.members, picks) >= goal) else return
+  count_range(range_list(0, pile.members.size), member => holds(draft, pile.members, picks, member))
+  some(member) = range_list(0, pile.members.size)
+      .first_where(one => holds(draft, pile.members, picks, one))
+    else return
+  other = pile.members[member]
+  prove seen.has(other)
+  prove other.evidence.size.overlaps(candidate.evidence.size)
+  prove other.evidence.slot() is not none and other.evidence.slot() == candidate.evidence.slot()
+}
+
+proof fn all_picks_are_candidates(bones: [Evidence], candidates: [Candidate], picks: [Size]) {
+  require are_apart_at(bones, picks), candidates.size == bones.size
+  require every at, one in candidates { one.position == at and one.evidence == bones[at] }
+
+  claim are_fair_picks(picks, candidates)
+  claim picks.size <= picked(picks, candidates)
+
+  pigeonhole(picks, pick => candidates[pick], candidates.filter(one => picks.has(one.position)))
+}
+
+proof fn some_are_distinct(candidates: [Candidate], species: Str) {
+  require candidates.all_distinct(one => one.position)
+
+  claim candidates.filter(one => one.evidence.species == species).all_distinct(one => one.position)
+}
