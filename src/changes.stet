@@ -1,6 +1,6 @@
 // Compares the specimens from before and after a sheet, to say what moved the count.
 import ./evidence { are_two_animals }
-import ./minimum { Minimum }
+import ./minimum { Minimum, show_at_most }
 import ./names { FieldNumber }
 import ./specimens { SureSpecimen }
 
@@ -62,14 +62,23 @@ fn could_stand_at(standing: [SureSpecimen], at: Int, specimen: SureSpecimen) -> 
 // the credit if they're needed, and a species keeps its old specimens while they're still as good.
 pub fn recount(specimens: [SureSpecimen], before: Snapshot, old_minimum: Minimum) -> Minimum {
   claim every counted in result.specimens { specimens.has(counted) }
+  claim show_at_most(specimens, result.animals())
 
   found = minimum.highest(specimens, specimen => before.has_unchanged(specimen))
   old_leads = Set.of(old_minimum.specimens.map(specimen => specimen.lead))
   still_good = specimens.filter(one => old_leads.has(one.lead) and before.has_unchanged(one))
   kept = still_good.group_by(specimen => specimen.evidence.species)
 
+  by_species = found.specimens.group_by(specimen => specimen.evidence.species)
+  proof sum_by_groups(found.specimens, specimen => specimen.evidence.species, by_species, _ => 1)
+
   var counted = List<SureSpecimen>()
-  for species, best in found.specimens.group_by(specimen => specimen.evidence.species) {
+  groups = by_species.entry_list()
+  for at, group in groups {
+    invariant counted.size == groups[..at].sum(done => done.value.sum(_ => 1))
+    invariant every one in counted { specimens.has(one) }
+
+    (species, best) = (group.key, group.value)
     counted.extend(
       if kept.get(species) is some(same) and same.size == best.size { same } else { best }
     )

@@ -38,12 +38,28 @@ pub fn Minimum.of_species(self, species: Str) -> List<SureSpecimen> {
   @specimens.filter(specimen => specimen.evidence.species == species)
 }
 
+// No set of these specimens that are all from different animals has more than this many.
+pub spec fn show_at_most(specimens: [SureSpecimen], animals: Int) -> Bool {
+  every others: List<SureSpecimen> {
+    if are_apart(others) and others.all(one => specimens.has(one)) { others.size <= animals }
+  }
+}
+
 // Finds the highest minimum that the specimens show, with as many preferred ones as it can have.
 pub fn highest(specimens: [SureSpecimen], is_preferred: fn(SureSpecimen) -> Bool) -> Minimum {
   claim every counted in result.specimens { specimens.has(counted) }
+  claim show_at_most(specimens, result.animals())
 
-  chosen =
-    search.largest_apart(specimens.map(one => one.evidence), at => is_preferred(specimens[at]))
+  bones = specimens.map(one => one.evidence)
+  chosen = search.largest_apart(bones, at => is_preferred(specimens[at]))
+  prove every others: List<SureSpecimen> {
+    if are_apart(others) and others.all(one => specimens.has(one)) { others.size <= chosen.size }
+  } by {
+    picks: List<Size> = others.map(one => Size(specimens.find(one) else 0))
+    prove every at, pick in picks { pick < specimens.size and specimens[pick] == others[at] }
+    prove search.are_apart_at(bones, picks)
+  }
+
   Minimum.of(chosen.map(at => specimens[at])) else panic("the search keeps its specimens apart")
 }
 

@@ -4,7 +4,7 @@ import time { Date }
 import ./changes { Snapshot }
 import ./grouping
 import ./inventory { Inventory }
-import ./minimum { Minimum }
+import ./minimum { Minimum, show_at_most }
 import ./names { FieldNumber }
 import ./sheet { Entry, Line, Mistakes, Sheet }
 import ./skeleton { Member, Skeleton }
@@ -43,6 +43,8 @@ pub type Quarry {
   claim every counted in @minimum.specimens {
     any specimen in @specimens { specimen.if_sure() == counted }
   }
+
+  claim show_at_most(sure_among(@specimens), @minimum.animals())
 
 // A report as it was printed, since what a sheet changed can't be worked out again later.
 pub data Evening { date: Date, report: Text }
