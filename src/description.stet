@@ -91,6 +91,12 @@ pub data Correction {
   parts: Parts? = none,
 }
 
+pub spec fn Correction.has_doubt(self) -> Bool {
+  @species is some(:doubtful(_) | :unknown)
+    or @bone is some(:doubtful(_) | :unknown)
+    or @side is some(:doubtful(_) | :unknown)
+}
+
 pub data WrongSide { is_paired: Bool }
 
 pub WrongSide is Shown {
@@ -104,6 +110,8 @@ pub WrongSide is Shown {
 }
 
 pub fn Description.corrected(self, correction: Correction) -> Description {
+  claim if succeeds and correction.has_doubt() { not result.is_sure() }
+
   bone = correction.bone else @bone
   side = correction.side else @side
   if not side_suits(bone, side) {

@@ -2,6 +2,7 @@
 import json { Json }
 import time { Date }
 import ./description { Correction, Description }
+import ./evidence { Evidence }
 import ./names { FieldNumber }
 
 pub data Find {
@@ -57,6 +58,19 @@ fn is_declared(species: [Text], description: Description) -> Bool {
 }
 
 pub fn Inventory.new() -> Inventory { Inventory {} }
+
+// What's on record about a find, unless it's uncertain or withdrawn.
+pub spec fn Inventory.sure_record(self, number: FieldNumber) -> Evidence? {
+  find = try @finds.get(number)
+  if find.withdrawn is none { find.description.evidence() } else { none }
+}
+
+// Each sure find is in the other inventory too, and is described there in the same way.
+pub spec fn Inventory.is_no_surer_than(self, other: Inventory) -> Bool {
+  every number, _ in @finds {
+    if @sure_record(number) is some(record) { other.sure_record(number) == record }
+  }
+}
 
 pub type Refusal =
   | number_taken(FieldNumber, Date)

@@ -98,6 +98,10 @@ pub fn Quarry.after(self, sheet: Sheet) -> Quarry {
   // The fits are just what the sheet makes of the old ones.
   claim if succeeds { follows_fits(@inventory, sheet.lines, result.inventory) }
 
+  claim if succeeds and sheet.lines.all(line => line.entry.says_nothing_sure()) {
+    result.inventory.is_no_surer_than(@inventory) and result.inventory.fits == @inventory.fits
+  }
+
   var inventory = copy @inventory, messages = List<Text>()
   for at, line in sheet.lines {
     invariant every number, find in @inventory.finds {
@@ -106,6 +110,9 @@ pub fn Quarry.after(self, sheet: Sheet) -> Quarry {
 
     invariant if messages.is_empty() { are_entered(@inventory, sheet.lines[..at], inventory) }
     invariant if messages.is_empty() { follows_fits(@inventory, sheet.lines[..at], inventory) }
+    invariant if sheet.lines.all(one => one.entry.says_nothing_sure()) {
+      inventory.is_no_surer_than(@inventory) and inventory.fits == @inventory.fits
+    }
 
     enter(edit inventory, line.entry, sheet.date) catch e {
       messages.push("line {line.number}: {e}")
@@ -171,6 +178,10 @@ fn enter(edit inventory: Inventory, entry: Entry, today: Date) {
         inventory.has_fit(a, b) == (verdict_on_fit(entry, a, b) else (old inventory).has_fit(a, b))
       }
     }
+  }
+
+  claim if entry.says_nothing_sure() {
+    inventory.is_no_surer_than(old inventory) and inventory.fits == (old inventory).fits
   }
 
   match entry {

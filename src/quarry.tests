@@ -113,6 +113,21 @@ fn check_doubt(quarry: Quarry, model: Model, edit rng: random.Rng) {
     == after_entries(quarry, [correction(at, doubted)]).minimum.animals()
 }
 
+test "a confirmed fit counts even if it passes through an uncertain piece" {
+  quarry = after_entries(Quarry.new(), [
+    "find 1 A rib - 1-5m -",
+    "find 2 A rib - 4-9m -",
+    "find 3 A tooth - 1-2m -",
+    "find 4 A tooth - 7-8m -",
+    "find 5 B? ? ? - whole",
+    "fit 1 5",
+  ])
+
+  // It's the two sure ribs, as one bone, that can only be from an animal of 4 to 5 m.
+  expect quarry.minimum.animals() == 2
+  expect after_entries(quarry, ["fit 5 2"]).minimum.animals() == 3
+}
+
 test "a season of random evenings agrees with the model" {
   var rng = random.new(u64(each(0..60))), quarry = Quarry.new(), model = Model {}
   for _ in 0..20 {

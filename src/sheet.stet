@@ -17,6 +17,16 @@ pub type Entry =
   | unfit(FieldNumber, FieldNumber)
   | withdraw(FieldNumber)
 
+// Whether the entry leaves the fits alone, and any identification that it gives is uncertain.
+pub spec fn Entry.says_nothing_sure(self) -> Bool {
+  match self {
+    :find(_, description) => not description.is_sure()
+    :correct(_, correction) => correction.has_doubt()
+    :species(_) | :withdraw(_) => true
+    :fit(_, _) | :unfit(_, _) => false
+  }
+}
+
 // A message for each bad line, so that they can be mended together.
 pub data Mistakes { messages: List<Text> }
 

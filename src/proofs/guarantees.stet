@@ -1,0 +1,180 @@
+// The lemmas behind the guarantees.
+part of guarantees
+
+// ### Finding a specimen
+
+spec fn specimen_of(quarry: Quarry, sure: SureSpecimen) -> Specimen {
+  require quarry.specimens.any(one => one.if_sure() == sure)
+  claim quarry.specimens.has(result) and result.if_sure() == sure
+  claim result.has(sure.lead) and result.evidence == sure.evidence
+
+  quarry.specimens[quarry.specimens.find_where(one => one.if_sure() == sure) else 0]
+}
+
+spec fn specimen_with(quarry: Quarry, number: FieldNumber) -> Specimen {
+  require quarry.inventory.sure_record(number) is not none
+  claim quarry.specimens.has(result) and result.has(number) and result.if_sure() is not none
+
+  quarry.specimens[quarry.specimens.find_where(one => one.has(number)) else 0]
+}
+
+spec fn sure_specimen_with(quarry: Quarry, number: FieldNumber) -> SureSpecimen {
+  require quarry.inventory.sure_record(number) is not none
+  claim specimen_with(quarry, number).if_sure() == result
+
+  [specimen_with(quarry, number)].filter_map(one => one.if_sure())[0]
+}
+
+proof fn lead_is_sure(quarry: Quarry, counted: SureSpecimen) {
+  require quarry.minimum.specimens.has(counted)
+
+  claim quarry.inventory.sure_record(counted.lead) is not none
+}
+
+proof fn one_specimen_has_it(quarry: Quarry, a: Specimen, b: Specimen, number: FieldNumber) {
+  require quarry.specimens.has(a), quarry.specimens.has(b)
+
+  claim if a.has(number) and b.has(number) { a == b }
+}
+
+// ### Telling specimens apart
+
+spec fn are_told_apart(a: Evidence?, b: Evidence?) -> Bool {
+  a is some(first) and b is some(second) and are_two_animals(first, second)
+}
+
+// Two specimens are from two animals exactly when a sure piece of each says so.
+proof fn told_apart_by_pieces(a: Specimen, b: Specimen) {
+  require rests_on_sure_pieces(a.evidence, a.pieces), suits_sure_pieces(a.evidence, a.pieces)
+  require rests_on_sure_pieces(b.evidence, b.pieces), suits_sure_pieces(b.evidence, b.pieces)
+
+  claim are_told_apart(a.evidence, b.evidence) == any mine in a.pieces {
+    any theirs in b.pieces {
+      are_told_apart(mine.find.description.evidence(), theirs.find.description.evidence())
+    }
+  }
+}
+
+// ### The true herd
+
+spec fn owner(herd: [Carcass], number: FieldNumber) -> Int {
+  herd.find_where(carcass => carcass.finds.has(number)) else -1
+}
+
+proof fn one_carcass_is_counted_once(quarry: Quarry, carcass: Carcass, i: Int, j: Int) {
+  require could_be_one_animal(carcass, quarry.inventory)
+  require 0 <= j < i < quarry.minimum.animals()
+
+  claim not (carcass.finds.has(quarry.minimum.specimens[i].lead)
+    and carcass.finds.has(quarry.minimum.specimens[j].lead))
+
+  (first, second) = (quarry.minimum.specimens[i], quarry.minimum.specimens[j])
+  (a, b) = (specimen_of(quarry, first), specimen_of(quarry, second))
+  if carcass.finds.has(first.lead) and carcass.finds.has(second.lead) {
+    prove every piece in a.pieces { carcass.finds.has(piece.number) }
+    prove every piece in b.pieces { carcass.finds.has(piece.number) }
+    prove every piece in a.pieces { not b.has(piece.number) }
+    prove every mine in a.pieces {
+      every theirs in b.pieces {
+        not are_told_apart(mine.find.description.evidence(), theirs.find.description.evidence())
+      }
+    } by {
+      prove quarry.inventory.sure_record(mine.number) == mine.find.description.evidence()
+      prove quarry.inventory.sure_record(theirs.number) == theirs.find.description.evidence()
+      prove mine.number != theirs.number
+      if mine.find.description.evidence() is some(x)
+          and theirs.find.description.evidence() is some(y) {
+        prove could_leave_both(carcass.animal, x, y)
+      }
+    }
+
+    told_apart_by_pieces(a, b)
+  }
+}
+
+// ### Doubt
+
+proof fn same_fits_keep_a_bone(one: Quarry, other: Quarry, a: FieldNumber, b: FieldNumber) {
+  require one.inventory.fits == other.inventory.fits, other.inventory.sure_record(a) is not none
+
+  claim if are_one_bone(one, a, b) { are_one_bone(other, a, b) }
+
+  some(mine) =
+    one.specimens.first_where(specimen => specimen.has(a) and specimen.has(b)) else return
+  theirs = specimen_with(other, a)
+  group: List<FieldNumber> = theirs.pieces.map(piece => piece.number)
+  prove every number: FieldNumber { group.has(number) == theirs.has(number) }
+  prove not splits_a_fit(group, one.inventory.fits)
+  prove group.has(b)
+}
+
+// Each sure piece of a specimen was in the specimen that had its lead, and had the same record.
+proof fn pieces_were_together(before: Quarry, after: Quarry, counted: SureSpecimen) {
+  require after.inventory.is_no_surer_than(before.inventory), has_same_bones(before, after)
+  require after.minimum.specimens.has(counted),
+    before.inventory.sure_record(counted.lead) is not none
+
+  claim every piece in specimen_of(after, counted).pieces {
+    if piece.find.description.is_sure() {
+      any was in specimen_with(before, counted.lead).pieces {
+        was.find.description.evidence() == piece.find.description.evidence()
+      }
+    }
+  }
+
+  (now, then) = (specimen_of(after, counted), specimen_with(before, counted.lead))
+  lead_is_sure(after, counted)
+  prove every piece in now.pieces {
+    if piece.find.description.is_sure() {
+      then.has(piece.number)
+        and before.inventory.sure_record(piece.number) == piece.find.description.evidence()
+    }
+  } by {
+    prove after.inventory.sure_record(piece.number) == piece.find.description.evidence()
+    prove are_one_bone(after, counted.lead, piece.number)
+    prove are_one_bone(before, counted.lead, piece.number)
+    if before.specimens.first_where(one => one.has(counted.lead) and one.has(piece.number))
+        is some(both) {
+      one_specimen_has_it(before, both, then, counted.lead)
+    }
+  }
+}
+
+proof fn were_apart_before(
+  before: Quarry,
+  after: Quarry,
+  first: SureSpecimen,
+  second: SureSpecimen,
+) {
+  require after.inventory.is_no_surer_than(before.inventory), has_same_bones(before, after)
+  require after.minimum.specimens.has(first), before.inventory.sure_record(first.lead) is not none
+  require after.minimum.specimens.has(second), before.inventory.sure_record(second.lead) is not none
+  require first.lead != second.lead, are_two_animals(first.evidence, second.evidence)
+
+  claim sure_specimen_with(before, first.lead).lead != sure_specimen_with(before, second.lead).lead
+  claim are_two_animals(
+    sure_specimen_with(before, first.lead).evidence,
+    sure_specimen_with(before, second.lead).evidence,
+  )
+
+  (a, b) = (specimen_of(after, first), specimen_of(after, second))
+  (was_a, was_b) = (specimen_with(before, first.lead), specimen_with(before, second.lead))
+  lead_is_sure(after, first)
+  lead_is_sure(after, second)
+  prove not are_one_bone(after, first.lead, second.lead) by {
+    if after.specimens.first_where(one => one.has(first.lead) and one.has(second.lead))
+        is some(both) {
+      one_specimen_has_it(after, both, a, first.lead)
+      one_specimen_has_it(after, both, b, second.lead)
+    }
+  }
+
+  prove not are_one_bone(before, first.lead, second.lead)
+  one_specimen_has_it(before, was_a, was_b, sure_specimen_with(before, first.lead).lead)
+  prove are_told_apart(was_a.evidence, was_b.evidence) by {
+    pieces_were_together(before, after, first)
+    pieces_were_together(before, after, second)
+    told_apart_by_pieces(a, b)
+    told_apart_by_pieces(was_a, was_b)
+  }
+}
