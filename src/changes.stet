@@ -2,12 +2,23 @@
 import ./evidence { are_two_animals }
 import ./minimum { Minimum, show_at_most }
 import ./names { FieldNumber }
-import ./specimens { SureSpecimen }
+import ./specimens { SureSpecimen, have_own_leads }
 
 // The sure specimens at one time, which can be looked up by any of their pieces.
-pub type Snapshot { specimens: List<SureSpecimen>, position_of: Map<FieldNumber, Size> }
+pub type Snapshot {
+  pub readonly specimens: List<SureSpecimen>,
+  position_of: Map<FieldNumber, Size>,
+}
+  claim every number, at in @position_of {
+    at < @specimens.size and @specimens[at].numbers.has(number)
+  }
+  claim every specimen in @specimens {
+    every number in specimen.numbers { @position_of.has(number) }
+  }
 
 pub fn Snapshot.of(take specimens: List<SureSpecimen>) -> Snapshot {
+  claim result.specimens == old specimens
+
   var position_of = Map<FieldNumber, Size>()
   for at, specimen in specimens {
     for number in specimen.numbers { position_of[number] = at }
@@ -28,6 +39,10 @@ pub fn Snapshot.lead_of(self, number: FieldNumber) -> FieldNumber? {
 
 // Whether the specimen was there at that time, with the same evidence.
 pub fn Snapshot.has_unchanged(self, specimen: SureSpecimen) -> Bool {
+  claim if have_own_leads(@specimens) {
+    result == @specimens.any(one => one.lead == specimen.lead and one.evidence == specimen.evidence)
+  }
+
   @counterpart(specimen) is some(other)
     and other.lead == specimen.lead
     and other.evidence == specimen.evidence

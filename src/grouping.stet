@@ -5,8 +5,8 @@
 import ./changes { Snapshot }
 import ./evidence { Evidence }
 import ./names { FieldNumber }
-import ./skeleton { Member, Skeleton }
-import ./specimens { SureSpecimen }
+import ./skeleton { Member, Skeleton, hold_just, is_placed }
+import ./specimens { SureSpecimen, have_own_leads }
 
 // Returns the position of each specimen's skeleton, by the specimen's lead piece.
 pub fn homes(skeletons: [Skeleton]) -> Map<FieldNumber, Size> {
@@ -36,6 +36,10 @@ pub fn regroup(
     }
   }
 
+  claim if have_own_leads(before.specimens) and hold_just(skeletons, before.specimens) {
+    hold_just(result, specimens)
+  }
+
   home_of = homes(skeletons)
   var unchanged = Set<FieldNumber>(), movers = List<Mover>()
   for at, specimen in specimens {
@@ -43,16 +47,41 @@ pub fn regroup(
       if before.has_unchanged(done) { unchanged.has(done.lead) }
     }
 
+    invariant every done in specimens[..at] {
+      before.has_unchanged(done) or movers.any(mover => mover.member == Member.of(done))
+    }
+
+    invariant every lead in unchanged {
+      any done in specimens { done.lead == lead and before.has_unchanged(done) }
+    }
+
+    invariant every mover in movers {
+      any done in specimens { mover.member == Member.of(done) }
+    }
+
     if before.has_unchanged(specimen) {
       unchanged.add(specimen.lead)
     } else {
       old_homes = specimen.numbers.filter_map(number => home_of.get(try before.lead_of(number)))
-      member = Member { lead: specimen.lead, evidence: specimen.evidence }
-      movers.push(Mover { member, old_homes: old_homes.sorted() })
+      movers.push(Mover { member: Member.of(specimen), old_homes: old_homes.sorted() })
     }
   }
 
   var regrouped = skeletons.map(skeleton => keeping(skeleton, unchanged))
+  prove if have_own_leads(before.specimens) and hold_just(skeletons, before.specimens) {
+    every specimen in specimens {
+      if before.has_unchanged(specimen) { is_placed(regrouped, Member.of(specimen)) }
+    }
+  }
+
+  prove if have_own_leads(before.specimens) and hold_just(skeletons, before.specimens) {
+    every skeleton in regrouped {
+      every member in skeleton.members {
+        any specimen in specimens { Member.of(specimen) == member }
+      }
+    }
+  }
+
   settle(edit regrouped, skeletons, movers)
   regrouped
 }
@@ -61,6 +90,8 @@ fn keeping(skeleton: Skeleton, leads: Set<FieldNumber>) -> Skeleton {
   claim every member in skeleton.members {
     if leads.has(member.lead) { result.members.has(member) }
   }
+
+  claim every member in result.members { leads.has(member.lead) and skeleton.members.has(member) }
 
   Skeleton.of(skeleton.members.filter(member => leads.has(member.lead)))
     else panic("some of a skeleton's members are a skeleton")
@@ -72,12 +103,25 @@ spec fn only_grew(was: [Skeleton], now: [Skeleton]) -> Bool {
   }
 }
 
+spec fn has_mover(movers: [Mover], member: Member) -> Bool {
+  any mover in movers { mover.member == member }
+}
+
 fn settle(edit regrouped: List<Skeleton>, earlier: [Skeleton], movers: [Mover]) {
   claim only_grew(old regrouped, regrouped)
+  claim every member: Member {
+    is_placed(regrouped, member) == (is_placed(old regrouped, member) or has_mover(movers, member))
+  }
 
   // Those that can rejoin their companions go first, before anything else takes their places.
   var homeless = List<Mover>()
-  for mover in movers {
+  for done, mover in movers {
+    invariant only_grew(old regrouped, regrouped)
+    invariant every member: Member {
+      (is_placed(regrouped, member) or has_mover(homeless, member))
+        == (is_placed(old regrouped, member) or has_mover(movers[..done], member))
+    }
+
     home = mover.old_homes.first_where(at => {
       earlier[at].members.size > 1 and regrouped[at].accepts(mover.member.evidence)
     })
@@ -87,13 +131,24 @@ fn settle(edit regrouped: List<Skeleton>, earlier: [Skeleton], movers: [Mover]) 
 
   // Going from small to large makes for fewer skeletons.
   homeless.sort_by(mover => (mover.old_homes.is_empty(), mover.member.evidence.size.high))
-  for mover in homeless { place(edit regrouped, mover) }
+  for done, mover in homeless {
+    invariant only_grew(old regrouped, regrouped)
+    invariant every member: Member {
+      (is_placed(regrouped, member) or has_mover(homeless[done..], member))
+        == (is_placed(old regrouped, member) or has_mover(movers, member))
+    }
+
+    place(edit regrouped, mover)
+  }
 }
 
 // A specimen that was on its own joins another skeleton if it now can, and otherwise keeps its
 // number.
 fn place(edit skeletons: List<Skeleton>, mover: Mover) {
   claim only_grew(old skeletons, skeletons)
+  claim every member: Member {
+    is_placed(skeletons, member) == (member == mover.member or is_placed(old skeletons, member))
+  }
 
   at = best_fit(skeletons, mover.member.evidence)
     else mover.old_homes.first_where(home => skeletons[home].members.is_empty())

@@ -7,10 +7,10 @@ import ./inventory { Inventory }
 import ./minimum { Minimum, show_at_most }
 import ./names { FieldNumber }
 import ./sheet { Entry, Line, Mistakes, Sheet }
-import ./skeleton { Member, Skeleton }
+import ./skeleton { Member, Skeleton, hold_just, is_placed }
 import ./specimens {
-  Specimen, SureSpecimen, are_linked, rests_on_sure_pieces, share_no_piece, suits_sure_pieces,
-  is_on_record,
+  Specimen, SureSpecimen, are_linked, have_own_leads, rests_on_sure_pieces, share_no_piece,
+  suits_sure_pieces, is_on_record,
 }
 
 // The inventory, and what has been worked out from it.
@@ -45,6 +45,7 @@ pub type Quarry {
   }
 
   claim show_at_most(sure_among(@specimens), @minimum.animals())
+  claim hold_just(@skeletons, sure_among(@specimens))
 
 // A report as it was printed, since what a sheet changed can't be worked out again later.
 pub data Evening { date: Date, report: Text }
@@ -59,9 +60,15 @@ pub spec fn Quarry.has_all_but_log_of(self, other: Quarry) -> Bool {
     and identical(@skeletons, other.skeletons)
 }
 
-pub fn Quarry.sure_specimens(self) -> List<SureSpecimen> { sure_among(@specimens) }
+pub fn Quarry.sure_specimens(self) -> List<SureSpecimen> {
+  claim have_own_leads(result)
+
+  sure_among(@specimens)
+}
 
 fn sure_among(all: [Specimen]) -> List<SureSpecimen> {
+  claim if share_no_piece(all) { have_own_leads(result) }
+
   all.filter_map(specimen => specimen.if_sure())
 }
 
@@ -100,6 +107,17 @@ pub fn Quarry.after(self, sheet: Sheet) -> Quarry {
 
   claim if succeeds and sheet.lines.all(line => line.entry.says_nothing_sure()) {
     result.inventory.is_no_surer_than(@inventory) and result.inventory.fits == @inventory.fits
+  }
+
+  // A specimen stays in its skeleton while it has the same lead piece and the same evidence.
+  claim if succeeds {
+    result.skeletons.size >= @skeletons.size and every at, skeleton in @skeletons {
+      every specimen in result.sure_specimens() {
+        if skeleton.members.has(Member.of(specimen)) {
+          result.skeletons[at].members.has(Member.of(specimen))
+        }
+      }
+    }
   }
 
   var inventory = copy @inventory, messages = List<Text>()
@@ -266,12 +284,28 @@ fn restore_skeletons(
   groups: [List<FieldNumber>],
   by_lead: Map<FieldNumber, SureSpecimen>,
 ) -> List<Skeleton> {
+  proved require every lead, specimen in by_lead { specimen.lead == lead }
+  claim if succeeds { hold_just(result, by_lead.values()) }
+
   if groups.flat_map(leads => leads).sorted() != by_lead.keys().sorted() {
     fail Damaged { reason: "its skeletons don't have each sure specimen once" }
   }
 
-  groups.map(leads => {
+  prove every lead, _ in by_lead { groups.flat_map(leads => leads).has(lead) }
+  prove every lead, _ in by_lead {
+    any leads in groups { leads.has(lead) }
+  }
+
+  skeletons = groups.map(leads => {
     Skeleton.of(leads.map(lead => Member { lead, evidence: by_lead[lead].evidence }))
       else fail Damaged { reason: "one of its skeletons can't be one animal" }
   })
+
+  prove every at, leads in groups {
+    every lead in leads {
+      by_lead.get(lead) is some(specimen) and skeletons[at].members.has(Member.of(specimen))
+    }
+  }
+
+  skeletons
 }

@@ -3,9 +3,14 @@ import ./anatomy { Parts, no_parts }
 import ./evidence { Evidence, Slot, are_two_animals }
 import ./names { FieldNumber }
 import ./sizes { SizeRange, any_size }
+import ./specimens { SureSpecimen }
 
 // A specimen, by its lead piece.
 pub data Member { lead: FieldNumber, evidence: Evidence }
+
+pub fn Member.of(specimen: SureSpecimen) -> Member {
+  Member { lead: specimen.lead, evidence: specimen.evidence }
+}
 
 // The other fields sum up the members, so that a newcomer needn't be compared with each.
 pub type Skeleton {
@@ -67,4 +72,18 @@ pub fn Skeleton.of(members: [Member]) -> Skeleton? {
   }
 
   skeleton
+}
+
+// Each specimen is in a skeleton as it's described now, and the skeletons have nothing else.
+pub spec fn hold_just(skeletons: [Skeleton], specimens: [SureSpecimen]) -> Bool {
+  (every specimen in specimens { is_placed(skeletons, Member.of(specimen)) })
+    and every skeleton in skeletons {
+      every member in skeleton.members {
+        any specimen in specimens { Member.of(specimen) == member }
+      }
+    }
+}
+
+pub spec fn is_placed(skeletons: [Skeleton], member: Member) -> Bool {
+  any skeleton in skeletons { skeleton.members.has(member) }
 }

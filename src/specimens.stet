@@ -27,6 +27,13 @@ pub data SureSpecimen { lead: FieldNumber, numbers: List<FieldNumber>, evidence:
 
 pub fn SureSpecimen.name(self) -> Text { @numbers.join("+") }
 
+// Each specimen's lead is one of its pieces, and isn't a piece of any other.
+pub spec fn have_own_leads(specimens: [SureSpecimen]) -> Bool {
+  every one in specimens {
+    every other in specimens { other.numbers.has(one.lead) == (other == one) }
+  }
+}
+
 pub fn Specimen.if_sure(self) -> SureSpecimen? {
   claim if result is some(sure) {
     @evidence == sure.evidence and sure.numbers == @pieces.map(piece => piece.number)
