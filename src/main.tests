@@ -172,6 +172,17 @@ test "the skeletons are listed" with scenarios {
   })
 }
 
+test "skeletons that outnumber the minimum come with a warning" with scenarios {
+  with_quarry(() => {
+    expect add_entries("find Q5 Allosaurus rib - 6-6.5m -").exit_code == 0
+    expect add_entries("correct Q5 size=6-8m\ncorrect Q2 parts=4-5").stdout
+      .contains("At least 1 animal so far.")
+    expect run_command("skeletons").stdout.starts_with(
+      "2 provisional skeletons.\nThat's more than the minimum, so don't take it for a count of animals.\n"
+    )
+  })
+}
+
 test "pieces of one bone are corrected together" with scenarios {
   with_quarry(() => {
     expect add_entries("fit Q1 Q2").exit_code == 0
@@ -210,6 +221,44 @@ test "a sheet with mistakes changes nothing" with scenarios {
 
     expect run_command("add -", input: [255]).stderr.contains("isn't UTF-8")
     expect read_file("quarry.json") == saved
+  })
+}
+
+test "an entry that the records rule out is explained" with scenarios {
+  (entries, reason) = each(
+    ("withdraw Q3\nfit Q1 Q3", "Q3 has been withdrawn"),
+    ("\nfit Q1 Q1", "Q1 can't fit itself"),
+    ("\nunfit Q2 Q1", "no fit of Q1 and Q2 is on record"),
+    ("fit Q1 Q2\nwithdraw Q2", "Q1 and Q2 fit together, so unfit them first"),
+    (
+      "find Q5 ? ? ? - -\nfind q5 ? ? ? - -",
+      "Q5 was used on 2026-07-02, and numbers are never reused",
+    ),
+    (
+      "\ncorrect Q1 species=Alosaurus",
+      "Alosaurus isn't one of this quarry's species: check the spelling, or add a species line",
+    ),
+    (
+      "\nspecies allosaurus fragilis",
+      "allosaurus fragilis could be the same species as Allosaurus, which would count one animal twice",
+    ),
+  )
+
+  with_quarry(() => {
+    saved = saved_quarry()
+    expect add_entries(entries) == CommandResult {
+      exit_code: 1,
+      stderr: "dinos: nothing on the sheet was entered:\n  line 3: {reason}\n",
+    }
+
+    expect saved_quarry() == saved
+  })
+}
+
+test "a withdrawn number is still taken on a later evening" with scenarios {
+  with_quarry(() => {
+    expect add_entries("withdraw Q3").exit_code == 0
+    expect add_entries("find Q3 Allosaurus rib - - -").stderr.contains("numbers are never reused")
   })
 }
 

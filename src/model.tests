@@ -159,6 +159,18 @@ pub fn Model.are_two_animals(self, first: Int, second: Int) -> Bool {
   }))
 }
 
+// Whether the bones that these two pieces belong to could be fragments of one bone.
+pub fn Model.might_join(self, first: Int, second: Int) -> Bool {
+  (mine, theirs) = (@bone_of(first), @bone_of(second))
+  my_parts = Set.of(mine.flat_map(at => @finds[at].parts))
+  their_parts = Set.of(theirs.flat_map(at => @finds[at].parts))
+  mine != theirs
+    and my_parts.size < 5
+    and their_parts.size < 5
+    and not my_parts.has_any(their_parts)
+    and not mine.any(a => theirs.any(b => contradict(@finds[a], @finds[b])))
+}
+
 // The most specimens of which no two could be one animal, by trying every set.
 pub fn Model.minimum(self) -> Int {
   @most_apart(List.filled_by(@finds.size, at => at).filter(at => not @sure_pieces(at).is_empty()))

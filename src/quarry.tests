@@ -1,5 +1,7 @@
 import random
+import ./joins
 import ./model { Model, ModelFind, random_find }
+import ./report
 import ./sheet
 
 fn after_entries(quarry: Quarry, entries: [Text]) -> Quarry {
@@ -55,6 +57,24 @@ fn check_minimum(quarry: Quarry, model: Model) {
   }
 }
 
+// The printed number is the minimum, and it comes with a row for each specimen.
+fn check_printed_count(quarry: Quarry, model: Model) {
+  lines = report.count(quarry).lines().map(line => "{line}")
+  expect lines[0].starts_with("At least {model.minimum()} animal")
+
+  rows = lines.filter(line => line.starts_with("  "))
+  printed = rows.map(row => "{row.trim().cut(' ').0}")
+  expect printed.sorted() == quarry.minimum.specimens.map(one => one.numbers.join("+")).sorted()
+}
+
+fn check_joins(quarry: Quarry, model: Model) {
+  firsts = quarry.specimens.map(specimen => piece(specimen.pieces[0].number))
+  for at, specimen in quarry.specimens {
+    suggested = joins.candidates(specimen, quarry.specimens).map(other => firsts[other])
+    expect suggested.sorted() == firsts.filter(other => model.might_join(firsts[at], other))
+  }
+}
+
 fn check_skeletons(before: Quarry, was: Model, after: Quarry, model: Model) {
   (was_in, now_in) = (before.skeleton_of_pieces(), after.skeleton_of_pieces())
   for at in 0..model.finds.size {
@@ -83,7 +103,9 @@ fn check_causes(before: Quarry, after: Quarry) {
   for species in ["A", "B"] {
     (was, now) = (before.minimum.of_species(species), after.minimum.of_species(species))
     if now.size > was.size {
-      expect changes.raisers(now, earlier).size >= now.size - was.size
+      raisers = changes.raisers(now, earlier)
+      expect raisers.size >= now.size - was.size
+      expect raisers.all(specimen => not before.sure_specimens().has(specimen))
     }
 
     if now.size < was.size {
@@ -140,6 +162,8 @@ test "a season of random evenings agrees with the model" {
 
     after = after_entries(quarry, entries)
     check_minimum(after, next)
+    check_printed_count(after, next)
+    check_joins(after, next)
     check_skeletons(quarry, model, after, next)
     check_causes(quarry, after)
     check_doubt(after, next, edit rng)
