@@ -68,11 +68,6 @@ pub fn regroup(
   }
 
   var regrouped = skeletons.map(skeleton => keeping(skeleton, unchanged))
-  prove if have_own_leads(before.specimens) and hold_just(skeletons, before.specimens) {
-    every specimen in specimens {
-      if before.has_unchanged(specimen) { is_placed(regrouped, Member.of(specimen)) }
-    }
-  }
 
   prove if have_own_leads(before.specimens) and hold_just(skeletons, before.specimens) {
     every skeleton in regrouped {
@@ -116,7 +111,6 @@ fn settle(edit regrouped: List<Skeleton>, earlier: [Skeleton], movers: [Mover]) 
   // Those that can rejoin their companions go first, before anything else takes their places.
   var homeless = List<Mover>()
   for done, mover in movers {
-    invariant only_grew(old regrouped, regrouped)
     invariant every member: Member {
       (is_placed(regrouped, member) or has_mover(homeless, member))
         == (is_placed(old regrouped, member) or has_mover(movers[..done], member))
@@ -132,7 +126,6 @@ fn settle(edit regrouped: List<Skeleton>, earlier: [Skeleton], movers: [Mover]) 
   // Going from small to large makes for fewer skeletons.
   homeless.sort_by(mover => (mover.old_homes.is_empty(), mover.member.evidence.size.high))
   for done, mover in homeless {
-    invariant only_grew(old regrouped, regrouped)
     invariant every member: Member {
       (is_placed(regrouped, member) or has_mover(homeless[done..], member))
         == (is_placed(old regrouped, member) or has_mover(movers, member))

@@ -78,6 +78,7 @@ pub proof fn doubtful_sheet_never_raises(quarry: Quarry, sheet: Sheet) {
         }
       }
     } by {
+      // The fits are the same, so no bone is joined, and none is parted.
       same_fits_keep_a_bone(next, quarry, a, b)
       same_fits_keep_a_bone(quarry, next, a, b)
     }

@@ -7,10 +7,10 @@ import ./inventory { Inventory }
 import ./minimum { Minimum, show_at_most }
 import ./names { FieldNumber }
 import ./sheet { Entry, Line, Mistakes, Sheet }
-import ./skeleton { Member, Skeleton, hold_just, is_placed }
+import ./skeleton { Member, Skeleton, hold_just }
 import ./specimens {
-  Specimen, SureSpecimen, are_linked, have_own_leads, rests_on_sure_pieces, share_no_piece,
-  suits_sure_pieces, is_on_record,
+  Specimen, SureSpecimen, are_linked, have_own_leads, is_on_record, rests_on_sure_pieces,
+  share_no_piece, suits_sure_pieces,
 }
 
 // The inventory, and what has been worked out from it.
@@ -105,6 +105,7 @@ pub fn Quarry.after(self, sheet: Sheet) -> Quarry {
   // The fits are just what the sheet makes of the old ones.
   claim if succeeds { follows_fits(@inventory, sheet.lines, result.inventory) }
 
+  // guarantees.stet goes on from this, to show that such a sheet never raises the minimum.
   claim if succeeds and sheet.lines.all(line => line.entry.says_nothing_sure()) {
     result.inventory.is_no_surer_than(@inventory) and result.inventory.fits == @inventory.fits
   }
@@ -128,9 +129,6 @@ pub fn Quarry.after(self, sheet: Sheet) -> Quarry {
 
     invariant if messages.is_empty() { are_entered(@inventory, sheet.lines[..at], inventory) }
     invariant if messages.is_empty() { follows_fits(@inventory, sheet.lines[..at], inventory) }
-    invariant if sheet.lines.all(one => one.entry.says_nothing_sure()) {
-      inventory.is_no_surer_than(@inventory) and inventory.fits == @inventory.fits
-    }
 
     enter(edit inventory, line.entry, sheet.date) catch e {
       messages.push("line {line.number}: {e}")

@@ -5,6 +5,8 @@
 // are still to come, so only open ones limit the choice. Open bones overlap in size, so a set can
 // only hold several if they fill the same slot. Each slot therefore has a `Pile` with a few drafts
 // of the answer, and drops a draft as soon as another is sure to do as well.
+//
+// proofs/search.stet explains why no set is larger, and defines the terms in the claims here.
 part proofs/search
 
 import bitset { BitSet }
@@ -72,6 +74,7 @@ type Candidate { position: Size, evidence: Evidence, is_preferred: Bool }
 type Score = (Int, Int)
 
 // Sets of closed bones share their beginnings, so each is a chain of links in one list.
+// `length` counts the links up to and including this one.
 type Link { position: Size, previous: Size?, length: ProofOnly<Int> }
 type Closed { score: Score = (0, 0), last: Size? = none }
 
@@ -118,15 +121,7 @@ fn sweep(candidates: [Candidate]) -> List<Size> {
     }
 
     state.close_below(candidate.evidence.size.low)
-    prove every picks: List<Size> {
-      if are_fair_picks(picks, candidates) { suits(picks, sorted[..at], candidate) }
-    }
-
     state.open(candidate, proof_only(sorted[..at]))
-  }
-
-  prove every picks: List<Size> { picked(picks, sorted) == picked(picks, candidates) } by {
-    permutation_filter(sorted, candidates, one => picks.has(one.position))
   }
 
   state.close_all()
@@ -150,6 +145,7 @@ fn positions_in(closed: Closed, links: [Link]) -> List<Size> {
 
 fn ends_first(a: Ending, b: Ending) -> Bool { a.high < b.high }
 
+// `seen` has the candidates that were opened before this one.
 fn Sweep.open(edit self, candidate: Candidate, seen: ProofOnly<List<Candidate>>) {
   proved require @has_only(seen)
   proved require every one in seen {
@@ -199,11 +195,7 @@ fn Sweep.close_below(edit self, size: Int) {
   claim keeps_up(old self, self)
   claim every ending in @endings.items() { ending.high >= size }
 
-  while @endings.peek() is some(next) and next.high < size {
-    invariant keeps_up(old self, self)
-
-    @close_next()
-  }
+  while @endings.peek() is some(next) and next.high < size { @close_next() }
 }
 
 fn Sweep.close_all(edit self) {
@@ -223,7 +215,6 @@ fn Sweep.close_all(edit self) {
 fn Sweep.close_next(edit self) {
   claim keeps_up(old self, self)
 
-  spec was = self
   ending = @endings.pop(ends_first) else panic("a bone is open")
   @piles[ending.pile].close(ending.member, edit @links, edit @best)
 }
@@ -245,11 +236,7 @@ fn Pile.close(edit self, member: Size, edit links: List<Link>, edit best: Closed
 
   bone = @members[member]
   for at in 0..@drafts.size {
-    invariant @drafts.size == old @drafts.size and @members == old @members
-    invariant are_chains(links) and is_counted(best, links) and are_behind(@drafts, best, links)
-    invariant only_grew(old links, links) and best.score.0 >= (old best).score.0
     invariant every done in 0..at { is_closing((old @drafts)[done], @drafts[done], member) }
-    invariant every later in at..@drafts.size { identical(@drafts[later], (old @drafts)[later]) }
 
     edit draft = @drafts[at]
     if not draft.open.remove(member) { continue }
@@ -315,7 +302,6 @@ fn Pile.add(edit self, candidate: Candidate, best: Closed) {
       }
     }
   } by {
-    prove any_reaches(started, was.members, picks, goal)
     offer_keeps_up(started, extended, was.members, candidate, rivals, picks, goal)
     pruning_keeps_up(extended, @drafts, @members, picks, goal + Int(picks.has(candidate.position)))
   }
@@ -337,19 +323,7 @@ fn offered(drafts: [Draft], member: Size, rivals: BitSet) -> List<Draft> {
   }
 
   var extended = List<Draft>()
-  for at, draft in drafts {
-    invariant every done in drafts[..at] {
-      any next in extended { is_taking(done, next, member, rivals) }
-    }
-
-    invariant every done in drafts[..at] {
-      any next in extended { keeps_all(done, next) }
-    }
-
-    invariant every next in extended {
-      any done in drafts { adds_at_most(done, next, member) }
-    }
-
+  for draft in drafts {
     if draft.open.has_any(rivals) { extended.push(draft) }
 
     var open = copy draft.open
@@ -376,7 +350,6 @@ fn promising(take drafts: List<Draft>, members: [Candidate]) -> List<Draft> {
   var kept = List<Draft>(), totals = List<Int>()
   spec sorted = drafts
   for at, draft in take drafts {
-    invariant every one in kept { is_among(one, sorted) }
     invariant every done in sorted[..at] {
       any one in kept { covers(one, done, members.size) }
     }
@@ -387,7 +360,6 @@ fn promising(take drafts: List<Draft>, members: [Candidate]) -> List<Draft> {
     }
 
     if not is_outdone {
-      prove covers(draft, draft, members.size)
       kept.push(draft)
       totals.push(total)
     }

@@ -105,7 +105,6 @@ proof fn same_fits_keep_a_bone(one: Quarry, other: Quarry, a: FieldNumber, b: Fi
   group: List<FieldNumber> = theirs.pieces.map(piece => piece.number)
   prove every number: FieldNumber { group.has(number) == theirs.has(number) }
   prove not splits_a_fit(group, one.inventory.fits)
-  prove group.has(b)
 }
 
 // Each sure piece of a specimen was in the specimen that had its lead, and had the same record.
@@ -133,10 +132,6 @@ proof fn pieces_were_together(before: Quarry, after: Quarry, counted: SureSpecim
     prove after.inventory.sure_record(piece.number) == piece.find.description.evidence()
     prove are_one_bone(after, counted.lead, piece.number)
     prove are_one_bone(before, counted.lead, piece.number)
-    if before.specimens.first_where(one => one.has(counted.lead) and one.has(piece.number))
-        is some(both) {
-      one_specimen_has_it(before, both, then, counted.lead)
-    }
   }
 }
 
@@ -161,13 +156,7 @@ proof fn were_apart_before(
   (was_a, was_b) = (specimen_with(before, first.lead), specimen_with(before, second.lead))
   lead_is_sure(after, first)
   lead_is_sure(after, second)
-  prove not are_one_bone(after, first.lead, second.lead) by {
-    if after.specimens.first_where(one => one.has(first.lead) and one.has(second.lead))
-        is some(both) {
-      one_specimen_has_it(after, both, a, first.lead)
-      one_specimen_has_it(after, both, b, second.lead)
-    }
-  }
+  prove not are_one_bone(after, first.lead, second.lead)
 
   prove not are_one_bone(before, first.lead, second.lead)
   one_specimen_has_it(before, was_a, was_b, sure_specimen_with(before, first.lead).lead)
@@ -175,6 +164,8 @@ proof fn were_apart_before(
     pieces_were_together(before, after, first)
     pieces_were_together(before, after, second)
     told_apart_by_pieces(a, b)
+
+    // The two pieces that tell them apart now did so before.
     told_apart_by_pieces(was_a, was_b)
   }
 }

@@ -10,6 +10,7 @@ spec fn held(draft: Draft, members: [Candidate], picks: [Size]) -> Int {
   draft.closed.score.0 + range_list(0, members.size).count(at => holds(draft, members, picks, at))
 }
 
+// The limit on `at` is only there because a BitSet is code, and takes no larger number.
 spec fn holds(draft: Draft, members: [Candidate], picks: [Size], at: Int) -> Bool {
   0 <= at < members.size
     and at <= Size.max_items()
