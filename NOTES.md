@@ -7,15 +7,18 @@
 - **How much doubt makes an identification uncertain?** Any. A find with a doubtful species, bone or
   side is left out of the count altogether, even if the rest of it is sure. So a species that's
   known only from a femur of unknown side counts as 0.
+- **May a confirmed fit through an uncertain piece raise the minimum?** It's taken that it may. If a
+  scrap fits two sure pieces, they're one bone, whose narrower size or further parts can show
+  another animal. Nothing that's said of the scrap itself is used.
 - **Is "the fewest animals" the minimum, or the number of skeletons?** The minimum is the most
   specimens of which no two could be one animal, as the spec's second rule asks. There can be more
   provisional skeletons than that, since they aren't reshuffled, and since some collections can't be
   sorted into so few.
 
 ## Rules that must always hold
-1. The minimum comes with that many specimens, no two of which could belong to one animal.
+1. The minimum comes with that many different specimens, no two of which could belong to one animal.
 2. No larger set of such specimens exists.
-3. Pieces that are confirmed to fit count as one bone.
+3. Pieces that are confirmed to fit count as one bone, and no others do.
 4. A field number is never used twice, even after its find is withdrawn.
 5. An uncertain identification never raises the minimum.
 6. A skeleton could be one animal, and a specimen stays in it until its own record changes.
@@ -41,6 +44,6 @@
   skeleton if it can. Skeletons aren't otherwise merged, and an emptied one's number isn't reused.
 - Joins are suggested for each specimen that's new, corrected or refitted, and never for a whole
   bone. The report has the likeliest three: by identification, then neighbouring parts, then size.
-- A missing or damaged quarry file is an error, and is never taken for an empty quarry. A file counts
-  as damaged if its count has a bone or an animal twice, or is lower than its finds show, or if it
-  has records that no sheet could have made, such as a sure species that isn't declared.
+- A missing or damaged quarry file is an error, and is never taken for an empty quarry. A file
+  counts as damaged if its count has a bone or an animal twice, or is lower than its finds show, or
+  if it has records that no sheet could have made, such as a sure species that isn't declared.

@@ -90,25 +90,45 @@ every two are told apart like this.
 
 ## How sure it is
 
-**Proved**
-- Two specimens are told apart exactly when no one animal could have left both. So if the records
-  are right, the true number of animals is never below the minimum.
-- Pieces that fit are in the same specimen, and no piece is in two specimens.
-- Only a specimen with a sure piece is counted, and all that tells it from another comes from its
-  sure pieces.
-- A sheet that gives a new find the number of one that's on record is refused, and no entry takes a
-  number off the record.
-- No two specimens in a skeleton are told apart, and regrouping never moves a specimen that was
-  found to be unchanged. Finding which ones changed is only tested.
+**Proved**, from a sheet's entries once they're read to the records that are handed over for saving.
+What's said of a quarry also holds for one that's loaded from an edited file.
+- If the sure finds and the fits are recorded rightly, the true number of animals is never below the
+  minimum. The specimens that show it are different bones.
+- Two specimens are told apart exactly when no one animal could have left both, and no larger set of
+  specimens that are all told apart exists.
+- An uncertain identification never raises the minimum. That covers any sheet that only adds
+  uncertain finds, casts doubt on old ones, withdraws finds or declares species. Nor does it matter
+  what uncertain finds are fitted to, as long as the same sure finds are one bone.
+- Two finds are in one specimen exactly when a chain of fits links them. Each find that hasn't been
+  withdrawn is in just one specimen.
+- Only a specimen with a sure piece is counted. All that tells it from another comes from its sure
+  pieces, and none of those is left out.
+- A sheet that's accepted saves each of its finds' numbers, and just the fits that its `fit` and
+  `unfit` lines make of the old ones. A dry run saves nothing.
+- A sheet that gives a new find a number that's on record, or gives one number twice, is refused. No
+  entry takes a number off the record.
+- Each sure specimen is in a skeleton, and no two in a skeleton are told apart. A specimen stays in
+  its skeleton while its first sure piece, and what its sure pieces say together, stay the same.
 
-**Checked on every run:** that no two of the minimum's specimens could be from one animal. It's
-proved that a minimum can't exist without passing that check.
+The proofs take the table of bones, and how many of each an animal has, as given. They're about runs
+that finish, so they don't rule out a crash or a refusal.
+
+**Checked on every run**
+- That no two of the minimum's specimens are the same bone, or could be from one animal. It's proved
+  that a minimum can't exist without passing that check.
+- That the saved file agrees with itself. Its count has to be as high as a new search finds, and its
+  skeletons have to hold each sure specimen once.
 
 **Only tested**, mostly against a slow model that tries every set:
-- that no larger set exists, and so that adding or doubting an uncertain find never raises the count
-- which finds are credited with a rise, and which fragments are suggested
-- reading sheets, printing reports and saving, including through crashes and two sheets at once
+- that a valid sheet is accepted, and that finds, corrections and withdrawals are recorded as
+  written
+- that regrouping puts no specimen in two skeletons, and which one a new or changed specimen joins
+- which specimens show the count when several sets would do, and which finds are credited with a
+  rise
+- which fragments are suggested, and in what order
+- reading sheets, printing reports, and that the saved file reads back the same
+- that a sheet is saved whole or not at all, through crashes and two sheets at once
 
-An evening takes about a second in a quarry of 15,000 finds. The search is exact, and can take
-minutes if one bone of one species has over a thousand fragments and most have gaps in their parts,
-such as `1,3,5`.
+An evening takes about a second in a quarry of 15,000 finds. The search is exact, and every command
+that reads the quarry runs it. It can take minutes if one bone of one species has thousands of
+fragments and most have gaps in their parts, such as `1,3,5`.
