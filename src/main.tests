@@ -255,6 +255,14 @@ test "an entry that the records rule out is explained" with scenarios {
   })
 }
 
+test "a hedged or narrower name can't add an animal, however it's written" with scenarios {
+  name = each("cf-Allosaurus", "Theropoda-indet", "Theropoda indeterminate", "Allosaurus-fragilis")
+  with_quarry(() => {
+    expect add_entries("species {name}\nfind Q5 '{name}' rib - 7-9m 1").exit_code == 1
+    expect run_command("count").stdout == first_count
+  })
+}
+
 test "a withdrawn number is still taken on a later evening" with scenarios {
   with_quarry(() => {
     expect add_entries("withdraw Q3").exit_code == 0
