@@ -28,7 +28,8 @@
 - Field numbers, species and the sheet's words ignore case. A field number has ASCII letters, digits
   and `- . / _`, and is otherwise compared as it's written, so Q1 and Q01 are two numbers.
 - Declared species are taken to be distinct. So a name is refused if it narrows or widens another
-  ("Allosaurus fragilis" beside "Allosaurus"), or hedges with a word such as cf, sp or indet.
+  ("Allosaurus fragilis" beside "Allosaurus"), or hedges with a word such as cf, sp, indet or
+  probably. A hyphen parts words as a space does.
 - A doubtful species needn't be declared.
 - Size ranges that only touch could be one animal.
 - A refitted bone has the parts of all its sure pieces, and the sizes that they share. An uncertain
@@ -47,3 +48,5 @@
 - A missing or damaged quarry file is an error, and is never taken for an empty quarry. A file
   counts as damaged if its count has a bone or an animal twice, or is lower than its finds show, or
   if it has records that no sheet could have made, such as a sure species that isn't declared.
+  But a saved species' name isn't checked for hedges, odd characters or what its hyphens join, so
+  that a quarry that already has such a name can be opened and corrected.

@@ -39,7 +39,7 @@ pub type Inventory {
 
   // allow(slow-guard): a quarry has only a few species.
   claim every i in 0..@species.size {
-    every j in 0..i { not names.might_be_one_species(@species[i], @species[j]) }
+    every j in 0..i { not names.are_nested_as_written(@species[i], @species[j]) }
   }
 
   // A number that has been given out stays taken, and its find keeps its date.

@@ -347,6 +347,16 @@ test "the saved records are checked against each other" with scenarios {
   with_quarry(() => expect_refused(with_list(saved_quarry(), name, value), reason))
 }
 
+test "a saved quarry that has a name that's now refused can be corrected" with scenarios {
+  name = each("cf-Allosaurus", "Allosaurus-fragilis")
+  with_quarry(() => {
+    expect add_entries("find Q5 Stegosaurus rib - - -").exit_code == 0
+    write_file("quarry.json", saved_quarry().replace("Stegosaurus", name))
+    expect run_command("count").stdout.starts_with("At least 3 animals")
+    expect add_entries("correct Q5 species=Allosaurus?").stdout.contains("At least 2 animals")
+  })
+}
+
 test "a saved file can't have a number twice" with scenarios {
   with_quarry(
     () => expect_refused(

@@ -12,19 +12,30 @@ fn is_field_number(text: Str) -> Bool {
 pub fn field_number(text: Str) -> FieldNumber? { FieldNumber.of(text.upper_ascii()) }
 
 // A name with one of these is an uncertain identification, which mustn't pass for a species.
-const hedges: List<Text> = ["cf", "aff", "sp", "spp", "indet", "unknown", "unidentified"]
+const hedges: List<Text> = [
+  "cf", "aff", "sp", "spp", "indet", "indeterminate", "undetermined", "unknown", "unidentified",
+  "uncertain", "possible", "possibly", "probable", "probably",
+]
+
+// A hyphen parts words as a space does, since it's the easy way to write a name without quotes.
+const word_breaks = ascii_set(" -")
 
 pub fn is_species_name(text: Str) -> Bool {
   text.split(' ').all(word => {
     word.bytes.any(c => c.is_letter())
       and word.bytes.all(c => c.is_letter() or c.is_digit() or c == '-')
-      and not hedges.has(word.lower_ascii())
-  })
+  }) and not text.split_in(word_breaks).any(word => hedges.has(word.lower_ascii()))
 }
 
-// Whether the names differ only in case, or one is a narrower form of the other, as "Allosaurus
+// Whether the names have the same words, or one is a narrower form of the other, as "Allosaurus
 // fragilis" is of "Allosaurus".
 pub fn might_be_one_species(a: Str, b: Str) -> Bool {
+  are_nested_as_written(a, b) or are_nested_as_written(a.replace("-", " "), b.replace("-", " "))
+}
+
+// This takes a hyphen for a letter. Saved files are only held to this much, so that a quarry that
+// already has Allosaurus-fragilis beside Allosaurus can be opened and corrected.
+pub fn are_nested_as_written(a: Str, b: Str) -> Bool {
   claim if a == b { result }
 
   begins_with_words(a, b) or begins_with_words(b, a)
