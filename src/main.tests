@@ -183,6 +183,16 @@ test "skeletons that outnumber the minimum come with a warning" with scenarios {
   })
 }
 
+test "a specimen keeps its skeleton on the evening that its companion leaves" with scenarios {
+  correction = each("species=Stegosaurus", "size=2-3m")
+  with_quarry(() => {
+    entries = "correct Q1 {correction}\nfind Q5 Allosaurus tibia right 7-9m 3\nfit Q3 Q5"
+    expect add_entries(entries).exit_code == 0
+    expect run_command("show Q3").stdout.contains("It's in skeleton S2")
+    expect run_command("show Q1").stdout.contains("It's in skeleton S3")
+  })
+}
+
 test "pieces of one bone are corrected together" with scenarios {
   with_quarry(() => {
     expect add_entries("fit Q1 Q2").exit_code == 0
