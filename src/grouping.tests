@@ -1,3 +1,5 @@
+import random
+import ./evidence { are_two_animals }
 import ./helpers { specimen }
 
 // Takes the specimens as they stand on each evening, and returns each skeleton's members at the
@@ -44,4 +46,43 @@ test "a specimen on its own keeps its number until it can join another" {
 
 test "an emptied skeleton's number isn't given to another animal" {
   expect grouped([[small_femur], [], [large_femur]]) == ["", "Q2"]
+}
+
+// Few values are used, so that a change often sets a specimen against its companions.
+fn random_specimen(number: FieldNumber, edit rng: random.Rng) -> SureSpecimen {
+  species = if rng.below(6) == 0 { "B" } else { "A" }
+  bone = ["femur", "tibia", "rib"][rng.below(3)]
+  low = rng.below(6)
+  specimen(number, "{species} {bone} left {low}-{low + rng.below(6)}m {1 + rng.below(3)}")
+}
+
+// Whether the member could be from one animal with each of the skeleton's others.
+fn is_at_home(member: Member, skeleton: Skeleton) -> Bool {
+  skeleton.members.all(other => {
+    other.lead == member.lead or not are_two_animals(other.evidence, member.evidence)
+  })
+}
+
+test "a specimen that still suits its skeleton only gives way to another that does" {
+  var rng = random.new(u64(each(0..20)))
+  for _ in 0..50 {
+    before = List.filled_by(8, at => random_specimen("Q{at}", edit rng))
+    after =
+      before.map(one => if rng.below(3) == 0 { one } else { random_specimen(one.lead, edit rng) })
+    earlier = regroup([], Snapshot.of([]), before)
+    later = regroup(earlier, Snapshot.of(before), after)
+    for at, skeleton in earlier {
+      if skeleton.members.size == 1 { continue }
+
+      entitled = after.map(one => Member.of(one)).filter(member => {
+        skeleton.members.any(was => was.lead == member.lead) and is_at_home(member, skeleton)
+      })
+
+      stayed = entitled.filter(member => later[at].members.has(member))
+      for member in entitled {
+        expect stayed.has(member)
+          or stayed.any(other => are_two_animals(other.evidence, member.evidence))
+      }
+    }
+  }
 }
