@@ -41,8 +41,10 @@
   from earlier sheets.
 - The report names the new or changed specimens that the higher count rests on, which may be more
   than the rise. A species keeps the same specimens in the minimum while they still show its count.
-- A changed specimen stays with its skeleton if it still suits it. One that was alone joins another
-  skeleton if it can. Skeletons aren't otherwise merged, and an emptied one's number isn't reused.
+- A changed specimen stays with its skeleton if it still suits it. If two changed ones can't both
+  stay, one that suits the skeleton as it was before the sheet comes first. One that was alone joins
+  another skeleton if it can. Skeletons aren't otherwise merged, and an emptied one's number isn't
+  reused.
 - Joins are suggested for each specimen that's new, corrected or refitted, and never for a whole
   bone. The report has the likeliest three: by identification, then neighbouring parts, then size.
 - A missing or damaged quarry file is an error, and is never taken for an empty quarry. A file

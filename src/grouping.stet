@@ -3,7 +3,7 @@
 // A skeleton's number is its position plus one. One that loses all its members stays in the list,
 // empty, so that its number never comes to mean another animal.
 import ./changes { Snapshot }
-import ./evidence { Evidence }
+import ./evidence { Evidence, are_two_animals }
 import ./names { FieldNumber }
 import ./skeleton { Member, Skeleton, hold_just, is_placed }
 import ./specimens { SureSpecimen, have_own_leads }
@@ -18,8 +18,15 @@ pub fn homes(skeletons: [Skeleton]) -> Map<FieldNumber, Size> {
   home_of
 }
 
-// A specimen that's new or has changed, and the skeletons that its pieces were in.
-type Mover { member: Member, old_homes: List<Size> }
+// A specimen that's new or has changed, and the specimens and skeletons that its pieces were in.
+type Mover { member: Member, old_leads: List<FieldNumber>, old_homes: List<Size> }
+
+// Whether it could still be from one animal with the companions that it had there, as they were.
+fn Mover.suits(self, old_home: Skeleton) -> Bool {
+  old_home.members.all(other => {
+    @old_leads.has(other.lead) or not are_two_animals(other.evidence, @member.evidence)
+  })
+}
 
 pub fn regroup(
   skeletons: [Skeleton],
@@ -62,8 +69,9 @@ pub fn regroup(
     if before.has_unchanged(specimen) {
       unchanged.add(specimen.lead)
     } else {
-      old_homes = specimen.numbers.filter_map(number => home_of.get(try before.lead_of(number)))
-      movers.push(Mover { member: Member.of(specimen), old_homes: old_homes.sorted() })
+      old_leads = specimen.numbers.filter_map(number => before.lead_of(number))
+      old_homes = old_leads.filter_map(lead => home_of.get(lead)).sorted()
+      movers.push(Mover { member: Member.of(specimen), old_leads, old_homes })
     }
   }
 
@@ -108,20 +116,11 @@ fn settle(edit regrouped: List<Skeleton>, earlier: [Skeleton], movers: [Mover]) 
     is_placed(regrouped, member) == (is_placed(old regrouped, member) or has_mover(movers, member))
   }
 
-  // Those that can rejoin their companions go first, before anything else takes their places.
-  var homeless = List<Mover>()
-  for done, mover in movers {
-    invariant every member: Member {
-      (is_placed(regrouped, member) or has_mover(homeless, member))
-        == (is_placed(old regrouped, member) or has_mover(movers[..done], member))
-    }
-
-    home = mover.old_homes.first_where(at => {
-      earlier[at].members.size > 1 and regrouped[at].accepts(mover.member.evidence)
-    })
-
-    if home is some(at) { regrouped[at].add(mover.member) } else { homeless.push(mover) }
-  }
+  // Those that can rejoin their companions go first, before anything else takes their places. Of
+  // those, the ones that suit the skeleton as it was have the first call on it. The rest may still
+  // stay, as when a whole skeleton is given to another species.
+  unsuited = rejoin(edit regrouped, earlier, movers, (mover, home) => mover.suits(home))
+  var homeless = rejoin(edit regrouped, earlier, unsuited, (_, _) => true)
 
   // Going from small to large makes for fewer skeletons.
   homeless.sort_by(mover => (mover.old_homes.is_empty(), mover.member.evidence.size.high))
@@ -133,6 +132,38 @@ fn settle(edit regrouped: List<Skeleton>, earlier: [Skeleton], movers: [Mover]) 
 
     place(edit regrouped, mover)
   }
+}
+
+// Puts movers back where they had companions, if they may and there's room. Returns the others.
+fn rejoin(
+  edit regrouped: List<Skeleton>,
+  earlier: [Skeleton],
+  movers: [Mover],
+  may_return: fn(Mover, Skeleton) -> Bool,
+) -> List<Mover> {
+  claim only_grew(old regrouped, regrouped)
+  claim every member: Member {
+    (is_placed(regrouped, member) or has_mover(result, member))
+      == (is_placed(old regrouped, member) or has_mover(movers, member))
+  }
+
+  var homeless = List<Mover>()
+  for done, mover in movers {
+    invariant every member: Member {
+      (is_placed(regrouped, member) or has_mover(homeless, member))
+        == (is_placed(old regrouped, member) or has_mover(movers[..done], member))
+    }
+
+    home = mover.old_homes.first_where(at => {
+      earlier[at].members.size > 1
+        and regrouped[at].accepts(mover.member.evidence)
+        and may_return(mover, earlier[at])
+    })
+
+    if home is some(at) { regrouped[at].add(mover.member) } else { homeless.push(mover) }
+  }
+
+  homeless
 }
 
 // A specimen that was on its own joins another skeleton if it now can, and otherwise keeps its

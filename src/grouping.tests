@@ -1,5 +1,4 @@
 import random
-import ./evidence { are_two_animals }
 import ./helpers { specimen }
 
 // Takes the specimens as they stand on each evening, and returns each skeleton's members at the
@@ -36,6 +35,20 @@ test "a corrected specimen stays if it can, ahead of a new find" {
 test "a corrected specimen that no longer suits moves, and the others stay" {
   shrunk = specimen("Q2", "A femur right 3-5m 1-3")
   expect grouped([four, [small_femur, shrunk, small_tibia, large_tibia]]) == ["Q1 Q2 Q3", "Q4"]
+}
+
+test "a refitted bone isn't judged against its own pieces" {
+  shaft = specimen("Q5", "A tibia left 7-9m 1-2")
+  end = specimen("Q6", "A tibia left 7-9m 3")
+  refitted = SureSpecimen { ..specimen("Q5", "A tibia left 7-9m 1-3"), numbers: ["Q5", "Q6"] }
+  expect grouped([[large_femur, shaft, end], [specimen("Q2", "B femur left 7-9m 1-3"), refitted]])
+    == ["Q5", "Q2"]
+}
+
+test "a skeleton whose specimens all change species keeps its number" {
+  renamed =
+    four.map(one => SureSpecimen { ..one, evidence: Evidence { ..one.evidence, species: "B" } })
+  expect grouped([four, renamed]) == ["Q1 Q3", "Q2 Q4"]
 }
 
 test "a specimen on its own keeps its number until it can join another" {
