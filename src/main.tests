@@ -280,6 +280,14 @@ test "a withdrawn number is still taken on a later evening" with scenarios {
   })
 }
 
+test "a comment doesn't swallow the entries after a lone carriage return" with scenarios {
+  with_quarry(() => {
+    sheet = "date 2026-07-02  # The east wall\rfind Q5 Stegosaurus rib - - -\r"
+    expect run_command("add -", input: sheet).exit_code == 0
+    expect run_command("count").stdout.starts_with("At least 3 animals")
+  })
+}
+
 test "a dry run saves nothing" with scenarios {
   with_quarry(() => {
     saved = read_file("quarry.json")
