@@ -46,6 +46,19 @@ test "each kind of entry is read" {
   ]
 }
 
+test "a sheet reads the same however each of its lines ends" {
+  lines: List<Str> = [
+    "date 2026-07-14 # dry",
+    "species A",
+    "withdraw Q1 # a rock",
+    "# end",
+    "fit Q2 Q3",
+  ]
+  var text = ""
+  for line in lines { text.add("{line}{each("\n", "\r\n", "\r")}") }
+  expect read_sheet(text) == read_sheet(lines.join("\n"))
+}
+
 test "every word of a sheet ignores case" {
   // A species keeps its spelling until the inventory looks it up, so this one is in capitals.
   text = """
