@@ -27,6 +27,7 @@
 ## Other rules
 - Field numbers, species and the sheet's words ignore case. A field number has ASCII letters, digits
   and `- . / _`, and is otherwise compared as it's written, so Q1 and Q01 are two numbers.
+- A sheet's lines may end in LF, CR LF or CR.
 - Declared species are taken to be distinct. So a name is refused if it narrows or widens another
   ("Allosaurus fragilis" beside "Allosaurus"), or hedges with a word such as cf, sp, indet or
   probably. A hyphen parts words as a space does.

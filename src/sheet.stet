@@ -36,7 +36,8 @@ const date_usage = "a sheet begins with its date, as in: date 2026-07-14"
 
 pub fn read_sheet(text: Str) -> Sheet {
   var date: Date? = none, is_first = true, lines = List<Line>(), messages = List<Text>()
-  for index, line in text.trim_prefix("\u{feff}").lines() {
+  plain = text.trim_prefix("\u{feff}").replace("\r\n", "\n").replace("\r", "\n")
+  for index, line in plain.lines() {
     number = index + 1
     {
       words = shlex.split(line, skip_comments: true)
