@@ -52,3 +52,15 @@ test "a refitted bone is matched as a whole, uncertain pieces included" {
     """)
     == ["Q4+Q5"]
 }
+
+test "the best match comes first, however its species and side are written" {
+  (mine, theirs) = each(
+    ("Torvosaurus? femur left", "torvosaurus? femur left"),
+    ("'A fragilis?' femur left", "A femur left"),
+    ("A rib left", "A rib -"),
+  )
+
+  vague = if mine.contains("rib") { "A rib ?" } else { "? femur left" }
+  expect suggested("find Q1 {mine} 7-9m 1-2\nfind Q2 {vague} 1-9m 5\nfind Q3 {theirs} 7-9m 3")
+    == ["Q3", "Q2"]
+}
