@@ -64,3 +64,31 @@ test "the best match comes first, however its species and side are written" {
   expect suggested("find Q1 {mine} 7-9m 1-2\nfind Q2 {vague} 1-9m 5\nfind Q3 {theirs} 7-9m 3")
     == ["Q3", "Q2"]
 }
+
+// Whether a stored fragment is suggested ahead of one that's the same but for a `?`, and is later.
+// `template` has a * in place of the word that differs.
+fn beats_unknown(template: Str, mine: Str, theirs: Str) -> Bool {
+  order = suggested("""
+    find Q1 {template.replace("*", mine)} - 1
+    find Q2 {template.replace("*", theirs)} - 2
+    find Q3 {template.replace("*", "?")} - 2
+    """)
+
+  order.first() == "Q2"
+}
+
+test "a species only counts against a join if it's another species" {
+  // Each begins with its genus, in either case. A is declared, and C isn't.
+  forms: List<Str> = ["A", "a", "a?", "A x?", "A-x?", "B", "B?", "C?", "c?", "C X?"]
+  (mine, theirs) = (forms[each(0..forms.size)], forms[each(0..forms.size)])
+  is_one_genus = mine[0].lower_ascii() == theirs[0].lower_ascii()
+  expect beats_unknown("'*' femur left", mine, theirs) == is_one_genus
+}
+
+test "a rib's side only counts against a join if it's the other side" {
+  forms: List<Str> = ["left", "left?", "right", "right?", "-", "-?"]
+  (mine, theirs) = (forms[each(0..forms.size)], forms[each(0..forms.size)])
+  both = "{mine} {theirs}"
+  are_opposite = both.contains("left") and both.contains("right")
+  expect beats_unknown("A {each("rib", "rib?")} *", mine, theirs) == not are_opposite
+}
