@@ -48,6 +48,7 @@
   reused.
 - Joins are suggested for each specimen that's new, corrected or refitted, and never for a whole
   bone. The report has the likeliest three: by identification, then neighbouring parts, then size.
+  A narrower or wider name agrees with a species, and a rib's `-` disagrees with neither side.
 - A missing or damaged quarry file is an error, and is never taken for an empty quarry. A file
   counts as damaged if its count has a bone or an animal twice, or is lower than its finds show, or
   if it has records that no sheet could have made, such as a sure species that isn't declared.

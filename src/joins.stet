@@ -1,6 +1,7 @@
 // Suggests fragments that are worth trying against each other. A suggestion changes no count.
 import ./anatomy { whole }
 import ./description { Description, Guess, disagreement }
+import ./names { might_be_one_species }
 import ./sizes { any_size }
 import ./specimens { Specimen }
 
@@ -30,15 +31,28 @@ type Rank = (Int, Bool, Int)
 
 fn rank(a: Specimen, b: Specimen) -> Rank {
   (mine, theirs) = (a.best_description(), b.best_description())
-  likeness = agreement(mine.species, theirs.species)
-    + agreement(mine.bone, theirs.bone)
-    + agreement(mine.side, theirs.side)
+  likeness = agreement(mine.species, theirs.species, (x, y) => might_be_one_species(x, y))
+    + agreement(mine.bone, theirs.bone, (x, y) => x == y)
+    + side_agreement(mine, theirs)
   (-likeness, not a.parts.touches(b.parts), size_gap(mine, theirs))
 }
 
-fn agreement<T: Equal>(a: Guess<T>, b: Guess<T>) -> Int {
+// Returns 1 if the guesses agree, -1 if they don't, and 0 if either is unknown.
+fn agreement<T>(a: Guess<T>, b: Guess<T>, are_alike: fn(T, T) -> Bool) -> Int {
   (:sure(mine) | :doubtful(mine), :sure(theirs) | :doubtful(theirs)) = (a, b) else return 0
-  if mine == theirs { 1 } else { -1 }
+  if are_alike(mine, theirs) { 1 } else { -1 }
+}
+
+fn side_agreement(a: Description, b: Description) -> Int {
+  score = agreement(a.side, b.side, (x, y) => x == y)
+  if omits_side(a) or omits_side(b) { max(score, 0) } else { score }
+}
+
+// A rib or the like whose side is - may still be a left or a right one.
+fn omits_side(description: Description) -> Bool {
+  description.side is :sure(:unsided) | :doubtful(:unsided)
+    and description.bone is :sure(bone) | :doubtful(bone)
+    and bone.kind == :many
 }
 
 fn size_gap(a: Description, b: Description) -> Int {
