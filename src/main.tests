@@ -99,6 +99,20 @@ test "today's fragments are matched with older ones only" with scenarios {
   })
 }
 
+test "a refitted bone is described by what's known of it, and not by its first piece"
+    with scenarios {
+  with_quarry(() => {
+    report = add_entries("""
+      find Q5 ? ? ? - 3
+      find Q6 Allosaurus? tibia right 7-9m 4
+      fit Q5 Q6
+      """).stdout
+
+    expect report.contains("Q5+Q6 (Allosaurus? tibia right 7-9m 3-4) might join:\n  Q3 ")
+    expect run_command("show Q3").stdout.contains("Q5+Q6  Allosaurus?  tibia  right  7-9m  3-4")
+  })
+}
+
 test "a find is shown with its history and its possible joins" with scenarios {
   with_quarry(() => {
     expect add_entries("correct Q2 parts=4\nfind Q5 ? ? ? - 5\nfit Q2 Q5\nwithdraw Q3").exit_code
