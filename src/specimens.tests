@@ -1,5 +1,7 @@
 import ./description { Correction }
 import ./helpers { bone, described, july }
+import ./quarry { Quarry }
+import ./sheet
 
 // The finds are numbered Q1, Q2 and so on.
 fn inventory_of(finds: [Str]) -> Inventory {
@@ -47,4 +49,23 @@ test "pieces that contradict each other can't be one bone" {
   var inventory = inventory_of(["A femur left 5-9m 1", other])
   inventory.fit("Q1", "Q2")
   expect specimens_in(inventory) fails Contradiction { first: "Q1", second: "Q2", field }
+}
+
+test "a bone's description has what its pieces say, whichever was found first" {
+  // In each pair, the second knows at least as much of the identification.
+  (vague, clear) = each(
+    ("? ? ?", "A? femur left"),
+    ("? ? ?", "? rib? ?"),
+    ("A ? ?", "A femur ?"),
+    ("A? femur? left?", "A femur left?"),
+    ("B? rib? -", "A? sacrum -"),
+    ("A rib -", "A rib left"),
+  )
+
+  (first_size, second_size) = each(("-", "7-8m"), ("7-8m", "-"), ("5-8m", "7-9m"))
+  var finds: List<Text> = ["find Q1 {vague} {first_size} 1", "find Q2 {clear} {second_size} 2-3"]
+  if each(false, true) { finds.reverse() }
+
+  entries = sheet.read_sheet("date {july(1)}\nspecies A\n{finds.join("\n")}\nfit Q1 Q2")
+  expect "{Quarry.new().after(entries).specimens[0].best_description()}" == "{clear} 7-8m 1-3"
 }
