@@ -15,6 +15,14 @@ fn Guess.written(self, name: fn(T) -> Text) -> Text {
   }
 }
 
+fn Guess.certainty(self) -> Int {
+  match self {
+    :sure(_) => 2
+    :doubtful(_) => 1
+    :unknown => 0
+  }
+}
+
 pub data Description {
   species: Guess<Text>,
   bone: Guess<Bone>,
@@ -32,6 +40,11 @@ pub fn side_suits(bone: Guess<Bone>, side: Guess<Side>) -> Bool {
 
 pub spec fn Description.is_sure(self) -> Bool {
   @species is :sure(_) and @bone is :sure(_) and @side is :sure(_)
+}
+
+// Higher means that more of the identification is known.
+pub fn Description.certainty(self) -> Int {
+  @species.certainty() + @bone.certainty() + @side.certainty()
 }
 
 // This is the only way from a description to the count, and any doubt closes it.

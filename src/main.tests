@@ -110,6 +110,8 @@ test "a refitted bone is described by what's known of it, and not by its first p
 
     expect report.contains("Q5+Q6 (Allosaurus? tibia right 7-9m 3-4) might join:\n  Q3 ")
     expect run_command("show Q3").stdout.contains("Q5+Q6  Allosaurus?  tibia  right  7-9m  3-4")
+    expect add_entries("find Q7 Allosaurus tibia right - 5\nfit Q6 Q7").stdout
+      .contains("Q5+Q6+Q7 (Allosaurus tibia right - 3-5) might join:")
   })
 }
 

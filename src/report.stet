@@ -154,7 +154,7 @@ fn possible_joins(before: Quarry, after: Quarry) -> Text {
 
     found = joins.candidates(specimen, stored)
     rows = found.first_items(joins_shown).map(at => join_row(stored[at]))
-    text.add(section("{specimen.name()} ({specimen.best_description()}) might join", rows))
+    text.add(section("{specimen.name()} ({as_matched(specimen)}) might join", rows))
     if found.size > joins_shown {
       text.add("  and {found.size - joins_shown} more, which `dinos show {first}` lists\n")
     }
@@ -163,9 +163,13 @@ fn possible_joins(before: Quarry, after: Quarry) -> Text {
   text
 }
 
+// Joins go by all of a bone's parts, even those of its uncertain pieces.
+fn as_matched(specimen: Specimen) -> Description {
+  Description { ..specimen.best_description(), parts: specimen.parts }
+}
+
 pub fn join_row(specimen: Specimen) -> List<Text> {
-  description = Description { ..specimen.best_description(), parts: specimen.parts }
-  [specimen.name()] + description.columns() + ["found {specimen.pieces[0].find.found}"]
+  [specimen.name()] + as_matched(specimen).columns() + ["found {specimen.pieces[0].find.found}"]
 }
 
 pub fn log(quarry: Quarry, date: Date?) -> Text {

@@ -5,6 +5,7 @@ import ./description { Description, Field, disagreement }
 import ./evidence { Evidence }
 import ./inventory { Find, Fit, Inventory }
 import ./names { FieldNumber }
+import ./sizes { any_size }
 
 pub data Piece { number: FieldNumber, find: Find }
 
@@ -17,8 +18,16 @@ pub fn Specimen.has(self, number: FieldNumber) -> Bool {
 
 pub fn Specimen.name(self) -> Text { @pieces.map(piece => piece.number).join("+") }
 
+// The evidence, if there is any. Otherwise it's the identification of the piece that's best known,
+// with the size and the parts of them all.
 pub fn Specimen.best_description(self) -> Description {
-  if @evidence is some(known) { Description.of(known) } else { @pieces[0].find.description }
+  if @evidence is some(known) { return Description.of(known) }
+
+  best =
+    @pieces.max_by(piece => piece.find.description.certainty()) else panic("a specimen has a piece")
+  var size = any_size
+  for piece in @pieces { size = size.narrowed(piece.find.description.size) }
+  Description { ..best.find.description, size, parts: @parts }
 }
 
 // A specimen that can be counted. `lead` is its first sure piece, and stands for it from one
@@ -298,6 +307,7 @@ fn combined_evidence(pieces: [Piece]) -> Evidence? {
 
   var combined = try sure.first()
   for at, other in sure {
+    invariant sure.any(one => one.side == combined.side)
     invariant sure.any(one => one.size.low == combined.size.low)
     invariant sure.any(one => one.size.high == combined.size.high)
     invariant sure[..at].all(one => one.size.includes(combined.size))
@@ -306,6 +316,7 @@ fn combined_evidence(pieces: [Piece]) -> Evidence? {
         == (sure[0].parts.has(part) or sure[..at].any(one => one.parts.has(part)))
     }
 
+    if combined.side == :unsided { combined.side = other.side }
     combined.size = combined.size.narrowed(other.size)
     combined.parts = combined.parts.union(other.parts)
   }
