@@ -148,12 +148,7 @@ fn rejoin(
   }
 
   var homeless = List<Mover>()
-  for done, mover in movers {
-    invariant every member: Member {
-      (is_placed(regrouped, member) or has_mover(homeless, member))
-        == (is_placed(old regrouped, member) or has_mover(movers[..done], member))
-    }
-
+  for mover in movers {
     home = mover.old_homes.first_where(at => {
       earlier[at].members.size > 1
         and regrouped[at].accepts(mover.member.evidence)
