@@ -10,6 +10,16 @@
 - **May a confirmed fit through an uncertain piece raise the minimum?** It's taken that it may. If a
   scrap fits two sure pieces, they're one bone, whose narrower size or further parts can show
   another animal. Nothing that's said of the scrap itself is used.
+- **Who vouches that the declared species are distinct?** The crew does. The program knows no
+  taxonomy, so Theropoda or "A fragilis" beside Allosaurus is counted as another animal. A list of
+  allowed names from the owner would close that.
+- **Should a declared species be removable?** It isn't. So `species Allosaurus Stegosaurus`, meant as
+  two, declares one name and bars Allosaurus until the file is edited by hand.
+- **Should a fit be refused if both pieces have the same part?** It isn't, since the fit is taken to
+  be surer than the estimate of parts. So a mistyped fit of two whole femurs lowers the count. The
+  report shows the fall, and `unfit` undoes it.
+- **Is the search's worst case acceptable?** It's taken that it is. 2,000 left femurs of one species,
+  most with gaps in their parts, take about 10 s to count. With a tenth of them like that, it's instant.
 - **Is "the fewest animals" the minimum, or the number of skeletons?** The minimum is the most
   specimens of which no two could be one animal, as the spec's second rule asks. There can be more
   provisional skeletons than that, since they aren't reshuffled, and since some collections can't be
@@ -38,7 +48,8 @@
 - A refitted rib has a side if any sure piece does. A bone with no sure piece is listed and ranked
   by its best-known piece's identification, with the size and parts of all its pieces.
 - A sheet is refused if it leaves two pieces of one bone with different sure species, bones or sides,
-  or with sizes that don't overlap. A correction changes only the piece that it names.
+  or with sizes that don't overlap. A side of `-` differs from neither left nor right, even on a
+  midline bone. A correction changes only the piece that it names.
 - A fitted piece has to be unfitted before it's withdrawn. A withdrawal is final.
 - Sheets apply in the order that they're entered, whatever their dates. "Older" fragments are those
   from earlier sheets.

@@ -77,7 +77,9 @@ A sheet begins with its date, and then has one entry on each line. `#` starts a 
 | `withdraw Q6` | The find was a mistake. Its number stays taken. |
 
 - **Doubt.** Write `femur?` for a doubtful species, bone or side, or `?` for an unknown one. Such a
-  find is stored and matched with other fragments, but it isn't counted until it's corrected.
+  find is stored and matched with other fragments, but it isn't counted until it's corrected. For a
+  bone that's only known to a wider group, write `Theropoda?`. Don't declare the group, since each
+  declared name counts as another species.
 - **Side** is `left` or `right`, or `-` for a midline bone. It may be `-` for ribs, teeth and the like.
 - **Size** is the estimated length of the *whole animal* in metres, or `-` if there's no estimate.
 - **Parts** are the bone's fifths, from 1 at the end nearest the body (or the front) to 5. List those
@@ -98,7 +100,8 @@ What's said of a quarry also holds for one that's loaded from an edited file.
   specimens that are all told apart exists.
 - An uncertain identification never raises the minimum. That covers any sheet that only adds
   uncertain finds, casts doubt on old ones, withdraws finds or declares species. Nor does it matter
-  what uncertain finds are fitted to, as long as the same sure finds are one bone.
+  what uncertain finds are fitted to, as long as the same sure finds are one bone. Confirmed fits
+  that link two sure pieces through an uncertain one can raise it.
 - Two finds are in one specimen exactly when a chain of fits links them. Each find that hasn't been
   withdrawn is in just one specimen.
 - Only a specimen with a sure piece is counted. All that tells it from another comes from its sure
@@ -110,8 +113,9 @@ What's said of a quarry also holds for one that's loaded from an edited file.
 - Each sure specimen is in a skeleton, and no two in a skeleton are told apart. A specimen stays in
   its skeleton while its first sure piece, and what its sure pieces say together, stay the same.
 
-The proofs take the table of bones, and how many of each an animal has, as given. They're about runs
-that finish, so they don't rule out a crash or a refusal.
+The proofs take as given the table of bones, how many of each an animal has, and that the declared
+species really are different species. They're about runs that finish, so they don't rule out a crash
+or a refusal.
 
 **Checked on every run**
 - That no two of the minimum's specimens are the same bone, or could be from one animal. It's proved
@@ -122,6 +126,8 @@ that finish, so they don't rule out a crash or a refusal.
 **Only tested**, mostly against a slow model that tries every set:
 - that a valid sheet is accepted, and that finds, corrections and withdrawals are recorded as
   written
+- that a species' name is refused if it's hedged, or if it repeats or narrows another by way of a
+  hyphen
 - that regrouping puts no specimen in two skeletons, and which one a new or changed specimen joins
 - which specimens show the count when several sets would do, and which finds are credited with a
   rise
