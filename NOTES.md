@@ -1,29 +1,7 @@
 # Notes
 
 ## Open questions about the spec
-- **What is a size range the size of?** It's taken as the length of the whole animal, in metres, so
-  that different bones can be compared. Lengths of the bones themselves would need a table of
-  proportions for each species.
-- **How much doubt makes an identification uncertain?** Any. A find with a doubtful species, bone or
-  side is left out of the count altogether, even if the rest of it is sure. So a species that's
-  known only from a femur of unknown side counts as 0.
-- **May a confirmed fit through an uncertain piece raise the minimum?** It's taken that it may. If a
-  scrap fits two sure pieces, they're one bone, whose narrower size or further parts can show
-  another animal. Nothing that's said of the scrap itself is used.
-- **Who vouches that the declared species are distinct?** The crew does. The program knows no
-  taxonomy, so Theropoda or "A fragilis" beside Allosaurus is counted as another animal. A list of
-  allowed names from the owner would close that.
-- **Should a declared species be removable?** It isn't. So `species Allosaurus Stegosaurus`, meant as
-  two, declares one name and bars Allosaurus until the file is edited by hand.
-- **Should a fit be refused if both pieces have the same part?** It isn't, since the fit is taken to
-  be surer than the estimate of parts. So a mistyped fit of two whole femurs lowers the count. The
-  report shows the fall, and `unfit` undoes it.
-- **Is the search's worst case acceptable?** It's taken that it is. 2,000 left femurs of one species,
-  most with gaps in their parts, take about 10 s to count. With a tenth of them like that, it's instant.
-- **Is "the fewest animals" the minimum, or the number of skeletons?** The minimum is the most
-  specimens of which no two could be one animal, as the spec's second rule asks. There can be more
-  provisional skeletons than that, since they aren't reshuffled, and since some collections can't be
-  sorted into so few.
+None.
 
 ## Rules that must always hold
 1. The minimum comes with that many different specimens, no two of which could belong to one animal.
@@ -33,15 +11,38 @@
 5. An uncertain identification never raises the minimum.
 6. A skeleton could be one animal, and a specimen stays in it until its own record changes.
 7. An evening's sheet is saved whole or not at all.
+8. Taking back a species never changes the minimum, a skeleton or a find's record.
+9. No accepted sheet makes two pieces that share a part into one bone, or gives a shared part to two
+   pieces of one bone that had none.
+10. A quarry that an earlier version opened still opens, and so does every quarry that an accepted
+    sheet saves.
 
 ## Other rules
+- A size is the whole animal's length in metres, so that different bones can be compared.
+- Any doubt about its species, bone or side keeps a find out of the count. So a species that's known
+  only from a femur of unknown side counts as 0.
+- Confirmed fits through an uncertain piece may raise the minimum, since they make its sure
+  neighbours one bone. Nothing that's said of the piece itself is counted.
+- The minimum is the largest set of specimens that are told apart, whatever the number of skeletons.
+- The search is exact, and its worst case is acceptable: 2,000 left femurs of one species, most with
+  gaps in their parts, take about 10 s to count.
 - Field numbers, species and the sheet's words ignore case. A field number has ASCII letters, digits
   and `- . / _`, and is otherwise compared as it's written, so Q1 and Q01 are two numbers.
 - A sheet's lines may end in LF, CR LF or CR.
-- Declared species are taken to be distinct. So a name is refused if it narrows or widens another
-  ("Allosaurus fragilis" beside "Allosaurus"), or hedges with a word such as cf, sp, indet or
-  probably. A hyphen parts words as a space does.
+- The crew vouches that the declared species are distinct. The program knows no taxonomy, so
+  Theropoda beside Allosaurus is counted as another animal.
+- A name is refused if it narrows or widens a declared one ("Allosaurus fragilis" beside
+  "Allosaurus"), or hedges with a word such as cf, sp, indet or probably. A hyphen parts words as a
+  space does.
 - A doubtful species needn't be declared.
+- `undeclare NAME` takes back a declared name, even one that a `species` line would now refuse. NAME
+  has to match it in all but case, so here a hyphen isn't a space.
+- It takes effect at its own line. It's refused, naming one such find, while a find that isn't
+  withdrawn is surely of that species, even with a doubtful bone or side. Finds of `NAME?`, withdrawn
+  finds and superseded descriptions don't stand in the way, and keep the name.
+- A name that was taken back is like any undeclared one, and may be declared again. The report still
+  shows its count's fall and its emptied skeletons. If one sheet declares it again in another case,
+  the report compares its counts as one species'.
 - Size ranges that only touch could be one animal.
 - A refitted bone has the parts of all its sure pieces, and the sizes that they share. An uncertain
   piece adds nothing until it's corrected, though a fit through it still makes its neighbours one bone.
@@ -50,6 +51,11 @@
 - A sheet is refused if it leaves two pieces of one bone with different sure species, bones or sides,
   or with sizes that don't overlap. A side of `-` differs from neither left nor right, even on a
   midline bone. A correction changes only the piece that it names.
+- A sheet is also refused if it leaves two pieces of one bone with a part in common: sure or
+  uncertain, of any kind of bone, fitted directly or through others. That's judged at the end of the
+  sheet, once the pieces otherwise agree. The message names one such pair and a part that they share.
+- Two pieces that were in one bone and shared a part before the sheet are let off, whichever parts
+  they share after it. Their bone counts as any other does, and its other pairs aren't let off.
 - A fitted piece has to be unfitted before it's withdrawn. A withdrawal is final.
 - Sheets apply in the order that they're entered, whatever their dates. "Older" fragments are those
   from earlier sheets.
@@ -64,6 +70,7 @@
   A narrower or wider name agrees with a species, and a rib's `-` disagrees with neither side.
 - A missing or damaged quarry file is an error, and is never taken for an empty quarry. A file
   counts as damaged if its count has a bone or an animal twice, or is lower than its finds show, or
-  if it has records that no sheet could have made, such as a sure species that isn't declared.
-  But a saved species' name isn't checked for hedges, odd characters or what its hyphens join, so
-  that a quarry that already has such a name can be opened and corrected.
+  if it has records that no sheet could have made, such as a find that isn't withdrawn and whose
+  sure species isn't declared. But a saved species' name isn't checked for hedges, odd characters or
+  what its hyphens join, nor a saved bone for shared parts, so that a quarry that already has those
+  can be opened and corrected.
