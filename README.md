@@ -70,6 +70,7 @@ A sheet begins with its date, and then has one entry on each line. `#` starts a 
 | Entry | What it means |
 |-|-|
 | `species Stegosaurus` | Declares a species, once, so that a misspelling can't become an animal. |
+| `undeclare Stegosaurus` | That species was a mistake. First correct or withdraw the finds that are surely of it. |
 | `find Q6 Stegosaurus ulna left 5-6.5m 1-3` | A new find. Put quotes around a name of two words. |
 | `correct Q3 species=Allosaurus size=2-4m` | Changes any of `species`, `bone`, `side`, `size` and `parts`. |
 | `fit Q1 Q4` | The pieces are confirmed to fit, and now count as one bone. |

@@ -35,7 +35,10 @@ pub type Inventory {
   claim every fit in @fits { fit.first < fit.second }
 
   // The count is listed by species, so a stray or repeated name would hide or repeat specimens.
-  claim every _, find in @finds { is_declared(@species, find.description) }
+  // A withdrawn find isn't counted, and keeps its species even if that has been taken back.
+  claim every _, find in @finds {
+    if find.withdrawn is none { is_declared(@species, find.description) }
+  }
 
   // allow(slow-guard): a quarry has only a few species.
   claim every i in 0..@species.size {
@@ -81,6 +84,8 @@ pub type Refusal =
   | still_fitted(Fit)
   | no_such_species(Text)
   | nested_species(Text, Text)
+  | not_declared(Text)
+  | species_in_use(Text, FieldNumber)
 
 pub Refusal is Shown {
   fn text(self) -> Text {
@@ -95,6 +100,9 @@ pub Refusal is Shown {
         "{name} isn't one of this quarry's species: check the spelling, or add a species line"
       :nested_species(name, other) =>
         "{name} could be the same species as {other}, which would count one animal twice"
+      :not_declared(name) => "{name} isn't one of this quarry's species, so it can't be taken back"
+      :species_in_use(name, number) =>
+        "{number} is identified as {name}, so correct or withdraw it first"
     }
   }
 }
@@ -107,6 +115,17 @@ pub fn Inventory.declare_species(edit self, name: Str) {
   }
 
   @species.push(name)
+}
+
+pub fn Inventory.undeclare_species(edit self, name: Str) {
+  declared = @spelling_of(name) else fail Refusal.not_declared(name)
+  for number, find in @finds {
+    if find.withdrawn is none and find.description.species == :sure(declared) {
+      fail Refusal.species_in_use(declared, number)
+    }
+  }
+
+  @species.retain(other => other != declared)
 }
 
 fn Inventory.spelling_of(self, name: Str) -> Text? {

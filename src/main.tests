@@ -268,6 +268,20 @@ test "an entry that the records rule out is explained" with scenarios {
       "\nspecies allosaurus fragilis",
       "allosaurus fragilis could be the same species as Allosaurus, which would count one animal twice",
     ),
+    ("\nundeclare Allo", "Allo isn't one of this quarry's species, so it can't be taken back"),
+    (
+      "undeclare Stegosaurus\nundeclare Stegosaurus",
+      "Stegosaurus isn't one of this quarry's species, so it can't be taken back",
+    ),
+    ("\nundeclare allosaurus", "Q1 is identified as Allosaurus, so correct or withdraw it first"),
+    (
+      "find Q5 Stegosaurus ? ? - -\nundeclare Stegosaurus\nwithdraw Q5",
+      "Q5 is identified as Stegosaurus, so correct or withdraw it first",
+    ),
+    (
+      "undeclare Stegosaurus\ncorrect Q4 species=Stegosaurus",
+      "Stegosaurus isn't one of this quarry's species: check the spelling, or add a species line",
+    ),
   )
 
   with_quarry(() => {
@@ -286,6 +300,39 @@ test "a hedged or narrower name can't add an animal, however it's written" with 
   with_quarry(() => {
     expect add_entries("species {name}\nfind Q5 '{name}' rib - 7-9m 1").exit_code == 1
     expect run_command("count").stdout == first_count
+  })
+}
+
+test "finds that aren't surely of a species keep its name when it's taken back" with scenarios {
+  with_quarry(() => {
+    expect add_entries("""
+      find Q5 Stegosaurus rib - - -
+      find Q6 Stegosaurus rib - - -
+      withdraw Q5
+      correct Q6 species=Allosaurus
+      """).exit_code
+      == 0
+
+    commands: List<Str> = ["show Q4", "show Q5", "show Q6", "count", "skeletons", "log 2026-07-01"]
+    printed = commands.map(command => run_command(command))
+    expect printed[..3].all(result => result.stdout.contains("Stegosaurus"))
+    expect add_entries("undeclare STEGOSAURUS").stdout
+      == "2026-07-02: 0 finds and 1 other entry.\n\n"
+        + first_count.replace("so far.\n", "so far.\n\nThe count is unchanged.\n")
+    expect commands.map(command => run_command(command)) == printed
+  })
+}
+
+test "a name that was taken back bars no other, and may be declared again" with scenarios {
+  name = each("Stegosaurus", "STEGOSAURUS", "Stegosaurus stenops")
+  entries = "species {name}\ncorrect Q4 'species={name}'"
+  is_one_sheet = each(false, true)
+  with_quarry(() => {
+    if not is_one_sheet { expect add_entries("undeclare Stegosaurus").exit_code == 0 }
+    expect add_entries(
+      if is_one_sheet { "undeclare Stegosaurus\n{entries}" } else { entries }
+    ).exit_code == 0
+    expect run_command("count").stdout.contains("\n{name}: 1\n  Q4 ")
   })
 }
 
@@ -388,6 +435,16 @@ test "a saved quarry that has a name that's now refused can be corrected" with s
     write_file("quarry.json", saved_quarry().replace("Stegosaurus", name))
     expect run_command("count").stdout.starts_with("At least 3 animals")
     expect add_entries("correct Q5 species=Allosaurus?").stdout.contains("At least 2 animals")
+  })
+}
+
+test "any name that a saved quarry has declared can be taken back" with scenarios {
+  name = each("cf-Allosaurus", "Allosaurus-fragilis", "cf. Allosaurus", "A?", "A  b", "#1", "Ö", "")
+  with_quarry(() => {
+    saved = with_list(saved_quarry(), "species", "[\"{name}\", \"Allosaurus\"]")
+    write_file("quarry.json", saved)
+    expect add_entries("undeclare '{name}'").exit_code == 0
+    expect Quarry.decode(saved_quarry()).inventory.species == ["Allosaurus"]
   })
 }
 

@@ -115,6 +115,13 @@ test "the random finds are written in every way that a sheet allows" {
 // A find's number is its position.
 pub data Model { finds: List<ModelFind> = [], fits: List<(Int, Int)> = [] }
 
+// The finds that stand in the way of taking back a species.
+pub fn Model.finds_surely_of(self, species: Str) -> List<Int> {
+  List.filled_by(@finds.size, at => at).filter(at => {
+    not @finds[at].is_withdrawn and @finds[at].words()[0] == species
+  })
+}
+
 // The pieces of the bone that this one belongs to, in order.
 pub fn Model.bone_of(self, piece: Int) -> List<Int> {
   var pieces: List<Int> = [piece]

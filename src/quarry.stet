@@ -202,6 +202,7 @@ fn enter(edit inventory: Inventory, entry: Entry, today: Date) {
 
   match entry {
     :species(name) => inventory.declare_species(name)
+    :undeclare(name) => inventory.undeclare_species(name)
     :find(number, description) => inventory.add(number, description, today)
     :correct(number, correction) => inventory.correct(number, correction, today)
     :fit(a, b) => inventory.fit(a, b)

@@ -135,6 +135,23 @@ fn check_doubt(quarry: Quarry, model: Model, edit rng: random.Rng) {
     == after_entries(quarry, [correction(at, doubted)]).minimum.animals()
 }
 
+// A species can be taken back just when no find is surely of it, and nothing else changes.
+fn check_undeclare(quarry: Quarry, model: Model) {
+  for (species, other) in [("A", "B"), ("B", "A")] {
+    in_the_way = model.finds_surely_of(species)
+    after = after_entries(quarry, ["undeclare {species.lower_ascii()}"]) catch e {
+      expect in_the_way.any(at => e.messages[0].starts_with("line 4: {at} is identified as"))
+      continue
+    }
+
+    expect in_the_way.is_empty() and after.inventory.species == [other]
+    expect after.inventory.finds == quarry.inventory.finds
+    expect after.inventory.fits == quarry.inventory.fits
+    expect after.minimum == quarry.minimum and after.skeletons == quarry.skeletons
+    expect Quarry.decode(after.encode()) == after
+  }
+}
+
 test "a confirmed fit counts even if it passes through an uncertain piece" {
   quarry = after_entries(Quarry.new(), [
     "find 1 A rib - 1-5m -",
@@ -167,6 +184,7 @@ test "a season of random evenings agrees with the model" {
     check_skeletons(quarry, model, after, next)
     check_causes(quarry, after)
     check_doubt(after, next, edit rng)
+    check_undeclare(after, next)
 
     quarry = Quarry.decode(after.encode())
     expect quarry == after

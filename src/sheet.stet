@@ -11,6 +11,7 @@ pub data Line { number: Int, entry: Entry }
 
 pub type Entry =
   | species(Text)
+  | undeclare(Text)
   | find(FieldNumber, Description)
   | correct(FieldNumber, Correction)
   | fit(FieldNumber, FieldNumber)
@@ -22,7 +23,7 @@ pub spec fn Entry.says_nothing_sure(self) -> Bool {
   match self {
     :find(_, description) => not description.is_sure()
     :correct(_, correction) => correction.has_doubt()
-    :species(_) | :withdraw(_) => true
+    :species(_) | :undeclare(_) | :withdraw(_) => true
     :fit(_, _) | :unfit(_, _) => false
   }
 }
@@ -70,6 +71,8 @@ fn read_entry(words: [Text]) -> Entry {
   keyword = words[0].lower_ascii()
   match (keyword[..], words[1..]) {
     ("species", [_, ..]) => :species(read_species(words[1..].join(" ")))
+    // The name isn't checked, since a saved quarry may have one that can no longer be declared.
+    ("undeclare", [_, ..]) => :undeclare(words[1..].join(" "))
     ("find", [number, species, bone, side, size, parts]) => {
       blank = Description {
         species: :unknown,
@@ -97,14 +100,15 @@ fn read_entry(words: [Text]) -> Entry {
 }
 
 table usage(keyword: Str) -> Str {
-  "date"     => "a sheet has only one date"
-  "species"  => "expected: species NAME"
-  "find"     => "expected: find NUMBER SPECIES BONE SIDE SIZE PARTS, with quotes around a name of two words"
-  "correct"  => "expected: correct NUMBER FIELD=VALUE..."
-  "fit"      => "expected: fit NUMBER NUMBER"
-  "unfit"    => "expected: unfit NUMBER NUMBER"
-  "withdraw" => "expected: withdraw NUMBER"
-  else       => "an entry begins with species, find, correct, fit, unfit or withdraw"
+  "date"      => "a sheet has only one date"
+  "species"   => "expected: species NAME"
+  "undeclare" => "expected: undeclare NAME"
+  "find"      => "expected: find NUMBER SPECIES BONE SIDE SIZE PARTS, with quotes around a name of two words"
+  "correct"   => "expected: correct NUMBER FIELD=VALUE..."
+  "fit"       => "expected: fit NUMBER NUMBER"
+  "unfit"     => "expected: unfit NUMBER NUMBER"
+  "withdraw"  => "expected: withdraw NUMBER"
+  else        => "an entry begins with species, undeclare, find, correct, fit, unfit or withdraw"
 }
 
 fn read_correction(words: [Text]) -> Correction {

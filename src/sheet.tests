@@ -11,6 +11,7 @@ const sample = """
   fit Q1 Q2
   unfit Q1 Q2
   withdraw Q2
+  undeclare cf. Allosaurus
   """
 
 test "each kind of entry is read" {
@@ -34,7 +35,7 @@ test "each kind of entry is read" {
   }
 
   expect sheet.date == july(14)
-  expect sheet.lines.map(line => line.number) == [4, 5, 6, 7, 8, 9, 10]
+  expect sheet.lines.map(line => line.number) == [4, 5, 6, 7, 8, 9, 10, 11]
   expect sheet.lines.map(line => line.entry) == [
     :species("Allosaurus fragilis"),
     :find("Q1", femur),
@@ -43,6 +44,7 @@ test "each kind of entry is read" {
     :fit("Q1", "Q2"),
     :unfit("Q1", "Q2"),
     :withdraw("Q2"),
+    :undeclare("cf. Allosaurus"),
   ]
 }
 
@@ -69,6 +71,7 @@ test "every word of a sheet ignores case" {
     fit q1 q2
     unfit q1 q2
     withdraw q1
+    undeclare A
     """
 
   expect read_sheet(text.upper_ascii()) == read_sheet(text)
@@ -88,6 +91,7 @@ test "a bad line is explained" {
   (line, reason) = each(
     ("date 2026-07-15", "only one date"),
     ("found Q1", "an entry begins with"),
+    ("undeclare", "expected: undeclare NAME"),
     ("find Q1 A femur left 7-9m", "expected: find"),
     ("find Q+1 A femur left - -", "isn't a field number"),
     ("find Q1 'cf. A' femur left - -", "isn't a species' name"),
