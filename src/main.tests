@@ -37,6 +37,15 @@ fn second_sheet(entries: Str) -> Text { "date 2026-07-02\n{entries}\n" }
 
 fn add_entries(entries: Str) -> CommandResult { run_command("add -", input: second_sheet(entries)) }
 
+// The sheet is refused for a reason that begins with these words, and nothing is saved.
+fn expect_mistake(entries: Str, reason: Str) {
+  saved = saved_quarry()
+  result = add_entries(entries)
+  expect result.exit_code == 1 and result.stdout == ""
+  expect result.stderr.starts_with("dinos: nothing on the sheet was entered:\n  {reason}")
+  expect saved_quarry() == saved
+}
+
 test "the count comes with its specimens" with scenarios {
   with_quarry(() => expect run_command("count") == CommandResult { stdout: first_count })
 }
@@ -333,6 +342,79 @@ test "a name that was taken back bars no other, and may be declared again" with 
       if is_one_sheet { "undeclare Stegosaurus\n{entries}" } else { entries }
     ).exit_code == 0
     expect run_command("count").stdout.contains("\n{name}: 1\n  Q4 ")
+  })
+}
+
+test "two names that were declared as one are mended, and one is then taken back" with scenarios {
+  scenarios.run(main, autostart: false, () => {
+    expect run_command("new").exit_code == 0
+    expect add_entries("species Allosaurus Stegosaurus").exit_code == 0
+    expect add_entries("""
+      undeclare allosaurus stegosaurus
+      species Allosaurus
+      species Stegosaurus
+      find Q1 Allosaurus femur left 7-9m 1-3
+      find Q2 Stegosaurus ulna left 5-6m whole
+      find Q3 Stegosaurus? tibia left 5-6m whole
+      """).stdout
+      == """
+        2026-07-02: 3 finds and 3 other entries.
+
+        At least 2 animals so far.
+
+        Raised the count:
+          Allosaurus   0 to 1  by Q1
+          Stegosaurus  0 to 1  by Q2
+
+        Allosaurus: 1
+          Q1  femur  left  7-9m  1-3
+
+        Stegosaurus: 1
+          Q2  ulna  left  5-6m  whole
+
+        Not counted: 1 uncertain specimen.
+
+        Provisional skeletons:
+          S1  Stegosaurus  begins with Q2
+          S2  Allosaurus   begins with Q1
+
+        """
+
+    expect_mistake("undeclare Stegosaurus", "line 2: Q2 is identified as Stegosaurus")
+    expect add_entries("withdraw Q2\nundeclare Stegosaurus").stdout == """
+      2026-07-02: 0 finds and 2 other entries.
+
+      At least 1 animal so far.
+
+      Lowered the count:
+        Stegosaurus  1 to 0  by changes to Q2
+
+      Allosaurus: 1
+        Q1  femur  left  7-9m  1-3
+
+      Not counted: 1 uncertain specimen.
+
+      Provisional skeletons:
+        S1  Stegosaurus  is empty without Q2
+
+      """
+
+    expect_mistake("correct Q3 species=Stegosaurus", "line 2: Stegosaurus isn't one of")
+  })
+}
+
+test "a species that one sheet declares again is reported as one, in any case" with scenarios {
+  name = each("Stegosaurus", "STEGOSAURUS")
+  (last_entry, change) = each(
+    ("correct Q4 species=Stegosaurus", "The count is unchanged."),
+    ("", "Lowered the count:\n  Stegosaurus  1 to 0  by changes to Q4"),
+  )
+
+  with_quarry(() => {
+    expect add_entries("correct Q4 species=Stegosaurus").exit_code == 0
+    expect add_entries(
+      "correct Q4 species=?\nundeclare {name}\nspecies {name}\n{last_entry}"
+    ).stdout.contains("so far.\n\n{change}\n\nAllosaurus: 2\n")
   })
 }
 

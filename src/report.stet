@@ -67,14 +67,19 @@ fn count_changes(before: Quarry, after: Quarry) -> Text {
 
   var raised = List<List<Text>>(), lowered = List<List<Text>>()
   for species in after.inventory.species {
-    was = before.minimum.of_species(species)
-    now = after.minimum.of_species(species)
-    step = "{was.size} to {now.size}"
+    (was, now) = (before.minimum.of_species(species), after.minimum.of_species(species))
     if now.size > was.size {
-      raised.push([species, step, "by {name_list(changes.raisers(now, earlier))}"])
-    } else if now.size < was.size {
+      raisers = changes.raisers(now, earlier)
+      raised.push([species, "{was.size} to {now.size}", "by {name_list(raisers)}"])
+    }
+  }
+
+  // A species whose count fell may have been taken back on the same sheet.
+  for species in before.inventory.species {
+    (was, now) = (before.minimum.of_species(species), after.minimum.of_species(species))
+    if now.size < was.size {
       changed = was.filter(specimen => not later.has_unchanged(specimen))
-      lowered.push([species, step, "by changes to {name_list(changed)}"])
+      lowered.push([species, "{was.size} to {now.size}", "by changes to {name_list(changed)}"])
     }
   }
 
