@@ -24,6 +24,12 @@ const first_count = """
 
   """
 
+// The first sheet's femurs both have part 3, which has to be corrected if they're one bone.
+const refit = "correct Q2 parts=4-5\nfit Q1 Q2"
+
+// Each rib could go with one of those femurs, but neither with the bone of 7-8 m that they make.
+const two_ribs = "find Q5 Allosaurus rib - 6-6.5m -\nfind Q6 Allosaurus rib - 8.5-9m -"
+
 // Runs a test's commands on a machine whose quarry has had its first sheet.
 fn with_quarry(scene: fn()) {
   scenarios.run(main, autostart: false, files: [("first.txt", first_sheet)], () => {
@@ -52,15 +58,16 @@ test "the count comes with its specimens" with scenarios {
 
 test "the count follows a refit and a changed identification" with scenarios {
   with_quarry(() => {
-    expect add_entries("fit Q1 Q2").stdout.contains("At least 1 animal so far.")
+    expect add_entries(refit).stdout.contains("At least 1 animal so far.")
+    expect add_entries(two_ribs).stdout.contains("At least 3 animals so far.")
     expect add_entries("correct Q4 species=Stegosaurus").stdout.contains("Stegosaurus: 1\n  Q4 ")
   })
 }
 
 test "the evening's report says what raised or lowered the count" with scenarios {
   with_quarry(() => {
-    expect add_entries("find Q5 Stegosaurus rib - - -\nfit Q1 Q2").stdout == """
-      2026-07-02: 1 find and 1 other entry.
+    expect add_entries("find Q5 Stegosaurus rib - - -\n{refit}").stdout == """
+      2026-07-02: 1 find and 2 other entries.
 
       At least 2 animals so far.
 
@@ -164,14 +171,14 @@ test "two finds are compared" with scenarios {
 
     expect run_command("compare Q1 Q3").stdout.contains("could be from one animal")
     expect run_command("compare Q1 Q4").stdout.contains("uncertain")
-    expect add_entries("fit Q1 Q2").exit_code == 0
+    expect add_entries(refit).exit_code == 0
     expect run_command("compare Q1 Q2").stdout == "Q1 and Q2 are one bone.\n"
   })
 }
 
 test "a report can be printed again" with scenarios {
   with_quarry(() => {
-    report = add_entries("fit Q1 Q2").stdout
+    report = add_entries(refit).stdout
     expect run_command("log 2026-07-02").stdout == report
     expect run_command("log").stdout == run_command("log 2026-07-01").stdout + "\n----\n\n" + report
     expect run_command("log 2026-07-03").stdout == "No reports.\n"
@@ -220,7 +227,7 @@ test "a specimen keeps its skeleton on the evening that its companion leaves" wi
 
 test "pieces of one bone are corrected together" with scenarios {
   with_quarry(() => {
-    expect add_entries("fit Q1 Q2").exit_code == 0
+    expect add_entries(refit).exit_code == 0
     expect add_entries("correct Q1 side=right").stderr.contains("Q1 and Q2 would be one bone")
     expect add_entries("correct Q1 side=right\ncorrect Q2 side=right").exit_code == 0
   })
@@ -234,10 +241,10 @@ test "a sheet's last word on a fit is what's saved" with scenarios {
   )
 
   with_quarry(() => {
-    expect add_entries(entries).exit_code == 0
+    expect add_entries("correct Q2 parts=4-5\n{two_ribs}\n{entries}").exit_code == 0
     expect run_command("compare Q1 Q2").stdout.contains("are one bone") == is_one_bone
     expect run_command("count").stdout
-      .starts_with(if is_one_bone { "At least 1 " } else { "At least 2 " })
+      .starts_with(if is_one_bone { "At least 3 " } else { "At least 2 " })
   })
 }
 
@@ -436,8 +443,7 @@ test "a comment doesn't swallow the entries after a lone carriage return" with s
 test "a dry run saves nothing" with scenarios {
   with_quarry(() => {
     saved = read_file("quarry.json")
-    expect run_command("add - --dry-run", input: second_sheet("fit Q1 Q2")).stdout
-      .contains("At least 1 ")
+    expect run_command("add - --dry-run", input: second_sheet(refit)).stdout.contains("At least 1 ")
     expect read_file("quarry.json") == saved
   })
 }
@@ -568,7 +574,7 @@ test "whatever fails, a sheet is saved whole or not at all" with scenarios {
   with_quarry(
     () => check_all_or_nothing(
       "add -",
-      input: second_sheet("find Q5 Stegosaurus rib - - -\nfit Q1 Q2"),
+      input: second_sheet("find Q5 Stegosaurus rib - - -\n{refit}"),
       reads: ["count"],
     )
   )

@@ -21,7 +21,8 @@ grep -qx 'At least 6 animals so far.' count
 
 # If the report can't be written, the sheet is still saved, and the log has the report.
 code=0
-printf 'date 2026-07-03\nfit Q1 Q2\n' | "$PROGRAM" add - > /dev/full 2> err || code=$?
+printf 'date 2026-07-03\ncorrect Q1 parts=1-2\ncorrect Q2 parts=3-5\nfit Q1 Q2\n' |
+  "$PROGRAM" add - > /dev/full 2> err || code=$?
 test "$code" = 3
 "$PROGRAM" log 2026-07-03 > log
 grep -qx 'At least 5 animals so far.' log
