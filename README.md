@@ -85,6 +85,8 @@ A sheet begins with its date, and then has one entry on each line. `#` starts a 
 - **Size** is the estimated length of the *whole animal* in metres, or `-` if there's no estimate.
 - **Parts** are the bone's fifths, from 1 at the end nearest the body (or the front) to 5. List those
   of which *more than half* survives, as in `1-3` or `1,2,5`, or write `whole`, or `-` for none.
+  Two pieces of one bone can't both have a part, so a sheet that leaves them so is refused, unless
+  they already shared one. A fit and the correction of its parts may come in either order.
 
 Two specimens are from two animals if their species differ, if their size ranges don't overlap, or
 if they have the same part of the same bone on the same side. The last doesn't apply to ribs, teeth

@@ -90,6 +90,11 @@ pub fn Parts.overlaps(self, other: Parts) -> Bool {
   (@bits & other.bits) != 0
 }
 
+pub fn Parts.first_shared(self, other: Parts) -> Part? {
+  if not @overlaps(other) { return none }
+  (@bits & other.bits).trailing_zeros() + 1
+}
+
 // Whether a part of one is next to a part of the other.
 pub fn Parts.touches(self, other: Parts) -> Bool {
   (((@bits << 1) | (@bits >> 1)) & other.bits) != 0

@@ -233,6 +233,90 @@ test "pieces of one bone are corrected together" with scenarios {
   })
 }
 
+fn both_have(pieces: Str, part: Int) -> Text {
+  "{pieces} would be one bone, but both have part {part}: correct one of them, or undo the fit\n"
+}
+
+test "a sheet can't leave two pieces of one bone with a part in common" with scenarios {
+  (entries, reason) = each(
+    ("fit Q2 Q1", both_have("Q1 and Q2", 3)),
+    ("find Q5 ? ? ? - 2,5\nfit Q5 Q3", both_have("Q3 and Q5", 2)),
+    ("find Q5 ? ? ? - -\nfit Q1 Q5\nfit Q5 Q2", both_have("Q1 and Q2", 3)),
+    ("{refit}\ncorrect Q1 parts=whole", both_have("Q1 and Q2", 4)),
+    (
+      "find Q5 Allosaurus rib - - 5\nfind Q6 Allosaurus rib - - 5\nfit Q5 Q6",
+      both_have("Q5 and Q6", 5),
+    ),
+    (
+      "find Q5 Allosaurus tibia left 10-12m 1-3\nfind Q6 Allosaurus tibia left 12-15m 3-5\nfit Q5 Q6",
+      both_have("Q5 and Q6", 3),
+    ),
+  )
+
+  with_quarry(() => expect_mistake(entries, reason))
+}
+
+test "parts are judged at the end of the sheet, and again on later evenings" with scenarios {
+  entries = each("fit Q1 Q2\ncorrect Q1 parts=1-2", "correct Q1 parts=1-2\nfit Q1 Q2")
+  with_quarry(() => {
+    expect add_entries("fit Q1 Q2\nunfit Q1 Q2").exit_code == 0
+    expect add_entries("withdraw Q3\n{entries}").stdout
+      .contains("Allosaurus: 1\n  Q1+Q2  femur  left  7-8m  whole\n")
+    expect_mistake("find Q5 Allosaurus? femur left - 1\nfit Q2 Q5", both_have("Q1 and Q5", 1))
+    expect_mistake("correct Q2 parts=2-5", both_have("Q1 and Q2", 2))
+  })
+}
+
+// An earlier version saved this, with two whole femurs as one bone.
+const mistaken_fit = """
+  \{"inventory": \{"species": ["Allosaurus"], "finds": \{
+    "Q1": \{"found": "2026-07-01", "description": {whole_femur}, "earlier": []},
+    "Q2": \{"found": "2026-07-01", "description": {whole_femur}, "earlier": []}},
+    "fits": [\{"first": "Q1", "second": "Q2"}]},
+  "counted": ["Q1"], "skeletons": [["Q1"]], "log": []}
+  """
+
+const whole_femur = `{"species": {"sure": "Allosaurus"}, "bone": {"sure": "femur"}, `
+  + `"side": {"sure": "left"}, "size": "7-9m", "parts": "whole"}`
+
+test "a saved bone whose pieces share a part counts as it did" with scenarios {
+  scenarios.run(main, autostart: false, files: [("quarry.json", mistaken_fit)], () => {
+    expect add_entries("find Q3 Allosaurus tibia left 7-9m whole").stdout == """
+      2026-07-02: 1 find and 0 other entries.
+
+      At least 1 animal so far.
+
+      The count is unchanged.
+
+      Allosaurus: 1
+        Q1+Q2  femur  left  7-9m  whole
+
+      Provisional skeletons:
+        S1  Allosaurus  gains Q3
+
+      """
+  })
+}
+
+test "only pieces that were one bone and shared a part just before are let off" with scenarios {
+  (mend, relapse) = each(("unfit Q1 Q2", "fit Q1 Q2"), ("correct Q1 parts=1", "correct Q1 parts=2"))
+  scenarios.run(main, autostart: false, files: [("quarry.json", mistaken_fit)], () => {
+    expect_mistake("find Q3 ? ? ? - 4\nfit Q2 Q3", both_have("Q1 and Q3", 4))
+    for entries in [
+      "correct Q1 parts=5",
+      "correct Q1 parts=2\ncorrect Q2 parts=2",
+      "find Q3 ? ? ? - 4\nfit Q2 Q3",
+      "{mend}\n{relapse}",
+    ] {
+      expect add_entries(entries).exit_code == 0
+    }
+
+    expect_mistake("correct Q3 parts=2", both_have("Q1 and Q3", 2))
+    expect add_entries(mend).exit_code == 0
+    expect_mistake(relapse, both_have("Q1 and Q2", 2))
+  })
+}
+
 test "a sheet's last word on a fit is what's saved" with scenarios {
   (entries, is_one_bone) = each(
     ("fit Q2 Q1", true),

@@ -71,7 +71,7 @@ pub fn ModelFind.words(self) -> List<Text> {
   words
 }
 
-fn written_parts(parts: [Int]) -> Text {
+pub fn written_parts(parts: [Int]) -> Text {
   is_run = every at in 1..parts.size { parts[at] == parts[at - 1] + 1 }
   match parts {
     [] => "-"
@@ -137,6 +137,28 @@ pub fn Model.bone_of(self, piece: Int) -> List<Int> {
 
 pub fn Model.has_contradiction(self) -> Bool {
   any a in 0..@finds.size { @bone_of(a).any(b => contradict(@finds[a], @finds[b])) }
+}
+
+// Whether these are two pieces of one bone with a part in common.
+fn Model.share_a_part(self, a: Int, b: Int) -> Bool {
+  a != b and @bone_of(a).has(b) and @finds[a].parts.any(part => @finds[b].parts.has(part))
+}
+
+// Returns the pairs of pieces that share a part, and didn't in the other model.
+pub fn Model.newly_sharing(self, was: Model) -> List<(Int, Int)> {
+  var pairs = List<(Int, Int)>()
+  for a in 0..@finds.size {
+    for b in @bone_of(a) {
+      if @share_a_part(a, b) and not was.share_a_part(a, b) { pairs.push((a, b)) }
+    }
+  }
+
+  pairs
+}
+
+// Returns the parts that no piece of this one's bone has.
+pub fn Model.missing_parts(self, piece: Int) -> List<Int> {
+  [1, 2, 3, 4, 5].filter(part => not @bone_of(piece).any(at => @finds[at].parts.has(part)))
 }
 
 fn contradict(a: ModelFind, b: ModelFind) -> Bool {

@@ -6,6 +6,7 @@ import ./grouping
 import ./inventory { Inventory }
 import ./minimum { Minimum, show_at_most }
 import ./names { FieldNumber }
+import ./shared_parts
 import ./sheet { Entry, Line, Mistakes, Sheet }
 import ./skeleton { Member, Skeleton, hold_just }
 import ./specimens {
@@ -137,6 +138,7 @@ pub fn Quarry.after(self, sheet: Sheet) -> Quarry {
 
   if not messages.is_empty() { fail Mistakes { messages } }
   all = specimens.specimens_in(inventory) catch e { fail Mistakes { messages: ["{e}"] } }
+  shared_parts.check_none_added(@specimens, all) catch e { fail Mistakes { messages: ["{e}"] } }
   sure = sure_among(all)
   before = Snapshot.of(@sure_specimens())
   Quarry {

@@ -1,11 +1,27 @@
 import random
 import ./joins
-import ./model { Model, ModelFind, random_find }
+import ./model { Model, ModelFind, random_find, written_parts }
 import ./report
 import ./sheet
 
 fn after_entries(quarry: Quarry, entries: [Text]) -> Quarry {
   quarry.after(sheet.read_sheet("date 2026-07-01\nspecies A\nspecies B\n{entries.join("\n")}"))
+}
+
+// Enters finds and fits as earlier versions did, which let the pieces of one bone share a part.
+fn after_unchecked(quarry: Quarry, entries: [Text]) -> Quarry {
+  evening = sheet.read_sheet("date 2026-07-01\nspecies A\nspecies B\n{entries.join("\n")}")
+  var inventory = copy quarry.inventory
+  for line in evening.lines { enter(edit inventory, line.entry, evening.date) }
+
+  all = specimens.specimens_in(inventory)
+  before = Snapshot.of(quarry.sure_specimens())
+  Quarry {
+    inventory,
+    specimens: all,
+    minimum: changes.recount(sure_among(all), before, quarry.minimum),
+    skeletons: grouping.regroup(quarry.skeletons, before, sure_among(all)),
+  }
 }
 
 fn correction(piece: Int, find: ModelFind) -> Text {
@@ -122,15 +138,16 @@ fn check_doubt(quarry: Quarry, model: Model, edit rng: random.Rng) {
 
   at = rng.below(model.finds.size)
   if model.finds[at].is_withdrawn { return }
-  expect after_entries(quarry, ["find new ? ? ? - whole", "fit new {at}"]).minimum.animals()
-    == animals
+  missing = model.missing_parts(at)
+  scrap = "find new ? ? ? - {written_parts(missing)}"
+  expect after_entries(quarry, [scrap, "fit new {at}"]).minimum.animals() == animals
   expect after_entries(quarry, ["correct {at} species=B?"]).minimum.animals() <= animals
 
   doubted = model.finds[at].with_doubts(edit rng)
   expect after_entries(quarry, [correction(at, doubted)]).minimum.animals() <= animals
 
   // Once it's doubted, it makes no difference which parts it has.
-  entry_with_parts = correction(at, ModelFind { ..doubted, parts: [1, 2, 3, 4, 5] })
+  entry_with_parts = correction(at, ModelFind { ..doubted, parts: doubted.parts + missing })
   expect after_entries(quarry, [entry_with_parts]).minimum.animals()
     == after_entries(quarry, [correction(at, doubted)]).minimum.animals()
 }
@@ -152,6 +169,20 @@ fn check_undeclare(quarry: Quarry, model: Model) {
   }
 }
 
+// The sheet is refused, and the message names a part that two pieces have come to share.
+fn check_refused(quarry: Quarry, entries: [Text], model: Model, sharing: [(Int, Int)]) {
+  _ = after_entries(quarry, entries) catch e {
+    expect sharing.any(((a, b)) => model.finds[a].parts.any(part => {
+      model.finds[b].parts.has(part)
+        and e.messages[0].starts_with("{a} and {b} would be one bone, but both have part {part}:")
+    }))
+
+    return
+  }
+
+  panic("the sheet was accepted")
+}
+
 test "a confirmed fit counts even if it passes through an uncertain piece" {
   quarry = after_entries(Quarry.new(), [
     "find 1 A rib - 1-5m -",
@@ -169,7 +200,10 @@ test "a confirmed fit counts even if it passes through an uncertain piece" {
 
 test "a season of random evenings agrees with the model" {
   var rng = random.new(u64(each(0..60))), quarry = Quarry.new(), model = Model {}
-  for _ in 0..20 {
+
+  // The crew may have begun the season with a version that accepted shared parts.
+  unchecked_evenings = each(0, 10, 20)
+  for evening in 0..20 {
     var next = copy model
     entries = List.filled_by(1 + rng.below(3), _ => random_entry(edit next, edit rng))
     if next.has_contradiction() {
@@ -177,7 +211,18 @@ test "a season of random evenings agrees with the model" {
       continue
     }
 
-    after = after_entries(quarry, entries)
+    sharing = next.newly_sharing(model)
+    if not sharing.is_empty() {
+      check_refused(quarry, entries, next, sharing)
+      if evening >= unchecked_evenings { continue }
+    }
+
+    after = if sharing.is_empty() {
+      after_entries(quarry, entries)
+    } else {
+      after_unchecked(quarry, entries)
+    }
+
     check_minimum(after, next)
     check_printed_count(after, next)
     check_joins(after, next)
