@@ -102,9 +102,11 @@ What's said of a quarry also holds for one that's loaded from an edited file.
 - Two specimens are told apart exactly when no one animal could have left both, and no larger set of
   specimens that are all told apart exists.
 - An uncertain identification never raises the minimum. That covers any sheet that only adds
-  uncertain finds, casts doubt on old ones, withdraws finds or declares species. Nor does it matter
-  what uncertain finds are fitted to, as long as the same sure finds are one bone. Confirmed fits
-  that link two sure pieces through an uncertain one can raise it.
+  uncertain finds, casts doubt on old ones, withdraws finds, or declares or takes back species. Nor
+  does it matter what uncertain finds are fitted to, as long as the same sure finds are one bone.
+  Confirmed fits that link two sure pieces through an uncertain one can raise it.
+- A sheet that only takes back species changes no find's record, no fit, and not the minimum number.
+  Each find that isn't withdrawn and has a sure species is of one that's still declared.
 - Two finds are in one specimen exactly when a chain of fits links them. Each find that hasn't been
   withdrawn is in just one specimen.
 - Only a specimen with a sure piece is counted. All that tells it from another comes from its sure
@@ -131,6 +133,8 @@ or a refusal.
   written
 - that a species' name is refused if it's hedged, or if it repeats or narrows another by way of a
   hyphen
+- that an `undeclare` line takes back the name that it gives, and leaves the skeletons and the
+  specimens that show the count as they were
 - that regrouping puts no specimen in two skeletons, and which one a new or changed specimen joins
 - which specimens show the count when several sets would do, and which finds are credited with a
   rise

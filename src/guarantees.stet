@@ -70,21 +70,7 @@ pub proof fn doubtful_sheet_never_raises(quarry: Quarry, sheet: Sheet) {
 
   claim if quarry.after(sheet) returns next { next.minimum.animals() <= quarry.minimum.animals() }
 
-  if quarry.after(sheet) returns next {
-    prove every a: FieldNumber {
-      every b: FieldNumber {
-        if next.inventory.sure_record(a) is not none and next.inventory.sure_record(b) is not none {
-          are_one_bone(next, a, b) == are_one_bone(quarry, a, b)
-        }
-      }
-    } by {
-      // The fits are the same, so no bone is joined, and none is parted.
-      same_fits_keep_a_bone(next, quarry, a, b)
-      same_fits_keep_a_bone(quarry, next, a, b)
-    }
-
-    doubt_never_raises(quarry, next)
-  }
+  if quarry.after(sheet) returns next { same_fits_never_raise(quarry, next) }
 }
 
 // The same goes for any two quarries. The second may have any uncertain finds at all, fitted to
@@ -113,6 +99,23 @@ pub proof fn doubt_never_raises(before: Quarry, after: Quarry) {
 
   prove are_apart(earlier)
   prove earlier.all(one => before.sure_specimens().has(one))
+}
+
+// Taking back species changes no find's record, no fit and not the minimum.
+pub proof fn undeclaring_changes_no_count(quarry: Quarry, sheet: Sheet) {
+  require sheet.lines.all(line => line.entry is :undeclare(_))
+
+  claim if quarry.after(sheet) returns next {
+    identical(next.inventory.finds, quarry.inventory.finds)
+      and next.inventory.fits == quarry.inventory.fits
+      and next.minimum.animals() == quarry.minimum.animals()
+  }
+
+  if quarry.after(sheet) returns next {
+    prove sheet.lines.all(line => line.entry.says_nothing_sure())
+    same_fits_never_raise(quarry, next)
+    same_fits_never_raise(next, quarry)
+  }
 }
 
 pub spec fn has_same_bones(before: Quarry, after: Quarry) -> Bool {

@@ -118,6 +118,20 @@ pub fn Inventory.declare_species(edit self, name: Str) {
 }
 
 pub fn Inventory.undeclare_species(edit self, name: Str) {
+  claim succeeds == any declared in old @species {
+    declared.equals_no_case_ascii(name) and every _, find in @finds {
+      find.withdrawn is not none or find.description.species != :sure(declared)
+    }
+  }
+
+  claim if succeeds {
+    every other: Text {
+      @species.has(other) == ((old @species).has(other) and not other.equals_no_case_ascii(name))
+    }
+  }
+
+  claim identical(@finds, old @finds) and @fits == old @fits
+
   declared = @spelling_of(name) else fail Refusal.not_declared(name)
   for number, find in @finds {
     if find.withdrawn is none and find.description.species == :sure(declared) {

@@ -111,6 +111,11 @@ pub fn Quarry.after(self, sheet: Sheet) -> Quarry {
     result.inventory.is_no_surer_than(@inventory) and result.inventory.fits == @inventory.fits
   }
 
+  // And from this, to show that taking back a species leaves the minimum alone.
+  claim if succeeds and sheet.lines.all(line => line.entry is :undeclare(_)) {
+    identical(result.inventory.finds, @inventory.finds)
+  }
+
   // A specimen stays in its skeleton while it has the same lead piece and the same evidence.
   claim if succeeds {
     result.skeletons.size >= @skeletons.size and every at, skeleton in @skeletons {
@@ -201,6 +206,8 @@ fn enter(edit inventory: Inventory, entry: Entry, today: Date) {
   claim if entry.says_nothing_sure() {
     inventory.is_no_surer_than(old inventory) and inventory.fits == (old inventory).fits
   }
+
+  claim if entry is :undeclare(_) { identical(inventory.finds, (old inventory).finds) }
 
   match entry {
     :species(name) => inventory.declare_species(name)

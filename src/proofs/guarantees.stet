@@ -107,6 +107,27 @@ proof fn same_fits_keep_a_bone(one: Quarry, other: Quarry, a: FieldNumber, b: Fi
   prove not splits_a_fit(group, one.inventory.fits)
 }
 
+proof fn same_fits_never_raise(before: Quarry, after: Quarry) {
+  require after.inventory.is_no_surer_than(before.inventory)
+  require after.inventory.fits == before.inventory.fits
+
+  claim after.minimum.animals() <= before.minimum.animals()
+
+  prove every a: FieldNumber {
+    every b: FieldNumber {
+      if after.inventory.sure_record(a) is not none and after.inventory.sure_record(b) is not none {
+        are_one_bone(after, a, b) == are_one_bone(before, a, b)
+      }
+    }
+  } by {
+    // The fits are the same, so no bone is joined, and none is parted.
+    same_fits_keep_a_bone(after, before, a, b)
+    same_fits_keep_a_bone(before, after, a, b)
+  }
+
+  doubt_never_raises(before, after)
+}
+
 // Each sure piece of a specimen was in the specimen that had its lead, and had the same record.
 proof fn pieces_were_together(before: Quarry, after: Quarry, counted: SureSpecimen) {
   require after.inventory.is_no_surer_than(before.inventory), has_same_bones(before, after)
