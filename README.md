@@ -109,6 +109,8 @@ What's said of a quarry also holds for one that's loaded from an edited file.
   Each find that isn't withdrawn and has a sure species is of one that's still declared.
 - Two finds are in one specimen exactly when a chain of fits links them. Each find that hasn't been
   withdrawn is in just one specimen.
+- After a sheet that's accepted, two pieces of one bone only have a part in common if they were one
+  bone and had one before it.
 - Only a specimen with a sure piece is counted. All that tells it from another comes from its sure
   pieces, and none of those is left out.
 - A sheet that's accepted saves each of its finds' numbers, and just the fits that its `fit` and
@@ -131,6 +133,8 @@ or a refusal.
 **Only tested**, mostly against a slow model that tries every set:
 - that a valid sheet is accepted, and that finds, corrections and withdrawals are recorded as
   written
+- that a quarry saved with a shared part opens and takes more sheets, and which pieces and part a
+  refusal names
 - that a species' name is refused if it's hedged, or if it repeats or narrows another by way of a
   hyphen
 - that an `undeclare` line takes back the name that it gives, and leaves the skeletons and the

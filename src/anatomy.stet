@@ -91,6 +91,9 @@ pub fn Parts.overlaps(self, other: Parts) -> Bool {
 }
 
 pub fn Parts.first_shared(self, other: Parts) -> Part? {
+  claim (result is not none) == @overlaps(other)
+  claim if result is some(part) { @has(part) and other.has(part) }
+
   if not @overlaps(other) { return none }
   (@bits & other.bits).trailing_zeros() + 1
 }

@@ -106,6 +106,9 @@ pub fn Quarry.after(self, sheet: Sheet) -> Quarry {
   // The fits are just what the sheet makes of the old ones.
   claim if succeeds { follows_fits(@inventory, sheet.lines, result.inventory) }
 
+  // Two pieces of one bone only have a part in common if they were one bone and had one before.
+  claim if succeeds { shared_parts.adds_none(@specimens, result.specimens) }
+
   // guarantees.stet goes on from this, to show that such a sheet never raises the minimum.
   claim if succeeds and sheet.lines.all(line => line.entry.says_nothing_sure()) {
     result.inventory.is_no_surer_than(@inventory) and result.inventory.fits == @inventory.fits

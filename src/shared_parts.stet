@@ -2,7 +2,7 @@
 // and saved quarries aren't, since earlier versions accepted such fits.
 import ./anatomy { Part, Parts }
 import ./names { FieldNumber }
-import ./specimens { Specimen }
+import ./specimens { Piece, Specimen }
 
 pub data SharedPart { first: FieldNumber, second: FieldNumber, part: Part }
 
@@ -13,26 +13,84 @@ pub SharedPart is Shown {
   }
 }
 
-// Fails if two pieces of one bone share a part, unless they were one bone and shared one before.
-pub fn check_none_added(before: [Specimen], after: [Specimen]) {
-  places = places_in(before)
-  for specimen in after {
-    were = specimen.pieces.map(piece => places.get(piece.number))
-    for i, later in specimen.pieces {
-      for j, earlier in specimen.pieces[..i] {
-        (mine, theirs) = (earlier.find.description.parts, later.find.description.parts)
-        if mine.first_shared(theirs) is some(part) and not did_share(were[j], were[i]) {
-          fail SharedPart { first: earlier.number, second: later.number, part }
-        }
+pub spec fn have_a_part_in_common(a: Piece, b: Piece) -> Bool {
+  a.number != b.number and any part in 1..6 {
+    a.find.description.parts.has(part) and b.find.description.parts.has(part)
+  }
+}
+
+// Whether the finds with these numbers are two pieces of one bone, with a part in common.
+pub spec fn share_a_part(specimens: [Specimen], first: FieldNumber, second: FieldNumber) -> Bool {
+  any specimen in specimens {
+    any a in specimen.pieces {
+      any b in specimen.pieces {
+        a.number == first and b.number == second and have_a_part_in_common(a, b)
       }
     }
   }
+}
+
+pub spec fn adds_none(before: [Specimen], after: [Specimen]) -> Bool {
+  every specimen in after {
+    every a in specimen.pieces {
+      every b in specimen.pieces {
+        if have_a_part_in_common(a, b) { share_a_part(before, a.number, b.number) }
+      }
+    }
+  }
+}
+
+// Fails if two pieces of one bone share a part, unless they were one bone and shared one before.
+pub fn check_none_added(before: [Specimen], after: [Specimen]) {
+  claim if succeeds { adds_none(before, after) }
+
+  places = places_in(before)
+  prove every a, mine in places {
+    every b, theirs in places {
+      if a != b and did_share(mine, theirs) { share_a_part(before, a, b) }
+    }
+  }
+
+  for specimen in after { check_bone(specimen.pieces, places) }
+}
+
+fn check_bone(pieces: [Piece], places: Map<FieldNumber, Place>) {
+  claim succeeds == every i in 0..pieces.size {
+    every j in 0..i { may_be_one_bone(pieces[j], pieces[i], places) }
+  }
+
+  were = pieces.map(piece => places.get(piece.number))
+  for i, later in pieces {
+    invariant every done in 0..i {
+      every j in 0..done { may_be_one_bone(pieces[j], pieces[done], places) }
+    }
+
+    for j, earlier in pieces[..i] {
+      invariant every done in 0..j { may_be_one_bone(pieces[done], later, places) }
+
+      (mine, theirs) = (earlier.find.description.parts, later.find.description.parts)
+      if mine.first_shared(theirs) is some(part) and not did_share(were[j], were[i]) {
+        fail SharedPart { first: earlier.number, second: later.number, part }
+      }
+    }
+  }
+}
+
+spec fn may_be_one_bone(a: Piece, b: Piece, places: Map<FieldNumber, Place>) -> Bool {
+  not a.find.description.parts.overlaps(b.find.description.parts)
+    or did_share(places.get(a.number), places.get(b.number))
 }
 
 // Which specimen a piece is in, by position, and which of its parts the piece has.
 type Place { specimen: Size, parts: Parts }
 
 fn places_in(specimens: [Specimen]) -> Map<FieldNumber, Place> {
+  claim every number, place in result {
+    place.specimen < specimens.size and any piece in specimens[place.specimen].pieces {
+      piece.number == number and piece.find.description.parts == place.parts
+    }
+  }
+
   var places = Map<FieldNumber, Place>()
   for at, specimen in specimens {
     for piece in specimen.pieces {
