@@ -6,8 +6,11 @@ import ./inventory { Inventory }
 import ./minimum { are_apart }
 import ./names { FieldNumber }
 import ./quarry { Quarry }
+import ./shared_parts { adds_none, have_a_part_in_common, share_a_part }
 import ./sheet { Sheet }
-import ./specimens { Specimen, SureSpecimen, rests_on_sure_pieces, splits_a_fit, suits_sure_pieces }
+import ./specimens {
+  Piece, Specimen, SureSpecimen, rests_on_sure_pieces, splits_a_fit, suits_sure_pieces,
+}
 
 // The counted specimens are different bones: no piece is in two of them.
 pub proof fn counts_no_piece_twice(quarry: Quarry, i: Int, j: Int, number: FieldNumber) {
@@ -115,6 +118,19 @@ pub proof fn undeclaring_changes_no_count(quarry: Quarry, sheet: Sheet) {
     prove sheet.lines.all(line => line.entry.says_nothing_sure())
     same_fits_never_raise(quarry, next)
     same_fits_never_raise(next, quarry)
+  }
+}
+
+// A fit can't hide an animal. However mistaken its fits are, a sheet that has nothing else is
+// either refused or leaves the minimum at least as high.
+pub proof fn fits_never_lower(quarry: Quarry, sheet: Sheet) {
+  require sheet.lines.all(line => line.entry is :fit(_, _))
+
+  claim if quarry.after(sheet) returns next { next.minimum.animals() >= quarry.minimum.animals() }
+
+  if quarry.after(sheet) returns next {
+    prove every fit in quarry.inventory.fits { next.inventory.has_fit(fit.first, fit.second) }
+    more_fits_never_lower(quarry, next)
   }
 }
 

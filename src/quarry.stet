@@ -114,8 +114,8 @@ pub fn Quarry.after(self, sheet: Sheet) -> Quarry {
     result.inventory.is_no_surer_than(@inventory) and result.inventory.fits == @inventory.fits
   }
 
-  // And from this, to show that taking back a species leaves the minimum alone.
-  claim if succeeds and sheet.lines.all(line => line.entry is :undeclare(_)) {
+  // And from this, to show what taking back a species and fitting pieces can do to the minimum.
+  claim if succeeds and sheet.lines.all(line => line.entry is :undeclare(_) | :fit(_, _)) {
     identical(result.inventory.finds, @inventory.finds)
   }
 
@@ -176,6 +176,8 @@ spec fn follows_fits(before: Inventory, lines: [Line], after: Inventory) -> Bool
 
 // The last line that fits or unfits two pieces decides, whichever it names first.
 spec fn should_fit(before: Inventory, lines: [Line], a: FieldNumber, b: FieldNumber) -> Bool {
+  claim if before.has_fit(a, b) and lines.all(line => line.entry is :fit(_, _)) { result }
+
   line = lines.last() else return before.has_fit(a, b)
   verdict_on_fit(line.entry, a, b) else should_fit(before, lines[..lines.size - 1], a, b)
 }
@@ -210,7 +212,7 @@ fn enter(edit inventory: Inventory, entry: Entry, today: Date) {
     inventory.is_no_surer_than(old inventory) and inventory.fits == (old inventory).fits
   }
 
-  claim if entry is :undeclare(_) { identical(inventory.finds, (old inventory).finds) }
+  claim if entry is :undeclare(_) | :fit(_, _) { identical(inventory.finds, (old inventory).finds) }
 
   match entry {
     :species(name) => inventory.declare_species(name)

@@ -37,6 +37,16 @@ proof fn one_specimen_has_it(quarry: Quarry, a: Specimen, b: Specimen, number: F
   claim if a.has(number) and b.has(number) { a == b }
 }
 
+proof fn are_two_bones(quarry: Quarry, a: Specimen, b: Specimen, x: FieldNumber, y: FieldNumber) {
+  require quarry.specimens.has(a), quarry.specimens.has(b), a != b, a.has(x), b.has(y)
+
+  claim not are_one_bone(quarry, x, y)
+
+  some(both) = quarry.specimens.first_where(one => one.has(x) and one.has(y)) else return
+  one_specimen_has_it(quarry, a, both, x)
+  one_specimen_has_it(quarry, b, both, y)
+}
+
 // ### Telling specimens apart
 
 spec fn are_told_apart(a: Evidence?, b: Evidence?) -> Bool {
@@ -189,4 +199,99 @@ proof fn were_apart_before(
     // The two pieces that tell them apart now did so before.
     told_apart_by_pieces(was_a, was_b)
   }
+}
+
+// ### Fits
+
+spec fn only_adds_fits(before: Quarry, after: Quarry) -> Bool {
+  identical(after.inventory.finds, before.inventory.finds)
+    and adds_none(before.specimens, after.specimens)
+    and every fit in before.inventory.fits { after.inventory.has_fit(fit.first, fit.second) }
+}
+
+proof fn more_fits_never_lower(before: Quarry, after: Quarry) {
+  require only_adds_fits(before, after)
+
+  claim after.minimum.animals() >= before.minimum.animals()
+
+  // The specimens that were counted are now in bones that are all from different animals.
+  counted = before.minimum.specimens
+  prove every one in counted { after.inventory.sure_record(one.lead) is not none } by {
+    lead_is_sure(before, one)
+  }
+
+  later: List<SureSpecimen> = counted.map(one => sure_specimen_with(after, one.lead))
+  prove every i in 0..counted.size {
+    every j in 0..i {
+      later[i].lead != later[j].lead and are_two_animals(later[i].evidence, later[j].evidence)
+    }
+  } by {
+    are_still_apart(before, after, counted[i], counted[j])
+  }
+
+  prove are_apart(later)
+  prove later.all(one => after.sure_specimens().has(one))
+}
+
+proof fn pieces_stay_together(before: Quarry, after: Quarry, counted: SureSpecimen) {
+  require only_adds_fits(before, after)
+  require before.minimum.specimens.has(counted),
+    after.inventory.sure_record(counted.lead) is not none
+
+  claim every piece in specimen_of(before, counted).pieces {
+    specimen_with(after, counted.lead).pieces.has(piece)
+  }
+
+  (then, now) = (specimen_of(before, counted), specimen_with(after, counted.lead))
+  group: List<FieldNumber> = now.pieces.map(piece => piece.number)
+  prove every number: FieldNumber { group.has(number) == now.has(number) }
+  prove not splits_a_fit(group, before.inventory.fits)
+  prove every piece in then.pieces { now.has(piece.number) }
+}
+
+// Two pieces that have just become one bone share no part, and agree in all else.
+proof fn joined_pieces_agree(before: Quarry, after: Quarry, bone: Specimen, a: Piece, b: Piece) {
+  require adds_none(before.specimens, after.specimens), after.specimens.has(bone)
+  require bone.pieces.has(a), bone.pieces.has(b)
+  require a.number != b.number, not are_one_bone(before, a.number, b.number)
+
+  claim not are_told_apart(a.find.description.evidence(), b.find.description.evidence())
+
+  prove not share_a_part(before.specimens, a.number, b.number)
+  prove not have_a_part_in_common(a, b)
+  prove suits_sure_pieces(bone.evidence, bone.pieces)
+}
+
+proof fn are_still_apart(before: Quarry, after: Quarry, first: SureSpecimen, second: SureSpecimen) {
+  require only_adds_fits(before, after)
+  require before.minimum.specimens.has(first), after.inventory.sure_record(first.lead) is not none
+  require before.minimum.specimens.has(second), after.inventory.sure_record(second.lead) is not none
+  require first.lead != second.lead, are_two_animals(first.evidence, second.evidence)
+
+  claim sure_specimen_with(after, first.lead).lead != sure_specimen_with(after, second.lead).lead
+  claim are_two_animals(
+    sure_specimen_with(after, first.lead).evidence,
+    sure_specimen_with(after, second.lead).evidence,
+  )
+
+  (was_a, was_b) = (specimen_of(before, first), specimen_of(before, second))
+  (a, b) = (specimen_with(after, first.lead), specimen_with(after, second.lead))
+  pieces_stay_together(before, after, first)
+  pieces_stay_together(before, after, second)
+  told_apart_by_pieces(was_a, was_b)
+  prove are_told_apart(a.evidence, b.evidence) by { told_apart_by_pieces(a, b) }
+
+  // The two pieces that told them apart can't have become one bone.
+  prove every mine in was_a.pieces {
+    every theirs in was_b.pieces {
+      if are_told_apart(mine.find.description.evidence(), theirs.find.description.evidence()) {
+        a != b
+      }
+    }
+  } by {
+    are_two_bones(before, was_a, was_b, mine.number, theirs.number)
+    if a == b { joined_pieces_agree(before, after, a, mine, theirs) }
+  }
+
+  one_specimen_has_it(after, a, b, sure_specimen_with(after, first.lead).lead)
 }
