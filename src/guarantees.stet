@@ -115,7 +115,6 @@ pub proof fn undeclaring_changes_no_count(quarry: Quarry, sheet: Sheet) {
   }
 
   if quarry.after(sheet) returns next {
-    prove sheet.lines.all(line => line.entry.says_nothing_sure())
     same_fits_never_raise(quarry, next)
     same_fits_never_raise(next, quarry)
   }
@@ -128,10 +127,7 @@ pub proof fn fits_never_lower(quarry: Quarry, sheet: Sheet) {
 
   claim if quarry.after(sheet) returns next { next.minimum.animals() >= quarry.minimum.animals() }
 
-  if quarry.after(sheet) returns next {
-    prove every fit in quarry.inventory.fits { next.inventory.has_fit(fit.first, fit.second) }
-    more_fits_never_lower(quarry, next)
-  }
+  if quarry.after(sheet) returns next { more_fits_never_lower(quarry, next) }
 }
 
 pub spec fn has_same_bones(before: Quarry, after: Quarry) -> Bool {

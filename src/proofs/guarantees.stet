@@ -41,10 +41,6 @@ proof fn are_two_bones(quarry: Quarry, a: Specimen, b: Specimen, x: FieldNumber,
   require quarry.specimens.has(a), quarry.specimens.has(b), a != b, a.has(x), b.has(y)
 
   claim not are_one_bone(quarry, x, y)
-
-  some(both) = quarry.specimens.first_where(one => one.has(x) and one.has(y)) else return
-  one_specimen_has_it(quarry, a, both, x)
-  one_specimen_has_it(quarry, b, both, y)
 }
 
 // ### Telling specimens apart
@@ -257,9 +253,7 @@ proof fn joined_pieces_agree(before: Quarry, after: Quarry, bone: Specimen, a: P
 
   claim not are_told_apart(a.find.description.evidence(), b.find.description.evidence())
 
-  prove not share_a_part(before.specimens, a.number, b.number)
   prove not have_a_part_in_common(a, b)
-  prove suits_sure_pieces(bone.evidence, bone.pieces)
 }
 
 proof fn are_still_apart(before: Quarry, after: Quarry, first: SureSpecimen, second: SureSpecimen) {
