@@ -110,8 +110,7 @@ What's said of a quarry also holds for one that's loaded from an edited file.
 - Two finds are in one specimen exactly when a chain of fits links them. Each find that hasn't been
   withdrawn is in just one specimen.
 - After a sheet that's accepted, two pieces of one bone only have a part in common if they were one
-  bone and had one before it. So a fit can't hide an animal: a sheet that has only fits never
-  lowers the minimum.
+  bone and had one before it. A sheet that has only fits never lowers the minimum.
 - Only a specimen with a sure piece is counted. All that tells it from another comes from its sure
   pieces, and none of those is left out.
 - A sheet that's accepted saves each of its finds' numbers, and just the fits that its `fit` and
