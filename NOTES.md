@@ -16,6 +16,10 @@ None.
    pieces of one bone that had none.
 10. A quarry that an earlier version opened still opens, and so does every quarry that an accepted
     sheet saves.
+11. Places and the reach never change the minimum, the specimens that show it, or which fragments
+    might join, apart from their order.
+12. A sheet with only `place` and `reach` lines moves no specimen between skeletons.
+13. A quarry with no places gives the same answers as it did before there were places.
 
 ## Other rules
 - A size is the whole animal's length in metres, so that different bones can be compared.
@@ -65,12 +69,29 @@ None.
   stay, one that suits the skeleton as it was before the sheet comes first. One that was alone joins
   another skeleton if it can. Skeletons aren't otherwise merged, and an emptied one's number isn't
   reused.
+- A specimen that needs a skeleton and has no place joins the one whose size range it narrows least,
+  or the lowest-numbered of those. One with a place joins the nearest within reach that could take
+  it, or the lowest-numbered of the nearest. Failing that, it chooses by size among those with no
+  placed piece. Failing that, it keeps its own emptied skeleton, or begins one.
+- A changed specimen that can stay with its companions does, however far away they are. The other
+  changed ones choose next and then the new ones, each from small to large. A specimen's places
+  count for a skeleton once it's in it.
 - Joins are suggested for each specimen that's new, corrected or refitted, and never for a whole
-  bone. The report has the likeliest three: by identification, then neighbouring parts, then size.
+  bone. A `place` line isn't a correction. The report has the first three. Those within reach come
+  first, nearest first. Ties and the rest go by identification, then neighbouring parts, then size.
   A narrower or wider name agrees with a species, and a rib's `-` disagrees with neither side.
+- The report and the skeletons go by the places and the reach that stand at the sheet's end.
+- A distance is the shortest straight line between placed pieces, sure or not. Distances are
+  compared exactly, and printed to the nearest centimetre. Exactly the reach is within reach.
+- A withdrawn find keeps its place, which can't be changed and counts in no distance.
+- Each place that a `place` line replaces or removes is kept with that sheet's date, even if the same
+  sheet gave it. Giving the same place again, or removing one that isn't there, changes nothing.
+- `at=-` is refused: a find with no place leaves `at=` out. A third decimal is refused even if it's 0.
+- `show` gives the find's own place. `near` goes by all the placed pieces of its bone, and its ties
+  go by each specimen's first piece.
 - A missing or damaged quarry file is an error, and is never taken for an empty quarry. A file
   counts as damaged if its count has a bone or an animal twice, or is lower than its finds show, or
   if it has records that no sheet could have made, such as a find that isn't withdrawn and whose
-  sure species isn't declared. But a saved species' name isn't checked for hedges, odd characters or
-  what its hyphens join, nor a saved bone for shared parts, so that a quarry that already has those
-  can be opened and corrected.
+  sure species isn't declared, or a place for a number that isn't on record. But a saved species'
+  name isn't checked for hedges, odd characters or what its hyphens join, nor a saved bone for shared
+  parts, so that a quarry that already has those can be opened and corrected.
