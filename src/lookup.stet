@@ -17,9 +17,10 @@ fn specimen_with(quarry: Quarry, number: FieldNumber) -> Specimen {
 pub fn show(quarry: Quarry, number: FieldNumber) -> Text {
   find = quarry.inventory.finds.get(number) else fail Refusal.no_such_find(number)
   heading = "{number}: {find.description}, found {find.found}.\n"
+    + (if quarry.map.places.get(number) is some(place) { "It lay at {place}.\n" } else { "" })
   history = section("Earlier descriptions", find.earlier.map(was => {
     was.description.columns() + ["until {was.until}"]
-  }))
+  })) + earlier_places(quarry, number)
 
   if find.withdrawn is some(date) { return "{heading}It was withdrawn on {date}.\n{history}" }
 
@@ -34,6 +35,11 @@ pub fn show(quarry: Quarry, number: FieldNumber) -> Text {
       ""
     })
     + section("It might join", candidates.map(at => join_row(quarry.specimens[at])))
+}
+
+fn earlier_places(quarry: Quarry, number: FieldNumber) -> Text {
+  earlier = quarry.map.earlier.get(number) else return ""
+  section("Earlier places", earlier.map(was => ["{was.place}", "until {was.until}"]))
 }
 
 fn standing(quarry: Quarry, number: FieldNumber) -> Text {

@@ -160,6 +160,38 @@ test "a find is shown with its history and its possible joins" with scenarios {
   })
 }
 
+test "a find is shown with its place and its earlier ones, even once withdrawn" with scenarios {
+  with_quarry(() => {
+    expect add_entries("find Q5 ? rib - - whole at=12.0,3\nplace Q5 12,3.00\nplace Q1 -").exit_code
+      == 0
+    expect run_command("show Q5").stdout
+      == "Q5: ? rib - - whole, found 2026-07-02.\nIt lay at 12,3.\nIt's uncertain, so it isn't counted.\n"
+    expect not run_command("show Q1").stdout.contains("place")
+
+    expect add_entries("place Q5 -\nplace Q5 -").exit_code == 0
+    expect run_command("show Q5").stdout.ends_with(
+      "2026-07-02.\nIt's uncertain, so it isn't counted.\n\nEarlier places:\n  12,3  until 2026-07-02\n"
+    )
+
+    sheet =
+      "date 2026-07-03\nplace Q5 -7.25,0\nplace Q5 12.50,-3\ncorrect Q5 side=left\nwithdraw Q5"
+    expect run_command("add -", input: sheet).stdout.contains("0 finds and 4 other entries")
+    expect run_command("show Q5").stdout == """
+      Q5: ? rib left - whole, found 2026-07-02.
+      It lay at 12.5,-3.
+      It was withdrawn on 2026-07-03.
+
+      Earlier descriptions:
+        ?  rib  -  -  whole  until 2026-07-03
+
+      Earlier places:
+        12,3     until 2026-07-02
+        -7.25,0  until 2026-07-03
+
+      """
+  })
+}
+
 test "two finds are compared" with scenarios {
   with_quarry(() => {
     expect run_command("compare Q1 Q2").stdout == """
@@ -353,6 +385,9 @@ test "a sheet with mistakes changes nothing" with scenarios {
 test "an entry that the records rule out is explained" with scenarios {
   (entries, reason) = each(
     ("withdraw Q3\nfit Q1 Q3", "Q3 has been withdrawn"),
+    ("withdraw Q3\nplace Q3 1,2", "Q3 has been withdrawn"),
+    ("withdraw Q3\nplace Q3 -", "Q3 has been withdrawn"),
+    ("\nplace Q5 1,2\nfind Q5 ? ? ? - -", "there's no find Q5"),
     ("\nfit Q1 Q1", "Q1 can't fit itself"),
     ("\nunfit Q2 Q1", "no fit of Q1 and Q2 is on record"),
     ("fit Q1 Q2\nwithdraw Q2", "Q1 and Q2 fit together, so unfit them first"),
@@ -598,6 +633,20 @@ test "the saved records are checked against each other" with scenarios {
   )
 
   with_quarry(() => expect_refused(with_list(saved_quarry(), name, value), reason))
+}
+
+test "a saved map is checked" with scenarios {
+  (was, now, reason) = each(
+    (`"Q1": "1,2"`, `"Q9": "1,2"`, "its map has Q9, which isn't on record"),
+    (`"Q2": [`, `"Q9": [`, "its map has Q9, which isn't on record"),
+    (`"1,2"`, `"10000,2"`, `"map.places.*, line 83": isn't valid`),
+    (`"5m"`, `"0m"`, `"map.reach": isn't valid`),
+  )
+
+  with_quarry(() => {
+    expect add_entries("place Q1 1,2\nplace Q2 3,4\nplace Q2 -").exit_code == 0
+    expect_refused(saved_quarry().replace(was, now), reason)
+  })
 }
 
 test "a saved quarry that has a name that's now refused can be corrected" with scenarios {

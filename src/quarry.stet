@@ -6,6 +6,7 @@ import ./grouping
 import ./inventory { Inventory }
 import ./minimum { Minimum, show_at_most }
 import ./names { FieldNumber }
+import ./quarry_map { QuarryMap }
 import ./shared_parts
 import ./sheet { Entry, Line, Mistakes, Sheet }
 import ./skeleton { Member, Skeleton, hold_just }
@@ -14,9 +15,10 @@ import ./specimens {
   share_no_piece, suits_sure_pieces,
 }
 
-// The inventory, and what has been worked out from it.
+// The inventory and the map, and what has been worked out from them.
 pub type Quarry {
   pub readonly inventory: Inventory,
+  pub readonly map: QuarryMap = QuarryMap {},
   pub readonly specimens: List<Specimen>,
   pub readonly minimum: Minimum,
   pub readonly skeletons: List<Skeleton> = [],
@@ -57,6 +59,7 @@ pub fn Quarry.new() -> Quarry {
 
 pub spec fn Quarry.has_all_but_log_of(self, other: Quarry) -> Bool {
   identical(@inventory, other.inventory)
+    and identical(@map, other.map)
     and @minimum == other.minimum
     and identical(@skeletons, other.skeletons)
 }
@@ -96,7 +99,7 @@ pub fn Quarry.after(self, sheet: Sheet) -> Quarry {
   // A sheet that uses an old number for a find is refused.
   claim if succeeds {
     every line in sheet.lines {
-      if line.entry is :find(number, _) { not @inventory.finds.has(number) }
+      if line.entry is :find(number, _, _) { not @inventory.finds.has(number) }
     }
   }
 
@@ -130,7 +133,7 @@ pub fn Quarry.after(self, sheet: Sheet) -> Quarry {
     }
   }
 
-  var inventory = copy @inventory, messages = List<Text>()
+  var inventory = copy @inventory, map = copy @map, messages = List<Text>()
   for at, line in sheet.lines {
     invariant every number, find in @inventory.finds {
       inventory.finds.get(number)?.found == find.found
@@ -139,7 +142,7 @@ pub fn Quarry.after(self, sheet: Sheet) -> Quarry {
     invariant if messages.is_empty() { are_entered(@inventory, sheet.lines[..at], inventory) }
     invariant if messages.is_empty() { follows_fits(@inventory, sheet.lines[..at], inventory) }
 
-    enter(edit inventory, line.entry, sheet.date) catch e {
+    enter(edit inventory, edit map, line.entry, sheet.date) catch e {
       messages.push("line {line.number}: {e}")
     }
   }
@@ -151,6 +154,7 @@ pub fn Quarry.after(self, sheet: Sheet) -> Quarry {
   before = Snapshot.of(@sure_specimens())
   Quarry {
     inventory,
+    map,
     specimens: all,
     minimum: changes.recount(sure, before, @minimum),
     skeletons: grouping.regroup(@skeletons, before, sure),
@@ -160,9 +164,9 @@ pub fn Quarry.after(self, sheet: Sheet) -> Quarry {
 
 spec fn are_entered(before: Inventory, lines: [Line], after: Inventory) -> Bool {
   every at, line in lines {
-    if line.entry is :find(number, _) {
+    if line.entry is :find(number, _, _) {
       after.finds.has(number) and not before.finds.has(number) and every earlier in lines[..at] {
-        if earlier.entry is :find(other, _) { other != number }
+        if earlier.entry is :find(other, _, _) { other != number }
       }
     }
   }
@@ -191,12 +195,12 @@ spec fn verdict_on_fit(entry: Entry, a: FieldNumber, b: FieldNumber) -> Bool? {
   }
 }
 
-fn enter(edit inventory: Inventory, entry: Entry, today: Date) {
+fn enter(edit inventory: Inventory, edit map: QuarryMap, entry: Entry, today: Date) {
   claim every number, find in (old inventory).finds {
     inventory.finds.get(number)?.found == find.found
   }
 
-  claim if succeeds and entry is :find(number, _) {
+  claim if succeeds and entry is :find(number, _, _) {
     inventory.finds.has(number) and not (old inventory).finds.has(number)
   }
 
@@ -217,17 +221,26 @@ fn enter(edit inventory: Inventory, entry: Entry, today: Date) {
   match entry {
     :species(name) => inventory.declare_species(name)
     :undeclare(name) => inventory.undeclare_species(name)
-    :find(number, description) => inventory.add(number, description, today)
+    :find(number, description, place) => {
+      inventory.add(number, description, today)
+      map.set_place(number, place, today)
+    }
     :correct(number, correction) => inventory.correct(number, correction, today)
     :fit(a, b) => inventory.fit(a, b)
     :unfit(a, b) => inventory.unfit(a, b)
     :withdraw(number) => inventory.withdraw(number, today)
+    :place(number, place) => {
+      _ = inventory.current(number)
+      map.set_place(number, place, today)
+    }
+    :reach(reach) => map.reach = reach
   }
 }
 
 // Specimens are named by their lead pieces.
 data Saved {
   inventory: Inventory,
+  map: QuarryMap = QuarryMap {},
   counted: List<FieldNumber>,
   skeletons: List<List<FieldNumber>>,
   log: List<Evening>,
@@ -239,11 +252,14 @@ pub data Damaged { reason: Text }
 
 pub fn Quarry.encode(self) -> Text {
   claim any json.encode<Saved>(saved) returned text {
-    identical(saved.inventory, @inventory) and result == json.pretty(text) + "\n"
+    identical(saved.inventory, @inventory)
+      and identical(saved.map, @map)
+      and result == json.pretty(text) + "\n"
   }
 
   saved = Saved {
     inventory: @inventory,
+    map: @map,
     counted: @minimum.specimens.map(specimen => specimen.lead),
     skeletons: @skeletons.map(skeleton => skeleton.members.map(member => member.lead)),
     log: @log,
@@ -256,9 +272,16 @@ pub fn Quarry.encode(self) -> Text {
 pub fn Quarry.decode(contents: [u8]) -> Quarry {
   claim if succeeds {
     identical(result.inventory, json.decode_saved<Saved>(contents).inventory)
+      and identical(result.map, json.decode_saved<Saved>(contents).map)
   }
 
   saved = json.decode_saved<Saved>(contents) catch e { fail Damaged { reason: "{e}" } }
+  for number in saved.map.places.keys() + saved.map.earlier.keys() {
+    if not saved.inventory.finds.has(number) {
+      fail Damaged { reason: "its map has {number}, which isn't on record" }
+    }
+  }
+
   all = specimens.specimens_in(saved.inventory) catch e { fail Damaged { reason: "{e}" } }
   sure = sure_among(all)
   by_lead = Map.of(sure, specimen => (specimen.lead, specimen))
@@ -271,6 +294,7 @@ pub fn Quarry.decode(contents: [u8]) -> Quarry {
 
   Quarry {
     inventory: saved.inventory,
+    map: saved.map,
     specimens: all,
     minimum: counted,
     skeletons: restore_skeletons(saved.skeletons, by_lead),

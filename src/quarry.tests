@@ -11,13 +11,14 @@ fn after_entries(quarry: Quarry, entries: [Text]) -> Quarry {
 // Enters finds and fits as earlier versions did, which let the pieces of one bone share a part.
 fn after_unchecked(quarry: Quarry, entries: [Text]) -> Quarry {
   evening = sheet.read_sheet("date 2026-07-01\nspecies A\nspecies B\n{entries.join("\n")}")
-  var inventory = copy quarry.inventory
-  for line in evening.lines { enter(edit inventory, line.entry, evening.date) }
+  var inventory = copy quarry.inventory, map = copy quarry.map
+  for line in evening.lines { enter(edit inventory, edit map, line.entry, evening.date) }
 
   all = specimens.specimens_in(inventory)
   before = Snapshot.of(quarry.sure_specimens())
   Quarry {
     inventory,
+    map,
     specimens: all,
     minimum: changes.recount(sure_among(all), before, quarry.minimum),
     skeletons: grouping.regroup(quarry.skeletons, before, sure_among(all)),

@@ -45,7 +45,7 @@ fn counted_specimens(quarry: Quarry) -> Text {
 
 // What a sheet changed.
 pub fn evening(sheet: Sheet, before: Quarry, after: Quarry) -> Text {
-  finds = sheet.lines.count(line => line.entry is :find(_, _))
+  finds = sheet.lines.count(line => line.entry is :find(_, _, _))
   others = (sheet.lines.size - finds).with_noun("other entry", "other entries")
   "{sheet.date}: {finds.with_noun("find", "finds")} and {others}.\n\n"
     + headline(after)

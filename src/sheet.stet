@@ -4,6 +4,7 @@ import time { Date }
 import ./anatomy { Bone, Parts, Side }
 import ./description { Correction, Description, Guess, WrongSide }
 import ./names { FieldNumber }
+import ./places { Place, Reach }
 import ./sizes { SizeRange }
 
 pub data Sheet { date: Date, lines: List<Line> }
@@ -12,18 +13,20 @@ pub data Line { number: Int, entry: Entry }
 pub type Entry =
   | species(Text)
   | undeclare(Text)
-  | find(FieldNumber, Description)
+  | find(FieldNumber, Description, Place?)
   | correct(FieldNumber, Correction)
   | fit(FieldNumber, FieldNumber)
   | unfit(FieldNumber, FieldNumber)
   | withdraw(FieldNumber)
+  | place(FieldNumber, Place?)
+  | reach(Reach)
 
 // Whether the entry leaves the fits alone, and any identification that it gives is uncertain.
 pub spec fn Entry.says_nothing_sure(self) -> Bool {
   match self {
-    :find(_, description) => not description.is_sure()
+    :find(_, description, _) => not description.is_sure()
     :correct(_, correction) => correction.has_doubt()
-    :species(_) | :undeclare(_) | :withdraw(_) => true
+    :species(_) | :undeclare(_) | :withdraw(_) | :place(_, _) | :reach(_) => true
     :fit(_, _) | :unfit(_, _) => false
   }
 }
@@ -73,7 +76,8 @@ fn read_entry(words: [Text]) -> Entry {
     ("species", [_, ..]) => :species(read_species(words[1..].join(" ")))
     // The name isn't checked, since a saved quarry may have one that can no longer be declared.
     ("undeclare", [_, ..]) => :undeclare(words[1..].join(" "))
-    ("find", [number, species, bone, side, size, parts]) => {
+    ("find", [number, species, bone, side, size, parts, ..]) => {
+      place = read_find_place(words[7..])
       blank = Description {
         species: :unknown,
         bone: :unknown,
@@ -89,12 +93,16 @@ fn read_entry(words: [Text]) -> Entry {
           bone: read_guess(bone, name => read_bone(name)),
           side: read_guess(side, name => read_side(name)),
         }),
+        place,
       )
     }
     ("correct", [number, _, ..]) => :correct(read_number(number), read_correction(words[2..]))
     ("fit", [a, b]) => :fit(read_number(a), read_number(b))
     ("unfit", [a, b]) => :unfit(read_number(a), read_number(b))
     ("withdraw", [number]) => :withdraw(read_number(number))
+    ("place", [number, "-"]) => :place(read_number(number), none)
+    ("place", [number, _, ..]) => :place(read_number(number), read_place(words[2..].join(" ")))
+    ("reach", [_, ..]) => :reach(read_reach(words[1..].join(" ")))
     else => fail Misread { message: usage(keyword) }
   }
 }
@@ -103,12 +111,26 @@ table usage(keyword: Str) -> Str {
   "date"      => "a sheet has only one date"
   "species"   => "expected: species NAME"
   "undeclare" => "expected: undeclare NAME"
-  "find"      => "expected: find NUMBER SPECIES BONE SIDE SIZE PARTS, with quotes around a name of two words"
+  "find"      => "expected: find NUMBER SPECIES BONE SIDE SIZE PARTS, with quotes around a name of two words, and then at=EAST,NORTH if it was mapped"
   "correct"   => "expected: correct NUMBER FIELD=VALUE..."
   "fit"       => "expected: fit NUMBER NUMBER"
   "unfit"     => "expected: unfit NUMBER NUMBER"
   "withdraw"  => "expected: withdraw NUMBER"
-  else        => "an entry begins with species, undeclare, find, correct, fit, unfit or withdraw"
+  "place"     => "expected: place NUMBER EAST,NORTH or place NUMBER -"
+  "reach"     => "expected: reach DISTANCE"
+  else        => "an entry begins with species, undeclare, find, correct, fit, unfit, withdraw, place or reach"
+}
+
+// Reads the words that follow a find's parts.
+fn read_find_place(words: [Text]) -> Place? {
+  if words.is_empty() { return none }
+
+  ending = words.join(" ")
+  if ending.cut('=') is (field, some(value)) and field.equals_no_case_ascii("at") {
+    return read_place(value)
+  }
+
+  fail Misread { message: usage("find") }
 }
 
 fn read_correction(words: [Text]) -> Correction {
@@ -179,4 +201,16 @@ fn read_size(word: Str) -> SizeRange {
 fn read_parts(word: Str) -> Parts {
   Parts.read(word)
     else fail misread(word, "a list of parts from 1 to 5: write 1-3, 2,4, whole or -")
+}
+
+fn read_place(word: Str) -> Place {
+  Place.read(word) else fail misread(
+    word,
+    "a place: write metres east and north, as in 12.5,-3, each from -9999.99 to 9999.99 with two decimals at most",
+  )
+}
+
+fn read_reach(word: Str) -> Reach {
+  Reach.read(word.lower_ascii())
+    else fail misread(word, "a reach: write 0.01m to 1000m, with two decimals at most")
 }

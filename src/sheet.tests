@@ -6,12 +6,15 @@ const sample = """
 
   species Allosaurus fragilis
   Find q1 "Allosaurus fragilis" Femur LEFT 7-9m 1-3  # Ann's find
-  find Q2 ? tibia? ? - -
+  find Q2 ? tibia? ? - - at=12.5,-3
   correct Q2 species=Stegosaurus? side=right parts=whole
   fit Q1 Q2
   unfit Q1 Q2
   withdraw Q2
   undeclare cf. Allosaurus
+  place Q1 -0.25,0
+  place Q1 -
+  reach 3.5m
   """
 
 test "each kind of entry is read" {
@@ -35,16 +38,19 @@ test "each kind of entry is read" {
   }
 
   expect sheet.date == july(14)
-  expect sheet.lines.map(line => line.number) == [4, 5, 6, 7, 8, 9, 10, 11]
+  expect sheet.lines.map(line => line.number) == [4, 5, 6, 7, 8, 9, 10, 11, 12, 13, 14]
   expect sheet.lines.map(line => line.entry) == [
     :species("Allosaurus fragilis"),
-    :find("Q1", femur),
-    :find("Q2", scrap),
+    :find("Q1", femur, none),
+    :find("Q2", scrap, Place { east: 1250, north: -300 }),
     :correct("Q2", correction),
     :fit("Q1", "Q2"),
     :unfit("Q1", "Q2"),
     :withdraw("Q2"),
     :undeclare("cf. Allosaurus"),
+    :place("Q1", Place { east: -25, north: 0 }),
+    :place("Q1", none),
+    :reach(Reach { centimetres: 350 }),
   ]
 }
 
@@ -72,6 +78,9 @@ test "every word of a sheet ignores case" {
     unfit q1 q2
     withdraw q1
     undeclare A
+    find q3 A rib - - - at=1,2
+    place q3 3,4
+    reach 3.5m
     """
 
   expect read_sheet(text.upper_ascii()) == read_sheet(text)
@@ -106,6 +115,17 @@ test "a bad line is explained" {
     ("correct Q1", "expected: correct"),
     ("correct Q1 colour=red", "isn't a correction"),
     ("correct Q1 side=left side=right", "corrected twice"),
+    ("find Q1 A b femur left - -", "with quotes around a name of two words"),
+    ("find Q1 A femur left - - 1,2", "expected: find"),
+    ("find Q1 A femur left - - at=1.234,1.2", `"1.234,1.2" isn't a place`),
+    ("find Q1 A femur left - - at=-", `"-" isn't a place`),
+    ("find Q1 A femur left - - at=1,2 at=3,4", `"1,2 at=3,4" isn't a place`),
+    ("place Q1", "expected: place"),
+    ("place Q1 10000,0", `"10000,0" isn't a place`),
+    ("place Q1 1, 2", `"1, 2" isn't a place`),
+    ("reach", "expected: reach"),
+    ("reach 3.5", `"3.5" isn't a reach`),
+    ("reach 0M", `"0M" isn't a reach`),
   )
 
   [message] = mistakes_in("date 2026-07-14\n{line}") else panic("one mistake")
