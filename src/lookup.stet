@@ -4,7 +4,7 @@ import ./inventory { Refusal }
 import ./joins
 import ./names { FieldNumber }
 import ./quarry { Quarry }
-import ./report { join_row, piece_rows, section, skeleton_name }
+import ./report { indented_table, join_row, piece_rows, section, skeleton_name }
 import ./specimens { Specimen }
 
 fn specimen_with(quarry: Quarry, number: FieldNumber) -> Specimen {
@@ -34,7 +34,7 @@ pub fn show(quarry: Quarry, number: FieldNumber) -> Text {
     } else {
       ""
     })
-    + section("It might join", candidates.map(at => join_row(quarry.specimens[at])))
+    + section("It might join", candidates.map(at => join_row(quarry.specimens[at], none)))
 }
 
 fn earlier_places(quarry: Quarry, number: FieldNumber) -> Text {
@@ -46,6 +46,21 @@ fn standing(quarry: Quarry, number: FieldNumber) -> Text {
   at = quarry.skeleton_of_pieces().get(number) else return "It's uncertain, so it isn't counted.\n"
   is_counted = quarry.minimum.specimens.any(specimen => specimen.numbers.has(number))
   "It's in skeleton {skeleton_name(at)}{if is_counted { ", and is one of the specimens that show the minimum" } else { "" }}.\n"
+}
+
+pub data NoPlace { specimen: Text }
+
+// The other specimens that lay within reach of a find's bone.
+pub fn near(quarry: Quarry, number: FieldNumber) -> Text {
+  specimen = specimen_with(quarry, number)
+  if quarry.map.places_of(specimen).is_empty() { fail NoPlace { specimen: specimen.name() } }
+
+  neighbours = quarry.map.near(specimen, quarry.specimens)
+  area = "{quarry.map.reach} of {specimen.name()}"
+  if neighbours.is_empty() { return "Nothing within {area}.\n" }
+
+  rows = neighbours.map(one => join_row(quarry.specimens[one.at], one.distance))
+  "Within {area}:\n{indented_table(rows)}"
 }
 
 // Whether two finds could be from one animal, and if not, why.

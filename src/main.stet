@@ -3,7 +3,7 @@ import cli
 import io
 import time { Date }
 import ./inventory { Refusal }
-import ./lookup
+import ./lookup { NoPlace }
 import ./names { FieldNumber }
 import ./quarry { Damaged, Evening, Quarry }
 import ./report
@@ -21,6 +21,7 @@ type Command =
   | count                               // print the minimum and the specimens that show it
   | skeletons                           // list the provisional skeletons
   | show(number: Text)                  // print a find's record, and all that might join it
+  | near(number: Text)                  // list the specimens that lay within reach of a find
   | compare(first: Text, second: Text)  // say whether two finds could be from one animal
   | log(date: Date?)                    // print the evenings' reports again, or those of one date
   | bones                               // list the names of the bones
@@ -93,6 +94,7 @@ fn run(command: Command, path: Path) -> Text {
     :count => report.count(load(path))
     :skeletons => report.skeletons(load(path))
     :show(number) => lookup.show(load(path), field_number(number))
+    :near(number) => lookup.near(load(path), field_number(number))
     :compare(first, second) => lookup.compare(load(path), field_number(first), field_number(second))
     :log(date) => report.log(load(path), date)
     :bones => report.bones()
@@ -112,6 +114,7 @@ fn main() -> u8 {
       Mistakes(mistakes) =>
         complain(1, "nothing on the sheet was entered:\n  {mistakes.messages.join("\n  ")}")
       Refusal(refusal) => complain(1, "{refusal}")
+      NoPlace(bone) => complain(1, "{bone.specimen} has no place on the map")
       NotANumber(word) => complain(2, "\"{word.text}\" isn't a field number")
       NoQuarry(_) =>
         complain(2, "there's no quarry here: name its file with --quarry, or run `dinos new`")

@@ -192,6 +192,54 @@ test "a find is shown with its place and its earlier ones, even once withdrawn" 
   })
 }
 
+test "what lay within reach of any piece is listed, nearest first" with scenarios {
+  with_quarry(() => {
+    expect add_entries("""
+      find Q5 ? ? ? - 5 at=20,0
+      fit Q3 Q5
+      find Q10 Allosaurus rib - - 1 at=0,-1
+      find Q6 Allosaurus rib - - 1 at=21,0
+      find Q7 Allosaurus rib - - 1 at=5,0.01
+      find Q8 Allosaurus rib - - 1 at=0,0
+      withdraw Q8
+      place Q3 0,0
+      place Q1 -3,4
+      place Q4 20,0
+      """).exit_code
+      == 0
+
+    expect run_command("near {each("Q3", "q5")}") == CommandResult {
+      stdout: """
+        Within 5m of Q3+Q5:
+          Q4   Stegosaurus?  osteoderm  -     -     -    found 2026-07-01  0.00m away
+          Q10  Allosaurus    rib        -     -     1    found 2026-07-02  1.00m away
+          Q6   Allosaurus    rib        -     -     1    found 2026-07-02  1.00m away
+          Q1   Allosaurus    femur      left  7-9m  1-3  found 2026-07-01  5.00m away
+
+        """,
+    }
+
+    // A piece with no place of its own goes by the rest of its bone.
+    expect add_entries("place Q5 -\nreach 0.990m").exit_code == 1
+    expect add_entries("place Q5 -\nreach 0.90m").exit_code == 0
+    expect run_command("near Q5") == CommandResult { stdout: "Nothing within 0.9m of Q3+Q5.\n" }
+  })
+}
+
+test "nothing is near a find that's missing, withdrawn or has no place" with scenarios {
+  (number, reason) = each(
+    ("Q9", "there's no find Q9"),
+    ("Q3", "Q3 has been withdrawn"),
+    ("Q2", "Q1+Q2 has no place on the map"),
+  )
+
+  with_quarry(() => {
+    expect add_entries("{refit}\nplace Q3 0,0\nplace Q4 0,0\nwithdraw Q3").exit_code == 0
+    expect run_command("near {number}")
+      == CommandResult { exit_code: 1, stderr: "dinos: {reason}\n" }
+  })
+}
+
 test "two finds are compared" with scenarios {
   with_quarry(() => {
     expect run_command("compare Q1 Q2").stdout == """

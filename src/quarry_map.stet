@@ -2,7 +2,8 @@
 import json { Json }
 import time { Date }
 import ./names { FieldNumber }
-import ./places { Place, Reach, default_reach }
+import ./places { Distance, Place, Reach, default_reach, shortest_distance }
+import ./specimens { Specimen }
 
 pub data QuarryMap {
   reach: Reach = default_reach,
@@ -22,4 +23,33 @@ pub fn QuarryMap.set_place(edit self, number: FieldNumber, place: Place?, today:
   }
 
   if place is some(given) { @places[number] = given } else { _ = @places.swap_remove(number) }
+}
+
+// Where a specimen's pieces lay, sure or not.
+pub fn QuarryMap.places_of(self, specimen: Specimen) -> List<Place> {
+  specimen.pieces.filter_map(piece => @places.get(piece.number))
+}
+
+// A specimen, by its position in a list, and how far away it lay.
+pub data Neighbour { at: Size, distance: Distance? }
+
+// Returns the other specimens within reach of this one, nearest first. Ties stay in order.
+pub fn QuarryMap.near(self, specimen: Specimen, all: [Specimen]) -> List<Neighbour> {
+  here = @places_of(specimen)
+  var found = List<Neighbour>()
+  for at, other in all {
+    distance = shortest_distance(here, @places_of(other))
+    if @reaches(distance) and other != specimen { found.push(Neighbour { at, distance }) }
+  }
+
+  found.sorted_by(neighbour => @nearness(neighbour.distance))
+}
+
+fn QuarryMap.reaches(self, distance: Distance?) -> Bool {
+  distance is some(known) and known.is_within(@reach)
+}
+
+// Lower is nearer. All that isn't within reach ties for last.
+pub fn QuarryMap.nearness(self, distance: Distance?) -> Int {
+  if distance is some(known) and known.is_within(@reach) { known.squared } else { Int.max_value() }
 }

@@ -6,12 +6,13 @@ import ./changes { Snapshot }
 import ./description { Description }
 import ./joins
 import ./names { FieldNumber }
+import ./places { Distance }
 import ./quarry { Quarry }
 import ./sheet { Sheet }
 import ./sizes { any_size }
 import ./specimens { Specimen, SureSpecimen }
 
-fn indented_table(rows: [List<Text>]) -> Text {
+pub fn indented_table(rows: [List<Text>]) -> Text {
   unicode.format_table(rows, []).lines().map(line => "  {line}\n").join("")
 }
 
@@ -158,7 +159,7 @@ fn possible_joins(before: Quarry, after: Quarry) -> Text {
     if earlier.get(first) == specimen { continue }
 
     found = joins.candidates(specimen, stored)
-    rows = found.first_items(joins_shown).map(at => join_row(stored[at]))
+    rows = found.first_items(joins_shown).map(at => join_row(stored[at], none))
     text.add(section("{specimen.name()} ({as_matched(specimen)}) might join", rows))
     if found.size > joins_shown {
       text.add("  and {found.size - joins_shown} more, which `dinos show {first}` lists\n")
@@ -173,8 +174,11 @@ fn as_matched(specimen: Specimen) -> Description {
   Description { ..specimen.best_description(), parts: specimen.parts }
 }
 
-pub fn join_row(specimen: Specimen) -> List<Text> {
-  [specimen.name()] + as_matched(specimen).columns() + ["found {specimen.pieces[0].find.found}"]
+pub fn join_row(specimen: Specimen, distance: Distance?) -> List<Text> {
+  var row: List<Text> = [specimen.name()] + as_matched(specimen).columns()
+  row.push("found {specimen.pieces[0].find.found}")
+  if distance is some(known) { row.push("{known} away") }
+  row
 }
 
 pub fn log(quarry: Quarry, date: Date?) -> Text {
