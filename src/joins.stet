@@ -2,6 +2,8 @@
 import ./anatomy { whole }
 import ./description { Description, Guess, disagreement }
 import ./names { might_be_one_species }
+import ./places { shortest_distance }
+import ./quarry_map { Neighbour, QuarryMap }
 import ./sizes { any_size }
 import ./specimens { Specimen }
 
@@ -15,8 +17,17 @@ fn might_join(a: Specimen, b: Specimen) -> Bool {
   }))
 }
 
-// Returns the positions of the stored specimens that might join this one, the likeliest first.
-pub fn candidates(specimen: Specimen, stored: [Specimen]) -> List<Size> {
+// Returns the stored specimens that might join this one. Those within reach come first, nearest
+// first, and otherwise the likeliest do.
+pub fn candidates(specimen: Specimen, stored: [Specimen], map: QuarryMap) -> List<Neighbour> {
+  here = map.places_of(specimen)
+  map.nearest_first(likeliest_first(specimen, stored).map(at => {
+    Neighbour { at, distance: shortest_distance(here, map.places_of(stored[at])) }
+  }))
+}
+
+// Returns the positions of the stored specimens that might join this one.
+fn likeliest_first(specimen: Specimen, stored: [Specimen]) -> List<Size> {
   var ranked = List<(Rank, Size)>()
   for at, other in stored {
     if might_join(specimen, other) { ranked.push((rank(specimen, other), at)) }

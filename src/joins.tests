@@ -4,9 +4,9 @@ import ./sheet
 
 // Returns the names of the specimens that might join the first find.
 fn suggested(entries: Str) -> List<Text> {
-  all = Quarry.new()
-    .after(sheet.read_sheet("date {july(1)}\nspecies A\nspecies B\n{entries}")).specimens
-  candidates(all[0], all).map(at => all[at].name())
+  quarry = Quarry.new().after(sheet.read_sheet("date {july(1)}\nspecies A\nspecies B\n{entries}"))
+  all = quarry.specimens
+  candidates(all[0], all, quarry.map).map(one => all[one.at].name())
 }
 
 test "what can't be the same bone isn't suggested" {
@@ -38,6 +38,21 @@ test "the likeliest come first" {
     find Q8 A femur left 7-9m 3-4
     """)
     == ["Q8", "Q7", "Q6", "Q5", "Q4", "Q3", "Q2"]
+}
+
+test "those within reach come first, and ties and the rest stay in order of likeness" {
+  expect suggested("""
+    find Q1 A femur left 7-9m 1-2 at=0,0
+    find Q2 B? tibia? left - - at=3,4
+    find Q3 ? ? ? - - at=1,0
+    find Q4 A femur ? 7-9m 3 at=5,0.01
+    find Q5 A femur left 7-9m 5 at=0,-1
+    find Q6 A femur left - 3
+    find Q7 A femur left 8-12m 3 at=90,0
+    find Q8 A femur left 7-9m 3-4 at=1,0.01
+    find Q9 A tibia left 7-9m 3 at=0,0
+    """)
+    == ["Q5", "Q3", "Q8", "Q2", "Q7", "Q6", "Q4"]
 }
 
 test "a refitted bone is matched as a whole, uncertain pieces included" {

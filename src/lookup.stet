@@ -4,6 +4,7 @@ import ./inventory { Refusal }
 import ./joins
 import ./names { FieldNumber }
 import ./quarry { Quarry }
+import ./quarry_map { Neighbour }
 import ./report { indented_table, join_row, piece_rows, section, skeleton_name }
 import ./specimens { Specimen }
 
@@ -25,7 +26,7 @@ pub fn show(quarry: Quarry, number: FieldNumber) -> Text {
   if find.withdrawn is some(date) { return "{heading}It was withdrawn on {date}.\n{history}" }
 
   specimen = specimen_with(quarry, number)
-  candidates = joins.candidates(specimen, quarry.specimens)
+  candidates = joins.candidates(specimen, quarry.specimens, quarry.map)
   heading
     + standing(quarry, number)
     + history
@@ -34,7 +35,11 @@ pub fn show(quarry: Quarry, number: FieldNumber) -> Text {
     } else {
       ""
     })
-    + section("It might join", candidates.map(at => join_row(quarry.specimens[at], none)))
+    + section("It might join", neighbour_rows(quarry, candidates))
+}
+
+fn neighbour_rows(quarry: Quarry, neighbours: [Neighbour]) -> List<List<Text>> {
+  neighbours.map(one => join_row(quarry.specimens[one.at], one.distance))
 }
 
 fn earlier_places(quarry: Quarry, number: FieldNumber) -> Text {
@@ -59,8 +64,7 @@ pub fn near(quarry: Quarry, number: FieldNumber) -> Text {
   area = "{quarry.map.reach} of {specimen.name()}"
   if neighbours.is_empty() { return "Nothing within {area}.\n" }
 
-  rows = neighbours.map(one => join_row(quarry.specimens[one.at], one.distance))
-  "Within {area}:\n{indented_table(rows)}"
+  "Within {area}:\n{indented_table(neighbour_rows(quarry, neighbours))}"
 }
 
 // Whether two finds could be from one animal, and if not, why.

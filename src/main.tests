@@ -115,6 +115,42 @@ test "today's fragments are matched with older ones only" with scenarios {
   })
 }
 
+test "joins go by the places and the reach at the end of the sheet" with scenarios {
+  with_quarry(() => {
+    expect add_entries("""
+      find Q5 ? ? ? - 4
+      find Q6 ? ? ? - 4 at=0,30
+      find Q7 ? ? ? - 4 at=0,12
+      place Q3 100,0
+      """).exit_code
+      == 0
+
+    expect add_entries("""
+      find Q8 Allosaurus tibia right - 3 at=100,0
+      place Q8 0,0
+      reach 12m
+      """).stdout
+      .ends_with("""
+        Q8 (Allosaurus tibia right - 3) might join:
+          Q7  ?           ?      ?      -     4    found 2026-07-02  12.00m away
+          Q3  Allosaurus  tibia  right  7-9m  1-2  found 2026-07-01  100.00m away
+          Q5  ?           ?      ?      -     4    found 2026-07-02
+          and 1 more, which `dinos show Q8` lists
+
+        """)
+
+    expect not add_entries("place Q8 0,29.5").stdout.contains("might join")
+    expect run_command("show Q8").stdout.ends_with("""
+      It might join:
+        Q6  ?           ?      ?      -     4    found 2026-07-02  0.50m away
+        Q3  Allosaurus  tibia  right  7-9m  1-2  found 2026-07-01  104.26m away
+        Q5  ?           ?      ?      -     4    found 2026-07-02
+        Q7  ?           ?      ?      -     4    found 2026-07-02  17.50m away
+
+      """)
+  })
+}
+
 test "a refitted bone is described by what's known of it, and not by its first piece"
     with scenarios {
   with_quarry(() => {

@@ -87,7 +87,8 @@ fn check_printed_count(quarry: Quarry, model: Model) {
 fn check_joins(quarry: Quarry, model: Model) {
   firsts = quarry.specimens.map(specimen => piece(specimen.pieces[0].number))
   for at, specimen in quarry.specimens {
-    suggested = joins.candidates(specimen, quarry.specimens).map(other => firsts[other])
+    suggested =
+      joins.candidates(specimen, quarry.specimens, quarry.map).map(other => firsts[other.at])
     expect suggested.sorted() == firsts.filter(other => model.might_join(firsts[at], other))
   }
 }

@@ -42,7 +42,12 @@ pub fn QuarryMap.near(self, specimen: Specimen, all: [Specimen]) -> List<Neighbo
     if @reaches(distance) and other != specimen { found.push(Neighbour { at, distance }) }
   }
 
-  found.sorted_by(neighbour => @nearness(neighbour.distance))
+  @nearest_first(found)
+}
+
+// Brings those within reach to the front. Ties, and all the others, stay in order.
+pub fn QuarryMap.nearest_first(self, neighbours: [Neighbour]) -> List<Neighbour> {
+  neighbours.sorted_by(neighbour => @nearness(neighbour.distance))
 }
 
 fn QuarryMap.reaches(self, distance: Distance?) -> Bool {

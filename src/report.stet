@@ -158,8 +158,8 @@ fn possible_joins(before: Quarry, after: Quarry) -> Text {
     first = specimen.pieces[0].number
     if earlier.get(first) == specimen { continue }
 
-    found = joins.candidates(specimen, stored)
-    rows = found.first_items(joins_shown).map(at => join_row(stored[at], none))
+    found = joins.candidates(specimen, stored, after.map)
+    rows = found.first_items(joins_shown).map(one => join_row(stored[one.at], one.distance))
     text.add(section("{specimen.name()} ({as_matched(specimen)}) might join", rows))
     if found.size > joins_shown {
       text.add("  and {found.size - joins_shown} more, which `dinos show {first}` lists\n")
