@@ -5,7 +5,7 @@
 import ./changes { Snapshot }
 import ./evidence { Evidence, are_two_animals }
 import ./names { FieldNumber }
-import ./skeleton { Member, Skeleton, hold_just, is_placed }
+import ./skeleton { Member, Skeleton, hold_just, is_housed }
 import ./specimens { SureSpecimen, have_own_leads }
 
 // Returns the position of each specimen's skeleton, by the specimen's lead piece.
@@ -113,7 +113,7 @@ spec fn has_mover(movers: [Mover], member: Member) -> Bool {
 fn settle(edit regrouped: List<Skeleton>, earlier: [Skeleton], movers: [Mover]) {
   claim only_grew(old regrouped, regrouped)
   claim every member: Member {
-    is_placed(regrouped, member) == (is_placed(old regrouped, member) or has_mover(movers, member))
+    is_housed(regrouped, member) == (is_housed(old regrouped, member) or has_mover(movers, member))
   }
 
   // Those that can rejoin their companions go first, before anything else takes their places. Of
@@ -126,11 +126,11 @@ fn settle(edit regrouped: List<Skeleton>, earlier: [Skeleton], movers: [Mover]) 
   homeless.sort_by(mover => (mover.old_homes.is_empty(), mover.member.evidence.size.high))
   for done, mover in homeless {
     invariant every member: Member {
-      (is_placed(regrouped, member) or has_mover(homeless[done..], member))
-        == (is_placed(old regrouped, member) or has_mover(movers, member))
+      (is_housed(regrouped, member) or has_mover(homeless[done..], member))
+        == (is_housed(old regrouped, member) or has_mover(movers, member))
     }
 
-    place(edit regrouped, mover)
+    house(edit regrouped, mover)
   }
 }
 
@@ -143,8 +143,8 @@ fn rejoin(
 ) -> List<Mover> {
   claim only_grew(old regrouped, regrouped)
   claim every member: Member {
-    (is_placed(regrouped, member) or has_mover(result, member))
-      == (is_placed(old regrouped, member) or has_mover(movers, member))
+    (is_housed(regrouped, member) or has_mover(result, member))
+      == (is_housed(old regrouped, member) or has_mover(movers, member))
   }
 
   var homeless = List<Mover>()
@@ -163,10 +163,10 @@ fn rejoin(
 
 // A specimen that was on its own joins another skeleton if it now can, and otherwise keeps its
 // number.
-fn place(edit skeletons: List<Skeleton>, mover: Mover) {
+fn house(edit skeletons: List<Skeleton>, mover: Mover) {
   claim only_grew(old skeletons, skeletons)
   claim every member: Member {
-    is_placed(skeletons, member) == (member == mover.member or is_placed(old skeletons, member))
+    is_housed(skeletons, member) == (member == mover.member or is_housed(old skeletons, member))
   }
 
   at = best_fit(skeletons, mover.member.evidence)

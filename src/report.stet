@@ -120,7 +120,7 @@ fn skeleton_changes(before: Quarry, after: Quarry) -> Text {
   section("Provisional skeletons", rows)
 }
 
-// Every skeleton with its specimens, and then the specimens that are too uncertain to place.
+// Every skeleton with its specimens, and then the specimens that are too uncertain for one.
 pub fn skeletons(quarry: Quarry) -> Text {
   in_use = quarry.skeletons.count(skeleton => not skeleton.members.is_empty())
   var text = "{in_use.with_noun("provisional skeleton", "provisional skeletons")}.\n"

@@ -76,7 +76,7 @@ pub fn Skeleton.of(members: [Member]) -> Skeleton? {
 
 // Each specimen is in a skeleton as it's described now, and the skeletons have nothing else.
 pub spec fn hold_just(skeletons: [Skeleton], specimens: [SureSpecimen]) -> Bool {
-  (every specimen in specimens { is_placed(skeletons, Member.of(specimen)) })
+  (every specimen in specimens { is_housed(skeletons, Member.of(specimen)) })
     and every skeleton in skeletons {
       every member in skeleton.members {
         any specimen in specimens { Member.of(specimen) == member }
@@ -84,6 +84,6 @@ pub spec fn hold_just(skeletons: [Skeleton], specimens: [SureSpecimen]) -> Bool 
     }
 }
 
-pub spec fn is_placed(skeletons: [Skeleton], member: Member) -> Bool {
+pub spec fn is_housed(skeletons: [Skeleton], member: Member) -> Bool {
   any skeleton in skeletons { skeleton.members.has(member) }
 }
