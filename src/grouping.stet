@@ -5,6 +5,8 @@
 import ./changes { Snapshot }
 import ./evidence { Evidence, are_two_animals }
 import ./names { FieldNumber }
+import ./places { Place, Reach, shortest_distance }
+import ./quarry_map { QuarryMap }
 import ./skeleton { Member, Skeleton, hold_just, is_housed }
 import ./specimens { SureSpecimen, have_own_leads }
 
@@ -32,6 +34,7 @@ pub fn regroup(
   skeletons: [Skeleton],
   before: Snapshot,
   specimens: [SureSpecimen],
+  map: QuarryMap,
 ) -> List<Skeleton> {
   // A specimen that hasn't changed stays in its skeleton.
   claim result.size >= skeletons.size
@@ -85,7 +88,11 @@ pub fn regroup(
     }
   }
 
-  settle(edit regrouped, skeletons, movers)
+  places_by_lead = Map.of(specimens, specimen => {
+    (specimen.lead, specimen.numbers.filter_map(number => map.places.get(number)))
+  })
+
+  settle(edit regrouped, skeletons, movers, places_by_lead, map.reach)
   regrouped
 }
 
@@ -110,7 +117,13 @@ spec fn has_mover(movers: [Mover], member: Member) -> Bool {
   any mover in movers { mover.member == member }
 }
 
-fn settle(edit regrouped: List<Skeleton>, earlier: [Skeleton], movers: [Mover]) {
+fn settle(
+  edit regrouped: List<Skeleton>,
+  earlier: [Skeleton],
+  movers: [Mover],
+  places_by_lead: Map<FieldNumber, List<Place>>,
+  reach: Reach,
+) {
   claim only_grew(old regrouped, regrouped)
   claim every member: Member {
     is_housed(regrouped, member) == (is_housed(old regrouped, member) or has_mover(movers, member))
@@ -122,6 +135,11 @@ fn settle(edit regrouped: List<Skeleton>, earlier: [Skeleton], movers: [Mover]) 
   unsuited = rejoin(edit regrouped, earlier, movers, (mover, home) => mover.suits(home))
   var homeless = rejoin(edit regrouped, earlier, unsuited, (_, _) => true)
 
+  // Where each skeleton's pieces lay. A mover's places are added once it has joined.
+  var scatters = regrouped.map(skeleton => {
+    skeleton.members.flat_map(member => places_by_lead[member.lead])
+  })
+
   // Going from small to large makes for fewer skeletons.
   homeless.sort_by(mover => (mover.old_homes.is_empty(), mover.member.evidence.size.high))
   for done, mover in homeless {
@@ -130,7 +148,11 @@ fn settle(edit regrouped: List<Skeleton>, earlier: [Skeleton], movers: [Mover]) 
         == (is_housed(old regrouped, member) or has_mover(movers, member))
     }
 
-    house(edit regrouped, mover)
+    here = places_by_lead[mover.member.lead]
+    chosen = skeleton_to_join(regrouped, scatters, mover.member.evidence, here, reach)
+    at = house(edit regrouped, mover, chosen)
+    scatters.grow_to(regrouped.size, [])
+    scatters[at].extend(here)
   }
 }
 
@@ -161,27 +183,62 @@ fn rejoin(
   homeless
 }
 
-// A specimen that was on its own joins another skeleton if it now can, and otherwise keeps its
-// number.
-fn house(edit skeletons: List<Skeleton>, mover: Mover) {
+// Puts the mover in the chosen skeleton. If there's none, a specimen that was on its own keeps its
+// number. Returns the position of its skeleton.
+fn house(edit skeletons: List<Skeleton>, mover: Mover, chosen: Size?) -> Size {
   claim only_grew(old skeletons, skeletons)
   claim every member: Member {
     is_housed(skeletons, member) == (member == mover.member or is_housed(old skeletons, member))
   }
 
-  at = best_fit(skeletons, mover.member.evidence)
+  at = chosen
     else mover.old_homes.first_where(home => skeletons[home].members.is_empty())
     else skeletons.size
 
   if at == skeletons.size { skeletons.push(Skeleton.new()) }
   skeletons[at].add(mover.member)
+  at
 }
 
-// Of the skeletons that could take the bone, returns the oldest whose size range it narrows least.
-fn best_fit(skeletons: [Skeleton], bone: Evidence) -> Size? {
+// Returns the skeleton that a bone should join, given where its pieces and each skeleton's lay.
+fn skeleton_to_join(
+  skeletons: [Skeleton],
+  scatters: [List<Place>],
+  bone: Evidence,
+  here: [Place],
+  reach: Reach,
+) -> Size? {
+  if here.is_empty() { return best_fit(skeletons, bone, _ => true) }
+
+  nearest_fit(skeletons, scatters, bone, here, reach)
+    else best_fit(skeletons, bone, at => scatters[at].is_empty())
+}
+
+// Of the skeletons within reach that could take the bone, returns the oldest of the nearest.
+fn nearest_fit(
+  skeletons: [Skeleton],
+  scatters: [List<Place>],
+  bone: Evidence,
+  here: [Place],
+  reach: Reach,
+) -> Size? {
+  var best: (Int, Size)? = none
+  for at, scatter in scatters {
+    distance = shortest_distance(here, scatter) else continue
+    if not distance.is_within(reach) or not skeletons[at].accepts(bone) { continue }
+
+    if best is not some((least, _)) or distance.squared < least { best = (distance.squared, at) }
+  }
+
+  best.map(((_, at)) => at)
+}
+
+// Of the eligible skeletons that could take the bone, returns the oldest whose size range it
+// narrows least.
+fn best_fit(skeletons: [Skeleton], bone: Evidence, is_eligible: fn(Size) -> Bool) -> Size? {
   var best: (Int, Size)? = none
   for at, skeleton in skeletons {
-    if skeleton.members.is_empty() or not skeleton.accepts(bone) { continue }
+    if not is_eligible(at) or skeleton.members.is_empty() or not skeleton.accepts(bone) { continue }
 
     loss = skeleton.size.width() - skeleton.size.narrowed(bone.size).width()
     if best is not some((least, _)) or loss < least { best = (loss, at) }

@@ -3,10 +3,10 @@ import ./helpers { specimen }
 
 // Takes the specimens as they stand on each evening, and returns each skeleton's members at the
 // end.
-fn grouped(evenings: [List<SureSpecimen>]) -> List<Text> {
+fn grouped(evenings: [List<SureSpecimen>], map: QuarryMap = QuarryMap {}) -> List<Text> {
   var skeletons = List<Skeleton>(), before = Snapshot.of([])
   for specimens in evenings {
-    skeletons = regroup(skeletons, before, specimens)
+    skeletons = regroup(skeletons, before, specimens, map)
     before = Snapshot.of(specimens)
   }
 
@@ -61,6 +61,72 @@ test "an emptied skeleton's number isn't given to another animal" {
   expect grouped([[small_femur], [], [large_femur]]) == ["", "Q2"]
 }
 
+// A map with the default reach, of finds that lay so many centimetres east of the datum.
+fn in_a_row(finds: [(FieldNumber, Int)]) -> QuarryMap {
+  QuarryMap { places: Map.of(finds, ((number, east)) => (number, Place { east, north: 0 })) }
+}
+
+// The rib could go with either femur, and the second one's size suits it better.
+const vague_femur = specimen("Q1", "A femur left 5-9m 1-3")
+const rib = specimen("Q3", "A rib - 7-9m -")
+const femurs: List<SureSpecimen> = [vague_femur, large_femur]
+
+test "a placed find joins the nearest skeleton within reach, or the oldest of the nearest" {
+  (east, skeletons) =
+    each((-501, "Q1, Q2, Q3"), (-500, "Q1 Q3, Q2"), (300, "Q1 Q3, Q2"), (301, "Q1, Q2 Q3"))
+
+  map = in_a_row([("Q1", 0), ("Q2", 600), ("Q3", east)])
+  expect grouped([femurs, femurs + [rib]], map).join(", ") == skeletons
+}
+
+test "a nearer skeleton is passed over if it can't take the find" {
+  map = in_a_row([("Q1", 0), ("Q2", 400), ("Q3", 400)])
+  expect grouped([femurs, femurs + [specimen("Q3", "A rib - 5-6m -")]], map) == ["Q1 Q3", "Q2"]
+}
+
+test "a placed find only joins a skeleton with no place if none is within reach" {
+  evenings: List<List<SureSpecimen>> = [femurs, femurs + [rib]]
+  expect grouped(evenings, in_a_row([("Q1", 0), ("Q3", 500)])) == ["Q1 Q3", "Q2"]
+  expect grouped(evenings, in_a_row([("Q2", 0), ("Q3", 501)])) == ["Q1 Q3", "Q2"]
+  expect grouped(evenings, in_a_row([("Q3", 0)])) == ["Q1", "Q2 Q3"]
+}
+
+test "a find with no place chooses among all the skeletons" {
+  expect grouped([femurs, femurs + [rib]], in_a_row([("Q2", 0)])) == ["Q1", "Q2 Q3"]
+}
+
+test "each specimen's place counts for those after it, from small to large" {
+  map = in_a_row([("Q1", 0), ("Q3", 800), ("Q4", 400)])
+  (size, skeletons) = each(("7-8m", "Q1 Q3 Q4"), ("7-10m", "Q1 Q4, Q3"))
+  tonight: List<SureSpecimen> = [vague_femur, rib, specimen("Q4", "A rib - {size} -")]
+  expect grouped([[vague_femur], tonight], map).join(", ") == skeletons
+}
+
+test "every piece of a bone counts towards its distance" {
+  map = in_a_row([("Q1", 0), ("Q8", 2000), ("Q3", 4000), ("Q9", 2500)])
+  femur = SureSpecimen { ..vague_femur, numbers: ["Q1", "Q8"] }
+  expect grouped([[femur], [femur, SureSpecimen { ..rib, numbers: ["Q3", "Q9"] }]], map)
+    == ["Q1 Q3"]
+}
+
+test "a changed specimen stays with its companions, however far away they are" {
+  before: List<SureSpecimen> = femurs + [rib]
+  earlier = regroup([], Snapshot.of([]), before, QuarryMap {})
+  expect homes(earlier)["Q3"] == 1
+
+  // It's back before the new find chooses, and so its place counts.
+  after = femurs + [specimen("Q3", "A rib - 7-8m -"), specimen("Q4", "A rib - 7-7.5m -")]
+  map = in_a_row([("Q1", 0), ("Q2", 9000), ("Q3", 100), ("Q4", 100)])
+  later = homes(regroup(earlier, Snapshot.of(before), after, map))
+  expect later["Q3"] == 1 and later["Q4"] == 1
+}
+
+test "a changed specimen on its own keeps its number if no other is within reach" {
+  evenings: List<List<SureSpecimen>> = [femurs, [vague_femur, specimen("Q2", "A rib - 7-9m -")]]
+  expect grouped(evenings, in_a_row([("Q1", 0), ("Q2", 501)])) == ["Q1", "Q2"]
+  expect grouped(evenings, in_a_row([("Q1", 0), ("Q2", 500)])) == ["Q1 Q2", ""]
+}
+
 // Few values are used, so that a change often sets a specimen against its companions.
 fn random_specimen(number: FieldNumber, edit rng: random.Rng) -> SureSpecimen {
   species = if rng.below(6) == 0 { "B" } else { "A" }
@@ -82,8 +148,8 @@ test "a specimen that still suits its skeleton only gives way to another that do
     before = List.filled_by(8, at => random_specimen("Q{at}", edit rng))
     after =
       before.map(one => if rng.below(3) == 0 { one } else { random_specimen(one.lead, edit rng) })
-    earlier = regroup([], Snapshot.of([]), before)
-    later = regroup(earlier, Snapshot.of(before), after)
+    earlier = regroup([], Snapshot.of([]), before, QuarryMap {})
+    later = regroup(earlier, Snapshot.of(before), after, QuarryMap {})
     for at, skeleton in earlier {
       if skeleton.members.size == 1 { continue }
 

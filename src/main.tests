@@ -276,6 +276,136 @@ test "nothing is near a find that's missing, withdrawn or has no place" with sce
   })
 }
 
+// An earlier version saved this.
+const empty_without_map = `{"inventory": {"species": [], "finds": {}, "fits": []}, `
+  + `"counted": [], "skeletons": [], "log": []}`
+
+test "a mapped quarry is followed through four evenings" with scenarios {
+  scenarios.run(main, autostart: false, files: [("quarry.json", empty_without_map)], () => {
+    first = """
+      date 2026-07-14
+      species Allosaurus
+      find Q1 Allosaurus femur left 7-9m 1-2 at=0,0
+      find Q2 Allosaurus femur left 7-9m 1-2 at=6,0
+      find Q3 Allosaurus femur left 7-9m 1-2
+      find Q4 Allosaurus tibia left 7-9m whole at=20.50,-3
+      find Q5 Allosaurus ulna left 7-9m whole at=40,0
+      """
+
+    expect run_command("add -", input: first).stdout == """
+      2026-07-14: 5 finds and 1 other entry.
+
+      At least 3 animals so far.
+
+      Raised the count:
+        Allosaurus  0 to 3  by Q1, Q2, Q3
+
+      Allosaurus: 3
+        Q1  femur  left  7-9m  1-2
+        Q2  femur  left  7-9m  1-2
+        Q3  femur  left  7-9m  1-2
+
+      Provisional skeletons:
+        S1  Allosaurus  begins with Q1
+        S2  Allosaurus  begins with Q2
+        S3  Allosaurus  begins with Q3, Q4
+        S4  Allosaurus  begins with Q5
+
+      """
+
+    second = """
+      date 2026-07-15
+      find Q6 Allosaurus femur left 7-9m 3-5 at=5.7,0.4
+      find Q7 Allosaurus rib - 7-9m whole at=-3,4
+      """
+
+    expect run_command("add -", input: second).stdout == """
+      2026-07-15: 2 finds and 0 other entries.
+
+      At least 3 animals so far.
+
+      The count is unchanged.
+
+      Allosaurus: 3
+        Q1  femur  left  7-9m  1-2
+        Q2  femur  left  7-9m  1-2
+        Q3  femur  left  7-9m  1-2
+
+      Provisional skeletons:
+        S1  Allosaurus  gains Q7
+        S2  Allosaurus  gains Q6
+
+      Q6 (Allosaurus femur left 7-9m 3-5) might join:
+        Q2  Allosaurus  femur  left  7-9m  1-2  found 2026-07-14  0.50m away
+        Q1  Allosaurus  femur  left  7-9m  1-2  found 2026-07-14  5.71m away
+        Q3  Allosaurus  femur  left  7-9m  1-2  found 2026-07-14
+
+      """
+
+    third = """
+      date 2026-07-16
+      fit Q2 Q6
+      place Q4 1,1
+      place Q5 -
+      place Q1 0,0
+      reach 5.80m
+      """
+
+    expect run_command("add -", input: third).stdout == """
+      2026-07-16: 0 finds and 5 other entries.
+
+      At least 3 animals so far.
+
+      The count is unchanged.
+
+      Allosaurus: 3
+        Q1     femur  left  7-9m  1-2
+        Q2+Q6  femur  left  7-9m  whole
+        Q3     femur  left  7-9m  1-2
+
+      """
+
+    expect run_command("near q1").stdout == """
+      Within 5.8m of Q1:
+        Q4     Allosaurus  tibia  left  7-9m  whole  found 2026-07-14  1.41m away
+        Q7     Allosaurus  rib    -     7-9m  whole  found 2026-07-15  5.00m away
+        Q2+Q6  Allosaurus  femur  left  7-9m  whole  found 2026-07-14  5.71m away
+
+      """
+
+    expect run_command("show Q4").stdout == """
+      Q4: Allosaurus tibia left 7-9m whole, found 2026-07-14.
+      It lay at 1,1.
+      It's in skeleton S3.
+
+      Earlier places:
+        20.5,-3  until 2026-07-16
+
+      """
+
+    expect run_command("near Q5")
+      == CommandResult { exit_code: 1, stderr: "dinos: Q5 has no place on the map\n" }
+    expect_mistake("find Q8 Allosaurus tibia left 7-9m 1 at=1.234,1.2", `line 2: "1.234,1.2" isn't`)
+    fourth = "date 2026-07-17\nfind Q8 Allosaurus tibia left 7-9m 1 at=1,1.2\n"
+    expect run_command("add -", input: fourth).stdout == """
+      2026-07-17: 1 find and 0 other entries.
+
+      At least 3 animals so far.
+
+      The count is unchanged.
+
+      Allosaurus: 3
+        Q1     femur  left  7-9m  1-2
+        Q2+Q6  femur  left  7-9m  whole
+        Q3     femur  left  7-9m  1-2
+
+      Provisional skeletons:
+        S1  Allosaurus  gains Q8
+
+      """
+  })
+}
+
 test "two finds are compared" with scenarios {
   with_quarry(() => {
     expect run_command("compare Q1 Q2").stdout == """

@@ -157,7 +157,7 @@ pub fn Quarry.after(self, sheet: Sheet) -> Quarry {
     map,
     specimens: all,
     minimum: changes.recount(sure, before, @minimum),
-    skeletons: grouping.regroup(@skeletons, before, sure),
+    skeletons: grouping.regroup(@skeletons, before, sure, map),
     log: @log,
   }
 }

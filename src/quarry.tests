@@ -21,7 +21,7 @@ fn after_unchecked(quarry: Quarry, entries: [Text]) -> Quarry {
     map,
     specimens: all,
     minimum: changes.recount(sure_among(all), before, quarry.minimum),
-    skeletons: grouping.regroup(quarry.skeletons, before, sure_among(all)),
+    skeletons: grouping.regroup(quarry.skeletons, before, sure_among(all), map),
   }
 }
 

@@ -55,6 +55,6 @@ fn QuarryMap.reaches(self, distance: Distance?) -> Bool {
 }
 
 // Lower is nearer. All that isn't within reach ties for last.
-pub fn QuarryMap.nearness(self, distance: Distance?) -> Int {
+fn QuarryMap.nearness(self, distance: Distance?) -> Int {
   if distance is some(known) and known.is_within(@reach) { known.squared } else { Int.max_value() }
 }
