@@ -214,3 +214,53 @@ fn Model.most_apart(self, pieces: [Int]) -> Int {
 
   most
 }
+
+// Places and the reach are in whole metres, on a grid that's small enough for many ties.
+pub data ModelMap { places: Map<Int, (Int, Int)> = Map(), reach: Int = 5 }
+
+// The square of the distance between two sets of pieces.
+pub fn ModelMap.between(self, these: [Int], those: [Int]) -> Int? {
+  var squares = List<Int>()
+  for (x, y) in these.filter_map(piece => @places.get(piece)) {
+    for (u, v) in those.filter_map(piece => @places.get(piece)) {
+      squares.push((x - u).pow(2) + (y - v).pow(2))
+    }
+  }
+
+  squares.min()
+}
+
+// Returns the positions of the groups that are within reach of these pieces, nearest first.
+pub fn ModelMap.within_reach(self, pieces: [Int], groups: [List<Int>]) -> List<Int> {
+  var found = List<Int>()
+  for square in 0..=@reach * @reach {
+    for at, group in groups {
+      if @between(pieces, group) == square { found.push(at) }
+    }
+  }
+
+  found
+}
+
+// The ends of the range of sizes that suits all these pieces, in metres.
+pub fn Model.size_of(self, pieces: [Int]) -> (Int, Int) {
+  sizes = pieces.filter(at => @finds[at].is_sure()).filter_map(at => @finds[at].size)
+  (sizes.map(size => size.0).max() else 0, sizes.map(size => size.1).min() else 1_000_000)
+}
+
+// Returns the position of the skeleton that a new find joins, given the pieces that each one has.
+pub fn Model.skeleton_for(self, find: Int, skeletons: [List<Int>], map: ModelMap) -> Int? {
+  var able = List.filled_by(skeletons.size, at => at).filter(at => {
+    not skeletons[at].is_empty() and not skeletons[at].any(piece => @are_two_animals(find, piece))
+  })
+
+  if map.places.has(find) {
+    if map.within_reach([find], skeletons).first_where(at => able.has(at)) is some(at) { return at }
+    able.retain(at => not skeletons[at].any(piece => map.places.has(piece)))
+  }
+
+  able.min_by(at => {
+    (was, now) = (@size_of(skeletons[at]), @size_of(skeletons[at] + [find]))
+    (now.0 - was.0 + was.1 - now.1, at)
+  })
+}

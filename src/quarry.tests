@@ -1,6 +1,6 @@
 import random
 import ./joins
-import ./model { Model, ModelFind, random_find, written_parts }
+import ./model { Model, ModelFind, ModelMap, random_find, written_parts }
 import ./report
 import ./sheet
 
@@ -235,6 +235,116 @@ test "a season of random evenings agrees with the model" {
 
     quarry = Quarry.decode(after.encode())
     expect quarry == after
+    model = next
+  }
+}
+
+fn random_place(find: Int, edit map: ModelMap, edit rng: random.Rng) -> Text {
+  (east, north) = (rng.below(9) - 4, rng.below(5) - 2)
+  map.places[find] = (east, north)
+  "{east},{north}"
+}
+
+// Returns the entry, with a place on it if it's one of the finds that get one.
+fn mapped(entry: Str, edit map: ModelMap, edit rng: random.Rng) -> Text {
+  ["find", number, ..] = entry.words().list() else return entry
+  if rng.below(4) == 0 {
+    entry
+  } else {
+    "{entry} at={random_place(piece(number), edit map, edit rng)}"
+  }
+}
+
+// Makes one change to the model's map, and returns the entry that makes it in the quarry.
+fn random_map_entry(model: Model, edit map: ModelMap, edit rng: random.Rng) -> Text {
+  find = rng.below(model.finds.size)
+  if model.finds[find].is_withdrawn or rng.below(4) == 0 {
+    map.reach = 1 + rng.below(5)
+    "reach {map.reach}m"
+  } else if rng.below(3) == 0 {
+    _ = map.places.swap_remove(find)
+    "place {find} -"
+  } else {
+    "place {find} {random_place(find, edit map, edit rng)}"
+  }
+}
+
+fn check_distances(quarry: Quarry, model: Model, map: ModelMap) {
+  all = quarry.specimens
+  bones = all.map(specimen => model.bone_of(piece(specimen.pieces[0].number)))
+  for at, specimen in all {
+    near = map.within_reach(bones[at], bones).filter(other => other != at)
+    expect quarry.map.near(specimen, all).map(one => Int(one.at)) == near
+
+    unmapped = joins.candidates(specimen, all, QuarryMap {}).map(one => Int(one.at))
+    first = map.within_reach(bones[at], unmapped.map(other => bones[other])).map(i => unmapped[i])
+    suggested = joins.candidates(specimen, all, quarry.map)
+    expect suggested.map(one => Int(one.at)) == first + unmapped.filter(one => not first.has(one))
+    for one in suggested {
+      expect one.distance.map(distance => Int(distance.squared))
+        == map.between(bones[at], bones[one.at]).map(square => square * 100 * 100)
+    }
+  }
+}
+
+fn pieces_by_skeleton(quarry: Quarry) -> List<List<Int>> {
+  var skeletons = List.filled(quarry.skeletons.size, List<Int>())
+  for number, at in quarry.skeleton_of_pieces() { skeletons[at].push(piece(number)) }
+  skeletons
+}
+
+// Enters a few more finds, and then changes the map on the same sheet.
+fn check_new_homes(quarry: Quarry, take model: Model, take map: ModelMap, edit rng: random.Rng) {
+  var entries = List<Text>(), added = List<Int>()
+  for _ in 0..3 {
+    (number, find) = (model.finds.size, random_find(edit rng))
+    entries.push(mapped("find {number} {find.words().join(" ")}", edit map, edit rng))
+    if find.is_sure() { added.push(number) }
+    model.finds.push(find)
+  }
+
+  entries.push(random_map_entry(model, edit map, edit rng))
+  var expected = pieces_by_skeleton(quarry)
+  for find in added.sorted_by(one => model.size_of([one]).1) {
+    if model.skeleton_for(find, expected, map) is some(at) {
+      expected[at].push(find)
+    } else {
+      expected.push([find])
+    }
+  }
+
+  expect pieces_by_skeleton(after_entries(quarry, entries)).map(pieces => pieces.sorted())
+    == expected.map(pieces => pieces.sorted())
+}
+
+test "a mapped season agrees with the model, and has the count of an unmapped one" {
+  var rng = random.new(u64(each(0..60))), model = Model {}, map = ModelMap {}
+  var quarry = Quarry.new(), unmapped = Quarry.new()
+  for _ in 0..20 {
+    var next = copy model
+    plain = List.filled_by(1 + rng.below(3), _ => random_entry(edit next, edit rng))
+    if next.has_contradiction() or not next.newly_sharing(model).is_empty() { continue }
+
+    var entries = plain.map(entry => mapped(entry, edit map, edit rng))
+    entries.push(random_map_entry(next, edit map, edit rng))
+    after = after_entries(quarry, entries)
+    unmapped = after_entries(unmapped, plain)
+    expect after.specimens == unmapped.specimens and after.minimum == unmapped.minimum
+    check_joins(after, next)
+    check_distances(after, next, map)
+    check_skeletons(quarry, model, after, next)
+    check_new_homes(after, next, map, edit rng)
+
+    remapping = List.filled_by(3, _ => random_map_entry(next, edit map, edit rng))
+    remapped = after_entries(after, remapping)
+    expect remapped.skeletons == after.skeletons
+    expect remapped.minimum == after_entries(after, []).minimum
+
+    // Any sheet may reorder the species inside the minimum, which is only ever listed by species.
+    expect report.count(remapped) == report.count(after)
+
+    quarry = Quarry.decode(remapped.encode())
+    expect quarry == remapped
     model = next
   }
 }
