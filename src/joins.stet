@@ -2,7 +2,6 @@
 import ./anatomy { whole }
 import ./description { Description, Guess, disagreement }
 import ./names { might_be_one_species }
-import ./places { shortest_distance }
 import ./quarry_map { Neighbour, QuarryMap }
 import ./sizes { any_size }
 import ./specimens { Specimen }
@@ -21,9 +20,10 @@ fn might_join(a: Specimen, b: Specimen) -> Bool {
 // first, and otherwise the likeliest do.
 pub fn candidates(specimen: Specimen, stored: [Specimen], map: QuarryMap) -> List<Neighbour> {
   here = map.places_of(specimen)
-  map.nearest_first(likeliest_first(specimen, stored).map(at => {
-    Neighbour { at, distance: shortest_distance(here, map.places_of(stored[at])) }
-  }))
+  all = likeliest_first(specimen, stored)
+    .map(at => { Neighbour { at, distance: map.distance(here, stored[at]) } })
+
+  map.within_reach(all) + all.filter(one => not map.reaches(one.distance))
 }
 
 // Returns the positions of the stored specimens that might join this one.

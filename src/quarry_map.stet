@@ -30,31 +30,34 @@ pub fn QuarryMap.places_of(self, specimen: Specimen) -> List<Place> {
   specimen.pieces.filter_map(piece => @places.get(piece.number))
 }
 
+pub fn QuarryMap.distance(self, here: [Place], specimen: Specimen) -> Distance? {
+  // This spares a quarry that has no places from looking each piece up.
+  if here.is_empty() { none } else { shortest_distance(here, @places_of(specimen)) }
+}
+
 // A specimen, by its position in a list, and how far away it lay.
 pub data Neighbour { at: Size, distance: Distance? }
 
 // Returns the other specimens within reach of this one, nearest first. Ties stay in order.
 pub fn QuarryMap.near(self, specimen: Specimen, all: [Specimen]) -> List<Neighbour> {
   here = @places_of(specimen)
-  var found = List<Neighbour>()
+  var others = List<Neighbour>()
   for at, other in all {
-    distance = shortest_distance(here, @places_of(other))
-    if @reaches(distance) and other != specimen { found.push(Neighbour { at, distance }) }
+    if other != specimen {
+      others.push(Neighbour { at, distance: @distance(here, other) })
+    }
   }
 
-  @nearest_first(found)
+  @within_reach(others)
 }
 
-// Brings those within reach to the front. Ties, and all the others, stay in order.
-pub fn QuarryMap.nearest_first(self, neighbours: [Neighbour]) -> List<Neighbour> {
-  neighbours.sorted_by(neighbour => @nearness(neighbour.distance))
+// Returns those within reach, nearest first. Ties stay in order.
+pub fn QuarryMap.within_reach(self, neighbours: [Neighbour]) -> List<Neighbour> {
+  var reached = neighbours.filter(one => @reaches(one.distance))
+  reached.sort_by_int(one => one.distance?.squared else panic("what's in reach has a distance"))
+  reached
 }
 
-fn QuarryMap.reaches(self, distance: Distance?) -> Bool {
+pub fn QuarryMap.reaches(self, distance: Distance?) -> Bool {
   distance is some(known) and known.is_within(@reach)
-}
-
-// Lower is nearer. All that isn't within reach ties for last.
-fn QuarryMap.nearness(self, distance: Distance?) -> Int {
-  if distance is some(known) and known.is_within(@reach) { known.squared } else { Int.max_value() }
 }
