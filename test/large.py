@@ -2,8 +2,10 @@
 """Breaks up a known herd, and enters its 15,000 fragments over ten summers with the built program.
 
 The minimum must never pass the true number of animals, must end up close to it, and must come with
-specimens that really are from different animals.
+specimens that really are from different animals. The same sheets go into a second quarry with a
+place for every find, which must have the same count, and skeletons that mix fewer animals.
 """
+import collections
 import os
 import random
 import re
@@ -37,7 +39,28 @@ herd = [(name, rng.uniform(3, 12)) for name, count in SPECIES.items() for _ in r
 fragments = rng.sample(list(fragments_of(herd)), SUMMERS * FINDS_PER_SUMMER)
 first_piece = {}
 
+MAPPED = ("--quarry", "mapped.json")
+drift = random.Random(2)
+graves = [(drift.uniform(-60, 60), drift.uniform(-60, 60)) for _ in herd]
+places = [[round(100 * (metres + drift.uniform(-2, 2))) for metres in graves[animal]] for animal, _, _ in fragments]
+
+
+def with_place(line):
+    if not line.startswith("find"):
+        return line
+    east, north = places[int(line.split()[1][1:])]
+    return f"{line} at={east / 100:.2f},{north / 100:.2f}"
+
+
+def unmixed_share(listing):
+    """The share of the skeletons' bones that are from their skeleton's commonest animal."""
+    skeletons = [re.findall(r"^  Q(\d+)", text, re.M) for text in listing.split("\n\n") if text.startswith("S")]
+    tallies = [collections.Counter(fragments[int(number)][0] for number in bones) for bones in skeletons]
+    return sum(max(tally.values()) for tally in tallies) / sum(map(len, skeletons))
+
+
 dinos("new")
+dinos(*MAPPED, "new")
 for summer in range(SUMMERS):
     lines = [f"date {2017 + summer}-07-01"] + [f"species {name}" for name in SPECIES]
     for number in range(summer * FINDS_PER_SUMMER, (summer + 1) * FINDS_PER_SUMMER):
@@ -49,6 +72,8 @@ for summer in range(SUMMERS):
 
     dinos("add", "-", sheet="\n".join(lines))
     count = dinos("count")
+    dinos(*MAPPED, "add", "-", sheet="\n".join(map(with_place, lines)))
+    assert dinos(*MAPPED, "count") == count
     minimum = int(re.match(r"At least (\d+) animals", count)[1])
     owners = [fragments[int(number)][0] for number in re.findall(r"^  Q(\d+)", count, re.M)]
     assert len(owners) == len(set(owners)) == minimum <= len(herd), count
@@ -56,3 +81,16 @@ for summer in range(SUMMERS):
 assert minimum >= 0.9 * len(herd), count
 listed = re.findall(r"Q(\d+)", dinos("skeletons"))
 assert sorted(map(int, listed)) == list(range(len(fragments)))
+
+mapped = dinos(*MAPPED, "skeletons")
+assert sorted(map(int, re.findall(r"Q(\d+)", mapped))) == list(range(len(fragments)))
+shares = unmixed_share(dinos("skeletons")), unmixed_share(mapped)
+assert shares[0] < 0.8 < shares[1], shares
+
+# The longest reach takes in the whole quarry.
+dinos(*MAPPED, "add", "-", sheet="date 2027-07-01\nreach 1000m")
+assert dinos(*MAPPED, "skeletons") == mapped
+near = dinos(*MAPPED, "near", "Q0")
+assert sorted(map(int, re.findall(r"Q(\d+)", near))) == list(range(len(fragments)))
+distances = [float(metres) for metres in re.findall(r"([\d.]+)m away$", near, re.M)]
+assert distances == sorted(distances) and len(distances) == near.count("\n") - 1
