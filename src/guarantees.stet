@@ -130,6 +130,37 @@ pub proof fn fits_never_lower(quarry: Quarry, sheet: Sheet) {
   if quarry.after(sheet) returns next { more_fits_never_lower(quarry, next) }
 }
 
+// Two quarries that had the same records and count, and are left with the same records, have the
+// same specimens in their minimum. Their maps and skeletons may differ in any way at all.
+pub proof fn map_never_changes_the_count(a: Quarry, b: Quarry, a_sheet: Sheet, b_sheet: Sheet) {
+  require identical(a.inventory, b.inventory), a.minimum == b.minimum
+
+  claim if a.after(a_sheet) returns next_a and b.after(b_sheet) returns next_b {
+    if identical(next_a.inventory, next_b.inventory) { next_a.minimum == next_b.minimum }
+  }
+}
+
+// A sheet of only places and reaches changes no specimen and not the minimum number, and leaves
+// each specimen in its skeleton.
+pub proof fn mapping_moves_nothing(quarry: Quarry, sheet: Sheet) {
+  require sheet.lines.all(line => line.entry.only_maps())
+
+  claim if quarry.after(sheet) returns next {
+    next.specimens == quarry.specimens and next.minimum.animals() == quarry.minimum.animals()
+  }
+
+  claim if quarry.after(sheet) returns next {
+    next.skeletons.size >= quarry.skeletons.size and every at, skeleton in quarry.skeletons {
+      every member in skeleton.members { next.skeletons[at].members.has(member) }
+    }
+  }
+
+  if quarry.after(sheet) returns next {
+    same_fits_never_raise(quarry, next)
+    same_fits_never_raise(next, quarry)
+  }
+}
+
 pub spec fn has_same_bones(before: Quarry, after: Quarry) -> Bool {
   every a: FieldNumber {
     every b: FieldNumber {

@@ -19,6 +19,15 @@ fn might_join(a: Specimen, b: Specimen) -> Bool {
 // Returns the stored specimens that might join this one. Those within reach come first, nearest
 // first, and otherwise the likeliest do.
 pub fn candidates(specimen: Specimen, stored: [Specimen], map: QuarryMap) -> List<Neighbour> {
+  // The map has no say in which they are.
+  claim every one in result {
+    one.at < stored.size and might_join(specimen, stored[one.at])
+  }
+
+  claim every at, other in stored {
+    if might_join(specimen, other) { result.any(one => one.at == at) }
+  }
+
   here = map.places_of(specimen)
   all = likeliest_first(specimen, stored)
     .map(at => { Neighbour { at, distance: map.distance(here, stored[at]) } })
@@ -28,8 +37,17 @@ pub fn candidates(specimen: Specimen, stored: [Specimen], map: QuarryMap) -> Lis
 
 // Returns the positions of the stored specimens that might join this one.
 fn likeliest_first(specimen: Specimen, stored: [Specimen]) -> List<Size> {
+  claim every at in result { at < stored.size and might_join(specimen, stored[at]) }
+  claim every at, other in stored {
+    if might_join(specimen, other) { result.has(at) }
+  }
+
   var ranked = List<(Rank, Size)>()
   for at, other in stored {
+    invariant every done in 0..at {
+      if might_join(specimen, stored[done]) { ranked.any(one => one.1 == done) }
+    }
+
     if might_join(specimen, other) { ranked.push((rank(specimen, other), at)) }
   }
 

@@ -59,6 +59,9 @@ pub fn Distance.is_within(self, reach: Reach) -> Bool {
 
 // Rounds to the nearest. The root of a whole number is never just halfway.
 fn Distance.centimetres(self) -> Int {
+  claim result >= 0 and 4 * @squared < (2 * result + 1) * (2 * result + 1)
+  claim result == 0 or 4 * @squared > (2 * result - 1) * (2 * result - 1)
+
   below = @squared.isqrt()
   if @squared - below * below > below { below + 1 } else { below }
 }
@@ -74,6 +77,19 @@ pub fn Place.distance_to(self, other: Place) -> Distance {
 
 // The shortest straight line from one of these places to one of those, if there are any.
 pub fn shortest_distance(these: [Place], those: [Place]) -> Distance? {
+  claim (result is none) == (these.is_empty() or those.is_empty())
+  claim if result is some(least) {
+    any here in these {
+      any there in those { here.distance_to(there) == least }
+    }
+  }
+
+  claim if result is some(least) {
+    every here in these {
+      every there in those { least.squared <= here.distance_to(there).squared }
+    }
+  }
+
   var shortest: Distance? = none
   for here in these {
     for there in those {

@@ -25,6 +25,7 @@ pub type Quarry {
   pub log: List<Evening> = [],
 }
   // These hold for a quarry that's loaded, as well as for one that has just had a sheet.
+  claim @specimens == specimens.specimens_in(@inventory)
   claim every specimen in @specimens {
     every fit in @inventory.fits { specimen.has(fit.first) == specimen.has(fit.second) }
   }
@@ -54,7 +55,9 @@ pub type Quarry {
 pub data Evening { date: Date, report: Text }
 
 pub fn Quarry.new() -> Quarry {
-  Quarry { inventory: Inventory.new(), specimens: [], minimum: minimum.highest([], _ => false) }
+  inventory = Inventory.new()
+  all = specimens.specimens_in(inventory) catch _ { panic("there are no pieces to disagree") }
+  Quarry { inventory, specimens: all, minimum: minimum.highest([], _ => false) }
 }
 
 pub spec fn Quarry.has_all_but_log_of(self, other: Quarry) -> Bool {
@@ -120,6 +123,16 @@ pub fn Quarry.after(self, sheet: Sheet) -> Quarry {
   // And from this, to show what taking back a species and fitting pieces can do to the minimum.
   claim if succeeds and sheet.lines.all(line => line.entry is :undeclare(_) | :fit(_, _)) {
     identical(result.inventory.finds, @inventory.finds)
+  }
+
+  // And from these two, to show that the map has no say in the count.
+  claim if succeeds and sheet.lines.all(line => line.entry.only_maps()) {
+    identical(result.inventory, @inventory)
+  }
+
+  claim if succeeds {
+    result.minimum
+      == changes.recount(result.sure_specimens(), Snapshot.of(@sure_specimens()), @minimum)
   }
 
   // A specimen stays in its skeleton while it has the same lead piece and the same evidence.
@@ -217,6 +230,7 @@ fn enter(edit inventory: Inventory, edit map: QuarryMap, entry: Entry, today: Da
   }
 
   claim if entry is :undeclare(_) | :fit(_, _) { identical(inventory.finds, (old inventory).finds) }
+  claim if entry.only_maps() { identical(inventory, old inventory) }
 
   match entry {
     :species(name) => inventory.declare_species(name)

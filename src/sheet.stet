@@ -31,6 +31,8 @@ pub spec fn Entry.says_nothing_sure(self) -> Bool {
   }
 }
 
+pub spec fn Entry.only_maps(self) -> Bool { self is :place(_, _) | :reach(_) }
+
 // A message for each bad line, so that they can be mended together.
 pub data Mistakes { messages: List<Text> }
 
