@@ -208,6 +208,26 @@ fn skeleton_to_join(
   here: [Place],
   reach: Reach,
 ) -> Size? {
+  require scatters.size == skeletons.size
+
+  // A bone with a place is never put with placed pieces that are all out of its reach.
+  claim if result is some(at) and not here.is_empty() and not scatters[at].is_empty() {
+    any mine in here {
+      any theirs in scatters[at] { mine.distance_to(theirs).is_within(reach) }
+    }
+  }
+
+  // No skeleton within reach that could take it is nearer, or as near and older.
+  claim every other, scatter in scatters {
+    if shortest_distance(here, scatter) is some(rival)
+        and rival.is_within(reach)
+        and skeletons[other].accepts(bone) {
+      result is some(at)
+        and shortest_distance(here, scatters[at]) is some(distance)
+        and (distance.squared < rival.squared or (distance == rival and at <= other))
+    }
+  }
+
   if here.is_empty() { return best_fit(skeletons, bone, _ => true) }
 
   nearest_fit(skeletons, scatters, bone, here, reach)
@@ -224,6 +244,22 @@ fn nearest_fit(
 ) -> Size? {
   var best: (Int, Size)? = none
   for at, scatter in scatters {
+    invariant if best is some((least, nearest)) {
+      nearest < at
+        and shortest_distance(here, scatters[nearest]) is some(known)
+        and known.squared == least
+        and known.is_within(reach)
+    }
+
+    invariant every done in 0..at {
+      if shortest_distance(here, scatters[done]) is some(rival)
+          and rival.is_within(reach)
+          and skeletons[done].accepts(bone) {
+        best is some((least, nearest))
+          and (least < rival.squared or (least == rival.squared and nearest <= done))
+      }
+    }
+
     distance = shortest_distance(here, scatter) else continue
     if not distance.is_within(reach) or not skeletons[at].accepts(bone) { continue }
 
