@@ -56,12 +56,14 @@ Q4 (Allosaurus femur left 8-10m 3-5) might join:
 | `dinos count` | Prints the minimum, and the specimens that show it. |
 | `dinos skeletons` | Lists the provisional skeletons, and the uncertain finds. |
 | `dinos show Q1` | Prints a find's record and history, and all that might join it. |
+| `dinos near Q1` | Lists the specimens that lay within reach of a find's bone, nearest first. |
 | `dinos compare Q2 Q5` | Says whether two finds could be from one animal, or why not. |
 | `dinos log [DATE]` | Prints earlier reports again. |
 | `dinos bones` | Lists the names of the bones. |
 
-It exits with 1 if a sheet is refused or a find isn't on record, with 2 for a bad command line or
-file, and with 3 if the command worked but its output was lost. A refused sheet changes nothing.
+It exits with 1 if a sheet is refused, a find isn't on record, or `near` is given a withdrawn find or
+a bone with no place. It exits with 2 for a bad command line or file, and with 3 if the command
+worked but its output was lost. A refused sheet changes nothing.
 
 ## Sheets
 
@@ -71,11 +73,13 @@ A sheet begins with its date, and then has one entry on each line. `#` starts a 
 |-|-|
 | `species Stegosaurus` | Declares a species, once, so that a misspelling can't become an animal. |
 | `undeclare Stegosaurus` | That species was a mistake. First correct or withdraw the finds that are surely of it. |
-| `find Q6 Stegosaurus ulna left 5-6.5m 1-3` | A new find. Put quotes around a name of two words. |
+| `find Q6 Stegosaurus ulna left 5-6.5m 1-3` | A new find. Put quotes around a name of two words. It may end with its place, as in `at=12.5,-3`. |
 | `correct Q3 species=Allosaurus size=2-4m` | Changes any of `species`, `bone`, `side`, `size` and `parts`. |
 | `fit Q1 Q4` | The pieces are confirmed to fit, and now count as one bone. |
 | `unfit Q1 Q4` | That fit was a mistake. |
 | `withdraw Q6` | The find was a mistake. Its number stays taken. |
+| `place Q1 12.5,-3` | Gives or changes a find's place. `place Q1 -` removes it. |
+| `reach 3.5m` | How far this quarry's bones drifted, from 0.01m to 1000m. It's 5m until it's set. |
 
 - **Doubt.** Write `femur?` for a doubtful species, bone or side, or `?` for an unknown one. Such a
   find is stored and matched with other fragments, but it isn't counted until it's corrected. For a
@@ -87,11 +91,28 @@ A sheet begins with its date, and then has one entry on each line. `#` starts a 
   of which *more than half* survives, as in `1-3` or `1,2,5`, or write `whole`, or `-` for none.
   Two pieces of one bone can't both have a part, so a sheet that leaves them so is refused, unless
   they already shared one. A fit and the correction of its parts may come in either order.
+- **Place** is metres east and north of the quarry's datum, each from -9999.99 to 9999.99. A place or
+  a reach has two decimals at most.
 
 Two specimens are from two animals if their species differ, if their size ranges don't overlap, or
 if they have the same part of the same bone on the same side. The last doesn't apply to ribs, teeth
 and other bones that an animal has many of. The minimum is the largest set of specimens in which
 every two are told apart like this.
+
+## The map
+
+The distance between two specimens, or to a skeleton, is the shortest straight line between their
+placed pieces, sure or not. It's within reach if it's no more than the quarry's reach.
+
+- **Joins** within reach are suggested first, nearest first. A row ends with its distance if it has
+  one, as in `0.50m away`.
+- **A skeleton** is chosen for a placed specimen from those that could take it: the nearest within
+  reach, or else one with no placed piece. Failing that, it has a skeleton to itself. A specimen
+  with no place may join any.
+- **Mapping an old find** or changing the reach moves nothing between skeletons, and brings no
+  suggestions to the report. `dinos show` has its joins in their new order, and its earlier places.
+
+A version of `dinos` from before the map still opens a mapped quarry, but its `add` drops the map.
 
 ## How sure it is
 
@@ -119,6 +140,15 @@ What's said of a quarry also holds for one that's loaded from an edited file.
   entry takes a number off the record.
 - Each sure specimen is in a skeleton, and no two in a skeleton are told apart. A specimen stays in
   its skeleton while its first sure piece, and what its sure pieces say together, stay the same.
+- The minimum and the specimens that show it depend only on the records before and after a sheet, and
+  on the minimum before it. The records have no places and no reach. Nor does the map change which
+  stored specimens might join a given one.
+- A sheet with only `place` and `reach` lines changes no record, no specimen and not the minimum
+  number, and each specimen is still in the skeleton that it was in.
+- A distance is the shortest between the places that it's given, and is rounded to the nearest
+  centimetre. Given where each skeleton's pieces lay, a placed specimen is never matched with a
+  skeleton whose placed pieces are all out of reach. If any within reach could take it, it's matched
+  with the nearest, or the lowest-numbered of those. Gathering those places is only tested.
 
 The proofs take as given the table of bones, how many of each an animal has, and that the declared
 species really are different species. They're about runs that finish, so they don't rule out a crash
@@ -139,13 +169,16 @@ or a refusal.
   hyphen
 - that an `undeclare` line takes back the name that it gives, and leaves the skeletons and the
   specimens that show the count as they were
-- that regrouping puts no specimen in two skeletons, and which one a new or changed specimen joins
+- that regrouping puts no specimen in two skeletons, and the rest of how a new or changed specimen
+  comes to join one
+- that places, earlier places and the reach are recorded as written, that `at=` changes nothing else
+  in a find's record, and that a sheet which only maps keeps the specimens that show the count
 - which specimens show the count when several sets would do, and which finds are credited with a
   rise
-- which fragments are suggested, and in what order
+- which fragments are suggested, and in what order, and what `near` lists
 - reading sheets, printing reports, and that the saved file reads back the same
 - that a sheet is saved whole or not at all, through crashes and two sheets at once
 
-An evening takes about a second in a quarry of 15,000 finds. The search is exact, and every command
-that reads the quarry runs it. It can take minutes if one bone of one species has thousands of
-fragments and most have gaps in their parts, such as `1,3,5`.
+An evening takes about a second in a quarry of 15,000 finds, placed or not. The search is exact, and
+every command that reads the quarry runs it. It can take minutes if one bone of one species has
+thousands of fragments and most have gaps in their parts, such as `1,3,5`.
