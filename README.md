@@ -148,7 +148,8 @@ What's said of a quarry also holds for one that's loaded from an edited file.
 - A distance is the shortest between the places that it's given, and is rounded to the nearest
   centimetre. Given where each skeleton's pieces lay, a placed specimen is never matched with a
   skeleton whose placed pieces are all out of reach. If any within reach could take it, it's matched
-  with the nearest, or the lowest-numbered of those. Gathering those places is only tested.
+  with the nearest, or the lowest-numbered of those. Gathering those places is only tested, as are
+  measuring between two of them and comparing that with the reach.
 
 The proofs take as given the table of bones, how many of each an animal has, and that the declared
 species really are different species. They're about runs that finish, so they don't rule out a crash
