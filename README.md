@@ -112,7 +112,8 @@ placed pieces, sure or not. It's within reach if it's no more than the quarry's 
 - **Mapping an old find** or changing the reach moves nothing between skeletons, and brings no
   suggestions to the report. `dinos show` has its joins in their new order, and its earlier places.
 
-A version of `dinos` from before the map still opens a mapped quarry, but its `add` drops the map.
+Older quarries open with no places. Once this version has saved a quarry, even one with no places,
+versions from before the map refuse to open it.
 
 ## How sure it is
 
