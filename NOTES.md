@@ -1,13 +1,15 @@
 # Notes
 
 ## Open questions about the spec
-None.
+- Should a mistyped number be free again? After `renumber Q20 Q2`, a bone that really is labelled Q20
+  may turn up. The spec says that numbers are never reused, and old reports still say Q20, so it
+  stays taken (rule 4), and that bone needs another number. Two finds can't swap numbers either.
 
 ## Rules that must always hold
 1. The minimum comes with that many different specimens, no two of which could belong to one animal.
 2. No larger set of such specimens exists.
 3. Pieces that are confirmed to fit count as one bone, and no others do.
-4. A field number is never used twice, even after its find is withdrawn.
+4. A field number is never used for two finds, even after its find is withdrawn or renumbered.
 5. An uncertain identification never raises the minimum.
 6. A skeleton could be one animal, and a specimen stays in it until its own record changes.
 7. An evening's sheet is saved whole or not at all.
@@ -20,6 +22,8 @@ None.
     might join, apart from their order.
 12. A sheet with only `place` and `reach` lines moves no specimen between skeletons.
 13. A quarry with no places gives the same answers as it did before there were places.
+14. Renumbering never changes the minimum, which specimens show it, which pieces are one bone, or
+    which skeleton a specimen is in.
 
 ## Other rules
 - A size is the whole animal's length in metres, so that different bones can be compared.
@@ -60,7 +64,18 @@ None.
   sheet, once the pieces otherwise agree. The message names one such pair and a part that they share.
 - Two pieces that were in one bone and shared a part before the sheet are let off, whichever parts
   they share after it. Their bone counts as any other does, and its other pairs aren't let off.
+  Renumbering either piece makes no difference.
 - A fitted piece has to be unfitted before it's withdrawn. A withdrawal is final.
+- `renumber` takes effect at its own line. The find keeps its date, description, place, history, fits
+  and position in the order of entry. It's refused if the find is missing or withdrawn, or if the
+  new number is its present one, or is or ever was another find's.
+- A former number names no find on a sheet or in a command, and can't be given to a new find, even if
+  the same sheet first gave it. But a find may be renumbered back to a former number of its own.
+- The report ends with a row for each `renumber` line, as it was written. The rest of it goes by the
+  numbers at the sheet's end, as if the finds had always had them, so a renumbered find isn't new or
+  corrected. Old reports aren't rewritten.
+- `show` lists a number each time that the find gave it up, in the order of entry, with that sheet's
+  date. So one that it has taken back is still listed.
 - Sheets apply in the order that they're entered, whatever their dates. "Older" fragments are those
   from earlier sheets.
 - The report names the new or changed specimens that the higher count rests on, which may be more
@@ -92,6 +107,7 @@ None.
 - A missing or damaged quarry file is an error, and is never taken for an empty quarry. A file
   counts as damaged if its count has a bone or an animal twice, or is lower than its finds show, or
   if it has records that no sheet could have made, such as a find that isn't withdrawn and whose
-  sure species isn't declared, or a place for a number that isn't on record. But a saved species'
-  name isn't checked for hedges, odd characters or what its hyphens join, nor a saved bone for shared
-  parts, so that a quarry that already has those can be opened and corrected.
+  sure species isn't declared, a place for a number that isn't on record, or a former number that's
+  another find's or no find's. But a saved species' name isn't checked for hedges, odd characters or
+  what its hyphens join, nor a saved bone for shared parts, so that a quarry that already has those
+  can be opened and corrected.
