@@ -15,6 +15,8 @@ pub data Find {
 
 pub data Superseded { until: Date, description: Description }
 
+pub data EarlierNumber { until: Date, number: FieldNumber }
+
 // Two pieces that are confirmed to fit. They're in order, so that each pair has one form.
 pub data Fit { first: FieldNumber, second: FieldNumber }
 
@@ -22,10 +24,20 @@ fn Fit.of(a: FieldNumber, b: FieldNumber) -> Fit {
   if a < b { Fit { first: a, second: b } } else { Fit { first: b, second: a } }
 }
 
+fn Fit.has(self, number: FieldNumber) -> Bool { @first == number or @second == number }
+
+fn Fit.renumbered(self, from: FieldNumber, to: FieldNumber) -> Fit {
+  Fit.of(if @first == from { to } else { @first }, if @second == from { to } else { @second })
+}
+
 pub type Inventory {
   pub readonly species: List<Text> = [],
   pub readonly finds: Map<FieldNumber, Find> = Map(),
   pub readonly fits: List<Fit> = [],
+  // Each number that a find has given up, with the one that the find has now.
+  present_numbers: Map<FieldNumber, FieldNumber> = Map(),
+  // When they were given up, oldest first. A find may take one back, and give it up again.
+  earlier_numbers: List<EarlierNumber> = [],
 }
   claim every fit in @fits {
     is_current(@finds, fit.first) and is_current(@finds, fit.second)
@@ -45,10 +57,14 @@ pub type Inventory {
     every j in 0..i { not names.are_nested_as_written(@species[i], @species[j]) }
   }
 
-  // A number that has been given out stays taken, and its find keeps its date.
-  claim every method {
-    every number, find in old @finds { @finds.get(number)?.found == find.found }
+  // A number that was given up leads to a find, and no other find has it.
+  claim every former, present in @present_numbers {
+    @finds.has(present) and (former == present or not @finds.has(former))
   }
+
+  claim every earlier in @earlier_numbers { @present_numbers.has(earlier.number) }
+
+  claim every method { keeps_numbers(old self, self) }
 
 pub Inventory is Json
 
@@ -61,6 +77,27 @@ fn is_declared(species: [Text], description: Description) -> Bool {
 }
 
 pub fn Inventory.new() -> Inventory { Inventory {} }
+
+// Returns the number of the find that has or once had this one. An unused number is left as it is.
+pub fn Inventory.present_number(self, number: FieldNumber) -> FieldNumber {
+  @present_numbers.get(number) else number
+}
+
+pub spec fn Inventory.is_taken(self, number: FieldNumber) -> Bool {
+  @finds.has(@present_number(number))
+}
+
+// A number that has been given out stays taken, and by the same find, which keeps its position in
+// the order of entry and its date.
+pub spec fn keeps_numbers(before: Inventory, after: Inventory) -> Bool {
+  every number: FieldNumber {
+    (was, now) = (before.present_number(number), after.present_number(number))
+    if before.finds.get(was) is some(find) {
+      after.finds.position(now) == before.finds.position(was)
+        and after.finds.get(now)?.found == find.found
+    }
+  }
+}
 
 // What's on record about a find, unless it's uncertain or withdrawn.
 pub spec fn Inventory.sure_record(self, number: FieldNumber) -> Evidence? {
@@ -77,6 +114,8 @@ pub spec fn Inventory.is_no_surer_than(self, other: Inventory) -> Bool {
 
 pub type Refusal =
   | number_taken(FieldNumber, Date)
+  | former_number(FieldNumber, FieldNumber)
+  | same_number(FieldNumber)
   | no_such_find(FieldNumber)
   | withdrawn(FieldNumber)
   | fits_itself(FieldNumber)
@@ -91,6 +130,9 @@ pub Refusal is Shown {
   fn text(self) -> Text {
     match self {
       :number_taken(number, date) => "{number} was used on {date}, and numbers are never reused"
+      :former_number(former, present) =>
+        "{former} was used for the find that's now {present}, and numbers are never reused"
+      :same_number(number) => "{number} already has that number"
       :no_such_find(number) => "there's no find {number}"
       :withdrawn(number) => "{number} has been withdrawn"
       :fits_itself(number) => "{number} can't fit itself"
@@ -158,12 +200,17 @@ fn Inventory.respelled(self, take description: Description) -> Description {
   description
 }
 
+fn Inventory.check_unused(self, number: FieldNumber) {
+  if @finds.get(number) is some(find) { fail Refusal.number_taken(number, find.found) }
+  if @present_numbers.get(number) is some(present) { fail Refusal.former_number(number, present) }
+}
+
 pub fn Inventory.add(edit self, number: FieldNumber, description: Description, today: Date) {
-  claim if (old @finds).has(number) { fails }
+  claim if (old self).is_taken(number) { fails }
   claim if succeeds { @finds.has(number) }
   claim every other, find in old @finds { @finds.get(other) == find }
 
-  if @finds.get(number) is some(find) { fail Refusal.number_taken(number, find.found) }
+  @check_unused(number)
   @finds[number] = Find { found: today, description: @respelled(description) }
 }
 
@@ -188,11 +235,35 @@ pub fn Inventory.withdraw(edit self, number: FieldNumber, today: Date) {
   find = @current(number)
 
   // The piece may be all that links two others, so the crew has to say what's left of the bone.
-  if @fits.first_where(fit => fit.first == number or fit.second == number) is some(fit) {
-    fail Refusal.still_fitted(fit)
-  }
+  if @fits.first_where(fit => fit.has(number)) is some(fit) { fail Refusal.still_fitted(fit) }
 
   @finds[number] = Find { ..find, withdrawn: today }
+}
+
+// The old number stays taken, since old reports have it. Only this find can have it again.
+pub fn Inventory.renumber(edit self, from: FieldNumber, to: FieldNumber, today: Date) {
+  find = @current(from)
+  if to == from { fail Refusal.same_number(to) }
+  if @present_number(to) != from { @check_unused(to) }
+
+  // The last entry moves into the gap, so the find keeps its position.
+  @finds[to] = find
+  _ = @finds.swap_remove(from)
+
+  for edit fit in @fits {
+    if fit.has(from) { fit = fit.renumbered(from, to) }
+  }
+
+  for _, edit present in @present_numbers {
+    if present == from { present = to }
+  }
+
+  @present_numbers[from] = to
+  @earlier_numbers.push(EarlierNumber { until: today, number: from })
+}
+
+pub fn Inventory.earlier_numbers_of(self, number: FieldNumber) -> List<EarlierNumber> {
+  @earlier_numbers.filter(earlier => @present_number(earlier.number) == number)
 }
 
 pub spec fn Inventory.has_fit(self, a: FieldNumber, b: FieldNumber) -> Bool {

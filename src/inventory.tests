@@ -72,3 +72,51 @@ test "a fit takes two finds that are on record" {
   expect inventory.fit("Q1", "Q1") fails Refusal.fits_itself("Q1")
   expect inventory.fit("Q1", "Q2") fails Refusal.no_such_find("Q2")
 }
+
+fn with_three_femurs() -> Inventory {
+  var inventory = with_one_femur()
+  inventory.add("Q2", femur, july(2))
+  inventory.add("Q3", femur, july(2))
+  inventory
+}
+
+test "a renumbered find keeps its record, its position and its fits" {
+  var inventory = with_three_femurs()
+  inventory.correct("Q1", Correction { side: :unknown }, july(3))
+  inventory.fit("Q1", "Q2")
+  inventory.fit("Q2", "Q3")
+  records = inventory.finds.values()
+
+  inventory.renumber("Q1", "Q9", july(4))
+  expect inventory.finds.keys() == ["Q9", "Q2", "Q3"] and inventory.finds.values() == records
+  expect inventory.fits == [Fit { first: "Q2", second: "Q9" }, Fit { first: "Q2", second: "Q3" }]
+  expect inventory.current("Q1") fails Refusal.no_such_find("Q1")
+}
+
+test "only a current find is renumbered, and not to its own number or another's" {
+  var inventory = with_three_femurs()
+  inventory.withdraw("Q3", july(3))
+  expect inventory.renumber("Q8", "Q9", july(4)) fails Refusal.no_such_find("Q8")
+  expect inventory.renumber("Q3", "Q9", july(4)) fails Refusal.withdrawn("Q3")
+  expect inventory.renumber("Q1", "Q1", july(4)) fails Refusal.same_number("Q1")
+  expect inventory.renumber("Q1", "Q2", july(4)) fails Refusal.number_taken("Q2", july(2))
+  expect inventory.renumber("Q1", "Q3", july(4)) fails Refusal.number_taken("Q3", july(2))
+}
+
+test "a former number is never another find's, but its own find may take it back" {
+  var inventory = with_three_femurs()
+  inventory.renumber("Q1", "Q8", july(3))
+  inventory.renumber("Q8", "Q9", july(4))
+  former: FieldNumber = each("Q1", "Q8")
+  expect inventory.add(former, femur, july(5)) fails Refusal.former_number(former, "Q9")
+  expect inventory.renumber("Q2", former, july(5)) fails Refusal.former_number(former, "Q9")
+
+  inventory.renumber("Q9", former, july(5))
+  expect inventory.finds.keys() == [former, "Q2", "Q3"]
+  expect inventory.earlier_numbers_of("Q2").is_empty()
+  expect inventory.earlier_numbers_of(former) == [
+    EarlierNumber { until: july(3), number: "Q1" },
+    EarlierNumber { until: july(4), number: "Q8" },
+    EarlierNumber { until: july(5), number: "Q9" },
+  ]
+}

@@ -853,7 +853,7 @@ test "a saved map is checked" with scenarios {
   (was, now, reason) = each(
     (`"Q1": "1,2"`, `"Q9": "1,2"`, "its map has Q9, which isn't on record"),
     (`"Q2": [`, `"Q9": [`, "its map has Q9, which isn't on record"),
-    (`"1,2"`, `"10000,2"`, `"map.places.*, line 83": isn't valid`),
+    (`"1,2"`, `"10000,2"`, `"map.places.*, line 85": isn't valid`),
     (`"5m"`, `"0m"`, `"map.reach": isn't valid`),
   )
 
