@@ -406,6 +406,42 @@ test "a mapped quarry is followed through four evenings" with scenarios {
   })
 }
 
+test "a renumbered find isn't new or corrected, and is only known by its new number"
+    with scenarios {
+  with_quarry(() => {
+    expect add_entries("find Q5 Allosaurus tibia right - 3").exit_code == 0
+    skeletons = run_command("skeletons").stdout
+    expect add_entries("renumber q2 q7\nrenumber Q3 Q8\nrenumber Q4 Q9").stdout == """
+      2026-07-02: 0 finds and 3 other entries.
+
+      At least 2 animals so far.
+
+      The count is unchanged.
+
+      Allosaurus: 2
+        Q1  femur  left  7-9m  1-3
+        Q7  femur  left  6-8m  3-5
+
+      Not counted: 1 uncertain specimen.
+
+      """
+
+    expect run_command("skeletons").stdout
+      == skeletons.replace("Q2", "Q7").replace("Q3", "Q8").replace("Q4", "Q9")
+    expect run_command(each("show Q2", "near Q2", "compare Q1 Q2"))
+      == CommandResult { exit_code: 1, stderr: "dinos: there's no find Q2\n" }
+  })
+}
+
+test "a find that's renumbered and changed on one sheet is reported by its new number"
+    with scenarios {
+  with_quarry(() => {
+    report = add_entries("renumber Q2 Q7\nwithdraw Q7").stdout
+    expect report.contains("2 to 1  by changes to Q7\n")
+      and report.contains("is empty without Q7\n")
+  })
+}
+
 test "two finds are compared" with scenarios {
   with_quarry(() => {
     expect run_command("compare Q1 Q2").stdout == """
@@ -563,6 +599,14 @@ test "only pieces that were one bone and shared a part just before are let off" 
   })
 }
 
+test "pieces that shared a part are still let off once they're renumbered" with scenarios {
+  scenarios.run(main, autostart: false, files: [("quarry.json", mistaken_fit)], () => {
+    expect add_entries("renumber Q1 Q9").stdout.contains("  Q9+Q2  femur")
+    expect_mistake("find Q3 ? ? ? - 4\nfit Q9 Q3\nrenumber Q9 Q8", both_have("Q8 and Q3", 4))
+    expect add_entries("unfit Q9 Q2").stdout.contains("At least 2 animals")
+  })
+}
+
 test "a sheet's last word on a fit is what's saved" with scenarios {
   (entries, is_one_bone) = each(
     ("fit Q2 Q1", true),
@@ -602,6 +646,16 @@ test "an entry that the records rule out is explained" with scenarios {
     ("withdraw Q3\nplace Q3 1,2", "Q3 has been withdrawn"),
     ("withdraw Q3\nplace Q3 -", "Q3 has been withdrawn"),
     ("\nplace Q5 1,2\nfind Q5 ? ? ? - -", "there's no find Q5"),
+    ("withdraw Q3\nrenumber Q3 Q5", "Q3 has been withdrawn"),
+    ("\nrenumber Q5 Q6\nfind Q5 ? ? ? - -", "there's no find Q5"),
+    ("renumber Q3 Q5\nplace Q3 1,2", "there's no find Q3"),
+    ("\nplace Q5 1,2\nrenumber Q3 Q5", "there's no find Q5"),
+    ("\nrenumber Q3 q3", "Q3 already has that number"),
+    ("\nrenumber Q3 Q1", "Q1 was used on 2026-07-01, and numbers are never reused"),
+    (
+      "renumber Q3 Q5\nrenumber Q1 Q3",
+      "Q3 was used for the find that's now Q5, and numbers are never reused",
+    ),
     ("\nfit Q1 Q1", "Q1 can't fit itself"),
     ("\nunfit Q2 Q1", "no fit of Q1 and Q2 is on record"),
     ("fit Q1 Q2\nwithdraw Q2", "Q1 and Q2 fit together, so unfit them first"),
@@ -765,6 +819,16 @@ test "a withdrawn number is still taken on a later evening" with scenarios {
   })
 }
 
+test "a former number is still taken on a later evening, except for its own find" with scenarios {
+  with_quarry(() => {
+    expect add_entries("renumber Q3 Q5\nfind Q6 ? ? ? - -\nrenumber Q6 Q7").exit_code == 0
+    expect_mistake("find Q3 ? ? ? - -", "line 2: Q3 was used for the find that's now Q5")
+    expect_mistake("renumber Q5 Q6", "line 2: Q6 was used for the find that's now Q7")
+    expect add_entries("renumber Q5 Q3").exit_code == 0
+    expect_mistake("find Q5 ? ? ? - -", "line 2: Q5 was used for the find that's now Q3")
+  })
+}
+
 test "a comment doesn't swallow the entries after a lone carriage return" with scenarios {
   with_quarry(() => {
     sheet = "date 2026-07-02  # The east wall\rfind Q5 Stegosaurus rib - - -\r"
@@ -860,6 +924,19 @@ test "a saved map is checked" with scenarios {
   with_quarry(() => {
     expect add_entries("place Q1 1,2\nplace Q2 3,4\nplace Q2 -").exit_code == 0
     expect_refused(saved_quarry().replace(was, now), reason)
+  })
+}
+
+test "saved former numbers are checked" with scenarios {
+  (was, now, fields) = each(
+    (`"Q3": "Q5"`, `"Q3": "Q9"`, `"finds" and "present_numbers"`),
+    (`"Q3": "Q5"`, `"Q3": "Q5", "Q1": "Q5"`, `"finds" and "present_numbers"`),
+    (`"Q3": "Q5"`, "", `"present_numbers" and "earlier_numbers"`),
+  )
+
+  with_quarry(() => {
+    expect add_entries("renumber Q3 Q5").exit_code == 0
+    expect_refused(saved_quarry().replace(was, now), broken_rule(fields))
   })
 }
 

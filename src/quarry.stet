@@ -79,6 +79,11 @@ fn sure_among(all: [Specimen]) -> List<SureSpecimen> {
   all.filter_map(specimen => specimen.if_sure())
 }
 
+// The sure specimens, with the numbers that their pieces have in a later inventory.
+pub fn Quarry.snapshot(self, later: Inventory) -> Snapshot {
+  Snapshot.of(@sure_specimens().map(specimen => specimen.renumbered(later)))
+}
+
 // Returns the position of each piece's skeleton. Uncertain specimens aren't in any.
 pub fn Quarry.skeleton_of_pieces(self) -> Map<FieldNumber, Size> {
   homes = grouping.homes(@skeletons)
@@ -162,15 +167,19 @@ pub fn Quarry.after(self, sheet: Sheet) -> Quarry {
 
   if not messages.is_empty() { fail Mistakes { messages } }
   all = specimens.specimens_in(inventory) catch e { fail Mistakes { messages: ["{e}"] } }
-  shared_parts.check_none_added(@specimens, all) catch e { fail Mistakes { messages: ["{e}"] } }
+
+  // What was there before goes by its new numbers, so that renumbering isn't taken for a change.
+  were = @specimens.map(specimen => specimen.renumbered(inventory))
+  shared_parts.check_none_added(were, all) catch e { fail Mistakes { messages: ["{e}"] } }
   sure = sure_among(all)
-  before = Snapshot.of(@sure_specimens())
+  before = @snapshot(inventory)
+  skeletons = @skeletons.map(skeleton => skeleton.renumbered(inventory))
   Quarry {
     inventory,
     map,
     specimens: all,
-    minimum: changes.recount(sure, before, @minimum),
-    skeletons: grouping.regroup(@skeletons, before, sure, map),
+    minimum: changes.recount(sure, before, @minimum.renumbered(inventory)),
+    skeletons: grouping.regroup(skeletons, before, sure, map),
     log: @log,
   }
 }
@@ -243,6 +252,10 @@ fn enter(edit inventory: Inventory, edit map: QuarryMap, entry: Entry, today: Da
     :fit(a, b) => inventory.fit(a, b)
     :unfit(a, b) => inventory.unfit(a, b)
     :withdraw(number) => inventory.withdraw(number, today)
+    :renumber(from, to) => {
+      inventory.renumber(from, to, today)
+      map.renumber(from, to)
+    }
     :place(number, place) => {
       _ = inventory.current(number)
       map.set_place(number, place, today)

@@ -25,6 +25,12 @@ pub fn QuarryMap.set_place(edit self, number: FieldNumber, place: Place?, today:
   if place is some(given) { @places[number] = given } else { _ = @places.swap_remove(number) }
 }
 
+// A find takes its place and its earlier ones to its new number.
+pub fn QuarryMap.renumber(edit self, from: FieldNumber, to: FieldNumber) {
+  if @places.swap_remove(from) is some(place) { @places[to] = place }
+  if @earlier.swap_remove(from) is some(earlier) { @earlier[to] = earlier }
+}
+
 // Where a specimen's pieces lay, sure or not.
 pub fn QuarryMap.places_of(self, specimen: Specimen) -> List<Place> {
   specimen.pieces.filter_map(piece => @places.get(piece.number))

@@ -44,7 +44,7 @@ fn counted_specimens(quarry: Quarry) -> Text {
   text
 }
 
-// What a sheet changed.
+// What a sheet changed. The finds from before it go by the numbers that they have after it.
 pub fn evening(sheet: Sheet, before: Quarry, after: Quarry) -> Text {
   finds = sheet.lines.count(line => line.entry is :find(_, _, _))
   others = (sheet.lines.size - finds).with_noun("other entry", "other entries")
@@ -63,7 +63,7 @@ pub fn section(title: Str, rows: [List<Text>]) -> Text {
 fn name_list(specimens: [SureSpecimen]) -> Text { specimens.map(one => one.name()).join(", ") }
 
 fn count_changes(before: Quarry, after: Quarry) -> Text {
-  earlier = Snapshot.of(before.sure_specimens())
+  earlier = before.snapshot(after.inventory)
   later = Snapshot.of(after.sure_specimens())
 
   var raised = List<List<Text>>(), lowered = List<List<Text>>()
@@ -79,7 +79,9 @@ fn count_changes(before: Quarry, after: Quarry) -> Text {
   for species in before.inventory.species {
     (was, now) = (before.minimum.of_species(species), after.minimum.of_species(species))
     if now.size < was.size {
-      changed = was.filter(specimen => not later.has_unchanged(specimen))
+      changed = was
+        .map(specimen => specimen.renumbered(after.inventory))
+        .filter(specimen => not later.has_unchanged(specimen))
       lowered.push([species, "{was.size} to {now.size}", "by changes to {name_list(changed)}"])
     }
   }
@@ -101,7 +103,10 @@ fn pieces_only_in(
 }
 
 fn skeleton_changes(before: Quarry, after: Quarry) -> Text {
-  (was_in, now_in) = (before.skeleton_of_pieces(), after.skeleton_of_pieces())
+  was_in = Map.of_pairs(before.skeleton_of_pieces()
+    .map((number, at) => { (after.inventory.present_number(number), at) }))
+
+  now_in = after.skeleton_of_pieces()
   (gained, lost) = (pieces_only_in(now_in, was_in), pieces_only_in(was_in, now_in))
 
   var rows = List<List<Text>>()
@@ -148,10 +153,13 @@ const joins_shown = 3
 
 // Matches each specimen that's new, corrected or refitted with those that were already in storage.
 fn possible_joins(before: Quarry, after: Quarry) -> Text {
-  earlier = Map.of(before.specimens, specimen => (specimen.pieces[0].number, specimen))
-  stored = after.specimens.filter(specimen => {
-    specimen.pieces.any(piece => before.inventory.finds.has(piece.number))
+  earlier = Map.of(before.specimens, specimen => {
+    was = specimen.renumbered(after.inventory)
+    (copy was.pieces[0].number, was)
   })
+
+  older = Set.of(after.inventory.finds.keys()[..before.inventory.finds.size])
+  stored = after.specimens.filter(specimen => specimen.pieces.any(piece => older.has(piece.number)))
 
   var text = ""
   for specimen in after.specimens {

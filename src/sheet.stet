@@ -18,16 +18,18 @@ pub type Entry =
   | fit(FieldNumber, FieldNumber)
   | unfit(FieldNumber, FieldNumber)
   | withdraw(FieldNumber)
+  | renumber(from: FieldNumber, to: FieldNumber)
   | place(FieldNumber, Place?)
   | reach(Reach)
 
-// Whether the entry leaves the fits alone, and any identification that it gives is uncertain.
+// Whether the entry leaves the fits and the numbers alone, and any identification that it gives is
+// uncertain.
 pub spec fn Entry.says_nothing_sure(self) -> Bool {
   match self {
     :find(_, description, _) => not description.is_sure()
     :correct(_, correction) => correction.has_doubt()
     :species(_) | :undeclare(_) | :withdraw(_) | :place(_, _) | :reach(_) => true
-    :fit(_, _) | :unfit(_, _) => false
+    :fit(_, _) | :unfit(_, _) | :renumber(_, _) => false
   }
 }
 
@@ -102,6 +104,7 @@ fn read_entry(words: [Text]) -> Entry {
     ("fit", [a, b]) => :fit(read_number(a), read_number(b))
     ("unfit", [a, b]) => :unfit(read_number(a), read_number(b))
     ("withdraw", [number]) => :withdraw(read_number(number))
+    ("renumber", [from, to]) => :renumber(read_number(from), read_number(to))
     ("place", [number, "-"]) => :place(read_number(number), none)
     ("place", [number, _, ..]) => :place(read_number(number), read_place(words[2..].join(" ")))
     ("reach", [_, ..]) => :reach(read_reach(words[1..].join(" ")))
@@ -118,9 +121,10 @@ table usage(keyword: Str) -> Str {
   "fit"       => "expected: fit NUMBER NUMBER"
   "unfit"     => "expected: unfit NUMBER NUMBER"
   "withdraw"  => "expected: withdraw NUMBER"
+  "renumber"  => "expected: renumber OLD NEW"
   "place"     => "expected: place NUMBER EAST,NORTH or place NUMBER -"
   "reach"     => "expected: reach DISTANCE"
-  else        => "an entry begins with species, undeclare, find, correct, fit, unfit, withdraw, place or reach"
+  else        => "an entry begins with species, undeclare, find, correct, fit, unfit, withdraw, renumber, place or reach"
 }
 
 // Reads the words that follow a find's parts.

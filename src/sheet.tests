@@ -15,6 +15,7 @@ const sample = """
   place Q1 -0.25,0
   place Q1 -
   reach 3.5m
+  renumber Q1 Q10
   """
 
 test "each kind of entry is read" {
@@ -38,7 +39,7 @@ test "each kind of entry is read" {
   }
 
   expect sheet.date == july(14)
-  expect sheet.lines.map(line => line.number) == [4, 5, 6, 7, 8, 9, 10, 11, 12, 13, 14]
+  expect sheet.lines.map(line => line.number) == [4, 5, 6, 7, 8, 9, 10, 11, 12, 13, 14, 15]
   expect sheet.lines.map(line => line.entry) == [
     :species("Allosaurus fragilis"),
     :find("Q1", femur, none),
@@ -51,6 +52,7 @@ test "each kind of entry is read" {
     :place("Q1", Place { east: -25, north: 0 }),
     :place("Q1", none),
     :reach(Reach { centimetres: 350 }),
+    :renumber("Q1", "Q10"),
   ]
 }
 
@@ -81,6 +83,7 @@ test "every word of a sheet ignores case" {
     find q3 A rib - - - at=1,2
     place q3 3,4
     reach 3.5m
+    renumber q3 q4
     """
 
   expect read_sheet(text.upper_ascii()) == read_sheet(text)
@@ -123,6 +126,9 @@ test "a bad line is explained" {
     ("place Q1", "expected: place"),
     ("place Q1 10000,0", `"10000,0" isn't a place`),
     ("place Q1 1, 2", `"1, 2" isn't a place`),
+    ("renumber Q1", "expected: renumber OLD NEW"),
+    ("renumber Q1 Q2 Q3", "expected: renumber OLD NEW"),
+    ("renumber Q1 Q+2", `"Q+2" isn't a field number`),
     ("reach", "expected: reach"),
     ("reach 3.5", `"3.5" isn't a reach`),
     ("reach 0M", `"0M" isn't a reach`),

@@ -1,6 +1,7 @@
 // A provisional skeleton: specimens that could all be from one animal.
 import ./anatomy { Parts, no_parts }
 import ./evidence { Evidence, Slot, are_two_animals }
+import ./inventory { Inventory }
 import ./names { FieldNumber }
 import ./sizes { SizeRange, any_size }
 import ./specimens { SureSpecimen }
@@ -10,6 +11,10 @@ pub data Member { lead: FieldNumber, evidence: Evidence }
 
 pub fn Member.of(specimen: SureSpecimen) -> Member {
   Member { lead: specimen.lead, evidence: specimen.evidence }
+}
+
+pub fn Member.renumbered(self, later: Inventory) -> Member {
+  Member { ..self, lead: later.present_number(@lead) }
 }
 
 // The other fields sum up the members, so that a newcomer needn't be compared with each.
@@ -72,6 +77,10 @@ pub fn Skeleton.of(members: [Member]) -> Skeleton? {
   }
 
   skeleton
+}
+
+pub fn Skeleton.renumbered(self, later: Inventory) -> Skeleton {
+  Skeleton { ..self, members: @members.map(member => member.renumbered(later)) }
 }
 
 // Each specimen is in a skeleton as it's described now, and the skeletons have nothing else.

@@ -18,6 +18,12 @@ pub fn Specimen.has(self, number: FieldNumber) -> Bool {
 
 pub fn Specimen.name(self) -> Text { @pieces.map(piece => piece.number).join("+") }
 
+// The same specimen, with the numbers that its pieces have in a later inventory.
+pub fn Specimen.renumbered(self, later: Inventory) -> Specimen {
+  pieces = @pieces.map(piece => Piece { ..piece, number: later.present_number(piece.number) })
+  Specimen { ..self, pieces }
+}
+
 // The evidence, if there is any. Otherwise it's the identification of the piece that's best known,
 // with the size and the parts of them all.
 pub fn Specimen.best_description(self) -> Description {
@@ -35,6 +41,14 @@ pub fn Specimen.best_description(self) -> Description {
 pub data SureSpecimen { lead: FieldNumber, numbers: List<FieldNumber>, evidence: Evidence }
 
 pub fn SureSpecimen.name(self) -> Text { @numbers.join("+") }
+
+pub fn SureSpecimen.renumbered(self, later: Inventory) -> SureSpecimen {
+  SureSpecimen {
+    lead: later.present_number(@lead),
+    numbers: @numbers.map(number => later.present_number(number)),
+    evidence: @evidence,
+  }
+}
 
 // Each specimen's lead is one of its pieces, and isn't a piece of any other.
 pub spec fn have_own_leads(specimens: [SureSpecimen]) -> Bool {
