@@ -21,7 +21,9 @@ pub fn show(quarry: Quarry, number: FieldNumber) -> Text {
     + (if quarry.map.places.get(number) is some(place) { "It lay at {place}.\n" } else { "" })
   history = section("Earlier descriptions", find.earlier.map(was => {
     was.description.columns() + ["until {was.until}"]
-  })) + earlier_places(quarry, number)
+  }))
+    + earlier_places(quarry, number)
+    + earlier_numbers(quarry, number)
 
   if find.withdrawn is some(date) { return "{heading}It was withdrawn on {date}.\n{history}" }
 
@@ -45,6 +47,11 @@ fn neighbour_rows(quarry: Quarry, neighbours: [Neighbour]) -> List<List<Text>> {
 fn earlier_places(quarry: Quarry, number: FieldNumber) -> Text {
   earlier = quarry.map.earlier.get(number) else return ""
   section("Earlier places", earlier.map(was => ["{was.place}", "until {was.until}"]))
+}
+
+fn earlier_numbers(quarry: Quarry, number: FieldNumber) -> Text {
+  earlier = quarry.inventory.earlier_numbers_of(number)
+  section("Earlier numbers", earlier.map(was => ["{was.number}", "until {was.until}"]))
 }
 
 fn standing(quarry: Quarry, number: FieldNumber) -> Text {

@@ -54,6 +54,7 @@ pub fn evening(sheet: Sheet, before: Quarry, after: Quarry) -> Text {
     + counted_specimens(after)
     + skeleton_changes(before, after)
     + possible_joins(before, after)
+    + renumberings(sheet)
 }
 
 pub fn section(title: Str, rows: [List<Text>]) -> Text {
@@ -187,6 +188,15 @@ pub fn join_row(specimen: Specimen, distance: Distance?) -> List<Text> {
   row.push("found {specimen.pieces[0].find.found}")
   if distance is some(known) { row.push("{known} away") }
   row
+}
+
+fn renumberings(sheet: Sheet) -> Text {
+  var rows = List<List<Text>>()
+  for line in sheet.lines {
+    if line.entry is :renumber(from, to) { rows.push(["{from} is now {to}"]) }
+  }
+
+  section("Renumbered", rows)
 }
 
 pub fn log(quarry: Quarry, date: Date?) -> Text {
