@@ -1188,6 +1188,19 @@ test "two sheets at once act as if one came after the other" with scenarios {
   )
 }
 
+test "a number that two sheets ask for at once goes to one find" with scenarios {
+  rival = each("renumber Q2 Q5", "renumber Q1 Q6", "find Q5 Stegosaurus rib - - -")
+  with_quarry(
+    () => check_concurrent(
+      "add -",
+      "add -",
+      reads: ["skeletons"],
+      first_input: second_sheet("renumber Q1 Q5"),
+      second_input: second_sheet(rival),
+    )
+  )
+}
+
 test "the bones are listed" with scenarios {
   with_quarry(() => expect run_command("bones").stdout.contains("femur"))
 }

@@ -264,3 +264,13 @@ pub fn Model.skeleton_for(self, find: Int, skeletons: [List<Int>], map: ModelMap
     (now.0 - was.0 + was.1 - now.1, at)
   })
 }
+
+// The numbers that each find has had, by its position in the order of entry. The last is its own.
+pub data ModelNumbers { had: List<List<Text>> = [] }
+
+pub fn ModelNumbers.of(self, find: Int) -> Text { @had[find].last() else panic("it has a number") }
+
+pub fn ModelNumbers.may_give(self, find: Int, number: Str) -> Bool {
+  number != @of(find)
+    and every other in 0..@had.size { other == find or not @had[other].has(number) }
+}

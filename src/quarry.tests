@@ -1,16 +1,19 @@
 import random
 import ./joins
-import ./model { Model, ModelFind, ModelMap, random_find, written_parts }
+import ./lookup
+import ./model { Model, ModelFind, ModelMap, ModelNumbers, random_find, written_parts }
 import ./report
 import ./sheet
 
-fn after_entries(quarry: Quarry, entries: [Text]) -> Quarry {
-  quarry.after(sheet.read_sheet("date 2026-07-01\nspecies A\nspecies B\n{entries.join("\n")}"))
+fn sheet_of(entries: [Text]) -> Sheet {
+  sheet.read_sheet("date 2026-07-01\nspecies A\nspecies B\n{entries.join("\n")}")
 }
+
+fn after_entries(quarry: Quarry, entries: [Text]) -> Quarry { quarry.after(sheet_of(entries)) }
 
 // Enters finds and fits as earlier versions did, which let the pieces of one bone share a part.
 fn after_unchecked(quarry: Quarry, entries: [Text]) -> Quarry {
-  evening = sheet.read_sheet("date 2026-07-01\nspecies A\nspecies B\n{entries.join("\n")}")
+  evening = sheet_of(entries)
   var inventory = copy quarry.inventory, map = copy quarry.map
   for line in evening.lines { enter(edit inventory, edit map, line.entry, evening.date) }
 
@@ -346,5 +349,119 @@ test "a mapped season agrees with the model, and has the count of an unmapped on
     quarry = Quarry.decode(remapped.encode())
     expect quarry == remapped
     model = next
+  }
+}
+
+// Returns the entry with the finds' present numbers in place of their positions.
+fn numbered(entry: Str, numbers: ModelNumbers) -> Text {
+  var words: List<Text> = entry.words().map(word => "{word}")
+  named = match words[0][..] {
+    "reach" => 0
+    "fit" | "unfit" => 2
+    else => 1
+  }
+
+  for edit word in words[1..1 + named] { word = numbers.of(piece(word)) }
+  words.join(" ")
+}
+
+// Adds a renumbering to the entries, or else checks that the model is right to refuse it.
+fn try_renumbering(
+  quarry: Quarry,
+  edit entries: List<Text>,
+  model: Model,
+  edit numbers: ModelNumbers,
+  edit rng: random.Rng,
+) {
+  find = rng.below(model.finds.size)
+  owner = numbers.had[if rng.below(2) == 0 { find } else { rng.below(model.finds.size) }]
+  to: Text = if rng.below(3) == 0 { owner[rng.below(owner.size)] } else { "N{rng.below(60)}" }
+  entry = "renumber {numbers.of(find)} {to}"
+  if not model.finds[find].is_withdrawn and numbers.may_give(find, to) {
+    entries.push(entry)
+    numbers.had[find].push(to)
+    return
+  }
+
+  at_fault = if model.finds[find].is_withdrawn { numbers.of(find) } else { to }
+  _ = after_entries(quarry, entries + [entry]) catch e {
+    expect e.messages.size == 1
+    expect e.messages[0].starts_with("line {entries.size + 4}: {at_fault} ")
+    return
+  }
+
+  panic("the sheet was accepted")
+}
+
+fn without_section(text: Str, title: Str) -> Text {
+  paragraphs = text.trim_end().split_text("\n\n").map(paragraph => "{paragraph}")
+  paragraphs.filter(paragraph => not paragraph.starts_with("{title}:")).join("\n\n")
+}
+
+// Enters the season again with the numbers that its finds have now, which has to read the same.
+fn check_as_if_always(
+  before: Quarry,
+  evening: Sheet,
+  after: Quarry,
+  season: [List<Text>],
+  numbers: ModelNumbers,
+) {
+  var was = Quarry.new(), twin = Quarry.new()
+  for entries in season {
+    was = twin
+    twin = after_entries(was, entries.map(entry => numbered(entry, numbers)))
+  }
+
+  expect report.evening(evening, before, after) == report.evening(evening, was, twin)
+  expect report.skeletons(after) == report.skeletons(twin)
+  expect after.specimens == twin.specimens and after.minimum == twin.minimum
+  expect after.inventory.fits == twin.inventory.fits and after.map == twin.map
+
+  for find, had in numbers.had {
+    number = FieldNumber(numbers.of(find))
+    expect without_section(lookup.show(after, number), "Earlier numbers")
+      == lookup.show(twin, number).trim_end()
+    expect after.inventory.earlier_numbers_of(number).map(earlier => "{earlier.number}")
+      == had[..had.size - 1]
+  }
+}
+
+test "a season with renumberings reads as if each find had always had its number" {
+  var rng = random.new(u64(each(0..40))), model = Model {}, map = ModelMap {}
+  var quarry = Quarry.new(), numbers = ModelNumbers {}, season = List<List<Text>>()
+  for _ in 0..15 {
+    var next = copy model, next_numbers = copy numbers
+    var plain = List<Text>(), entries = List<Text>()
+    for _ in 0..1 + rng.below(4) {
+      entry = if next.finds.is_empty() or rng.below(4) > 0 {
+        mapped(random_entry(edit next, edit rng), edit map, edit rng)
+      } else {
+        random_map_entry(next, edit map, edit rng)
+      }
+
+      if next_numbers.had.size < next.finds.size {
+        next_numbers.had.push(["{next.finds.size - 1}"])
+      }
+
+      entries.push(numbered(entry, next_numbers))
+      plain.push(entry)
+      for _ in 0..rng.below(3) {
+        try_renumbering(quarry, edit entries, next, edit next_numbers, edit rng)
+      }
+    }
+
+    if next.has_contradiction() or not next.newly_sharing(model).is_empty() {
+      expect after_entries(quarry, entries) fails Mistakes { .. }
+      continue
+    }
+
+    after = after_entries(quarry, entries)
+    season.push(plain)
+    check_as_if_always(quarry, sheet_of(entries), after, season, next_numbers)
+
+    quarry = Quarry.decode(after.encode())
+    expect quarry == after
+    model = next
+    numbers = next_numbers
   }
 }

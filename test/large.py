@@ -94,3 +94,13 @@ near = dinos(*MAPPED, "near", "Q0")
 assert sorted(map(int, re.findall(r"Q(\d+)", near))) == list(range(len(fragments)))
 distances = [float(metres) for metres in re.findall(r"([\d.]+)m away$", near, re.M)]
 assert distances == sorted(distances) and len(distances) == near.count("\n") - 1
+
+# Every find is renumbered on one sheet, which changes nothing but the numbers.
+listings = [dinos(*MAPPED, command) for command in ["count", "skeletons"]]
+lines = [f"renumber Q{number} R{number}" for number in rng.sample(range(len(fragments)), len(fragments))]
+report = dinos(*MAPPED, "add", "-", sheet="\n".join(["date 2027-07-02", *lines]))
+assert "The count is unchanged." in report and "skeletons" not in report and "might join" not in report
+assert report.count(" is now ") == len(fragments)
+assert [dinos(*MAPPED, command) for command in ["count", "skeletons"]] == [text.replace("Q", "R") for text in listings]
+assert dinos(*MAPPED, "near", "R0") == near.replace("Q", "R")
+assert "Earlier numbers:\n  Q0  until 2027-07-02\n" in dinos(*MAPPED, "show", "R0")
