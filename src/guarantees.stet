@@ -127,7 +127,10 @@ pub proof fn fits_never_lower(quarry: Quarry, sheet: Sheet) {
 
   claim if quarry.after(sheet) returns next { next.minimum.animals() >= quarry.minimum.animals() }
 
-  if quarry.after(sheet) returns next { more_fits_never_lower(quarry, next) }
+  if quarry.after(sheet) returns next {
+    pieces_keep_their_numbers(quarry, next.inventory)
+    more_fits_never_lower(quarry, next)
+  }
 }
 
 // Two quarries that had the same records and count, and are left with the same records, have the
@@ -158,6 +161,7 @@ pub proof fn mapping_moves_nothing(quarry: Quarry, sheet: Sheet) {
   if quarry.after(sheet) returns next {
     same_fits_never_raise(quarry, next)
     same_fits_never_raise(next, quarry)
+    members_keep_their_numbers(quarry)
   }
 }
 

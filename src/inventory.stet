@@ -99,6 +99,17 @@ pub spec fn keeps_numbers(before: Inventory, after: Inventory) -> Bool {
   }
 }
 
+// Two finds never come to have one number.
+pub proof fn numbers_stay_apart(before: Inventory, after: Inventory) {
+  claim if keeps_numbers(before, after) {
+    every a, _ in before.finds {
+      every b, _ in before.finds {
+        if a != b { after.present_number(a) != after.present_number(b) }
+      }
+    }
+  }
+}
+
 // What's on record about a find, unless it's uncertain or withdrawn.
 pub spec fn Inventory.sure_record(self, number: FieldNumber) -> Evidence? {
   find = try @finds.get(number)
@@ -240,8 +251,31 @@ pub fn Inventory.withdraw(edit self, number: FieldNumber, today: Date) {
   @finds[number] = Find { ..find, withdrawn: today }
 }
 
+// Only one of the two numbers is ever a find's, so this works both ways across a renumbering.
+pub spec fn swapped(number: FieldNumber, from: FieldNumber, to: FieldNumber) -> FieldNumber {
+  if number == from { to } else if number == to { from } else { number }
+}
+
 // The old number stays taken, since old reports have it. Only this find can have it again.
 pub fn Inventory.renumber(edit self, from: FieldNumber, to: FieldNumber, today: Date) {
+  claim succeeds
+    == (is_current(old @finds, from)
+      and to != from
+      and (not (old self).is_taken(to) or (old self).present_number(to) == from))
+
+  claim if fails { identical(self, old self) }
+  claim if succeeds {
+    @finds.get(to) == (old @finds).get(from) and not @finds.has(from)
+  }
+
+  claim if succeeds {
+    every a: FieldNumber {
+      every b: FieldNumber {
+        @has_fit(a, b) == (old self).has_fit(swapped(a, from, to), swapped(b, from, to))
+      }
+    }
+  }
+
   find = @current(from)
   if to == from { fail Refusal.same_number(to) }
   if @present_number(to) != from { @check_unused(to) }

@@ -1,9 +1,11 @@
 // All that's saved about a quarry, and how an evening's sheet changes it.
+part proofs/quarry
+
 import json { Json }
 import time { Date }
 import ./changes { Snapshot }
 import ./grouping
-import ./inventory { Inventory }
+import ./inventory { Inventory, keeps_numbers, numbers_stay_apart, swapped }
 import ./minimum { Minimum, show_at_most }
 import ./names { FieldNumber }
 import ./quarry_map { QuarryMap }
@@ -81,7 +83,22 @@ fn sure_among(all: [Specimen]) -> List<SureSpecimen> {
 
 // The sure specimens, with the numbers that their pieces have in a later inventory.
 pub fn Quarry.snapshot(self, later: Inventory) -> Snapshot {
-  Snapshot.of(@sure_specimens().map(specimen => specimen.renumbered(later)))
+  claim result.specimens == @sure_specimens().map(specimen => specimen.renumbered(later))
+  claim if keeps_numbers(@inventory, later) { have_own_leads(result.specimens) }
+
+  sure = @sure_specimens()
+  proof sure_pieces_are_on_record(@specimens, @inventory)
+  proof leads_stay_their_own(sure, @inventory, later)
+  Snapshot.of(sure.map(specimen => specimen.renumbered(later)))
+}
+
+fn Quarry.renumbered_skeletons(self, later: Inventory) -> List<Skeleton> {
+  claim hold_just(result, @sure_specimens().map(specimen => specimen.renumbered(later)))
+  claim result.size == @skeletons.size and every at, skeleton in @skeletons {
+    every member in skeleton.members { result[at].members.has(member.renumbered(later)) }
+  }
+
+  @skeletons.map(skeleton => skeleton.renumbered(later))
 }
 
 // Returns the position of each piece's skeleton. Uncertain specimens aren't in any.
@@ -98,16 +115,12 @@ pub fn Quarry.skeleton_of_pieces(self) -> Map<FieldNumber, Size> {
 // Returns the quarry as it stands after the sheet. Pieces only have to agree once the whole sheet
 // is in, so that the pieces of one bone can be corrected a line at a time.
 pub fn Quarry.after(self, sheet: Sheet) -> Quarry {
-  claim if succeeds {
-    every number, find in @inventory.finds {
-      result.inventory.finds.get(number)?.found == find.found
-    }
-  }
+  claim if succeeds { keeps_numbers(@inventory, result.inventory) }
 
   // A sheet that uses an old number for a find is refused.
   claim if succeeds {
     every line in sheet.lines {
-      if line.entry is :find(number, _, _) { not @inventory.finds.has(number) }
+      if line.entry is :find(number, _, _) { not @inventory.is_taken(number) }
     }
   }
 
@@ -118,7 +131,12 @@ pub fn Quarry.after(self, sheet: Sheet) -> Quarry {
   claim if succeeds { follows_fits(@inventory, sheet.lines, result.inventory) }
 
   // Two pieces of one bone only have a part in common if they were one bone and had one before.
-  claim if succeeds { shared_parts.adds_none(@specimens, result.specimens) }
+  claim if succeeds {
+    shared_parts.adds_none(
+      @specimens.map(one => one.renumbered(result.inventory)),
+      result.specimens,
+    )
+  }
 
   // guarantees.stet goes on from this, to show that such a sheet never raises the minimum.
   claim if succeeds and sheet.lines.all(line => line.entry.says_nothing_sure()) {
@@ -136,15 +154,21 @@ pub fn Quarry.after(self, sheet: Sheet) -> Quarry {
   }
 
   claim if succeeds {
-    result.minimum
-      == changes.recount(result.sure_specimens(), Snapshot.of(@sure_specimens()), @minimum)
+    result.minimum == changes.recount(
+      result.sure_specimens(),
+      @snapshot(result.inventory),
+      @minimum.renumbered(result.inventory),
+    )
   }
 
-  // A specimen stays in its skeleton while it has the same lead piece and the same evidence.
+  // A specimen stays in its skeleton while it has the same evidence and the same lead piece, under
+  // whatever number.
   claim if succeeds {
     result.skeletons.size >= @skeletons.size and every at, skeleton in @skeletons {
       every specimen in result.sure_specimens() {
-        if skeleton.members.has(Member.of(specimen)) {
+        if skeleton.members.any(
+          member => member.renumbered(result.inventory) == Member.of(specimen)
+        ) {
           result.skeletons[at].members.has(Member.of(specimen))
         }
       }
@@ -153,10 +177,7 @@ pub fn Quarry.after(self, sheet: Sheet) -> Quarry {
 
   var inventory = copy @inventory, map = copy @map, messages = List<Text>()
   for at, line in sheet.lines {
-    invariant every number, find in @inventory.finds {
-      inventory.finds.get(number)?.found == find.found
-    }
-
+    invariant keeps_numbers(@inventory, inventory)
     invariant if messages.is_empty() { are_entered(@inventory, sheet.lines[..at], inventory) }
     invariant if messages.is_empty() { follows_fits(@inventory, sheet.lines[..at], inventory) }
 
@@ -173,13 +194,12 @@ pub fn Quarry.after(self, sheet: Sheet) -> Quarry {
   shared_parts.check_none_added(were, all) catch e { fail Mistakes { messages: ["{e}"] } }
   sure = sure_among(all)
   before = @snapshot(inventory)
-  skeletons = @skeletons.map(skeleton => skeleton.renumbered(inventory))
   Quarry {
     inventory,
     map,
     specimens: all,
     minimum: changes.recount(sure, before, @minimum.renumbered(inventory)),
-    skeletons: grouping.regroup(skeletons, before, sure, map),
+    skeletons: grouping.regroup(@renumbered_skeletons(inventory), before, sure, map),
     log: @log,
   }
 }
@@ -187,7 +207,7 @@ pub fn Quarry.after(self, sheet: Sheet) -> Quarry {
 spec fn are_entered(before: Inventory, lines: [Line], after: Inventory) -> Bool {
   every at, line in lines {
     if line.entry is :find(number, _, _) {
-      after.finds.has(number) and not before.finds.has(number) and every earlier in lines[..at] {
+      after.is_taken(number) and not before.is_taken(number) and every earlier in lines[..at] {
         if earlier.entry is :find(other, _, _) { other != number }
       }
     }
@@ -200,12 +220,18 @@ spec fn follows_fits(before: Inventory, lines: [Line], after: Inventory) -> Bool
   }
 }
 
-// The last line that fits or unfits two pieces decides, whichever it names first.
+// The last line that fits or unfits two pieces decides, whichever it names first. A renumbered
+// piece has the fits that it had under its old number.
 spec fn should_fit(before: Inventory, lines: [Line], a: FieldNumber, b: FieldNumber) -> Bool {
   claim if before.has_fit(a, b) and lines.all(line => line.entry is :fit(_, _)) { result }
 
   line = lines.last() else return before.has_fit(a, b)
-  verdict_on_fit(line.entry, a, b) else should_fit(before, lines[..lines.size - 1], a, b)
+  (was_a, was_b) = (number_before(line.entry, a), number_before(line.entry, b))
+  verdict_on_fit(line.entry, a, b) else should_fit(before, lines[..lines.size - 1], was_a, was_b)
+}
+
+spec fn number_before(entry: Entry, number: FieldNumber) -> FieldNumber {
+  if entry is :renumber(from, to) { swapped(number, from, to) } else { number }
 }
 
 // Whether the entry says that the two pieces fit, or none if it doesn't say.
@@ -218,18 +244,18 @@ spec fn verdict_on_fit(entry: Entry, a: FieldNumber, b: FieldNumber) -> Bool? {
 }
 
 fn enter(edit inventory: Inventory, edit map: QuarryMap, entry: Entry, today: Date) {
-  claim every number, find in (old inventory).finds {
-    inventory.finds.get(number)?.found == find.found
-  }
+  claim keeps_numbers(old inventory, inventory)
 
   claim if succeeds and entry is :find(number, _, _) {
-    inventory.finds.has(number) and not (old inventory).finds.has(number)
+    inventory.finds.has(number) and not (old inventory).is_taken(number)
   }
 
   claim if succeeds {
     every a: FieldNumber {
       every b: FieldNumber {
-        inventory.has_fit(a, b) == (verdict_on_fit(entry, a, b) else (old inventory).has_fit(a, b))
+        inventory.has_fit(a, b)
+          == (verdict_on_fit(entry, a, b)
+            else (old inventory).has_fit(number_before(entry, a), number_before(entry, b)))
       }
     }
   }

@@ -289,3 +289,25 @@ proof fn are_still_apart(before: Quarry, after: Quarry, first: SureSpecimen, sec
 
   one_specimen_has_it(after, a, b, sure_specimen_with(after, first.lead).lead)
 }
+
+// ### Sheets that renumber nothing
+
+proof fn pieces_keep_their_numbers(quarry: Quarry, later: Inventory) {
+  require identical(later.finds, quarry.inventory.finds)
+
+  claim quarry.specimens.map(one => one.renumbered(later)) == quarry.specimens
+
+  prove every one in quarry.specimens { one.renumbered(later) == one } by {
+    prove every piece in one.pieces { later.present_number(piece.number) == piece.number }
+  }
+}
+
+proof fn members_keep_their_numbers(quarry: Quarry) {
+  claim every skeleton in quarry.skeletons {
+    every member in skeleton.members { member.renumbered(quarry.inventory) == member }
+  }
+
+  prove every one in quarry.sure_specimens() { quarry.inventory.finds.has(one.lead) } by {
+    prove specimen_of(quarry, one).has(one.lead)
+  }
+}
