@@ -2,14 +2,16 @@
 part proofs/guarantees
 
 import ./evidence { Animal, Evidence, are_two_animals, could_leave_both }
-import ./inventory { Inventory }
+import ./inventory { Inventory, differ_only_in_numbers, keeps_numbers }
 import ./minimum { are_apart }
 import ./names { FieldNumber }
 import ./quarry { Quarry }
 import ./shared_parts { adds_none, have_a_part_in_common, share_a_part }
 import ./sheet { Sheet }
+import ./skeleton { Member }
 import ./specimens {
-  Piece, Specimen, SureSpecimen, rests_on_sure_pieces, splits_a_fit, suits_sure_pieces,
+  Piece, Specimen, SureSpecimen, are_in_order, rests_on_sure_pieces, splits_a_fit,
+  suits_sure_pieces,
 }
 
 // The counted specimens are different bones: no piece is in two of them.
@@ -162,6 +164,39 @@ pub proof fn mapping_moves_nothing(quarry: Quarry, sheet: Sheet) {
     same_fits_never_raise(quarry, next)
     same_fits_never_raise(next, quarry)
     members_keep_their_numbers(quarry)
+  }
+}
+
+// A sheet of only renumberings changes neither which pieces are one bone nor the minimum number,
+// and leaves each specimen in its skeleton.
+pub proof fn renumbering_changes_only_numbers(quarry: Quarry, sheet: Sheet) {
+  require sheet.lines.all(line => line.entry is :renumber(_, _))
+
+  claim if quarry.after(sheet) returns next { has_same_bones_renumbered(quarry, next) }
+  claim if quarry.after(sheet) returns next { next.minimum.animals() == quarry.minimum.animals() }
+  claim if quarry.after(sheet) returns next {
+    next.skeletons.size >= quarry.skeletons.size and every at, skeleton in quarry.skeletons {
+      every member in skeleton.members {
+        next.skeletons[at].members.has(member.renumbered(next.inventory))
+      }
+    }
+  }
+
+  if quarry.after(sheet) returns next {
+    prove differ_only_in_numbers(next.inventory, quarry.inventory)
+    bones_are_renumbered(quarry, next)
+    members_are_renumbered(quarry, next)
+    new_numbers_never_lower(quarry, next)
+    new_numbers_never_lower(next, quarry)
+  }
+}
+
+pub spec fn has_same_bones_renumbered(before: Quarry, after: Quarry) -> Bool {
+  every a, _ in before.inventory.finds {
+    every b, _ in before.inventory.finds {
+      are_one_bone(after, after.inventory.present_number(a), after.inventory.present_number(b))
+        == are_one_bone(before, a, b)
+    }
   }
 }
 

@@ -87,14 +87,26 @@ pub spec fn Inventory.is_taken(self, number: FieldNumber) -> Bool {
   @finds.has(@present_number(number))
 }
 
+// A find's position in the order of entry, or -1 if no find has the number.
+pub spec fn Inventory.rank(self, number: FieldNumber) -> Int { @finds.position(number) else -1 }
+
 // A number that has been given out stays taken, and by the same find, which keeps its position in
 // the order of entry and its date.
 pub spec fn keeps_numbers(before: Inventory, after: Inventory) -> Bool {
   every number: FieldNumber {
     (was, now) = (before.present_number(number), after.present_number(number))
     if before.finds.get(was) is some(find) {
-      after.finds.position(now) == before.finds.position(was)
-        and after.finds.get(now)?.found == find.found
+      after.rank(now) == before.rank(was) and after.finds.get(now)?.found == find.found
+    }
+  }
+}
+
+// The inventories have the same finds in the same order, with the same fits.
+pub spec fn differ_only_in_numbers(a: Inventory, b: Inventory) -> Bool {
+  a.finds.size == b.finds.size and every i in 0..a.finds.size {
+    a.finds.value_at(i) == b.finds.value_at(i) and every j in 0..a.finds.size {
+      a.has_fit(a.finds.key_at(i), a.finds.key_at(j))
+        == b.has_fit(b.finds.key_at(i), b.finds.key_at(j))
     }
   }
 }
@@ -264,6 +276,7 @@ pub fn Inventory.renumber(edit self, from: FieldNumber, to: FieldNumber, today: 
       and (not (old self).is_taken(to) or (old self).present_number(to) == from))
 
   claim if fails { identical(self, old self) }
+  claim differ_only_in_numbers(old self, self)
   claim if succeeds {
     @finds.get(to) == (old @finds).get(from) and not @finds.has(from)
   }

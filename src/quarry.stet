@@ -5,7 +5,7 @@ import json { Json }
 import time { Date }
 import ./changes { Snapshot }
 import ./grouping
-import ./inventory { Inventory, keeps_numbers, numbers_stay_apart, swapped }
+import ./inventory { Inventory, differ_only_in_numbers, keeps_numbers, numbers_stay_apart, swapped }
 import ./minimum { Minimum, show_at_most }
 import ./names { FieldNumber }
 import ./quarry_map { QuarryMap }
@@ -13,8 +13,8 @@ import ./shared_parts
 import ./sheet { Entry, Line, Mistakes, Sheet }
 import ./skeleton { Member, Skeleton, hold_just }
 import ./specimens {
-  Specimen, SureSpecimen, are_linked, have_own_leads, is_on_record, rests_on_sure_pieces,
-  share_no_piece, suits_sure_pieces,
+  Specimen, SureSpecimen, are_in_order, are_linked, have_own_leads, is_on_record,
+  rests_on_sure_pieces, share_no_piece, suits_sure_pieces,
 }
 
 // The inventory and the map, and what has been worked out from them.
@@ -34,6 +34,7 @@ pub type Quarry {
 
   claim every specimen in @specimens { are_linked(specimen.pieces, @inventory.fits) }
   claim share_no_piece(@specimens)
+  claim every specimen in @specimens { are_in_order(@inventory, specimen.pieces) }
   claim every specimen in @specimens { rests_on_sure_pieces(specimen.evidence, specimen.pieces) }
   claim every specimen in @specimens { suits_sure_pieces(specimen.evidence, specimen.pieces) }
   claim every specimen in @specimens {
@@ -146,6 +147,11 @@ pub fn Quarry.after(self, sheet: Sheet) -> Quarry {
   // And from this, to show what taking back a species and fitting pieces can do to the minimum.
   claim if succeeds and sheet.lines.all(line => line.entry is :undeclare(_) | :fit(_, _)) {
     identical(result.inventory.finds, @inventory.finds)
+  }
+
+  // And from this, to show that renumbering changes nothing else.
+  claim if succeeds and sheet.lines.all(line => line.entry is :renumber(_, _)) {
+    differ_only_in_numbers(@inventory, result.inventory)
   }
 
   // And from these two, to show that the map has no say in the count.
@@ -265,6 +271,7 @@ fn enter(edit inventory: Inventory, edit map: QuarryMap, entry: Entry, today: Da
   }
 
   claim if entry is :undeclare(_) | :fit(_, _) { identical(inventory.finds, (old inventory).finds) }
+  claim if entry is :renumber(_, _) { differ_only_in_numbers(old inventory, inventory) }
   claim if entry.only_maps() { identical(inventory, old inventory) }
 
   match entry {

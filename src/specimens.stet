@@ -116,6 +116,9 @@ pub fn specimens_in(inventory: Inventory) -> List<Specimen> {
   }
 
   claim if succeeds { share_no_piece(result) }
+  claim if succeeds {
+    every specimen in result { are_in_order(inventory, specimen.pieces) }
+  }
 
   claim if succeeds {
     every specimen in result { rests_on_sure_pieces(specimen.evidence, specimen.pieces) }
@@ -153,6 +156,15 @@ pub spec fn share_no_piece(specimens: [Specimen]) -> Bool {
   }
 }
 
+// The pieces are in the order that they were entered.
+pub spec fn are_in_order(inventory: Inventory, pieces: [Piece]) -> Bool {
+  every i in 0..pieces.size {
+    every j in 0..i {
+      inventory.rank(pieces[j].number) < inventory.rank(pieces[i].number)
+    }
+  }
+}
+
 // Returns the pieces of each bone.
 fn bones_in(inventory: Inventory) -> List<List<Piece>> {
   claim every bone in result {
@@ -170,6 +182,7 @@ fn bones_in(inventory: Inventory) -> List<List<Piece>> {
   }
 
   claim every bone in result { are_linked(bone, inventory.fits) }
+  claim every bone in result { are_in_order(inventory, bone) }
   claim every i in 0..result.size {
     every j in 0..i {
       every piece in result[i] { not has_piece(result[j], piece.number) }
@@ -209,6 +222,10 @@ fn grouped_by_label(pieces: [Piece], labels: Map<FieldNumber, Size>) -> List<Lis
     }
   }
 
+  claim every inventory: Inventory {
+    if are_in_order(inventory, pieces) { result.all(bone => are_in_order(inventory, bone)) }
+  }
+
   pieces.group_by(piece => labels[piece.number]).values()
 }
 
@@ -222,12 +239,18 @@ pub spec fn is_on_record(inventory: Inventory, piece: Piece) -> Bool {
 
 fn current_pieces(inventory: Inventory) -> List<Piece> {
   claim every piece in result { is_on_record(inventory, piece) }
+  claim are_in_order(inventory, result)
   claim every number, find in inventory.finds {
     if find.withdrawn is none { has_piece(result, number) }
   }
 
   var pieces = List<Piece>()
   for number, find in inventory.finds {
+    invariant are_in_order(inventory, pieces)
+    invariant every piece in pieces {
+      inventory.rank(piece.number) < inventory.finds.size - _rest.size()
+    }
+
     if find.withdrawn is none { pieces.push(Piece { number, find }) }
   }
 
@@ -315,13 +338,17 @@ fn combined_evidence(pieces: [Piece]) -> Evidence? {
   sure = pieces.filter_map(piece => piece.find.description.evidence())
   prove every a in sure {
     every b in sure {
-      a.species == b.species and a.bone == b.bone and (a.side == b.side or a.bone.kind == :many)
+      a.species == b.species
+        and a.bone == b.bone
+        and (a.side == b.side
+          or (a.bone.kind == :many and (a.side == :unsided or b.side == :unsided)))
     }
   }
 
   var combined = try sure.first()
   for at, other in sure {
     invariant sure.any(one => one.side == combined.side)
+    invariant sure[..at].all(one => one.side == combined.side or one.side == :unsided)
     invariant sure.any(one => one.size.low == combined.size.low)
     invariant sure.any(one => one.size.high == combined.size.high)
     invariant sure[..at].all(one => one.size.includes(combined.size))
@@ -368,7 +395,8 @@ pub spec fn suits_sure_pieces(evidence: Evidence?, pieces: [Piece]) -> Bool {
       evidence is some(known)
         and said.species == :sure(known.species)
         and said.bone == :sure(known.bone)
-        and (said.side == :sure(known.side) or known.bone.kind == :many)
+        and (said.side == :sure(known.side)
+          or (said.side == :sure(:unsided) and known.bone.kind == :many))
         and said.size.includes(known.size)
     }
   }

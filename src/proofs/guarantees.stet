@@ -311,3 +311,212 @@ proof fn members_keep_their_numbers(quarry: Quarry) {
     prove specimen_of(quarry, one).has(one.lead)
   }
 }
+
+// ### Renumbering
+
+spec fn are_one_find(one: Quarry, a: FieldNumber, other: Quarry, b: FieldNumber) -> Bool {
+  one.inventory.rank(a) == other.inventory.rank(b)
+}
+
+// Each of these pieces is one of those, under whatever number.
+spec fn are_among(one: Quarry, these: [Piece], other: Quarry, those: [Piece]) -> Bool {
+  every mine in these {
+    any theirs in those {
+      are_one_find(one, mine.number, other, theirs.number) and mine.find == theirs.find
+    }
+  }
+}
+
+// The number that one inventory's find has in the other.
+spec fn number_in(other: Inventory, one: Inventory, number: FieldNumber) -> FieldNumber {
+  at = one.rank(number)
+  if 0 <= at < other.finds.size { other.finds.key_at(at) } else { number }
+}
+
+proof fn new_numbers_part_no_bone(
+  one: Quarry,
+  mine: Specimen,
+  a: FieldNumber,
+  other: Quarry,
+  theirs: Specimen,
+  b: FieldNumber,
+) {
+  require differ_only_in_numbers(one.inventory, other.inventory)
+  require one.specimens.has(mine), other.specimens.has(theirs)
+  require mine.has(a), theirs.has(b), are_one_find(one, a, other, b)
+
+  claim are_among(one, mine.pieces, other, theirs.pieces)
+
+  group: List<FieldNumber> = one.inventory.finds.keys().filter(number => {
+    theirs.has(number_in(other.inventory, one.inventory, number))
+  })
+
+  prove every number, _ in one.inventory.finds {
+    group.has(number) == theirs.has(number_in(other.inventory, one.inventory, number))
+  }
+
+  prove every fit in one.inventory.fits {
+    other.inventory.has_fit(
+      number_in(other.inventory, one.inventory, fit.first),
+      number_in(other.inventory, one.inventory, fit.second),
+    )
+  }
+
+  prove not splits_a_fit(group, one.inventory.fits)
+  prove group.has(a)
+  prove every piece in mine.pieces { group.has(piece.number) }
+  prove every piece in mine.pieces {
+    number = number_in(other.inventory, one.inventory, piece.number)
+    theirs.has(number)
+      and are_one_find(one, piece.number, other, number)
+      and other.inventory.finds.get(number) == piece.find
+  }
+}
+
+proof fn same_pieces_same_evidence(one: Quarry, mine: Specimen, other: Quarry, theirs: Specimen) {
+  require rests_on_sure_pieces(mine.evidence, mine.pieces),
+    suits_sure_pieces(mine.evidence, mine.pieces)
+  require rests_on_sure_pieces(theirs.evidence, theirs.pieces),
+    suits_sure_pieces(theirs.evidence, theirs.pieces)
+  require are_among(one, mine.pieces, other, theirs.pieces),
+    are_among(other, theirs.pieces, one, mine.pieces)
+
+  claim mine.evidence == theirs.evidence
+
+  if mine.evidence is some(a) and theirs.evidence is some(b) {
+    prove a.species == b.species and a.bone == b.bone and a.side == b.side
+    prove a.size == b.size
+    prove every part in 1..6 { a.parts.has(part) == b.parts.has(part) }
+    prove a.parts == b.parts
+  }
+}
+
+proof fn lead_comes_first(inventory: Inventory, specimen: Specimen) {
+  require are_in_order(inventory, specimen.pieces)
+
+  claim if specimen.if_sure() is some(sure) {
+    every piece in specimen.pieces {
+      if piece.find.description.is_sure() {
+        inventory.rank(sure.lead) <= inventory.rank(piece.number)
+      }
+    }
+  }
+}
+
+// Returns the same specimen in a quarry that differs only in its numbers.
+spec fn twin_of(one: Quarry, sure: SureSpecimen, other: Quarry) -> SureSpecimen {
+  other.sure_specimens().first_where(twin => {
+    are_one_find(one, sure.lead, other, twin.lead) and twin.evidence == sure.evidence
+  }) else sure
+}
+
+proof fn has_a_twin(one: Quarry, sure: SureSpecimen, other: Quarry) {
+  require differ_only_in_numbers(one.inventory, other.inventory),
+    differ_only_in_numbers(other.inventory, one.inventory)
+  require one.specimens.any(specimen => specimen.if_sure() == sure)
+
+  claim one.inventory.finds.has(sure.lead)
+  claim any twin in other.sure_specimens() {
+    are_one_find(one, sure.lead, other, twin.lead) and twin.evidence == sure.evidence
+  }
+
+  mine = specimen_of(one, sure)
+  number = number_in(other.inventory, one.inventory, sure.lead)
+  prove one.inventory.sure_record(sure.lead) is not none
+  prove other.inventory.sure_record(number) is not none
+    and are_one_find(one, sure.lead, other, number)
+  theirs = specimen_with(other, number)
+  new_numbers_part_no_bone(one, mine, sure.lead, other, theirs, number)
+  new_numbers_part_no_bone(other, theirs, number, one, mine, sure.lead)
+  same_pieces_same_evidence(one, mine, other, theirs)
+  lead_comes_first(one.inventory, mine)
+  lead_comes_first(other.inventory, theirs)
+  twin = sure_specimen_with(other, number)
+  prove other.sure_specimens().has(twin) and twin.evidence == sure.evidence
+  prove are_one_find(one, sure.lead, other, twin.lead)
+}
+
+proof fn new_numbers_never_lower(one: Quarry, other: Quarry) {
+  require differ_only_in_numbers(one.inventory, other.inventory),
+    differ_only_in_numbers(other.inventory, one.inventory)
+
+  claim other.minimum.animals() >= one.minimum.animals()
+
+  counted = one.minimum.specimens
+  prove every sure in counted {
+    twin = twin_of(one, sure, other)
+    other.sure_specimens().has(twin)
+      and one.inventory.finds.has(sure.lead)
+      and are_one_find(one, sure.lead, other, twin.lead)
+      and twin.evidence == sure.evidence
+  } by {
+    has_a_twin(one, sure, other)
+  }
+
+  twins: List<SureSpecimen> = counted.map(sure => twin_of(one, sure, other))
+  prove are_apart(twins)
+  prove twins.all(twin => other.sure_specimens().has(twin))
+}
+
+proof fn new_numbers_keep_a_bone(
+  one: Quarry,
+  a: FieldNumber,
+  b: FieldNumber,
+  other: Quarry,
+  x: FieldNumber,
+  y: FieldNumber,
+) {
+  require differ_only_in_numbers(one.inventory, other.inventory)
+  require are_one_find(one, a, other, x), are_one_find(one, b, other, y)
+
+  claim if are_one_bone(one, a, b) { are_one_bone(other, x, y) }
+
+  some(mine) =
+    one.specimens.first_where(specimen => specimen.has(a) and specimen.has(b)) else return
+  prove one.inventory.finds.get(a) is some(find)
+    and find.withdrawn is none
+    and other.inventory.finds.get(x) == find
+  prove other.specimens.any(specimen => specimen.has(x))
+  some(theirs) = other.specimens.first_where(specimen => specimen.has(x)) else return
+  new_numbers_part_no_bone(one, mine, a, other, theirs, x)
+  prove theirs.has(y)
+}
+
+proof fn bones_are_renumbered(before: Quarry, after: Quarry) {
+  require differ_only_in_numbers(before.inventory, after.inventory),
+    differ_only_in_numbers(after.inventory, before.inventory)
+  require keeps_numbers(before.inventory, after.inventory)
+
+  claim has_same_bones_renumbered(before, after)
+
+  prove every a, _ in before.inventory.finds {
+    every b, _ in before.inventory.finds {
+      are_one_bone(after, after.inventory.present_number(a), after.inventory.present_number(b))
+        == are_one_bone(before, a, b)
+    }
+  } by {
+    (x, y) = (after.inventory.present_number(a), after.inventory.present_number(b))
+    new_numbers_keep_a_bone(before, a, b, after, x, y)
+    new_numbers_keep_a_bone(after, x, y, before, a, b)
+  }
+}
+
+proof fn members_are_renumbered(before: Quarry, after: Quarry) {
+  require differ_only_in_numbers(before.inventory, after.inventory),
+    differ_only_in_numbers(after.inventory, before.inventory)
+  require keeps_numbers(before.inventory, after.inventory)
+
+  claim every skeleton in before.skeletons {
+    every member in skeleton.members {
+      any twin in after.sure_specimens() { Member.of(twin) == member.renumbered(after.inventory) }
+    }
+  }
+
+  prove every sure in before.sure_specimens() {
+    any twin in after.sure_specimens() {
+      Member.of(twin) == Member.of(sure).renumbered(after.inventory)
+    }
+  } by {
+    has_a_twin(before, sure, after)
+  }
+}
