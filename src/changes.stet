@@ -1,8 +1,10 @@
 // Compares the specimens from before and after a sheet, to say what moved the count.
+part proofs/changes
+
 import ./evidence { are_two_animals }
-import ./minimum { Minimum, show_at_most }
+import ./minimum { Minimum, are_apart, show_at_most }
 import ./names { FieldNumber }
-import ./specimens { SureSpecimen, have_own_leads }
+import ./specimens { SureSpecimen, have_own_leads, repeat_no_lead }
 
 // The sure specimens at one time, which can be looked up by any of their pieces.
 pub type Snapshot {
@@ -73,11 +75,29 @@ fn could_stand_at(standing: [SureSpecimen], at: Int, specimen: SureSpecimen) -> 
   }
 }
 
+// The old minimum's specimens are all unchanged, and no more animals can be shown.
+pub spec fn still_stands(
+  old_minimum: Minimum,
+  before: Snapshot,
+  specimens: [SureSpecimen],
+) -> Bool {
+  show_at_most(specimens, old_minimum.animals()) and every was in old_minimum.specimens {
+    any one in specimens {
+      one.lead == was.lead and one.evidence == was.evidence and before.has_unchanged(one)
+    }
+  }
+}
+
 // Finds the new minimum. It uses as few changed specimens as it can, so that today's finds only get
 // the credit if they're needed, and a species keeps its old specimens while they're still as good.
 pub fn recount(specimens: [SureSpecimen], before: Snapshot, old_minimum: Minimum) -> Minimum {
   claim every counted in result.specimens { specimens.has(counted) }
   claim show_at_most(specimens, result.animals())
+  claim if repeat_no_lead(specimens) and still_stands(old_minimum, before, specimens) {
+    every counted in result.specimens {
+      any was in old_minimum.specimens { was.lead == counted.lead }
+    }
+  }
 
   found = minimum.highest(specimens, specimen => before.has_unchanged(specimen))
   old_leads = Set.of(old_minimum.specimens.map(specimen => specimen.lead))
@@ -87,11 +107,42 @@ pub fn recount(specimens: [SureSpecimen], before: Snapshot, old_minimum: Minimum
   by_species = found.specimens.group_by(specimen => specimen.evidence.species)
   proof sum_by_groups(found.specimens, specimen => specimen.evidence.species, by_species, _ => 1)
 
+  spec stands = repeat_no_lead(specimens) and still_stands(old_minimum, before, specimens)
+  prove every one in still_good {
+    specimens.has(one) and any was in old_minimum.specimens { was.lead == one.lead }
+  }
+
+  prove if stands {
+    are_apart(still_good) and show_at_most(specimens, still_good.size)
+  } by {
+    prove repeat_no_lead(still_good)
+    prove every was in old_minimum.specimens {
+      any one in still_good { one.lead == was.lead }
+    }
+
+    as_good_as_before(specimens, old_minimum.specimens, still_good)
+  }
+
+  prove if stands {
+    every species, best in by_species { kept.get(species) is some(same) and same.size == best.size }
+  } by {
+    prove every species, best in by_species {
+      kept.get(species) is some(same) and same.size == best.size
+    } by {
+      no_species_does_better(specimens, found.specimens, still_good, species)
+      no_species_does_better(specimens, still_good, found.specimens, species)
+      prove best == found.specimens.filter(one => one.evidence.species == species)
+      prove kept.has(species)
+      prove kept[species] == still_good.filter(one => one.evidence.species == species)
+    }
+  }
+
   var counted = List<SureSpecimen>()
   groups = by_species.entry_list()
   for at, group in groups {
     invariant counted.size == groups[..at].sum(done => done.value.sum(_ => 1))
     invariant every one in counted { specimens.has(one) }
+    invariant if stands { counted.all(one => still_good.has(one)) }
 
     (species, best) = (group.key, group.value)
     counted.extend(

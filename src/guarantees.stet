@@ -5,7 +5,7 @@ import ./evidence { Animal, Evidence, are_two_animals, could_leave_both }
 import ./inventory { Inventory, differ_only_in_numbers, keeps_numbers }
 import ./minimum { are_apart }
 import ./names { FieldNumber }
-import ./quarry { Quarry }
+import ./quarry { Quarry, are_unchanged_in }
 import ./shared_parts { adds_none, have_a_part_in_common, share_a_part }
 import ./sheet { Sheet }
 import ./skeleton { Member }
@@ -167,13 +167,20 @@ pub proof fn mapping_moves_nothing(quarry: Quarry, sheet: Sheet) {
   }
 }
 
-// A sheet of only renumberings changes neither which pieces are one bone nor the minimum number,
-// and leaves each specimen in its skeleton.
+// A sheet of only renumberings changes neither which pieces are one bone, nor the minimum or
+// the specimens that show it, and leaves each specimen in its skeleton.
 pub proof fn renumbering_changes_only_numbers(quarry: Quarry, sheet: Sheet) {
   require sheet.lines.all(line => line.entry is :renumber(_, _))
 
   claim if quarry.after(sheet) returns next { has_same_bones_renumbered(quarry, next) }
-  claim if quarry.after(sheet) returns next { next.minimum.animals() == quarry.minimum.animals() }
+  claim if quarry.after(sheet) returns next {
+    next.minimum.animals() == quarry.minimum.animals() and every counted in next.minimum.specimens {
+      any was in quarry.minimum.specimens {
+        next.inventory.present_number(was.lead) == counted.lead
+      }
+    }
+  }
+
   claim if quarry.after(sheet) returns next {
     next.skeletons.size >= quarry.skeletons.size and every at, skeleton in quarry.skeletons {
       every member in skeleton.members {
@@ -188,6 +195,7 @@ pub proof fn renumbering_changes_only_numbers(quarry: Quarry, sheet: Sheet) {
     members_are_renumbered(quarry, next)
     new_numbers_never_lower(quarry, next)
     new_numbers_never_lower(next, quarry)
+    counted_are_renumbered(quarry, next)
   }
 }
 

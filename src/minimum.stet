@@ -36,6 +36,8 @@ pub fn Minimum.of(specimens: [SureSpecimen]) -> Minimum? {
 pub fn Minimum.animals(self) -> Size { @specimens.size }
 
 pub fn Minimum.renumbered(self, later: Inventory) -> Minimum {
+  claim result.specimens == @specimens.map(specimen => specimen.renumbered(later))
+
   Minimum.of(@specimens.map(specimen => specimen.renumbered(later)))
     else panic("no two finds come to have one number")
 }

@@ -3,7 +3,7 @@ part proofs/quarry
 
 import json { Json }
 import time { Date }
-import ./changes { Snapshot }
+import ./changes { Snapshot, still_stands }
 import ./grouping
 import ./inventory { Inventory, differ_only_in_numbers, keeps_numbers, numbers_stay_apart, swapped }
 import ./minimum { Minimum, show_at_most }
@@ -13,7 +13,7 @@ import ./shared_parts
 import ./sheet { Entry, Line, Mistakes, Sheet }
 import ./skeleton { Member, Skeleton, hold_just }
 import ./specimens {
-  Specimen, SureSpecimen, are_in_order, are_linked, have_own_leads, is_on_record,
+  Specimen, SureSpecimen, are_in_order, are_linked, have_own_leads, is_on_record, repeat_no_lead,
   rests_on_sure_pieces, share_no_piece, suits_sure_pieces,
 }
 
@@ -71,14 +71,15 @@ pub spec fn Quarry.has_all_but_log_of(self, other: Quarry) -> Bool {
 }
 
 pub fn Quarry.sure_specimens(self) -> List<SureSpecimen> {
-  claim have_own_leads(result)
+  claim have_own_leads(result) and repeat_no_lead(result)
 
   sure_among(@specimens)
 }
 
 fn sure_among(all: [Specimen]) -> List<SureSpecimen> {
-  claim if share_no_piece(all) { have_own_leads(result) }
+  claim if share_no_piece(all) { have_own_leads(result) and repeat_no_lead(result) }
 
+  proof leads_are_not_repeated(all)
   all.filter_map(specimen => specimen.if_sure())
 }
 
@@ -167,6 +168,15 @@ pub fn Quarry.after(self, sheet: Sheet) -> Quarry {
     )
   }
 
+  // The same specimens show the minimum while it and they are unchanged.
+  claim if succeeds
+      and result.minimum.animals() == @minimum.animals()
+      and are_unchanged_in(result.sure_specimens(), result.inventory, @minimum.specimens) {
+    every counted in result.minimum.specimens {
+      any was in @minimum.specimens { result.inventory.present_number(was.lead) == counted.lead }
+    }
+  }
+
   // A specimen stays in its skeleton while it has the same evidence and the same lead piece, under
   // whatever number.
   claim if succeeds {
@@ -200,13 +210,36 @@ pub fn Quarry.after(self, sheet: Sheet) -> Quarry {
   shared_parts.check_none_added(were, all) catch e { fail Mistakes { messages: ["{e}"] } }
   sure = sure_among(all)
   before = @snapshot(inventory)
+  counted = @minimum.renumbered(inventory)
+  proof unchanged_minimum_stands(@minimum, counted, before, sure_among(@specimens), sure, inventory)
+
+  skeletons = @renumbered_skeletons(inventory)
+  prove every skeleton in skeletons {
+    every specimen in sure {
+      if skeleton.members.has(Member.of(specimen)) { before.has_unchanged(specimen) }
+    }
+  }
+
   Quarry {
     inventory,
     map,
     specimens: all,
-    minimum: changes.recount(sure, before, @minimum.renumbered(inventory)),
-    skeletons: grouping.regroup(@renumbered_skeletons(inventory), before, sure, map),
+    minimum: changes.recount(sure, before, counted),
+    skeletons: grouping.regroup(skeletons, before, sure, map),
     log: @log,
+  }
+}
+
+// Each earlier specimen is among the later ones, with the same lead piece and the same evidence.
+pub spec fn are_unchanged_in(
+  later: [SureSpecimen],
+  inventory: Inventory,
+  earlier: [SureSpecimen],
+) -> Bool {
+  every was in earlier {
+    any one in later {
+      one.lead == inventory.present_number(was.lead) and one.evidence == was.evidence
+    }
   }
 }
 

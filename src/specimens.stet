@@ -57,6 +57,12 @@ pub spec fn have_own_leads(specimens: [SureSpecimen]) -> Bool {
   }
 }
 
+pub spec fn repeat_no_lead(specimens: [SureSpecimen]) -> Bool {
+  every i in 0..specimens.size {
+    every j in 0..i { specimens[i].lead != specimens[j].lead }
+  }
+}
+
 pub fn Specimen.if_sure(self) -> SureSpecimen? {
   claim if result is some(sure) {
     @evidence == sure.evidence and sure.numbers == @pieces.map(piece => piece.number)

@@ -520,3 +520,19 @@ proof fn members_are_renumbered(before: Quarry, after: Quarry) {
     has_a_twin(before, sure, after)
   }
 }
+
+proof fn counted_are_renumbered(before: Quarry, after: Quarry) {
+  require differ_only_in_numbers(before.inventory, after.inventory),
+    differ_only_in_numbers(after.inventory, before.inventory)
+  require keeps_numbers(before.inventory, after.inventory)
+
+  claim are_unchanged_in(after.sure_specimens(), after.inventory, before.minimum.specimens)
+
+  prove every was in before.minimum.specimens {
+    any one in after.sure_specimens() {
+      one.lead == after.inventory.present_number(was.lead) and one.evidence == was.evidence
+    }
+  } by {
+    has_a_twin(before, was, after)
+  }
+}

@@ -1,4 +1,4 @@
-// The lemmas behind a quarry's snapshot.
+// The lemmas behind a quarry's sure specimens.
 part of quarry
 
 proof fn sure_pieces_are_on_record(all: [Specimen], inventory: Inventory) {
@@ -35,4 +35,39 @@ proof fn leads_stay_their_own(sure: [SureSpecimen], before: Inventory, after: In
       }
     }
   }
+}
+
+proof fn leads_are_not_repeated(all: [Specimen]) {
+  claim if share_no_piece(all) { repeat_no_lead(all.filter_map(one => one.if_sure())) }
+
+  last = all.last() else return
+  rest = all[..all.size - 1]
+  leads_are_not_repeated(rest)
+  if share_no_piece(all) {
+    prove share_no_piece(rest)
+    prove every sure in rest.filter_map(one => one.if_sure()) { not last.has(sure.lead) }
+    prove all.filter_map(one => one.if_sure())
+      == rest.filter_map(one => one.if_sure()) + [last].filter_map(one => one.if_sure())
+  }
+}
+
+proof fn unchanged_minimum_stands(
+  was: Minimum,
+  counted: Minimum,
+  before: Snapshot,
+  earlier: [SureSpecimen],
+  later: [SureSpecimen],
+  inventory: Inventory,
+) {
+  require counted.specimens == was.specimens.map(one => one.renumbered(inventory))
+  require before.specimens == earlier.map(one => one.renumbered(inventory)),
+    have_own_leads(before.specimens)
+  require was.specimens.all(one => earlier.has(one))
+
+  claim if are_unchanged_in(later, inventory, was.specimens)
+      and show_at_most(later, was.animals()) {
+    still_stands(counted, before, later)
+  }
+
+  prove every one in counted.specimens { before.specimens.has(one) }
 }
