@@ -161,6 +161,7 @@ pub proof fn mapping_moves_nothing(quarry: Quarry, sheet: Sheet) {
   }
 
   if quarry.after(sheet) returns next {
+    // Neither count is higher than the other.
     same_fits_never_raise(quarry, next)
     same_fits_never_raise(next, quarry)
     members_keep_their_numbers(quarry)
@@ -190,7 +191,6 @@ pub proof fn renumbering_changes_only_numbers(quarry: Quarry, sheet: Sheet) {
   }
 
   if quarry.after(sheet) returns next {
-    prove differ_only_in_numbers(next.inventory, quarry.inventory)
     bones_are_renumbered(quarry, next)
     members_are_renumbered(quarry, next)
     new_numbers_never_lower(quarry, next)

@@ -252,7 +252,6 @@ fn current_pieces(inventory: Inventory) -> List<Piece> {
 
   var pieces = List<Piece>()
   for number, find in inventory.finds {
-    invariant are_in_order(inventory, pieces)
     invariant every piece in pieces {
       inventory.rank(piece.number) < inventory.finds.size - _rest.size()
     }

@@ -17,10 +17,6 @@ proof fn as_good_as_before(specimens: [SureSpecimen], were: [SureSpecimen], are:
 
   claim are_apart(are) and are.size >= were.size
 
-  prove every one in are {
-    any was in were { one.lead == was.lead and one.evidence == was.evidence }
-  }
-
   pigeonhole(were, was => was.lead, are.map(one => one.lead))
 }
 
@@ -41,14 +37,12 @@ proof fn no_species_does_better(
   these = rival.filter(one => one.evidence.species == species)
   others = best.filter(one => one.evidence.species != species)
   prove are_apart(these) and are_apart(others)
-  prove every a in these {
-    every b in others { a.lead != b.lead and are_two_animals(b.evidence, a.evidence) }
-  }
 
   mixed: List<SureSpecimen> = these + others
   prove are_apart(mixed)
-  prove mixed.all(one => specimens.has(one))
   pigeonhole(mixed, one => one.lead, specimens.map(one => one.lead))
+
+  // The mixed set is no larger than the best, and both have the same other species.
   prove mixed.size <= best.size
   prove others.size + best.filter(one => one.evidence.species == species).size == best.size
 }

@@ -296,10 +296,6 @@ proof fn pieces_keep_their_numbers(quarry: Quarry, later: Inventory) {
   require identical(later.finds, quarry.inventory.finds)
 
   claim quarry.specimens.map(one => one.renumbered(later)) == quarry.specimens
-
-  prove every one in quarry.specimens { one.renumbered(later) == one } by {
-    prove every piece in one.pieces { later.present_number(piece.number) == piece.number }
-  }
 }
 
 proof fn members_keep_their_numbers(quarry: Quarry) {
@@ -387,7 +383,6 @@ proof fn same_pieces_same_evidence(one: Quarry, mine: Specimen, other: Quarry, t
     prove a.species == b.species and a.bone == b.bone and a.side == b.side
     prove a.size == b.size
     prove every part in 1..6 { a.parts.has(part) == b.parts.has(part) }
-    prove a.parts == b.parts
   }
 }
 

@@ -44,7 +44,6 @@ proof fn leads_are_not_repeated(all: [Specimen]) {
   rest = all[..all.size - 1]
   leads_are_not_repeated(rest)
   if share_no_piece(all) {
-    prove share_no_piece(rest)
     prove every sure in rest.filter_map(one => one.if_sure()) { not last.has(sure.lead) }
     prove all.filter_map(one => one.if_sure())
       == rest.filter_map(one => one.if_sure()) + [last].filter_map(one => one.if_sure())
@@ -68,6 +67,4 @@ proof fn unchanged_minimum_stands(
       and show_at_most(later, was.animals()) {
     still_stands(counted, before, later)
   }
-
-  prove every one in counted.specimens { before.specimens.has(one) }
 }
