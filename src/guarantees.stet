@@ -165,6 +165,13 @@ pub proof fn mapping_moves_nothing(quarry: Quarry, sheet: Sheet) {
     same_fits_never_raise(quarry, next)
     same_fits_never_raise(next, quarry)
     members_keep_their_numbers(quarry)
+
+    // Each member is still a specimen, so it stays where it was.
+    prove every skeleton in quarry.skeletons {
+      every member in skeleton.members {
+        any one in next.sure_specimens() { Member.of(one) == member }
+      }
+    }
   }
 }
 

@@ -119,6 +119,11 @@ pub fn Quarry.skeleton_of_pieces(self) -> Map<FieldNumber, Size> {
 pub fn Quarry.after(self, sheet: Sheet) -> Quarry {
   claim if succeeds { keeps_numbers(@inventory, result.inventory) }
 
+  // Only a `renumber` line changes a find's number.
+  claim if succeeds and sheet.lines.all(line => line.entry is not :renumber(_, _)) {
+    renumbers_nothing(@inventory, result.inventory)
+  }
+
   // A sheet that uses an old number for a find is refused.
   claim if succeeds {
     every line in sheet.lines {
@@ -243,6 +248,12 @@ pub spec fn are_unchanged_in(
   }
 }
 
+spec fn renumbers_nothing(before: Inventory, after: Inventory) -> Bool {
+  every number: FieldNumber {
+    after.present_number(number) == before.present_number(number)
+  }
+}
+
 spec fn are_entered(before: Inventory, lines: [Line], after: Inventory) -> Bool {
   every at, line in lines {
     if line.entry is :find(number, _, _) {
@@ -284,6 +295,7 @@ spec fn verdict_on_fit(entry: Entry, a: FieldNumber, b: FieldNumber) -> Bool? {
 
 fn enter(edit inventory: Inventory, edit map: QuarryMap, entry: Entry, today: Date) {
   claim keeps_numbers(old inventory, inventory)
+  claim if entry is not :renumber(_, _) { renumbers_nothing(old inventory, inventory) }
 
   claim if succeeds and entry is :find(number, _, _) {
     inventory.finds.has(number) and not (old inventory).is_taken(number)
