@@ -78,6 +78,7 @@ A sheet begins with its date, and then has one entry on each line. `#` starts a 
 | `fit Q1 Q4` | The pieces are confirmed to fit, and now count as one bone. |
 | `unfit Q1 Q4` | That fit was a mistake. |
 | `withdraw Q6` | The find was a mistake. Its number stays taken. |
+| `renumber Q20 Q2` | The find's number was mistyped. It keeps all else, and its old number stays taken. |
 | `place Q1 12.5,-3` | Gives or changes a find's place. `place Q1 -` removes it. |
 | `reach 3.5m` | How far this quarry's bones drifted, from 0.01m to 1000m. It's 5m until it's set. |
 
@@ -112,8 +113,20 @@ placed pieces, sure or not. It's within reach if it's no more than the quarry's 
 - **Mapping an old find** or changing the reach moves nothing between skeletons, and brings no
   suggestions to the report. `dinos show` has its joins in their new order, and its earlier places.
 
-Older quarries open with no places. Once this version has saved a quarry, even one with no places,
-versions from before the map refuse to open it.
+## A mistyped number
+
+`renumber Q20 Q2` takes effect at its own line, and from then on the find is only known as Q2. It
+keeps its date, description, place, history, fits and position in the order of entry. The report ends
+with `Q20 is now Q2`, and the rest reads as if it had always been Q2. `dinos show Q2` lists its
+earlier numbers, and `dinos log` prints old reports as they were written.
+
+Field numbers are never reused, so no other find can be Q20, and two finds can't swap numbers. The
+same find may take its number back, with `renumber Q2 Q20`.
+
+## Older quarries
+
+Older quarries open, with no places if they're from before the map. Once this version has saved a
+quarry, even one with no places or renumberings, earlier versions refuse to open it.
 
 ## How sure it is
 
@@ -135,10 +148,14 @@ What's said of a quarry also holds for one that's loaded from an edited file.
   bone and had one before it. A sheet that has only fits never lowers the minimum.
 - Only a specimen with a sure piece is counted. All that tells it from another comes from its sure
   pieces, and none of those is left out.
-- A sheet that's accepted saves each of its finds' numbers, and just the fits that its `fit` and
-  `unfit` lines make of the old ones. A dry run saves nothing.
-- A sheet that gives a new find a number that's on record, or gives one number twice, is refused. No
-  entry takes a number off the record.
+- A sheet that's accepted saves each of its finds' numbers as taken, and just the fits that its `fit`
+  and `unfit` lines make of the old ones. Fits follow a renumbered piece. A dry run saves nothing.
+- A sheet that gives a new find a number that any find has or had, or gives two new finds one number,
+  is refused. A number stays taken by the same find, which keeps its date and its position in the
+  order of entry. Only a `renumber` line changes a find's number.
+- A sheet with only `renumber` lines changes no find's date, descriptions or fits. It changes neither
+  the minimum, the specimens that show it nor which pieces are one bone, and each specimen is still
+  in the skeleton that it was in.
 - Each sure specimen is in a skeleton, and no two in a skeleton are told apart. A specimen stays in
   its skeleton while its first sure piece, and what its sure pieces say together, stay the same.
 - The minimum and the specimens that show it depend only on the records before and after a sheet, and
@@ -175,6 +192,8 @@ or a refusal.
   comes to join one
 - that places, earlier places and the reach are recorded as written, that `at=` changes nothing else
   in a find's record, and that a sheet which only maps keeps the specimens that show the count
+- that a renumbered find keeps its places, that its earlier numbers are listed, and that a sheet which
+  renumbers among other entries reads as if the finds had always had their new numbers
 - which specimens show the count when several sets would do, and which finds are credited with a
   rise
 - which fragments are suggested, and in what order, and what `near` lists
