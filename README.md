@@ -130,58 +130,74 @@ quarry, even one with no places or renumberings, earlier versions refuse to open
 
 ## How sure it is
 
-**Proved**, from a sheet's entries once they're read to the records that are handed over for saving.
-What's said of a quarry also holds for one that's loaded from an edited file.
+**Proved**, from a sheet's entries once they're read to what's handed over for saving. What's said of
+a quarry also holds for one that's loaded from an edited file. A *specimen* is one bone: a find and
+all that's fitted to it. A find is *sure* if its species, bone and side have no `?`.
+
+The count
 - If the sure finds and the fits are recorded rightly, the true number of animals is never below the
   minimum. The specimens that show it are different bones.
-- Two specimens are told apart exactly when no one animal could have left both, and no larger set of
-  specimens that are all told apart exists.
-- An uncertain identification never raises the minimum. That covers any sheet that only adds
-  uncertain finds, casts doubt on old ones, withdraws finds, or declares or takes back species. Nor
-  does it matter what uncertain finds are fitted to, as long as the same sure finds are one bone.
-  Confirmed fits that link two sure pieces through an uncertain one can raise it.
+- Only a specimen with a sure piece is counted, and it's judged by all its sure pieces and no others.
+  Going by those pieces, two specimens are told apart exactly when no one animal could have left
+  both. So two that only clash in an uncertain piece aren't told apart, and may share a skeleton.
+- No larger set of specimens that are all told apart exists.
+- An uncertain identification never raises the minimum. That covers adding uncertain finds, casting
+  doubt on old ones, withdrawing finds, and declaring or taking back species. A fit to an uncertain
+  piece can only raise it by making two sure pieces one bone.
 - A sheet that only takes back species changes no find's record, no fit, and not the minimum number.
   Each find that isn't withdrawn and has a sure species is of one that's still declared.
+
+Fits
 - Two finds are in one specimen exactly when a chain of fits links them. Each find that hasn't been
   withdrawn is in just one specimen.
-- After a sheet that's accepted, two pieces of one bone only have a part in common if they were one
-  bone and had one before it. A sheet that has only fits never lowers the minimum.
-- Only a specimen with a sure piece is counted. All that tells it from another comes from its sure
-  pieces, and none of those is left out.
-- A sheet that's accepted saves each of its finds' numbers as taken, and just the fits that its `fit`
-  and `unfit` lines make of the old ones. Fits follow a renumbered piece. A dry run saves nothing.
-- A sheet that gives a new find a number that any find has or had, or gives two new finds one number,
-  is refused. A number stays taken by the same find, which keeps its date and its position in the
-  order of entry. Only a `renumber` line changes a find's number.
-- A sheet with only `renumber` lines changes no find's date, descriptions or fits. It changes neither
-  the minimum, the specimens that show it nor which pieces are one bone, and each specimen is still
-  in the skeleton that it was in.
-- Each sure specimen is in a skeleton, and no two in a skeleton are told apart. A specimen stays in
-  its skeleton while its first sure piece, and what its sure pieces say together, stay the same.
-- The minimum and the specimens that show it depend only on the records before and after a sheet, and
-  on the minimum before it. The records have no places and no reach. Nor does the map change which
+- An accepted sheet changes the fits just as its `fit` and `unfit` lines say. Fits follow a
+  renumbered piece.
+- After an accepted sheet, two pieces of one bone only have a part in common if they were one bone
+  and had one before it.
+- A sheet that has only fits never lowers the minimum.
+
+Field numbers
+- An accepted sheet saves each of its finds' numbers as taken. A dry run saves nothing.
+- A sheet is refused if it gives a new find a number that any find has or had, or gives two new finds
+  one number.
+- A number stays taken by the same find, which keeps its date and its position in the order of entry.
+  A sheet with no `renumber` line changes no find's number.
+- A sheet with only `renumber` lines changes no find's descriptions or fits. It changes neither the
+  minimum, the specimens that show it, which pieces are one bone, nor any specimen's skeleton.
+
+Skeletons
+- Each specimen with a sure piece is in a skeleton, and no two in a skeleton are told apart.
+- A specimen stays in its skeleton while its first sure piece, and what its sure pieces say together,
+  stay the same.
+
+The map
+- Places and the reach aren't used to work out the minimum, the specimens that show it, or which
   stored specimens might join a given one.
-- A sheet with only `place` and `reach` lines changes no record, no specimen and not the minimum
-  number, and each specimen is still in the skeleton that it was in.
-- A distance is the shortest between the places that it's given, and is rounded to the nearest
-  centimetre. Given where each skeleton's pieces lay, a placed specimen is never matched with a
-  skeleton whose placed pieces are all out of reach. If any within reach could take it, it's matched
-  with the nearest, or the lowest-numbered of those. Gathering those places is only tested, as are
-  measuring between two of them and comparing that with the reach.
+- A sheet with only `place` and `reach` lines changes no find's description, no fit, no specimen's
+  skeleton, and not the minimum number.
+- When a placed specimen needs a skeleton, the one chosen is the nearest within reach that could take
+  it, or the lowest-numbered of the nearest. One whose placed pieces are all out of reach is never
+  chosen. This doesn't apply to a corrected or refitted specimen that can stay with its companions.
+- A distance is the shortest between two specimens' places, rounded to the nearest centimetre.
+
+For those last two, the choosing and the rounding are proved. The steps around them are only tested:
+gathering the places, measuring between two of them, comparing that with the reach, finding all the
+skeletons that could take a specimen, and putting it in the one that's chosen.
 
 The proofs take as given the table of bones, how many of each an animal has, and that the declared
 species really are different species. They're about runs that finish, so they don't rule out a crash
 or a refusal.
 
 **Checked on every run**
-- That no two of the minimum's specimens are the same bone, or could be from one animal. It's proved
-  that a minimum can't exist without passing that check.
+- That no two of the minimum's specimens are the same bone, or could be from one animal. The proof
+  that the minimum never overcounts rests on this check, and no count is given without passing it.
 - That the saved file agrees with itself. Its count has to be as high as a new search finds, and its
   skeletons have to hold each sure specimen once.
 
 **Only tested**, mostly against a slow model that tries every set:
 - that a valid sheet is accepted, and that finds, corrections and withdrawals are recorded as
   written
+- that a `renumber` line gives its find the number that's written, and renumbers no other
 - that a quarry saved with a shared part opens and takes more sheets, and which pieces and part a
   refusal names
 - that a species' name is refused if it's hedged, or if it repeats or narrows another by way of a
