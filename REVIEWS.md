@@ -65,3 +65,68 @@ README.md or NOTES.md allows each of these. Each was tried, and could hurt.
   shared part. A failed write, 16 racing sheets, and the program's own output as a sheet.
 - 15,000 placed finds: 100 more took 0.1 s, 1,500 more took under 1 s, and re-identifying them all
   took 2.3 s. 3,000 finds at three places kept their order in `near`.
+
+## 2027-01-09, a second review, at b38277a
+
+One more small bug. No wrong count, lost data or panic was found. The code hasn't changed since the
+review above, so its bug is still open.
+
+### Bug: a fit or a correction that made no difference is said to have raised the count
+
+In a new quarry, enter these two sheets:
+
+```text
+date 2026-07-01
+species Allosaurus
+find Q1 Allosaurus femur left 7-9m 4-5
+find Q2 Allosaurus femur left 7-9m 1-3
+find Q3 Allosaurus femur left 7-9m 1-3
+```
+```text
+date 2026-07-02
+fit Q1 Q2
+find Q4 Allosaurus femur left 7-9m 1-3
+```
+
+- **Right answer:** `Allosaurus  2 to 3  by Q4`. SPEC.md says that it "reports which finds raised the
+  count". Q2 was already counted, Q4 alone makes it 3, and the fit alone leaves it at 2.
+- **What it did:** `Allosaurus  2 to 3  by Q1+Q2, Q4`. If the first sheet has Q1 last, the same
+  evening says `by Q4`. The number is right either way.
+
+Corrections do it too. Enter `Q1 Allosaurus femur left 5-6m whole` and then
+`Q2 Allosaurus tibia left 7-8m whole`. On the next sheet, correct their sizes to `4-5m` and
+`5.5-6.5m`, and add `Q3 Allosaurus ulna left 10-11m whole`. It says `2 to 3  by Q1, Q3`, though Q3
+alone makes it 3 and the corrections alone leave it at 2. If Q2 was entered first, it says `by Q3`.
+
+### For the owner to decide
+
+No written rule forbids these. Each was tried, and could hurt.
+
+1. **An old sheet that's entered twice can undo a later correction.** Left femurs `Q1 7-9m 1-2` and
+   `Q2 7-9m 3-5` count as 1. July 2's sheet has `correct Q1 size=3-4m`, and July 3's puts it back.
+   July 2's is accepted again, with no warning about its date or the repeat, and the count goes to 2.
+2. **A mistyped date can't be put right.** `date 2062-07-01` is accepted, and its finds stay "found
+   2062-07-01". No entry changes a date, and entering them again needs new field numbers.
+3. **A fit that was ruled out is suggested again.** The report of `unfit Q1 Q2` says that Q1 might
+   join Q2, and that Q2 might join Q1, with no hint that the laboratory has just rejected it.
+4. **Two halves from one evening aren't matched in its report, or the next.** That's so for left
+   femurs `Q1 7-9m 1-2` and `Q2 7-9m 3-5` on one sheet. `dinos show` does list the join.
+5. **A fall names corrections that had no part in it.** With two whole left femurs of 7-9m,
+   `correct Q1 size=7-8.5m` and `withdraw Q2` give `2 to 1  by changes to Q1, Q2`.
+6. **A skeleton can change species with no row in the report.** If Q1 is alone in S1, then
+   `correct Q1 species=Stegosaurus` makes S1 a Stegosaurus, and there's no `Provisional skeletons:`.
+
+### What was tried
+
+- 1,000 random seasons (26,550 accepted sheets), half of them mapped, against a separate model of
+  what the first review left out: the order of joins in the report and in `show`, and the skeleton
+  that each new or changed specimen goes to. They always agreed.
+- Five older builds (41a0303, 059b554, acc90c3, 175b717 and 32f5054), with 60 random seasons each.
+  This build opened every quarry that they saved, with the same count, skeletons and log, apart from
+  a refitted rib's side, which 09d25d4 changed on purpose. With the last three, each sheet that both
+  accepted had the same report. All five refused a quarry that this build had saved.
+- 600 evenings of 25 placed finds. The last took 0.2 s, the file was 16 MB, and `log` gave back every
+  report. Then 60 more were killed at random moments, and each was saved whole or not at all.
+- Sixteen mixes of sizes and parts, with 600 to 4,000 left femurs. The slowest sheet took 4.5 s.
+- Sheets from a pipe, a link and a folder, odd `--quarry` paths, a hard-linked quarry, one whose keys
+  were sorted, and field numbers such as `HELP`, `9` and `10`.
