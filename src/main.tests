@@ -877,6 +877,18 @@ test "a hedged or narrower name can't add an animal, however it's written" with 
   })
 }
 
+test "a doubt can't be declared as a species" with scenarios {
+  (name, reason) = each(
+    ("maybe Allosaurus", `"maybe Allosaurus" isn't a species' name`),
+    ("Theropod incertae sedis", `"Theropod incertae sedis" isn't a species' name`),
+    ("juvenile Allosaurus", "juvenile Allosaurus could be the same species as Allosaurus"),
+  )
+
+  scenarios.run(main, autostart: false, files: [("quarry.json", empty_without_map)], () => {
+    expect_mistake("species Allosaurus\nspecies {name}", "line 3: {reason}")
+  })
+}
+
 test "finds that aren't surely of a species keep its name when it's taken back" with scenarios {
   with_quarry(() => {
     expect add_entries("""
