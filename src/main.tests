@@ -1133,6 +1133,42 @@ test "a saved quarry that has a name that's now refused can be corrected" with s
   })
 }
 
+test "a name that's now refused serves a quarry that has it, until it's taken back" with scenarios {
+  name = each("maybe Allosaurus", "Theropod-incertae-sedis", "juvenile Allosaurus", "cf-Allosaurus")
+  with_quarry(() => {
+    skeletons = run_command("skeletons").stdout
+    write_file("quarry.json", with_list(saved_quarry(), "species", "[\"Allosaurus\", \"{name}\"]"))
+    expect run_command("count").stdout == first_count
+    expect run_command("skeletons").stdout == skeletons
+
+    expect add_entries("""
+      species {name}
+      find Q5 '{name.upper_ascii()}' rib - - -
+      find Q6 '{name}?' rib - - -
+      correct Q4 'species={name}'
+      """).stdout
+      .contains("\n{name}: 1\n")
+
+    expect add_entries("withdraw Q4\nwithdraw Q5\nundeclare {name}\ncorrect Q6 parts=1").stdout
+      .contains("At least 2 animals")
+    expect_mistake("species {name}", "line 2: ")
+    expect_mistake("correct Q6 'species={name}'", "line 2: ")
+  })
+}
+
+test "a hedge is refused wherever a sheet gives a new name" with scenarios {
+  name = each("cf-Allosaurus", "Allosaurus perhaps")
+  entry = each(
+    "species {name}",
+    "find Q5 '{name}' rib - - -",
+    "find Q5 '{name}?' rib - - -",
+    "correct Q1 'species={name}'",
+    "correct Q1 'species={name}?'",
+  )
+
+  with_quarry(() => expect_mistake(entry, "line 2: \"{name}\" isn't a species' name"))
+}
+
 test "any name that a saved quarry has declared can be taken back" with scenarios {
   name = each("cf-Allosaurus", "Allosaurus-fragilis", "cf. Allosaurus", "A?", "A  b", "#1", "Ö", "")
   with_quarry(() => {
