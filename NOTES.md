@@ -1,9 +1,7 @@
 # Notes
 
 ## Open questions about the spec
-- Should a mistyped number be free again? After `renumber Q20 Q2`, a bone that really is labelled Q20
-  may turn up. The spec says that numbers are never reused, and old reports still say Q20, so it
-  stays taken (rule 4), and that bone needs another number. Two finds can't swap numbers either.
+None.
 
 ## Rules that must always hold
 1. The minimum comes with that many different specimens, no two of which could belong to one animal.
@@ -39,10 +37,8 @@
 - A sheet's lines may end in LF, CR LF or CR.
 - The crew vouches that the declared species are distinct. The program knows no taxonomy, so
   Theropoda beside Allosaurus is counted as another animal.
-- A name is refused if it narrows or widens a declared one ("Allosaurus fragilis" beside
-  "Allosaurus"), or hedges with a word such as cf, sp, indet or probably. A hyphen parts words as a
-  space does.
-- A doubtful species needn't be declared.
+- A doubtful species needn't be declared, but if it isn't, it can't have a refused word either.
+- A `species` line for a name that's already declared changes nothing, whatever its words.
 - `undeclare NAME` takes back a declared name, even one that a `species` line would now refuse. NAME
   has to match it in all but case, so here a hyphen isn't a space.
 - It takes effect at its own line. It's refused, naming one such find, while a find that isn't
@@ -108,6 +104,6 @@
   counts as damaged if its count has a bone or an animal twice, or is lower than its finds show, or
   if it has records that no sheet could have made, such as a find that isn't withdrawn and whose
   sure species isn't declared, a place for a number that isn't on record, or a former number that's
-  another find's or no find's. But a saved species' name isn't checked for hedges, odd characters or
-  what its hyphens join, nor a saved bone for shared parts, so that a quarry that already has those
-  can be opened and corrected.
+  another find's or no find's. But a saved species' name isn't checked for hedges, odd characters,
+  what its hyphens join or another name after its first word, nor a saved bone for shared parts, so
+  that a quarry that already has those can be opened and corrected.

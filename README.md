@@ -86,6 +86,12 @@ A sheet begins with its date, and then has one entry on each line. `#` starts a 
   find is stored and matched with other fragments, but it isn't counted until it's corrected. For a
   bone that's only known to a wider group, write `Theropoda?`. Don't declare the group, since each
   declared name counts as another species.
+- **A new name** is refused if it has any of the words cf, aff, sp, spp, indet, indeterminate,
+  undetermined, unknown, unidentified, uncertain, possible, possibly, probable, probably, maybe,
+  perhaps, likely, incertae or sedis. Nor can it be declared if a declared name's words come in a row
+  anywhere in it, as in `juvenile Allosaurus`, or the other way round. Case is ignored, and a hyphen
+  parts words as a space does. No list catches every doubt, so only declare species that you're sure
+  are distinct. Names that a quarry already has can still be used for finds, and taken back.
 - **Side** is `left` or `right`, or `-` for a midline bone. It may be `-` for ribs, teeth and the like.
 - **Size** is the estimated length of the *whole animal* in metres, or `-` if there's no estimate.
 - **Parts** are the bone's fifths, from 1 at the end nearest the body (or the front) to 5. List those
@@ -200,8 +206,8 @@ or a refusal.
 - that a `renumber` line gives its find the number that's written, and renumbers no other
 - that a quarry saved with a shared part opens and takes more sheets, and which pieces and part a
   refusal names
-- that a species' name is refused if it's hedged, or if it repeats or narrows another by way of a
-  hyphen
+- that a new name is refused if it has a refused word, or if it or a declared name has the other's
+  words in a row, and that a quarry's own names can still be used
 - that an `undeclare` line takes back the name that it gives, and leaves the skeletons and the
   specimens that show the count as they were
 - that regrouping puts no specimen in two skeletons, and the rest of how a new or changed specimen

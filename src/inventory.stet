@@ -1,7 +1,7 @@
 // The quarry's records: its species, its finds, and which of those fit together.
 import json { Json }
 import time { Date }
-import ./description { Correction, Description }
+import ./description { Correction, Description, Guess }
 import ./evidence { Evidence }
 import ./names { FieldNumber }
 
@@ -145,6 +145,7 @@ pub type Refusal =
   | no_such_fit(Fit)
   | still_fitted(Fit)
   | no_such_species(Text)
+  | not_a_name(Text)
   | nested_species(Text, Text)
   | not_declared(Text)
   | species_in_use(Text, FieldNumber)
@@ -163,6 +164,7 @@ pub Refusal is Shown {
       :still_fitted(fit) => "{fit.first} and {fit.second} fit together, so unfit them first"
       :no_such_species(name) =>
         "{name} isn't one of this quarry's species: check the spelling, or add a species line"
+      :not_a_name(name) => names.not_a_name(name)
       :nested_species(name, other) =>
         "{name} could be the same species as {other}, which would count one animal twice"
       :not_declared(name) => "{name} isn't one of this quarry's species, so it can't be taken back"
@@ -175,6 +177,7 @@ pub Refusal is Shown {
 // Species have to be declared, or else each misspelling would be one more animal.
 pub fn Inventory.declare_species(edit self, name: Str) {
   if @spelling_of(name) is not none { return }
+  @check_name(:sure(name))
   if @species.first_where(other => names.might_be_one_species(name, other)) is some(other) {
     fail Refusal.nested_species(name, other)
   }
@@ -211,6 +214,15 @@ fn Inventory.spelling_of(self, name: Str) -> Text? {
   @species.first_where(declared => declared.equals_no_case_ascii(name))
 }
 
+// A quarry may have a name from before one of its words was refused, and can go on using it.
+fn Inventory.check_name(self, species: Guess<Text>) {
+  if species is :sure(name) | :doubtful(name) {
+    if @spelling_of(name) is none and not names.is_species_name(name) {
+      fail Refusal.not_a_name(name)
+    }
+  }
+}
+
 // A doubtful name isn't counted, so it needn't be declared.
 fn Inventory.respelled(self, take description: Description) -> Description {
   match description.species {
@@ -233,6 +245,7 @@ pub fn Inventory.add(edit self, number: FieldNumber, description: Description, t
   claim if succeeds { @finds.has(number) }
   claim every other, find in old @finds { @finds.get(other) == find }
 
+  @check_name(description.species)
   @check_unused(number)
   @finds[number] = Find { found: today, description: @respelled(description) }
 }
@@ -245,6 +258,7 @@ pub fn Inventory.current(self, number: FieldNumber) -> Find {
 }
 
 pub fn Inventory.correct(edit self, number: FieldNumber, correction: Correction, today: Date) {
+  if correction.species is some(species) { @check_name(species) }
   var find = @current(number)
   description = @respelled(find.description.corrected(correction))
   if description == find.description { return }

@@ -14,27 +14,46 @@ pub fn field_number(text: Str) -> FieldNumber? { FieldNumber.of(text.upper_ascii
 // A name with one of these is an uncertain identification, which mustn't pass for a species.
 const hedges: List<Text> = [
   "cf", "aff", "sp", "spp", "indet", "indeterminate", "undetermined", "unknown", "unidentified",
-  "uncertain", "possible", "possibly", "probable", "probably",
+  "uncertain", "possible", "possibly", "probable", "probably", "maybe", "perhaps", "likely",
+  "incertae", "sedis",
 ]
 
 // A hyphen parts words as a space does, since it's the easy way to write a name without quotes.
 const word_breaks = ascii_set(" -")
 
-pub fn is_species_name(text: Str) -> Bool {
+fn words_in(name: Str) -> List<Text> {
+  name.split_in(word_breaks).filter(word => not word.is_empty()).map(word => word.lower_ascii())
+}
+
+pub fn is_written_as_a_name(text: Str) -> Bool {
   text.split(' ').all(word => {
     word.bytes.any(c => c.is_letter())
       and word.bytes.all(c => c.is_letter() or c.is_digit() or c == '-')
-  }) and not text.split_in(word_breaks).any(word => hedges.has(word.lower_ascii()))
+  })
 }
 
-// Whether the names have the same words, or one is a narrower form of the other, as "Allosaurus
-// fragilis" is of "Allosaurus".
+pub fn is_species_name(text: Str) -> Bool {
+  is_written_as_a_name(text) and not words_in(text).any(word => hedges.has(word))
+}
+
+pub fn not_a_name(text: Str) -> Text {
+  "\"{text}\" isn't a species' name: for an uncertain find, write Allosaurus? or just ?"
+}
+
+// Whether one name has the other's words in a row, as "Allosaurus fragilis" and "juvenile
+// Allosaurus" have those of "Allosaurus".
 pub fn might_be_one_species(a: Str, b: Str) -> Bool {
-  are_nested_as_written(a, b) or are_nested_as_written(a.replace("-", " "), b.replace("-", " "))
+  (these, those) = (words_in(a), words_in(b))
+  are_nested_as_written(a, b) or has_in_a_row(these, those) or has_in_a_row(those, these)
 }
 
-// This takes a hyphen for a letter. Saved files are only held to this much, so that a quarry that
-// already has Allosaurus-fragilis beside Allosaurus can be opened and corrected.
+fn has_in_a_row(name: [Text], words: [Text]) -> Bool {
+  not words.is_empty() and any at in 0..name.size { name[at..].first_items(words.size) == words }
+}
+
+// Whether one name begins the other, taking a hyphen for a letter. Saved files are only held to
+// this much, so that a quarry that already has Allosaurus-fragilis or "juvenile Allosaurus" beside
+// Allosaurus can be opened and corrected.
 pub fn are_nested_as_written(a: Str, b: Str) -> Bool {
   claim if a == b { result }
 

@@ -180,11 +180,9 @@ fn read_number(word: Str) -> FieldNumber {
     else fail misread(word, "a field number: use letters, digits and - . / _")
 }
 
+// Hedges are left to the inventory, which lets off the names that it already has.
 fn read_species(word: Str) -> Text {
-  if not names.is_species_name(word) {
-    fail misread(word, "a species' name: for an uncertain find, write Allosaurus? or just ?")
-  }
-
+  if not names.is_written_as_a_name(word) { fail Misread { message: names.not_a_name(word) } }
   word
 }
 
