@@ -1020,6 +1020,33 @@ test "a comment doesn't swallow the entries after a lone carriage return" with s
   })
 }
 
+const already_entered = CommandResult {
+  exit_code: 1,
+  stderr: "dinos: nothing on the sheet was entered:\n"
+    + "  it was already entered in this quarry: if you mean to repeat it, add a comment\n",
+}
+
+test "an old sheet can't undo a later correction" with scenarios {
+  july_2 = "date 2026-07-02\ncorrect Q1 size=3-4m\n"
+  scenarios.run(main, autostart: false, files: [("quarry.json", empty_without_map)], () => {
+    for sheet in [
+      """
+        date 2026-07-01
+        species Allosaurus
+        find Q1 Allosaurus femur left 7-9m 1-2
+        find Q2 Allosaurus femur left 7-9m 3-5
+        """,
+      july_2,
+      "date 2026-07-03\ncorrect Q1 size=7-9m\n",
+    ] {
+      expect run_command("add -", input: sheet).exit_code == 0
+    }
+
+    expect run_command(each("add -", "add - --dry-run"), input: july_2) == already_entered
+    expect run_command("count").stdout.starts_with("At least 1 animal so far.")
+  })
+}
+
 test "a dry run saves nothing" with scenarios {
   with_quarry(() => {
     saved = read_file("quarry.json")
