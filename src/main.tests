@@ -1,4 +1,5 @@
 // These tests run the real main on a simulated machine.
+import random
 import server/scenarios {
   CommandResult, check_all_or_nothing, check_concurrent, read_file, run_command, write_file,
 }
@@ -1044,6 +1045,52 @@ test "an old sheet can't undo a later correction" with scenarios {
 
     expect run_command(each("add -", "add - --dry-run"), input: july_2) == already_entered
     expect run_command("count").stdout.starts_with("At least 1 animal so far.")
+  })
+}
+
+test "a sheet is already entered just when its exact text has been saved" with scenarios {
+  resize = second_sheet("correct Q1 size=3-4m")
+  (fit, unfit) = (second_sheet(refit), second_sheet("unfit Q1 Q2"))
+  sheets: List<Text> = [
+    first_sheet,
+    second_sheet(""),
+    resize,
+    "\u{feff}{resize}",
+    "{resize}\n",
+    "{resize}# \"Ö\" \\ \u{1}",
+    resize.trim_end(),
+    resize.replace("\n", "\r\n"),
+    resize.replace("07-02", "07-03"),
+    resize.replace(" size", "  size"),
+    resize.upper_ascii(),
+    // The records rule these out on some evenings, and not on others.
+    fit,
+    unfit,
+    second_sheet("correct Q1 size=7-9m"),
+  ]
+
+  var rng = random.new(u64(each(0..6)))
+  with_quarry(() => {
+    var accepted: List<Text> = [first_sheet]
+    for _ in 0..50 {
+      (sheet, is_dry_run) = (sheets[rng.below(sheets.size)], rng.below(3) == 0)
+      saved = saved_quarry()
+      result = run_command(if is_dry_run { "add - --dry-run" } else { "add -" }, input: sheet)
+      expect (result == already_entered) == accepted.has(sheet)
+      if result.exit_code == 0 and not is_dry_run {
+        accepted.push(sheet)
+      } else {
+        expect saved_quarry() == saved
+      }
+    }
+  })
+}
+
+test "each quarry remembers its own sheets, whether from a file or a pipe" with scenarios {
+  with_quarry(() => {
+    expect run_command("--quarry other.json new").exit_code == 0
+    expect run_command("--quarry other.json add -", input: first_sheet).exit_code == 0
+    expect run_command("--quarry other.json add first.txt") == already_entered
   })
 }
 

@@ -26,3 +26,13 @@ printf 'date 2026-07-03\ncorrect Q1 parts=1-2\ncorrect Q2 parts=3-5\nfit Q1 Q2\n
 test "$code" = 3
 "$PROGRAM" log 2026-07-03 > log
 grep -qx 'At least 5 animals so far.' log
+
+# One sheet arrives six times at once, and gets in once.
+printf 'date 2026-07-04\ncorrect Q3 size=7-9m\n' > same
+for run in 1 2 3 4 5 6; do
+  "$PROGRAM" add same > "$run.same" 2>&1 &
+done
+wait
+
+test "$(cat ./*.same | grep -c 'already entered')" = 5
+test "$(cat ./*.same | grep -c 'animals so far')" = 1
