@@ -14,14 +14,15 @@ None.
 8. Taking back a species never changes the minimum, a skeleton or a find's record.
 9. No accepted sheet makes two pieces that share a part into one bone, or gives a shared part to two
    pieces of one bone that had none.
-10. A quarry that an earlier version opened still opens, and so does every quarry that an accepted
-    sheet saves.
+10. A quarry that an earlier version opened still opens, with the same count and skeletons. Every
+    quarry that an accepted sheet saves opens too.
 11. Places and the reach never change the minimum, the specimens that show it, or which fragments
     might join, apart from their order.
 12. A sheet with only `place` and `reach` lines moves no specimen between skeletons.
 13. A quarry with no places gives the same answers as it did before there were places.
 14. Renumbering never changes the minimum, which specimens show it, which pieces are one bone, or
     which skeleton a specimen is in.
+15. A sheet that's accepted is never accepted again, unless an earlier version accepted it.
 
 ## Other rules
 - A size is the whole animal's length in metres, so that different bones can be compared.
@@ -72,6 +73,7 @@ None.
   corrected. Old reports aren't rewritten.
 - `show` lists a number each time that the find gave it up, in the order of entry, with that sheet's
   date. So one that it has taken back is still listed.
+- A sheet that was already entered is refused with that reason alone, whatever its lines would do.
 - Sheets apply in the order that they're entered, whatever their dates. "Older" fragments are those
   from earlier sheets.
 - The report names the new or changed specimens that the higher count rests on, which may be more

@@ -129,6 +129,14 @@ earlier numbers, and `dinos log` prints old reports as they were written.
 Field numbers are never reused, so no other find can be Q20, and two finds can't swap numbers. The
 same find may take its number back, with `renumber Q2 Q20`.
 
+## A sheet that's entered twice
+
+A sheet with exactly the text of one that this quarry has accepted is refused as `already entered`,
+on a dry run too. Any difference makes it another sheet, even a comment, a space or a line ending, so
+add a comment if you mean to repeat one. Dry runs and refused sheets aren't remembered, and neither
+are sheets that were entered with a version from before this rule. The quarry's file keeps each
+accepted sheet's text, comments included.
+
 ## Older quarries
 
 Older quarries open, with no places if they're from before the map. Once this version has saved a

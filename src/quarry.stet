@@ -24,6 +24,8 @@ pub type Quarry {
   pub readonly specimens: List<Specimen>,
   pub readonly minimum: Minimum,
   pub readonly skeletons: List<Skeleton> = [],
+  // The text of each sheet that has been accepted.
+  pub readonly sheets: List<Text> = [],
   pub log: List<Evening> = [],
 }
   // These hold for a quarry that's loaded, as well as for one that has just had a sheet.
@@ -68,6 +70,7 @@ pub spec fn Quarry.has_all_but_log_of(self, other: Quarry) -> Bool {
     and identical(@map, other.map)
     and @minimum == other.minimum
     and identical(@skeletons, other.skeletons)
+    and @sheets == other.sheets
 }
 
 pub fn Quarry.sure_specimens(self) -> List<SureSpecimen> {
@@ -114,9 +117,16 @@ pub fn Quarry.skeleton_of_pieces(self) -> Map<FieldNumber, Size> {
   skeleton_of
 }
 
+const already_entered =
+  "it was already entered in this quarry: if you mean to repeat it, add a comment"
+
 // Returns the quarry as it stands after the sheet. Pieces only have to agree once the whole sheet
 // is in, so that the pieces of one bone can be corrected a line at a time.
 pub fn Quarry.after(self, sheet: Sheet) -> Quarry {
+  claim if succeeds {
+    not @sheets.has(sheet.text) and result.sheets == @sheets + [sheet.text]
+  }
+
   claim if succeeds { keeps_numbers(@inventory, result.inventory) }
 
   // Only a `renumber` line changes a find's number.
@@ -196,6 +206,8 @@ pub fn Quarry.after(self, sheet: Sheet) -> Quarry {
     }
   }
 
+  if @sheets.has(sheet.text) { fail Mistakes { messages: [already_entered] } }
+
   var inventory = copy @inventory, map = copy @map, messages = List<Text>()
   for at, line in sheet.lines {
     invariant keeps_numbers(@inventory, inventory)
@@ -231,6 +243,7 @@ pub fn Quarry.after(self, sheet: Sheet) -> Quarry {
     specimens: all,
     minimum: changes.recount(sure, before, counted),
     skeletons: grouping.regroup(skeletons, before, sure, map),
+    sheets: @sheets + [sheet.text],
     log: @log,
   }
 }
@@ -349,6 +362,7 @@ data Saved {
   counted: List<FieldNumber>,
   skeletons: List<List<FieldNumber>>,
   log: List<Evening>,
+  sheets: List<Text> = [],
 }
 
 Saved is Json { is_saved = true }
@@ -359,6 +373,7 @@ pub fn Quarry.encode(self) -> Text {
   claim any json.encode<Saved>(saved) returned text {
     identical(saved.inventory, @inventory)
       and identical(saved.map, @map)
+      and saved.sheets == @sheets
       and result == json.pretty(text) + "\n"
   }
 
@@ -368,6 +383,7 @@ pub fn Quarry.encode(self) -> Text {
     counted: @minimum.specimens.map(specimen => specimen.lead),
     skeletons: @skeletons.map(skeleton => skeleton.members.map(member => member.lead)),
     log: @log,
+    sheets: @sheets,
   }
 
   json.pretty(json.encode(saved)) + "\n"
@@ -378,6 +394,7 @@ pub fn Quarry.decode(contents: [u8]) -> Quarry {
   claim if succeeds {
     identical(result.inventory, json.decode_saved<Saved>(contents).inventory)
       and identical(result.map, json.decode_saved<Saved>(contents).map)
+      and result.sheets == json.decode_saved<Saved>(contents).sheets
   }
 
   saved = json.decode_saved<Saved>(contents) catch e { fail Damaged { reason: "{e}" } }
@@ -403,6 +420,7 @@ pub fn Quarry.decode(contents: [u8]) -> Quarry {
     specimens: all,
     minimum: counted,
     skeletons: restore_skeletons(saved.skeletons, by_lead),
+    sheets: saved.sheets,
     log: saved.log,
   }
 }

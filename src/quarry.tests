@@ -9,7 +9,10 @@ fn sheet_of(entries: [Text]) -> Sheet {
   sheet.read_sheet("date 2026-07-01\nspecies A\nspecies B\n{entries.join("\n")}")
 }
 
-fn after_entries(quarry: Quarry, entries: [Text]) -> Quarry { quarry.after(sheet_of(entries)) }
+// The comment lets a season repeat an evening's entries.
+fn after_entries(quarry: Quarry, entries: [Text]) -> Quarry {
+  quarry.after(sheet_of(entries + ["# Sheet {quarry.sheets.size + 1}"]))
+}
 
 // Enters finds and fits as earlier versions did, which let the pieces of one bone share a part.
 fn after_unchecked(quarry: Quarry, entries: [Text]) -> Quarry {
@@ -25,6 +28,7 @@ fn after_unchecked(quarry: Quarry, entries: [Text]) -> Quarry {
     specimens: all,
     minimum: changes.recount(sure_among(all), before, quarry.minimum),
     skeletons: grouping.regroup(quarry.skeletons, before, sure_among(all), map),
+    sheets: quarry.sheets,
   }
 }
 

@@ -7,7 +7,8 @@ import ./names { FieldNumber }
 import ./places { Place, Reach }
 import ./sizes { SizeRange }
 
-pub data Sheet { date: Date, lines: List<Line> }
+// `text` is exactly as it was given, with its comments and line endings.
+pub data Sheet { text: Text, date: Date, lines: List<Line> }
 pub data Line { number: Int, entry: Entry }
 
 pub type Entry =
@@ -66,7 +67,7 @@ pub fn read_sheet(text: Str) -> Sheet {
   }
 
   if not messages.is_empty() { fail Mistakes { messages } }
-  Sheet { date: date else fail Mistakes { messages: [date_usage] }, lines }
+  Sheet { text, date: date else fail Mistakes { messages: [date_usage] }, lines }
 }
 
 fn read_date(words: [Text]) -> Date? {

@@ -56,6 +56,12 @@ test "each kind of entry is read" {
   ]
 }
 
+fn contents_of(text: Str) -> (Date, List<Line>) {
+  sheet = read_sheet(text)
+  expect sheet.text == text
+  (sheet.date, sheet.lines)
+}
+
 test "a sheet reads the same however each of its lines ends" {
   lines: List<Str> = [
     "date 2026-07-14 # dry",
@@ -66,7 +72,7 @@ test "a sheet reads the same however each of its lines ends" {
   ]
   var text = ""
   for line in lines { text.add("{line}{each("\n", "\r\n", "\r")}") }
-  expect read_sheet(text) == read_sheet(lines.join("\n"))
+  expect contents_of(text) == contents_of(lines.join("\n"))
 }
 
 test "every word of a sheet ignores case" {
@@ -86,7 +92,7 @@ test "every word of a sheet ignores case" {
     renumber q3 q4
     """
 
-  expect read_sheet(text.upper_ascii()) == read_sheet(text)
+  expect contents_of(text.upper_ascii()) == contents_of(text)
 }
 
 fn mistakes_in(text: Str) -> List<Text> {

@@ -8,7 +8,7 @@ printf 'date 2026-07-01\nspecies Allosaurus\n' | "$PROGRAM" add - > /dev/null
 # Twelve sheets arrive together, and each number is on two of them. Just one of each pair gets in.
 for crew in a b; do
   for number in 1 2 3 4 5 6; do
-    printf 'date 2026-07-02\nfind Q%s Allosaurus femur left - whole\n' "$number" > "$crew$number"
+    printf 'date 2026-07-02 # %s\nfind Q%s Allosaurus femur left - whole\n' "$crew" "$number" > "$crew$number"
     "$PROGRAM" add "$crew$number" > "$crew$number.out" 2>&1 &
   done
 done
