@@ -630,6 +630,43 @@ test "two finds are compared" with scenarios {
   })
 }
 
+test "we're told when a fitted piece was left out" with scenarios {
+  scenarios.run(main, autostart: false, files: [("quarry.json", empty_without_map)], () => {
+    expect add_entries("""
+      species Allosaurus
+      find Q1 Allosaurus femur left 7-9m 1-2
+      find Q2 Allosaurus? femur left 7-9m 3-5
+      find Q3 Allosaurus femur left 7-9m 3-5
+      find Q4 ? rib - - whole
+      fit Q1 Q2
+      """).stdout
+      .contains("At least 1 animal so far.")
+
+    expect run_command("compare Q2 Q3").stdout == """
+      Q1+Q2: Allosaurus femur left 7-9m 1-2
+      Q3: Allosaurus femur left 7-9m 3-5
+      They could be from one animal.
+      Uncertain, so left out: Q2.
+
+      """
+
+    expect run_command("skeletons").stdout == """
+      1 provisional skeleton.
+
+      S1, Allosaurus, 7-9m:
+        Q1+Q2  femur  left  7-9m  1-2
+        Q3     femur  left  7-9m  3-5
+
+      Uncertain, so in no skeleton:
+        Q4  ?  rib  -  -  whole
+
+      Fitted but uncertain, so left out of the grouping:
+        Q2  Allosaurus?  femur  left  7-9m  3-5
+
+      """
+  })
+}
+
 test "a report can be printed again" with scenarios {
   with_quarry(() => {
     report = add_entries(refit).stdout
