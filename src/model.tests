@@ -176,6 +176,13 @@ pub fn Model.sure_pieces(self, piece: Int) -> List<ModelFind> {
   @bone_of(piece).map(at => @finds[at]).filter(find => find.is_sure() and not find.is_withdrawn)
 }
 
+// The uncertain finds that are fitted to a sure one, in the order of entry.
+pub fn Model.left_out(self) -> List<Int> {
+  List
+    .filled_by(@finds.size, at => at)
+    .filter(at => not @finds[at].is_sure() and not @sure_pieces(at).is_empty())
+}
+
 // Whether no animal could have left the bones that these two pieces belong to.
 pub fn Model.are_two_animals(self, first: Int, second: Int) -> Bool {
   not @bone_of(first).has(second) and @sure_pieces(first).any(a => @sure_pieces(second).any(b => {

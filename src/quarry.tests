@@ -469,3 +469,52 @@ test "a season with renumberings reads as if each find had always had its number
     numbers = next_numbers
   }
 }
+
+// Each piece that `compare` or the grouping ignored is named, and no other is.
+fn check_left_out(quarry: Quarry, model: Model) {
+  left_out = model.left_out()
+  (_, rest) =
+    report.skeletons(quarry).cut_text("\nFitted but uncertain, so left out of the grouping:\n")
+  expect (rest is none) == left_out.is_empty()
+  expect (rest else "").lines().map(row => row.words().list().join(" "))
+    == left_out.map(at => "{at} {quarry.inventory.current(FieldNumber("{at}")).description}")
+
+  for a in 0..model.finds.size {
+    for b in 0..model.finds.size {
+      could_be_one = not model.sure_pieces(a).is_empty()
+        and not model.sure_pieces(b).is_empty()
+        and not model.bone_of(a).has(b)
+        and not model.are_two_animals(a, b)
+      ignored = left_out.filter(at => model.bone_of(a).has(at) or model.bone_of(b).has(at))
+      printed = lookup.compare(quarry, FieldNumber("{a}"), FieldNumber("{b}"))
+      if could_be_one and not ignored.is_empty() {
+        listed = ignored.map(at => "{at}").join(", ")
+        expect printed.ends_with("one animal.\nUncertain, so left out: {listed}.\n")
+      } else {
+        expect not printed.contains("left out")
+      }
+    }
+  }
+}
+
+test "the uncertain pieces that were left out are named in the order of entry" {
+  var rng = random.new(u64(each(0..40))), model = Model {}
+
+  // There are enough finds for "10" to sort before "2".
+  var entries = List<Text>()
+  for at in 0..12 {
+    find = ModelFind { ..random_find(edit rng), parts: [] }
+    model.finds.push(if rng.below(3) == 0 { find.with_doubts(edit rng) } else { find })
+    entries.push("find {at} {model.finds[at].words().join(" ")}")
+  }
+
+  for _ in 0..12 {
+    (a, b) = (rng.below(12), rng.below(12))
+    next = Model { ..model, fits: model.fits + [(a, b)] }
+    if a == b or next.has_contradiction() { continue }
+    model = next
+    entries.push("fit {a} {b}")
+  }
+
+  check_left_out(after_entries(Quarry.new(), entries), model)
+}
