@@ -51,6 +51,8 @@ None.
 - Size ranges that only touch could be one animal.
 - A refitted bone has the parts of all its sure pieces, and the sizes that they share. An uncertain
   piece adds nothing until it's corrected, though a fit through it still makes its neighbours one bone.
+- The pieces that `compare` and `skeletons` name as left out go in the order of entry, whichever bone
+  they're in. `compare` only names them after "They could be from one animal."
 - A refitted rib has a side if any sure piece does. A bone with no sure piece is listed and ranked
   by its best-known piece's identification, with the size and parts of all its pieces.
 - A sheet is refused if it leaves two pieces of one bone with different sure species, bones or sides,

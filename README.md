@@ -54,10 +54,10 @@ Q4 (Allosaurus femur left 8-10m 3-5) might join:
 | `dinos new` | Starts an empty quarry in quarry.json. Every command takes `--quarry FILE` for another file. |
 | `dinos add SHEET` | Enters a sheet from a file, or `-`. With `--dry-run` it only prints the report. |
 | `dinos count` | Prints the minimum, and the specimens that show it. |
-| `dinos skeletons` | Lists the provisional skeletons, and the uncertain finds. |
+| `dinos skeletons` | Lists the provisional skeletons, the uncertain finds, and last the uncertain pieces that are fitted to a skeleton's bones but left out of the grouping. |
 | `dinos show Q1` | Prints a find's record and history, and all that might join it. |
 | `dinos near Q1` | Lists the specimens that lay within reach of a find's bone, nearest first. |
-| `dinos compare Q2 Q5` | Says whether two finds could be from one animal, or why not. |
+| `dinos compare Q2 Q5` | Says whether two finds could be from one animal, or why not. If they could, it names any uncertain pieces of either bone, which it left out. |
 | `dinos log [DATE]` | Prints earlier reports again. |
 | `dinos bones` | Lists the names of the bones. |
 
@@ -226,6 +226,7 @@ or a refusal.
   renumbers among other entries reads as if the finds had always had their new numbers
 - which specimens show the count when several sets would do, and which finds are credited with a
   rise
+- which uncertain pieces `compare` and `skeletons` name as left out
 - which fragments are suggested, and in what order, and what `near` lists
 - reading sheets, printing reports, and that the saved file reads back the same
 - that a sheet is saved whole or not at all, through crashes and two sheets at once

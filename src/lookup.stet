@@ -33,7 +33,7 @@ pub fn show(quarry: Quarry, number: FieldNumber) -> Text {
     + standing(quarry, number)
     + history
     + (if specimen.pieces.size > 1 {
-      section("Its bone's pieces", piece_rows(specimen))
+      section("Its bone's pieces", piece_rows(specimen.pieces))
     } else {
       ""
     })
@@ -80,12 +80,19 @@ pub fn compare(quarry: Quarry, first: FieldNumber, second: FieldNumber) -> Text 
   if a.has(second) { return "{first} and {second} are one bone.\n" }
 
   verdict = if (a.evidence, b.evidence) is (some(mine), some(theirs)) {
-    explanation(evidence.conflict(mine, theirs))
+    conflict = evidence.conflict(mine, theirs)
+    explanation(conflict) + if conflict is none { caveat(quarry, [a, b]) } else { "" }
   } else {
     "They aren't told apart, since an identification is uncertain."
   }
 
   "{a.name()}: {a.best_description()}\n{b.name()}: {b.best_description()}\n{verdict}\n"
+}
+
+// An uncertain piece might have told the two bones apart.
+fn caveat(quarry: Quarry, bones: [Specimen]) -> Text {
+  numbers = specimens.left_out(bones, quarry.inventory).map(piece => piece.number)
+  if numbers.is_empty() { "" } else { "\nUncertain, so left out: {numbers.join(", ")}." }
 }
 
 table explanation(conflict: Conflict?) -> Str {

@@ -10,7 +10,7 @@ import ./places { Distance }
 import ./quarry { Quarry }
 import ./sheet { Sheet }
 import ./sizes { any_size }
-import ./specimens { Specimen, SureSpecimen }
+import ./specimens { Piece, Specimen, SureSpecimen }
 
 pub fn indented_table(rows: [List<Text>]) -> Text {
   unicode.format_table(rows, []).lines().map(line => "  {line}\n").join("")
@@ -126,7 +126,7 @@ fn skeleton_changes(before: Quarry, after: Quarry) -> Text {
   section("Provisional skeletons", rows)
 }
 
-// Every skeleton with its specimens, and then the specimens that are too uncertain for one.
+// Every skeleton with its specimens, and then the uncertain finds, which had no say in them.
 pub fn skeletons(quarry: Quarry) -> Text {
   in_use = quarry.skeletons.count(skeleton => not skeleton.members.is_empty())
   var text = "{in_use.with_noun("provisional skeleton", "provisional skeletons")}.\n"
@@ -142,12 +142,14 @@ pub fn skeletons(quarry: Quarry) -> Text {
   }
 
   uncertain = quarry.specimens.filter(specimen => specimen.evidence is none)
+  fitted = specimens.left_out(quarry.specimens, quarry.inventory)
   text
-    + section("Uncertain, so in no skeleton", uncertain.flat_map(specimen => piece_rows(specimen)))
+    + section("Uncertain, so in no skeleton", uncertain.flat_map(one => piece_rows(one.pieces)))
+    + section("Fitted but uncertain, so left out of the grouping", piece_rows(fitted))
 }
 
-pub fn piece_rows(specimen: Specimen) -> List<List<Text>> {
-  specimen.pieces.map(piece => [piece.number] + piece.find.description.columns())
+pub fn piece_rows(pieces: [Piece]) -> List<List<Text>> {
+  pieces.map(piece => [piece.number] + piece.find.description.columns())
 }
 
 const joins_shown = 3

@@ -82,6 +82,16 @@ pub fn Specimen.if_sure(self) -> SureSpecimen? {
   }
 }
 
+// Returns the pieces that the evidence of the sure specimens leaves out, in the order of entry.
+pub fn left_out(specimens: [Specimen], inventory: Inventory) -> List<Piece> {
+  specimens
+    .filter(specimen => specimen.evidence is not none)
+    .flat_map(
+      specimen => specimen.pieces.filter(piece => piece.find.description.evidence() is none)
+    )
+    .sorted_by(piece => position_of(inventory, piece.number))
+}
+
 // Two pieces of one bone, whose descriptions can't both be right.
 pub data Contradiction { first: FieldNumber, second: FieldNumber, field: Field }
 

@@ -52,6 +52,15 @@ def with_place(line):
     return f"{line} at={east / 100:.2f},{north / 100:.2f}"
 
 
+def check_listing(listing):
+    """Each find is listed once, and then the uncertain pieces of the skeletons' bones again, in order."""
+    grouping, fitted = listing.split("\nFitted but uncertain, so left out of the grouping:\n")
+    assert sorted(map(int, re.findall(r"Q(\d+)", grouping))) == list(range(len(fragments)))
+    grouped = map(int, re.findall(r"Q(\d+)", grouping.split("\nUncertain, so in no skeleton:\n")[0]))
+    doubtful = sorted(number for number in grouped if "?" in fragments[number][2])
+    assert list(map(int, re.findall(r"Q(\d+)", fitted))) == doubtful
+
+
 def unmixed_share(listing):
     """The share of the skeletons' bones that are from their skeleton's commonest animal."""
     skeletons = [re.findall(r"^  Q(\d+)", text, re.M) for text in listing.split("\n\n") if text.startswith("S")]
@@ -79,11 +88,10 @@ for summer in range(SUMMERS):
     assert len(owners) == len(set(owners)) == minimum <= len(herd), count
 
 assert minimum >= 0.9 * len(herd), count
-listed = re.findall(r"Q(\d+)", dinos("skeletons"))
-assert sorted(map(int, listed)) == list(range(len(fragments)))
+check_listing(dinos("skeletons"))
 
 mapped = dinos(*MAPPED, "skeletons")
-assert sorted(map(int, re.findall(r"Q(\d+)", mapped))) == list(range(len(fragments)))
+check_listing(mapped)
 shares = unmixed_share(dinos("skeletons")), unmixed_share(mapped)
 assert shares[0] < 0.8 < shares[1], shares
 
