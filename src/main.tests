@@ -98,6 +98,37 @@ test "the evening's report says what raised or lowered the count" with scenarios
   })
 }
 
+// The second evening's report has this text, whatever the order of the first evening's finds.
+fn expect_in_report(take finds: List<Str>, entries: Str, expected: Str) {
+  var left = finds, first = "date 2026-07-01\nspecies Allosaurus\n"
+  while not left.is_empty() { first.add("find {left.remove(each(0..left.size))}\n") }
+
+  scenarios.run(main, autostart: false, files: [("quarry.json", empty_without_map)], () => {
+    expect run_command("add -", input: first).exit_code == 0
+    expect add_entries(entries).stdout.contains(expected)
+  })
+}
+
+test "a fit that made no difference gets no credit for a rise" with scenarios {
+  expect_in_report(
+    [
+      "Q1 Allosaurus femur left 7-9m 4-5",
+      "Q2 Allosaurus femur left 7-9m 1-3",
+      "Q3 Allosaurus femur left 7-9m 1-3",
+    ],
+    "fit Q1 Q2\nfind Q4 Allosaurus femur left 7-9m 1-3",
+    "  Allosaurus  2 to 3  by Q4\n",
+  )
+}
+
+test "corrections that made no difference get no credit for a rise" with scenarios {
+  expect_in_report(
+    ["Q1 Allosaurus femur left 5-6m whole", "Q2 Allosaurus tibia left 7-8m whole"],
+    "correct Q1 size=4-5m\ncorrect Q2 size=5.5-6.5m\nfind Q3 Allosaurus ulna left 10-11m whole",
+    "  Allosaurus  2 to 3  by Q3\n",
+  )
+}
+
 test "today's fragments are matched with older ones only" with scenarios {
   with_quarry(() => {
     report =
