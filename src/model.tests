@@ -222,6 +222,58 @@ fn Model.most_apart(self, pieces: [Int]) -> Int {
   most
 }
 
+// A quarry before and after a sheet. Each bone is given by one of its pieces.
+pub data ModelEvening { was: Model, now: Model }
+
+pub fn ModelEvening.has_new_find(self, bone: Int) -> Bool {
+  @now.bone_of(bone).any(piece => piece >= @was.finds.size)
+}
+
+// The earlier finds and then the later ones, so that bones from the two times can be compared.
+fn ModelEvening.side_by_side(self) -> Model {
+  shift = @was.finds.size
+  Model {
+    finds: @was.finds + @now.finds,
+    fits: @was.fits + @now.fits.map(((a, b)) => (a + shift, b + shift)),
+  }
+}
+
+// The pieces of this bone that were in a sure bone of its species before the sheet.
+fn ModelEvening.as_it_was(self, bone: Int) -> List<Int> {
+  species = @now.sure_pieces(bone)[0].species
+  @now.bone_of(bone).filter(piece => {
+    piece < @was.finds.size and @was.sure_pieces(piece).any(find => find.species == species)
+  })
+}
+
+// How many animals are shown by these bones as they are, along with those as they were. A bone that
+// was split is only put together again if none of it is among these.
+pub fn ModelEvening.show(self, these: [Int], those: [Int]) -> Int {
+  earlier = those.flat_map(bone => @as_it_was(bone)).filter(piece => {
+    not these.any(bone => @was.bone_of(piece).any(other => @now.bone_of(bone).has(other)))
+  })
+
+  @side_by_side().most_apart(these.map(bone => bone + @was.finds.size) + earlier)
+}
+
+// The same, but a bone that was split may stand beside its own pieces.
+pub fn ModelEvening.show_at_best(self, these: [Int], those: [Int]) -> Int {
+  earlier = those.flat_map(bone => @as_it_was(bone))
+  @side_by_side().most_apart(these.map(bone => bone + @was.finds.size) + earlier)
+}
+
+// A sure fragment with a narrow size, so that a small change to it often matters.
+pub fn random_fragment(edit rng: random.Rng) -> ModelFind {
+  low = 1 + rng.below(7)
+  ModelFind {
+    species: if rng.below(12) == 0 { "B" } else { "A" },
+    bone: if rng.below(3) == 0 { "rib" } else { "femur" },
+    side: "left",
+    size: (low, low + rng.below(3)),
+    parts: [1 + rng.below(3)],
+  }
+}
+
 // Places and the reach are in whole metres, on a grid that's small enough for many ties.
 pub data ModelMap { places: Map<Int, (Int, Int)> = Map(), reach: Int = 5 }
 

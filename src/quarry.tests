@@ -1,7 +1,10 @@
 import random
 import ./joins
 import ./lookup
-import ./model { Model, ModelFind, ModelMap, ModelNumbers, random_find, written_parts }
+import ./model {
+  Model, ModelEvening, ModelFind, ModelMap, ModelNumbers, random_find, random_fragment,
+  written_parts,
+}
 import ./report
 import ./sheet
 
@@ -139,6 +142,36 @@ fn check_causes(before: Quarry, after: Quarry) {
   }
 }
 
+fn check_credit(before: Quarry, evening: ModelEvening, after: Quarry) {
+  text = report.evening(sheet_of([]), before, after)
+  for species in ["A", "B"] {
+    (was, now) = (before.minimum.of_species(species), after.minimum.of_species(species))
+    if now.size <= was.size { continue }
+
+    (_, some(rest)) =
+      text.cut_text("  {species}  {was.size} to {now.size}  by ") else panic("a row")
+    listed = now.map(one => piece(one.lead))
+    named = rest.cut('\n').0.split_text(", ").map(name => {
+      piece((now.first_where(one => one.name() == name) else panic("it's listed")).lead)
+    })
+
+    // No change is missing, and the older finds aren't named if the new ones would have done.
+    expect named.size >= now.size - was.size
+    expect evening.show_at_best(named, listed.filter(bone => not named.has(bone))) >= now.size
+    new = listed.filter(bone => evening.has_new_find(bone))
+    if evening.show(new, listed.filter(bone => not new.has(bone))) >= now.size {
+      expect named.all(bone => new.has(bone))
+    }
+
+    // Where the fits are as they were, no fewer of those that are named would do.
+    if evening.was.fits != evening.now.fits { continue }
+    for choice in 0..(1 << named.size) - 1 {
+      fewer = named.filter(bone => ((choice >> (named.find(bone) else 0)) & 1) == 1)
+      expect evening.show(fewer, listed.filter(bone => not fewer.has(bone))) < now.size
+    }
+  }
+}
+
 // Neither a new uncertain find, nor fitting it to a bone, nor doubting an old find, adds an animal.
 fn check_doubt(quarry: Quarry, model: Model, edit rng: random.Rng) {
   animals = quarry.minimum.animals()
@@ -237,12 +270,54 @@ test "a season of random evenings agrees with the model" {
     check_joins(after, next)
     check_skeletons(quarry, model, after, next)
     check_causes(quarry, after)
+    check_credit(quarry, ModelEvening { was: model, now: next }, after)
     check_doubt(after, next, edit rng)
     check_undeclare(after, next)
 
     quarry = Quarry.decode(after.encode())
     expect quarry == after
     model = next
+  }
+}
+
+// Makes several changes to the model, none of which has it refused, and returns their entries.
+fn busy_evening(edit model: Model, changes: Int, edit rng: random.Rng) -> List<Text> {
+  var entries = List<Text>()
+  while entries.size < changes {
+    var next = copy model
+    find = random_fragment(edit rng)
+    (a, b) = (rng.below(max(model.finds.size, 1)), rng.below(max(model.finds.size, 1)))
+    entry = match if model.finds.size < 5 { 0 } else { rng.below(12) } {
+      0 | 1 => {
+        next.finds.push(find)
+        "find {model.finds.size} {find.words().join(" ")}"
+      }
+      2..=7 if a < b => {
+        next.fits.push_unique((a, b))
+        "fit {a} {b}"
+      }
+      8 if next.fits.pop() is some((first, second)) => "unfit {first} {second}"
+      else => {
+        next.finds[a] = if rng.below(10) == 0 { find.with_doubts(edit rng) } else { find }
+        correction(a, next.finds[a])
+      }
+    }
+
+    if next.has_contradiction() or not next.newly_sharing(model).is_empty() { continue }
+    model = next
+    entries.push(entry)
+  }
+
+  entries
+}
+
+test "evenings with many changes at once agree with the model" {
+  var rng = random.new(u64(each(0..1500))), model = Model {}, quarry = Quarry.new()
+  for _ in 0..3 {
+    was = copy model
+    after = after_entries(quarry, busy_evening(edit model, 7, edit rng))
+    check_credit(quarry, ModelEvening { was, now: model }, after)
+    quarry = after
   }
 }
 
