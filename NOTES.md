@@ -79,7 +79,11 @@ None.
 - Sheets apply in the order that they're entered, whatever their dates. "Older" fragments are those
   from earlier sheets.
 - The report names the new or changed specimens that the higher count rests on, which may be more
-  than the rise. A species keeps the same specimens in the minimum while they still show its count.
+  than the rise. If the listed specimens would show the new count with the older ones as they were,
+  it only names ones with a new find. Where either of two changes would do, it names either.
+- A refitted bone "as it was" is any bone that one of its pieces was in. One with a new piece isn't
+  named if it would have done without. A bone that was split stands for just one of its halves.
+- A species keeps the same specimens in the minimum while they still show its count.
 - A changed specimen stays with its skeleton if it still suits it. If two changed ones can't both
   stay, one that suits the skeleton as it was before the sheet comes first. One that was alone joins
   another skeleton if it can. Skeletons aren't otherwise merged, and an emptied one's number isn't

@@ -1,7 +1,7 @@
 // Compares the specimens from before and after a sheet, to say what moved the count.
 part proofs/changes
 
-import ./evidence { are_two_animals }
+import ./evidence { Evidence }
 import ./minimum { Minimum, are_apart, show_at_most }
 import ./names { FieldNumber }
 import ./specimens { SureSpecimen, have_own_leads, repeat_no_lead }
@@ -34,6 +34,16 @@ fn Snapshot.counterpart(self, specimen: SureSpecimen) -> read SureSpecimen? {
   @specimens[try @position_of.get(specimen.lead)]
 }
 
+// Returns the specimens of its species that had any of this one's pieces at that time. The species
+// may have been declared again since, in another case, so they're given its present spelling.
+pub fn Snapshot.forms_of(self, specimen: SureSpecimen) -> List<SureSpecimen> {
+  species = specimen.evidence.species
+  Set.of(specimen.numbers.filter_map(number => @position_of.get(number)))
+    .map(at => @specimens[at])
+    .filter(was => was.evidence.species.equals_no_case_ascii(species))
+    .map(was => SureSpecimen { ..was, evidence: Evidence { ..was.evidence, species } })
+}
+
 // Returns the lead piece of the specimen that had this piece at that time.
 pub fn Snapshot.lead_of(self, number: FieldNumber) -> FieldNumber? {
   @specimens[try @position_of.get(number)].lead
@@ -48,31 +58,6 @@ pub fn Snapshot.has_unchanged(self, specimen: SureSpecimen) -> Bool {
   @counterpart(specimen) is some(other)
     and other.lead == specimen.lead
     and other.evidence == specimen.evidence
-}
-
-// Returns the specimens that a higher count depends on. One that's changed isn't among them if it
-// would have served just as well as it was before.
-pub fn raisers(counted: [SureSpecimen], before: Snapshot) -> List<SureSpecimen> {
-  var standing = copy counted, needed = List<SureSpecimen>()
-  for at, specimen in counted {
-    if before.has_unchanged(specimen) { continue }
-
-    if before.counterpart(specimen) is some(was) and could_stand_at(standing, at, was) {
-      standing[at] = was
-    } else {
-      needed.push(specimen)
-    }
-  }
-
-  needed
-}
-
-fn could_stand_at(standing: [SureSpecimen], at: Int, specimen: SureSpecimen) -> Bool {
-  specimen.evidence.species == standing[at].evidence.species and every i in 0..standing.size {
-    i == at
-      or (standing[i].lead != specimen.lead
-        and are_two_animals(standing[i].evidence, specimen.evidence))
-  }
 }
 
 // The old minimum's specimens are all unchanged, and no more animals can be shown.

@@ -1,10 +1,16 @@
+import ./credit
 import ./helpers { specimen }
 
 // Returns the names of the specimens that are counted, and of those that raised the count.
 fn evening(before: [SureSpecimen], after: [SureSpecimen]) -> (List<Text>, List<Text>) {
   snapshot = Snapshot.of(before)
   counted = recount(after, snapshot, minimum.highest(before, _ => false)).specimens
-  (counted.map(one => one.name()), raisers(counted, snapshot).map(one => one.name()))
+  new = after.filter(one => snapshot.lead_of(one.lead) is none)
+  new_finds = Map.of(new, one => (one.lead, some(one.evidence)))
+  (
+    counted.map(one => one.name()),
+    credit.raisers(counted, snapshot, new_finds).map(one => one.name()),
+  )
 }
 
 const femur = specimen("Q1", "A femur left 7-9m 1-3")

@@ -99,12 +99,12 @@ test "the evening's report says what raised or lowered the count" with scenarios
 }
 
 // The second evening's report has this text, whatever the order of the first evening's finds.
-fn expect_in_report(take finds: List<Str>, entries: Str, expected: Str) {
+fn expect_in_report(take finds: List<Str>, entries: Str, expected: Str, fits: Str = "") {
   var left = finds, first = "date 2026-07-01\nspecies Allosaurus\n"
   while not left.is_empty() { first.add("find {left.remove(each(0..left.size))}\n") }
 
   scenarios.run(main, autostart: false, files: [("quarry.json", empty_without_map)], () => {
-    expect run_command("add -", input: first).exit_code == 0
+    expect run_command("add -", input: first + fits).exit_code == 0
     expect add_entries(entries).stdout.contains(expected)
   })
 }
@@ -126,6 +126,28 @@ test "corrections that made no difference get no credit for a rise" with scenari
     ["Q1 Allosaurus femur left 5-6m whole", "Q2 Allosaurus tibia left 7-8m whole"],
     "correct Q1 size=4-5m\ncorrect Q2 size=5.5-6.5m\nfind Q3 Allosaurus ulna left 10-11m whole",
     "  Allosaurus  2 to 3  by Q3\n",
+  )
+}
+
+test "a change that was needed is named, and the needless ones beside it aren't" with scenarios {
+  expect_in_report(
+    [
+      "Q1 Allosaurus rib - 1-2m -",
+      "Q2 Allosaurus rib - 3-4m -",
+      "Q3 Allosaurus rib - 7-9m -",
+      "Q4 Allosaurus rib - 7-9m -",
+    ],
+    "correct Q1 size=3-4m\ncorrect Q2 size=1-2m\ncorrect Q4 size=10-11m",
+    "  Allosaurus  3 to 4  by Q4\n",
+  )
+}
+
+test "a new find that takes an old piece's place in a bone gets the credit" with scenarios {
+  expect_in_report(
+    ["Q1 Allosaurus femur left 7-9m 1-2", "Q2 Allosaurus femur left 7-9m 3-5"],
+    "unfit Q1 Q2\nfind Q3 Allosaurus femur left 7-9m 3-5\nfit Q1 Q3",
+    "  Allosaurus  1 to 2  by Q1+Q3\n",
+    fits: "fit Q1 Q2",
   )
 }
 
@@ -1062,6 +1084,20 @@ test "a species that one sheet declares again is reported as one, in any case" w
       "correct Q4 species=?\nundeclare {name}\nspecies {name}\n{last_entry}"
     ).stdout.contains("so far.\n\n{change}\n\nAllosaurus: 2\n")
   })
+}
+
+test "declaring a species again in another case gets no credit for a rise" with scenarios {
+  expect_in_report(
+    ["Q1 Allosaurus femur left 7-9m whole"],
+    """
+      correct Q1 species=?
+      undeclare Allosaurus
+      species ALLOSAURUS
+      correct Q1 species=Allosaurus
+      find Q2 Allosaurus femur left 7-9m whole
+      """,
+    "  ALLOSAURUS  1 to 2  by Q2\n",
+  )
 }
 
 test "a withdrawn number is still taken on a later evening" with scenarios {

@@ -125,17 +125,11 @@ fn check_skeletons(before: Quarry, was: Model, after: Quarry, model: Model) {
   }
 }
 
-// A rise always has finds to credit, and a fall has changes to blame.
+// A fall always has changes to blame.
 fn check_causes(before: Quarry, after: Quarry) {
-  (earlier, later) = (Snapshot.of(before.sure_specimens()), Snapshot.of(after.sure_specimens()))
+  later = Snapshot.of(after.sure_specimens())
   for species in ["A", "B"] {
     (was, now) = (before.minimum.of_species(species), after.minimum.of_species(species))
-    if now.size > was.size {
-      raisers = changes.raisers(now, earlier)
-      expect raisers.size >= now.size - was.size
-      expect raisers.all(specimen => not before.sure_specimens().has(specimen))
-    }
-
     if now.size < was.size {
       expect was.any(specimen => not later.has_unchanged(specimen))
     }
@@ -157,6 +151,7 @@ fn check_credit(before: Quarry, evening: ModelEvening, after: Quarry) {
 
     // No change is missing, and the older finds aren't named if the new ones would have done.
     expect named.size >= now.size - was.size
+    expect not now.any(one => named.has(piece(one.lead)) and before.sure_specimens().has(one))
     expect evening.show_at_best(named, listed.filter(bone => not named.has(bone))) >= now.size
     new = listed.filter(bone => evening.has_new_find(bone))
     if evening.show(new, listed.filter(bone => not new.has(bone))) >= now.size {

@@ -3,6 +3,7 @@ import time { Date }
 import unicode
 import ./anatomy { Bone, Kind }
 import ./changes { Snapshot }
+import ./credit
 import ./description { Description }
 import ./joins
 import ./names { FieldNumber }
@@ -66,12 +67,17 @@ fn name_list(specimens: [SureSpecimen]) -> Text { specimens.map(one => one.name(
 fn count_changes(before: Quarry, after: Quarry) -> Text {
   earlier = before.snapshot(after.inventory)
   later = Snapshot.of(after.sure_specimens())
+  finds = after.inventory.finds
+  new_finds = Map.of(
+    finds.keys()[before.inventory.finds.size..],
+    number => (number, finds[number].description.evidence()),
+  )
 
   var raised = List<List<Text>>(), lowered = List<List<Text>>()
   for species in after.inventory.species {
     (was, now) = (before.minimum.of_species(species), after.minimum.of_species(species))
     if now.size > was.size {
-      raisers = changes.raisers(now, earlier)
+      raisers = credit.raisers(now, earlier, new_finds)
       raised.push([species, "{was.size} to {now.size}", "by {name_list(raisers)}"])
     }
   }

@@ -112,3 +112,13 @@ assert report.count(" is now ") == len(fragments)
 assert [dinos(*MAPPED, command) for command in ["count", "skeletons"]] == [text.replace("Q", "R") for text in listings]
 assert dinos(*MAPPED, "near", "R0") == near.replace("Q", "R")
 assert "Earlier numbers:\n  Q0  until 2027-07-02\n" in dinos(*MAPPED, "show", "R0")
+
+# One sheet changes all 2,000 specimens that show the count, and one new find raises it.
+FEMURS = ("--quarry", "femurs.json")
+dinos(*FEMURS, "new")
+pieces = [("A", "1-2"), ("B", "3"), ("C", "4-5")]
+lines = [f"find {name}{bone} Allosaurus femur left 7-9m {parts}" for bone in range(2000) for name, parts in pieces]
+dinos(*FEMURS, "add", "-", sheet="\n".join(["date 2027-07-03", "species Allosaurus", *lines]))
+lines = [f"fit A{bone} {name}{bone}" for bone in range(2000) for name in "BC"]
+report = dinos(*FEMURS, "add", "-", sheet="\n".join(["date 2027-07-04", *lines, "find N Allosaurus femur left 7-9m 3"]))
+assert "  Allosaurus  2000 to 2001  by N\n" in report
