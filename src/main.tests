@@ -151,6 +151,27 @@ test "a new find that takes an old piece's place in a bone gets the credit" with
   )
 }
 
+test "the listed specimens stay when one is corrected or refitted" with scenarios {
+  (entries, rows) = each(
+    ("correct Q1 size=7-8.5m", "  Q1  femur  left  7-8.5m  1-2\n  Q2  femur  left  7-9m    1-2\n"),
+    (
+      "find Q5 Allosaurus femur left 7-9m 3\nfit Q5 Q1",
+      "  Q1+Q5  femur  left  7-9m  1-3\n  Q2     femur  left  7-9m  1-2\n",
+    ),
+  )
+
+  scenarios.run(main, autostart: false, files: [("quarry.json", empty_without_map)], () => {
+    for earlier in [
+      "species Allosaurus\nfind Q1 Allosaurus femur left 7-9m 1-2\nfind Q2 Allosaurus femur left 7-9m 1-2",
+      "find Q3 Allosaurus tibia left 7-9m whole\nfind Q4 Allosaurus tibia left 7-9m whole",
+    ] {
+      expect add_entries(earlier).exit_code == 0
+    }
+
+    expect add_entries(entries).stdout.contains("unchanged.\n\nAllosaurus: 2\n{rows}")
+  })
+}
+
 test "today's fragments are matched with older ones only" with scenarios {
   with_quarry(() => {
     report =
