@@ -73,11 +73,35 @@ pub spec fn still_stands(
   }
 }
 
+// The specimen has the first sure piece of one that was counted, and is still of its species.
+pub spec fn was_listed(specimen: SureSpecimen, old_minimum: Minimum) -> Bool {
+  any was in old_minimum.specimens {
+    specimen.numbers.has(was.lead)
+      and was.evidence.species.equals_no_case_ascii(specimen.evidence.species)
+  }
+}
+
+// A species lists no other specimen while those that it listed, as they are now, show its count.
+pub spec fn keeps_listed(old_minimum: Minimum, specimens: [SureSpecimen], new: Minimum) -> Bool {
+  every counted in new.specimens {
+    species = counted.evidence.species
+    every listed: List<SureSpecimen> {
+      if are_apart(listed)
+          and listed.all(one => specimens.has(one) and was_listed(one, old_minimum))
+          and listed.all(one => one.evidence.species == species)
+          and listed.size >= new.specimens.filter(one => one.evidence.species == species).size {
+        was_listed(counted, old_minimum)
+      }
+    }
+  }
+}
+
 // Finds the new minimum. It uses as few changed specimens as it can, so that today's finds only get
 // the credit if they're needed, and a species keeps its old specimens while they're still as good.
 pub fn recount(specimens: [SureSpecimen], before: Snapshot, old_minimum: Minimum) -> Minimum {
   claim every counted in result.specimens { specimens.has(counted) }
   claim show_at_most(specimens, result.animals())
+  claim if repeat_no_lead(specimens) { keeps_listed(old_minimum, specimens, result) }
   claim if repeat_no_lead(specimens) and still_stands(old_minimum, before, specimens) {
     every counted in result.specimens {
       any was in old_minimum.specimens { was.lead == counted.lead }

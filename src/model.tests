@@ -212,7 +212,7 @@ pub fn Model.minimum(self) -> Int {
   @most_apart(List.filled_by(@finds.size, at => at).filter(at => not @sure_pieces(at).is_empty()))
 }
 
-fn Model.most_apart(self, pieces: [Int]) -> Int {
+pub fn Model.most_apart(self, pieces: [Int]) -> Int {
   var most = 0
   for at, piece in pieces {
     most =

@@ -3,7 +3,7 @@ part proofs/quarry
 
 import json { Json }
 import time { Date }
-import ./changes { Snapshot, still_stands }
+import ./changes { Snapshot, keeps_listed, still_stands }
 import ./grouping
 import ./inventory { Inventory, differ_only_in_numbers, keeps_numbers, numbers_stay_apart, swapped }
 import ./minimum { Minimum, show_at_most }
@@ -181,6 +181,11 @@ pub fn Quarry.after(self, sheet: Sheet) -> Quarry {
       @snapshot(result.inventory),
       @minimum.renumbered(result.inventory),
     )
+  }
+
+  // A species keeps its listed specimens, corrected or refitted, while they still show its count.
+  claim if succeeds {
+    keeps_listed(@minimum.renumbered(result.inventory), result.sure_specimens(), result.minimum)
   }
 
   // The same specimens show the minimum while it and they are unchanged.

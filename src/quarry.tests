@@ -136,6 +136,19 @@ fn check_causes(before: Quarry, after: Quarry) {
   }
 }
 
+// While the listed specimens still show a species' count, no others take their place.
+fn check_kept(before: Quarry, after: Quarry, model: Model) {
+  for species in ["A", "B"] {
+    firsts = before.minimum.of_species(species)
+      .map(one => piece(one.lead))
+      .filter(first => model.sure_pieces(first).any(find => find.species == species))
+    listed = after.minimum.of_species(species)
+    if model.most_apart(firsts) == listed.size {
+      expect listed.all(one => model.bone_of(piece(one.lead)).any(at => firsts.has(at)))
+    }
+  }
+}
+
 fn check_credit(before: Quarry, evening: ModelEvening, after: Quarry) {
   text = report.evening(sheet_of([]), before, after)
   for species in ["A", "B"] {
@@ -265,6 +278,7 @@ test "a season of random evenings agrees with the model" {
     check_joins(after, next)
     check_skeletons(quarry, model, after, next)
     check_causes(quarry, after)
+    check_kept(quarry, after, next)
     check_credit(quarry, ModelEvening { was: model, now: next }, after)
     check_doubt(after, next, edit rng)
     check_undeclare(after, next)
@@ -311,6 +325,7 @@ test "evenings with many changes at once agree with the model" {
   for _ in 0..3 {
     was = copy model
     after = after_entries(quarry, busy_evening(edit model, 7, edit rng))
+    check_kept(quarry, after, model)
     check_credit(quarry, ModelEvening { was, now: model }, after)
     quarry = after
   }
