@@ -23,6 +23,7 @@ None.
 14. Renumbering never changes the minimum, which specimens show it, which pieces are one bone, or
     which skeleton a specimen is in.
 15. A sheet that's accepted is never accepted again, unless an earlier version accepted it.
+16. A species keeps its listed specimens, corrected or refitted, while they still show its count.
 
 ## Other rules
 - A size is the whole animal's length in metres, so that different bones can be compared.
@@ -83,7 +84,9 @@ None.
   it only names ones with a new find. Where either of two changes would do, it names either.
 - A refitted bone "as it was" is any bone that one of its pieces was in. One with a new piece isn't
   named if it would have done without. A bone that was split stands for just one of its halves.
-- A species keeps the same specimens in the minimum while they still show its count.
+- A listed specimen is followed by its first sure piece, for as long as that's in a sure bone of the
+  same species. If the count falls and some of those that were listed show it, they stay, with
+  unchanged ones first. If they can't show it, the species' specimens are all chosen afresh.
 - A changed specimen stays with its skeleton if it still suits it. If two changed ones can't both
   stay, one that suits the skeleton as it was before the sheet comes first. One that was alone joins
   another skeleton if it can. Skeletons aren't otherwise merged, and an emptied one's number isn't

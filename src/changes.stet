@@ -81,6 +81,10 @@ pub spec fn was_listed(specimen: SureSpecimen, old_minimum: Minimum) -> Bool {
   }
 }
 
+pub spec fn count_of(species: Text, specimens: [SureSpecimen]) -> Int {
+  specimens.filter(one => one.evidence.species == species).size
+}
+
 // A species lists no other specimen while those that it listed, as they are now, show its count.
 pub spec fn keeps_listed(old_minimum: Minimum, specimens: [SureSpecimen], new: Minimum) -> Bool {
   every counted in new.specimens {
@@ -89,7 +93,7 @@ pub spec fn keeps_listed(old_minimum: Minimum, specimens: [SureSpecimen], new: M
       if are_apart(listed)
           and listed.all(one => specimens.has(one) and was_listed(one, old_minimum))
           and listed.all(one => one.evidence.species == species)
-          and listed.size >= new.specimens.filter(one => one.evidence.species == species).size {
+          and listed.size >= count_of(species, new.specimens) {
         was_listed(counted, old_minimum)
       }
     }
@@ -102,60 +106,77 @@ pub fn recount(specimens: [SureSpecimen], before: Snapshot, old_minimum: Minimum
   claim every counted in result.specimens { specimens.has(counted) }
   claim show_at_most(specimens, result.animals())
   claim if repeat_no_lead(specimens) { keeps_listed(old_minimum, specimens, result) }
-  claim if repeat_no_lead(specimens) and still_stands(old_minimum, before, specimens) {
+  claim if repeat_no_lead(specimens)
+      and have_own_leads(specimens)
+      and still_stands(old_minimum, before, specimens) {
     every counted in result.specimens {
       any was in old_minimum.specimens { was.lead == counted.lead }
     }
   }
 
   found = minimum.highest(specimens, specimen => before.has_unchanged(specimen))
-  old_leads = Set.of(old_minimum.specimens.map(specimen => specimen.lead))
-  still_good = specimens.filter(one => old_leads.has(one.lead) and before.has_unchanged(one))
-  kept = still_good.group_by(specimen => specimen.evidence.species)
+  listed = followed(old_minimum, specimens)
+  kept = most_of(listed, before)
+  counted = preferring(kept, found)
+  proof listed_are_kept(old_minimum, specimens, listed, kept, found, counted)
+  proof standing_minimum_is_kept(old_minimum, before, specimens, counted)
+  counted
+}
 
+// Returns what has become of the specimens that were counted, unless they've left their species.
+fn followed(old_minimum: Minimum, specimens: [SureSpecimen]) -> List<SureSpecimen> {
+  claim every one in result { specimens.has(one) and was_listed(one, old_minimum) }
+  claim every one in specimens {
+    if was_listed(one, old_minimum) { result.has(one) }
+  }
+
+  claim if repeat_no_lead(specimens) { repeat_no_lead(result) }
+
+  species_of = Map.of(old_minimum.specimens, was => (was.lead, was.evidence.species))
+  specimens.filter(one => one.numbers.any(number => {
+    species_of.get(number) is some(species) and species.equals_no_case_ascii(one.evidence.species)
+  }))
+}
+
+// Returns the most of them that are still apart. That's usually all, which takes no search.
+fn most_of(listed: [SureSpecimen], before: Snapshot) -> Minimum {
+  claim every counted in result.specimens { listed.has(counted) }
+  claim show_at_most(listed, result.animals())
+
+  proof no_more_than_all(listed)
+  Minimum.of(listed) else minimum.highest(listed, specimen => before.has_unchanged(specimen))
+}
+
+spec fn is_preferred(specimen: SureSpecimen, kept: Minimum, found: Minimum) -> Bool {
+  species = specimen.evidence.species
+  kept.specimens.has(specimen)
+    or (found.specimens.has(specimen)
+      and count_of(species, kept.specimens) != count_of(species, found.specimens))
+}
+
+// Each species has the kept specimens if they're as many as were found, and otherwise the found
+// ones.
+fn preferring(kept: Minimum, found: Minimum) -> Minimum {
+  claim result.animals() == found.animals()
+  claim every one in result.specimens { is_preferred(one, kept, found) }
+
+  kept_by_species = kept.specimens.group_by(specimen => specimen.evidence.species)
   by_species = found.specimens.group_by(specimen => specimen.evidence.species)
   proof sum_by_groups(found.specimens, specimen => specimen.evidence.species, by_species, _ => 1)
-
-  spec stands = repeat_no_lead(specimens) and still_stands(old_minimum, before, specimens)
-  prove every one in still_good {
-    specimens.has(one) and any was in old_minimum.specimens { was.lead == one.lead }
-  }
-
-  prove if stands {
-    are_apart(still_good) and show_at_most(specimens, still_good.size)
-  } by {
-    prove repeat_no_lead(still_good)
-    prove every was in old_minimum.specimens {
-      any one in still_good { one.lead == was.lead }
-    }
-
-    as_good_as_before(specimens, old_minimum.specimens, still_good)
-  }
-
-  prove if stands {
-    every species, best in by_species { kept.get(species) is some(same) and same.size == best.size }
-  } by {
-    prove every species, best in by_species {
-      kept.get(species) is some(same) and same.size == best.size
-    } by {
-      no_species_does_better(specimens, found.specimens, still_good, species)
-      no_species_does_better(specimens, still_good, found.specimens, species)
-      prove best == found.specimens.filter(one => one.evidence.species == species)
-      prove kept.has(species)
-      prove kept[species] == still_good.filter(one => one.evidence.species == species)
-    }
-  }
 
   var counted = List<SureSpecimen>()
   groups = by_species.entry_list()
   for at, group in groups {
     invariant counted.size == groups[..at].sum(done => done.value.sum(_ => 1))
-    invariant every one in counted { specimens.has(one) }
-    invariant if stands { counted.all(one => still_good.has(one)) }
+    invariant every one in counted { is_preferred(one, kept, found) }
 
     (species, best) = (group.key, group.value)
     counted.extend(
-      if kept.get(species) is some(same) and same.size == best.size { same } else { best }
+      if kept_by_species.get(species) is some(same) and same.size == best.size {
+        same
+      } else {
+        best
+      }
     )
   }
 

@@ -79,7 +79,7 @@ test "the evening's report says what raised or lowered the count" with scenarios
         Allosaurus  2 to 1  by changes to Q1, Q2
 
       Allosaurus: 1
-        Q3  tibia  right  7-9m  1-2
+        Q1+Q2  femur  left  7-8m  whole
 
       Stegosaurus: 1
         Q5  rib  -  -  -

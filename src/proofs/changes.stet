@@ -46,3 +46,93 @@ proof fn no_species_does_better(
   prove mixed.size <= best.size
   prove others.size + best.filter(one => one.evidence.species == species).size == best.size
 }
+
+proof fn listed_are_kept(
+  old_minimum: Minimum,
+  specimens: [SureSpecimen],
+  followed: [SureSpecimen],
+  kept: Minimum,
+  found: Minimum,
+  new: Minimum,
+) {
+  require every one in followed { specimens.has(one) and was_listed(one, old_minimum) }
+  require every one in specimens {
+    if was_listed(one, old_minimum) { followed.has(one) }
+  }
+
+  require if repeat_no_lead(specimens) { repeat_no_lead(followed) }
+  require kept.specimens.all(one => followed.has(one)), show_at_most(followed, kept.animals())
+  require found.specimens.all(one => specimens.has(one)), show_at_most(specimens, found.animals())
+  require new.animals() == found.animals()
+  require every one in new.specimens { is_preferred(one, kept, found) }
+
+  claim if repeat_no_lead(specimens) { keeps_listed(old_minimum, specimens, new) }
+
+  if not repeat_no_lead(specimens) { return }
+  prove every counted in new.specimens {
+    every listed: List<SureSpecimen> {
+      if are_apart(listed)
+          and listed.all(one => specimens.has(one) and was_listed(one, old_minimum))
+          and listed.all(one => one.evidence.species == counted.evidence.species)
+          and listed.size >= count_of(counted.evidence.species, new.specimens) {
+        kept.specimens.has(counted)
+      }
+    }
+  } by {
+    species = counted.evidence.species
+    prove count_of(species, listed) == listed.size
+    no_species_does_better(specimens, found.specimens, new.specimens, species)
+    no_species_does_better(followed, listed, kept.specimens, species)
+    no_species_does_better(specimens, kept.specimens, found.specimens, species)
+  }
+}
+
+proof fn standing_minimum_is_kept(
+  old_minimum: Minimum,
+  before: Snapshot,
+  specimens: [SureSpecimen],
+  new: Minimum,
+) {
+  require new.specimens.all(one => specimens.has(one))
+  require if repeat_no_lead(specimens) { keeps_listed(old_minimum, specimens, new) }
+
+  claim if repeat_no_lead(specimens)
+      and have_own_leads(specimens)
+      and still_stands(old_minimum, before, specimens) {
+    every counted in new.specimens {
+      any was in old_minimum.specimens { was.lead == counted.lead }
+    }
+  }
+
+  if not (repeat_no_lead(specimens)
+      and have_own_leads(specimens)
+      and still_stands(old_minimum, before, specimens)) {
+    return
+  }
+
+  same = specimens.filter(one => old_minimum.specimens.any(was => was.lead == one.lead))
+  prove repeat_no_lead(same)
+  prove every was in old_minimum.specimens {
+    any one in same { one.lead == was.lead }
+  }
+
+  as_good_as_before(specimens, old_minimum.specimens, same)
+  prove every one in same { was_listed(one, old_minimum) }
+  prove every counted in new.specimens { was_listed(counted, old_minimum) } by {
+    listed = same.filter(one => one.evidence.species == counted.evidence.species)
+    no_species_does_better(specimens, new.specimens, same, counted.evidence.species)
+    prove are_apart(listed)
+    prove listed.all(one => specimens.has(one) and was_listed(one, old_minimum))
+    prove listed.size >= count_of(counted.evidence.species, new.specimens)
+  }
+}
+
+proof fn no_more_than_all(specimens: [SureSpecimen]) {
+  claim show_at_most(specimens, specimens.size)
+
+  prove every others: List<SureSpecimen> {
+    if are_apart(others) and others.all(one => specimens.has(one)) { others.size <= specimens.size }
+  } by {
+    pigeonhole(others, one => one.lead, specimens.map(one => one.lead))
+  }
+}
