@@ -1219,6 +1219,152 @@ test "each quarry remembers its own sheets, whether from a file or a pipe" with 
   })
 }
 
+test "four evenings have a needless fit, a doubtful piece and a repeated sheet" with scenarios {
+  scenarios.run(main, autostart: false, files: [("quarry.json", empty_without_map)], () => {
+    expect_mistake(
+      "species Allosaurus\nspecies Theropod incertae sedis",
+      `line 3: "Theropod incertae`,
+    )
+
+    first = """
+      date 2026-07-14
+      species Allosaurus
+      find Q1 Allosaurus femur left 7-9m 4-5
+      find Q2 Allosaurus femur left 7-9m 1-3
+      find Q3 Allosaurus femur left 7-9m 1-3
+      """
+
+    expect run_command("add -", input: first).stdout == """
+      2026-07-14: 3 finds and 1 other entry.
+
+      At least 2 animals so far.
+
+      Raised the count:
+        Allosaurus  0 to 2  by Q2, Q3
+
+      Allosaurus: 2
+        Q2  femur  left  7-9m  1-3
+        Q3  femur  left  7-9m  1-3
+
+      Provisional skeletons:
+        S1  Allosaurus  begins with Q1, Q2
+        S2  Allosaurus  begins with Q3
+
+      """
+
+    second = """
+      date 2026-07-15
+      fit Q1 Q2
+      find Q4 Allosaurus femur left 7-9m 1-3
+      """
+
+    expect run_command("add -", input: second).stdout == """
+      2026-07-15: 1 find and 1 other entry.
+
+      At least 3 animals so far.
+
+      Raised the count:
+        Allosaurus  2 to 3  by Q4
+
+      Allosaurus: 3
+        Q1+Q2  femur  left  7-9m  whole
+        Q3     femur  left  7-9m  1-3
+        Q4     femur  left  7-9m  1-3
+
+      Provisional skeletons:
+        S3  Allosaurus  begins with Q4
+
+      """
+
+    third = """
+      date 2026-07-16
+      find Q5 Allosaurus tibia left 7-9m 1-2
+      find Q6 Allosaurus? tibia left 7-9m 3-5
+      fit Q5 Q6
+      find Q7 Allosaurus tibia left 7-9m 3-5
+      find Q8 Allosaurus tibia left 7-9m whole
+      find Q9 Allosaurus tibia left 7-9m whole
+      find Q10 ? rib - - whole
+      """
+
+    expect run_command("add -", input: third).stdout == """
+      2026-07-16: 6 finds and 1 other entry.
+
+      At least 3 animals so far.
+
+      The count is unchanged.
+
+      Allosaurus: 3
+        Q1+Q2  femur  left  7-9m  whole
+        Q3     femur  left  7-9m  1-3
+        Q4     femur  left  7-9m  1-3
+
+      Not counted: 1 uncertain specimen.
+
+      Provisional skeletons:
+        S1  Allosaurus  gains Q5, Q6, Q7
+        S2  Allosaurus  gains Q8
+        S3  Allosaurus  gains Q9
+
+      """
+
+    expect run_command("compare Q6 Q7").stdout == """
+      Q5+Q6: Allosaurus tibia left 7-9m 1-2
+      Q7: Allosaurus tibia left 7-9m 3-5
+      They could be from one animal.
+      Uncertain, so left out: Q6.
+
+      """
+
+    expect run_command("skeletons").stdout == """
+      3 provisional skeletons.
+
+      S1, Allosaurus, 7-9m:
+        Q1+Q2  femur  left  7-9m  whole
+        Q5+Q6  tibia  left  7-9m  1-2
+        Q7     tibia  left  7-9m  3-5
+
+      S2, Allosaurus, 7-9m:
+        Q3  femur  left  7-9m  1-3
+        Q8  tibia  left  7-9m  whole
+
+      S3, Allosaurus, 7-9m:
+        Q4  femur  left  7-9m  1-3
+        Q9  tibia  left  7-9m  whole
+
+      Uncertain, so in no skeleton:
+        Q10  ?  rib  -  -  whole
+
+      Fitted but uncertain, so left out of the grouping:
+        Q6  Allosaurus?  tibia  left  7-9m  3-5
+
+      """
+
+    fourth = """
+      date 2026-07-17
+      correct Q3 size=7-8.5m
+      """
+
+    expect run_command("add -", input: fourth).stdout == """
+      2026-07-17: 0 finds and 1 other entry.
+
+      At least 3 animals so far.
+
+      The count is unchanged.
+
+      Allosaurus: 3
+        Q1+Q2  femur  left  7-9m    whole
+        Q3     femur  left  7-8.5m  1-3
+        Q4     femur  left  7-9m    1-3
+
+      Not counted: 1 uncertain specimen.
+
+      """
+
+    expect run_command("add -", input: fourth) == already_entered
+  })
+}
+
 test "a dry run saves nothing" with scenarios {
   with_quarry(() => {
     saved = read_file("quarry.json")
