@@ -14,6 +14,15 @@ import ./specimens {
   suits_sure_pieces,
 }
 
+// Once a sheet is accepted, any quarry that still has it refuses the same text. No sheet makes a
+// quarry forget an earlier one, and so that goes for every later evening.
+pub proof fn no_sheet_is_accepted_twice(quarry: Quarry, first: Sheet, later: Quarry, next: Sheet) {
+  claim if quarry.after(first) returns after { after.sheets.has(first.text) }
+  claim if later.sheets.has(first.text) and later.after(next) returns after {
+    next.text != first.text and after.sheets.has(first.text)
+  }
+}
+
 // The counted specimens are different bones: no piece is in two of them.
 pub proof fn counts_no_piece_twice(quarry: Quarry, i: Int, j: Int, number: FieldNumber) {
   require 0 <= j < i < quarry.minimum.animals()

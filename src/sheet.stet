@@ -44,6 +44,8 @@ type Misread { message: Text }
 const date_usage = "a sheet begins with its date, as in: date 2026-07-14"
 
 pub fn read_sheet(text: Str) -> Sheet {
+  claim if succeeds { result.text == text }
+
   var date: Date? = none, is_first = true, lines = List<Line>(), messages = List<Text>()
   plain = text.trim_prefix("\u{feff}").replace("\r\n", "\n").replace("\r", "\n")
   for index, line in plain.lines() {
