@@ -84,6 +84,8 @@ None.
   it only names ones with a new find. Where either of two changes would do, it names either.
 - A refitted bone "as it was" is any bone that one of its pieces was in. One with a new piece isn't
   named if it would have done without. A bone that was split stands for just one of its halves.
+  If an older change is needed and several bones were refitted too, not every mix of their earlier
+  forms is tried, so one more may be named than had to be.
 - A listed specimen is followed by its first sure piece, for as long as that's in a sure bone of the
   same species. If the count falls and some of those that were listed show it, they stay, with
   unchanged ones first. If they can't show it, the species' specimens are all chosen afresh.

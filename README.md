@@ -106,6 +106,10 @@ if they have the same part of the same bone on the same side. The last doesn't a
 and other bones that an animal has many of. The minimum is the largest set of specimens in which
 every two are told apart like this.
 
+A species keeps the specimens that are listed for it, corrected or refitted, while they still show its
+count. When the count rises, the report names the listed specimens that the rise needs. If they'd show
+the new count with the older ones as they were, it only names ones with a new find.
+
 ## The map
 
 The distance between two specimens, or to a skeleton, is the shortest straight line between their
@@ -140,7 +144,7 @@ accepted sheet's text, comments included.
 ## Older quarries
 
 Older quarries open, with no places if they're from before the map. Once this version has saved a
-quarry, even one with no places or renumberings, earlier versions refuse to open it.
+quarry, even an empty one, earlier versions refuse to open it.
 
 ## How sure it is
 
@@ -155,11 +159,17 @@ The count
   Going by those pieces, two specimens are told apart exactly when no one animal could have left
   both. So two that only clash in an uncertain piece aren't told apart, and may share a skeleton.
 - No larger set of specimens that are all told apart exists.
+- A species lists no other specimen while those that it listed before the sheet still show its count.
+  Each is followed by its first sure piece, however it's been corrected, refitted or renumbered.
 - An uncertain identification never raises the minimum. That covers adding uncertain finds, casting
   doubt on old ones, withdrawing finds, and declaring or taking back species. A fit to an uncertain
   piece can only raise it by making two sure pieces one bone.
 - A sheet that only takes back species changes no find's record, no fit, and not the minimum number.
   Each find that isn't withdrawn and has a sure species is of one that's still declared.
+
+Sheets
+- An accepted sheet's text is saved with the quarry, and no later sheet removes it. A sheet whose text
+  the quarry has is refused. That no other is refused as `already entered` is only tested.
 
 Fits
 - Two finds are in one specimen exactly when a chain of fits links them. Each find that hasn't been
@@ -224,8 +234,8 @@ or a refusal.
   in a find's record, and that a sheet which only maps keeps the specimens that show the count
 - that a renumbered find keeps its places, that its earlier numbers are listed, and that a sheet which
   renumbers among other entries reads as if the finds had always had their new numbers
-- which specimens show the count when several sets would do, and which finds are credited with a
-  rise
+- which specimens show the count when the listed ones no longer do, and which finds are credited
+  with a rise
 - which uncertain pieces `compare` and `skeletons` name as left out
 - which fragments are suggested, and in what order, and what `near` lists
 - reading sheets, printing reports, and that the saved file reads back the same
