@@ -22,7 +22,7 @@ None.
 13. A quarry with no places gives the same answers as it did before there were places.
 14. Renumbering never changes the minimum, which specimens show it, which pieces are one bone, or
     which skeleton a specimen is in.
-15. A sheet that's accepted is never accepted again, unless an earlier version accepted it.
+15. A sheet that this version or a later one accepts is never accepted again by that quarry.
 16. A species keeps its listed specimens, corrected or refitted, while they still show its count.
 
 ## Other rules
@@ -85,7 +85,7 @@ None.
 - A refitted bone "as it was" is any bone that one of its pieces was in. One with a new piece isn't
   named if it would have done without. A bone that was split stands for just one of its halves.
   If an older change is needed and several bones were refitted too, not every mix of their earlier
-  forms is tried, so one more may be named than had to be.
+  forms is tried, so more may be named than had to be.
 - A listed specimen is followed by its first sure piece, for as long as that's in a sure bone of the
   same species. If the count falls and some of those that were listed show it, they stay, with
   unchanged ones first. If they can't show it, the species' specimens are all chosen afresh.
