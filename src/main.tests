@@ -1597,3 +1597,183 @@ test "a number that two sheets ask for at once goes to one find" with scenarios 
 test "the bones are listed" with scenarios {
   with_quarry(() => expect run_command("bones").stdout.contains("femur"))
 }
+
+test "a named quarry is followed through a dry run, an unfit and a withdrawal" with scenarios {
+  scenarios.run(main, autostart: false, () => {
+    expect run_command("new --quarry east.json")
+      == CommandResult { stdout: "Started an empty quarry.\n" }
+
+    first = """
+      date 2026-08-01
+      species Allosaurus
+      find Q1 Allosaurus femur left 7-9m 1-2
+      find Q2 Allosaurus femur left 7-9m 3
+      fit Q1 Q2
+      find Q3 Allosaurus femur left 3-4m whole
+      find Q4 ? femur ? - 4
+      find Q5 ? ? ? - 5
+      find Q6 Allosaurus? femur ? 7-9m 4
+      """
+
+    expect run_command("add - --quarry east.json", input: first) == CommandResult {
+      stdout: """
+        2026-08-01: 6 finds and 2 other entries.
+
+        At least 2 animals so far.
+
+        Raised the count:
+          Allosaurus  0 to 2  by Q1+Q2, Q3
+
+        Allosaurus: 2
+          Q1+Q2  femur  left  7-9m  1-3
+          Q3     femur  left  3-4m  whole
+
+        Not counted: 3 uncertain specimens.
+
+        Provisional skeletons:
+          S1  Allosaurus  begins with Q3
+          S2  Allosaurus  begins with Q1, Q2
+
+        """,
+    }
+
+    dry_run = """
+      date 2026-08-02
+      withdraw Q3
+      find Q7 Allosaurus femur left 7-9m -
+      """
+
+    expect run_command("add - --dry-run --quarry east.json", input: dry_run) == CommandResult {
+      stdout: """
+        2026-08-02: 1 find and 1 other entry.
+
+        At least 1 animal so far.
+
+        Lowered the count:
+          Allosaurus  2 to 1  by changes to Q3
+
+        Allosaurus: 1
+          Q1+Q2  femur  left  7-9m  1-3
+
+        Not counted: 3 uncertain specimens.
+
+        Provisional skeletons:
+          S1  Allosaurus  is empty without Q3
+          S2  Allosaurus  gains Q7
+
+        Q7 (Allosaurus femur left 7-9m -) might join:
+          Q1+Q2  Allosaurus   femur  left  7-9m  1-3  found 2026-08-01
+          Q6     Allosaurus?  femur  ?     7-9m  4    found 2026-08-01
+          Q4     ?            femur  ?     -     4    found 2026-08-01
+          and 1 more, which `dinos show Q7` lists
+
+        Nothing was saved.
+
+        """,
+    }
+
+    expect run_command("count --quarry east.json") == CommandResult {
+      stdout: """
+        At least 2 animals so far.
+
+        Allosaurus: 2
+          Q1+Q2  femur  left  7-9m  1-3
+          Q3     femur  left  3-4m  whole
+
+        Not counted: 3 uncertain specimens.
+
+        """,
+    }
+
+    expect run_command("compare Q2 Q3 --quarry east.json") == CommandResult {
+      stdout: """
+        Q1+Q2: Allosaurus femur left 7-9m 1-3
+        Q3: Allosaurus femur left 3-4m whole
+        They're from two animals, since the size ranges don't overlap.
+
+        """,
+    }
+
+    second = """
+      date 2026-08-03
+      unfit Q1 Q2
+      correct Q2 parts=2-3
+      withdraw Q4
+      """
+
+    expect run_command("add - --quarry east.json", input: second) == CommandResult {
+      stdout: """
+        2026-08-03: 0 finds and 3 other entries.
+
+        At least 3 animals so far.
+
+        Raised the count:
+          Allosaurus  2 to 3  by Q2
+
+        Allosaurus: 3
+          Q1  femur  left  7-9m  1-2
+          Q2  femur  left  7-9m  2-3
+          Q3  femur  left  3-4m  whole
+
+        Not counted: 2 uncertain specimens.
+
+        Provisional skeletons:
+          S2  Allosaurus  loses Q2
+          S3  Allosaurus  begins with Q2
+
+        Q1 (Allosaurus femur left 7-9m 1-2) might join:
+          Q6  Allosaurus?  femur  ?  7-9m  4  found 2026-08-01
+          Q5  ?            ?      ?  -     5  found 2026-08-01
+
+        Q2 (Allosaurus femur left 7-9m 2-3) might join:
+          Q6  Allosaurus?  femur  ?  7-9m  4  found 2026-08-01
+          Q5  ?            ?      ?  -     5  found 2026-08-01
+
+        """,
+    }
+
+    expect run_command("show Q4 --quarry east.json") == CommandResult {
+      stdout: """
+        Q4: ? femur ? - 4, found 2026-08-01.
+        It was withdrawn on 2026-08-03.
+
+        """,
+    }
+  })
+}
+
+test "an earlier version's file is refused if its count is too low" with scenarios {
+  uncounted = """
+    \{"inventory": \{"species": ["Allosaurus"], "finds": \{
+      "Q1": \{"found": "2026-07-01", "description": {whole_femur}, "earlier": []}}, "fits": []},
+    "counted": [], "skeletons": [["Q1"]], "log": []}
+    """
+
+  with_quarry(() => expect_refused(uncounted, "its count is lower than its finds show"))
+}
+
+test "a line's first mistake is a hedge, then its number or side, then an undeclared name"
+    with scenarios {
+  (entries, reason) = each(
+    ("find Q1 cf-Allosaurus rib - - -", `line 2: "cf-Allosaurus" isn't a species' name`),
+    ("find Q1 Alosaurus rib - - -", "line 2: Q1 was used on"),
+    ("correct Q9 species=cf-Allosaurus?", `line 2: "cf-Allosaurus" isn't a species' name`),
+    ("correct Q9 species=Alosaurus", "line 2: there's no find Q9"),
+    ("correct Q1 species=cf-Allosaurus side=-", `line 2: "cf-Allosaurus" isn't a species' name`),
+    ("correct Q1 species=Alosaurus side=-", "line 2: that bone needs a side"),
+    // A line that can't be read comes before all of those, wherever it is.
+    ("species cf-Allosaurus\nspecies cf. Allosaurus", `line 3: "cf. Allosaurus" isn't a species'`),
+  )
+
+  with_quarry(() => expect_mistake(entries, reason))
+}
+
+test "any correction gives a doubtful name the spelling that has been declared since"
+    with scenarios {
+  with_quarry(() => {
+    expect add_entries("find Q5 diplodocus? rib - - -\nspecies Diplodocus").exit_code == 0
+    expect run_command("show Q5").stdout.starts_with("Q5: diplodocus? rib")
+    expect add_entries("correct Q5 parts=1").exit_code == 0
+    expect run_command("show Q5").stdout.starts_with("Q5: Diplodocus? rib")
+  })
+}
