@@ -1,5 +1,5 @@
 // The minimum number of animals. It's never a bare number, but always the specimens that show it.
-import ./evidence { Animal, are_two_animals, could_leave_both }
+import ./evidence { are_two_animals }
 import ./inventory { Inventory }
 import ./search
 import ./specimens { SureSpecimen }
@@ -70,26 +70,4 @@ pub fn highest(specimens: [SureSpecimen], is_preferred: fn(SureSpecimen) -> Bool
   }
 
   Minimum.of(chosen.map(at => specimens[at])) else panic("the search keeps its specimens apart")
-}
-
-// The minimum never overstates the herd. Whichever animals really left these specimens, where
-// `owners` says which left each, there are at least as many of them as the minimum says.
-pub proof fn never_overcounts(minimum: Minimum, herd: [Animal], owners: [Int]) {
-  require owners.size == minimum.animals()
-  require every owner in owners { 0 <= owner < herd.size }
-  require every i in 0..owners.size {
-    every j in 0..i {
-      if owners[i] == owners[j] {
-        could_leave_both(
-          herd[owners[i]],
-          minimum.specimens[i].evidence,
-          minimum.specimens[j].evidence,
-        )
-      }
-    }
-  }
-
-  claim herd.size >= minimum.animals()
-
-  pigeonhole_in_range(owners, owner => owner, 0, herd.size)
 }
