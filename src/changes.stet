@@ -60,19 +60,6 @@ pub fn Snapshot.has_unchanged(self, specimen: SureSpecimen) -> Bool {
     and other.evidence == specimen.evidence
 }
 
-// The old minimum's specimens are all unchanged, and no more animals can be shown.
-pub spec fn still_stands(
-  old_minimum: Minimum,
-  before: Snapshot,
-  specimens: [SureSpecimen],
-) -> Bool {
-  show_at_most(specimens, old_minimum.animals()) and every was in old_minimum.specimens {
-    any one in specimens {
-      one.lead == was.lead and one.evidence == was.evidence and before.has_unchanged(one)
-    }
-  }
-}
-
 // The specimen has the first sure piece of one that was counted, and is still of its species.
 pub spec fn was_listed(specimen: SureSpecimen, old_minimum: Minimum) -> Bool {
   any was in old_minimum.specimens {
@@ -106,20 +93,12 @@ pub fn recount(specimens: [SureSpecimen], before: Snapshot, old_minimum: Minimum
   claim every counted in result.specimens { specimens.has(counted) }
   claim show_at_most(specimens, result.animals())
   claim if repeat_no_lead(specimens) { keeps_listed(old_minimum, specimens, result) }
-  claim if repeat_no_lead(specimens)
-      and have_own_leads(specimens)
-      and still_stands(old_minimum, before, specimens) {
-    every counted in result.specimens {
-      any was in old_minimum.specimens { was.lead == counted.lead }
-    }
-  }
 
   found = minimum.highest(specimens, specimen => before.has_unchanged(specimen))
   listed = followed(old_minimum, specimens)
   kept = most_of(listed, before)
   counted = preferring(kept, found)
   proof listed_are_kept(old_minimum, specimens, listed, kept, found, counted)
-  proof standing_minimum_is_kept(old_minimum, before, specimens, counted)
   counted
 }
 

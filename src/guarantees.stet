@@ -1,11 +1,12 @@
 // What the count means for the crew, proved of every quarry from the records of its finds.
 part proofs/guarantees
 
+import ./changes { count_of, keeps_listed, no_species_does_better, was_listed }
 import ./evidence { Animal, Evidence, are_two_animals, could_leave_both }
 import ./inventory { Inventory, differ_only_in_numbers, keeps_numbers }
 import ./minimum { are_apart }
 import ./names { FieldNumber }
-import ./quarry { Quarry, are_unchanged_in }
+import ./quarry { Quarry }
 import ./shared_parts { adds_none, have_a_part_in_common, share_a_part }
 import ./sheet { Sheet }
 import ./skeleton { Member }
@@ -211,7 +212,7 @@ pub proof fn renumbering_changes_only_numbers(quarry: Quarry, sheet: Sheet) {
     members_are_renumbered(quarry, next)
     new_numbers_never_lower(quarry, next)
     new_numbers_never_lower(next, quarry)
-    counted_are_renumbered(quarry, next)
+    listed_are_renumbered(quarry, next)
   }
 }
 

@@ -2,7 +2,7 @@
 part quarry_file, proofs/quarry
 
 import time { Date }
-import ./changes { Snapshot, keeps_listed, still_stands }
+import ./changes { Snapshot, keeps_listed }
 import ./grouping
 import ./inventory { Inventory, differ_only_in_numbers, keeps_numbers, numbers_stay_apart, swapped }
 import ./minimum { Minimum, show_at_most }
@@ -121,6 +121,7 @@ const already_entered =
 
 // Returns the quarry as it stands after the sheet. Pieces only have to agree once the whole sheet
 // is in, so that the pieces of one bone can be corrected a line at a time.
+// guarantees.stet builds on these claims, to say what each kind of sheet can do to the count.
 pub fn Quarry.after(self, sheet: Sheet) -> Quarry {
   claim if succeeds {
     not @sheets.has(sheet.text) and result.sheets == @sheets + [sheet.text]
@@ -154,26 +155,27 @@ pub fn Quarry.after(self, sheet: Sheet) -> Quarry {
     )
   }
 
-  // guarantees.stet goes on from this, to show that such a sheet never raises the minimum.
+  // A sheet that says nothing sure makes no record surer, and leaves the fits alone.
   claim if succeeds and sheet.lines.all(line => line.entry.says_nothing_sure()) {
     result.inventory.is_no_surer_than(@inventory) and result.inventory.fits == @inventory.fits
   }
 
-  // And from this, to show what taking back a species and fitting pieces can do to the minimum.
+  // Taking back a species and fitting pieces change no find's record.
   claim if succeeds and sheet.lines.all(line => line.entry is :undeclare(_) | :fit(_, _)) {
     identical(result.inventory.finds, @inventory.finds)
   }
 
-  // And from this, to show that renumbering changes nothing else.
+  // Renumbering changes nothing in the records but the numbers.
   claim if succeeds and sheet.lines.all(line => line.entry is :renumber(_, _)) {
     differ_only_in_numbers(@inventory, result.inventory)
   }
 
-  // And from these two, to show that the map has no say in the count.
+  // Places and the reach change nothing in the inventory.
   claim if succeeds and sheet.lines.all(line => line.entry.only_maps()) {
     identical(result.inventory, @inventory)
   }
 
+  // The count is worked out from the specimens and the earlier count, so the map has no say in it.
   claim if succeeds {
     result.minimum == changes.recount(
       result.sure_specimens(),
@@ -185,15 +187,6 @@ pub fn Quarry.after(self, sheet: Sheet) -> Quarry {
   // A species keeps its listed specimens, corrected or refitted, while they still show its count.
   claim if succeeds {
     keeps_listed(@minimum.renumbered(result.inventory), result.sure_specimens(), result.minimum)
-  }
-
-  // The same specimens show the minimum while it and they are unchanged.
-  claim if succeeds
-      and result.minimum.animals() == @minimum.animals()
-      and are_unchanged_in(result.sure_specimens(), result.inventory, @minimum.specimens) {
-    every counted in result.minimum.specimens {
-      any was in @minimum.specimens { result.inventory.present_number(was.lead) == counted.lead }
-    }
   }
 
   // A specimen stays in its skeleton while it has the same evidence and the same lead piece, under
@@ -232,8 +225,6 @@ pub fn Quarry.after(self, sheet: Sheet) -> Quarry {
   sure = sure_among(all)
   before = @snapshot(inventory)
   counted = @minimum.renumbered(inventory)
-  proof unchanged_minimum_stands(@minimum, counted, before, sure_among(@specimens), sure, inventory)
-
   skeletons = @renumbered_skeletons(inventory)
   prove every skeleton in skeletons {
     every specimen in sure {
@@ -249,19 +240,6 @@ pub fn Quarry.after(self, sheet: Sheet) -> Quarry {
     skeletons: grouping.regroup(skeletons, before, sure, map),
     sheets: @sheets + [sheet.text],
     log: @log,
-  }
-}
-
-// Each earlier specimen is among the later ones, with the same lead piece and the same evidence.
-pub spec fn are_unchanged_in(
-  later: [SureSpecimen],
-  inventory: Inventory,
-  earlier: [SureSpecimen],
-) -> Bool {
-  every was in earlier {
-    any one in later {
-      one.lead == inventory.present_number(was.lead) and one.evidence == was.evidence
-    }
   }
 }
 

@@ -1,27 +1,8 @@
 // The lemmas behind a recount that keeps its specimens.
 part of changes
 
-proof fn as_good_as_before(specimens: [SureSpecimen], were: [SureSpecimen], are: [SureSpecimen]) {
-  require repeat_no_lead(specimens), repeat_no_lead(are), are_apart(were)
-  require every one in are {
-    specimens.has(one) and any was in were { was.lead == one.lead }
-  }
-
-  require every was in were {
-    any one in are { one.lead == was.lead }
-  }
-
-  require every was in were {
-    any one in specimens { one.lead == was.lead and one.evidence == was.evidence }
-  }
-
-  claim are_apart(are) and are.size >= were.size
-
-  pigeonhole(were, was => was.lead, are.map(one => one.lead))
-}
-
 // If it did, its specimens could take the place of the best set's, and make a larger one.
-proof fn no_species_does_better(
+pub proof fn no_species_does_better(
   specimens: [SureSpecimen],
   rival: [SureSpecimen],
   best: [SureSpecimen],
@@ -84,46 +65,6 @@ proof fn listed_are_kept(
     no_species_does_better(specimens, found.specimens, new.specimens, species)
     no_species_does_better(followed, listed, kept.specimens, species)
     no_species_does_better(specimens, kept.specimens, found.specimens, species)
-  }
-}
-
-proof fn standing_minimum_is_kept(
-  old_minimum: Minimum,
-  before: Snapshot,
-  specimens: [SureSpecimen],
-  new: Minimum,
-) {
-  require new.specimens.all(one => specimens.has(one))
-  require if repeat_no_lead(specimens) { keeps_listed(old_minimum, specimens, new) }
-
-  claim if repeat_no_lead(specimens)
-      and have_own_leads(specimens)
-      and still_stands(old_minimum, before, specimens) {
-    every counted in new.specimens {
-      any was in old_minimum.specimens { was.lead == counted.lead }
-    }
-  }
-
-  if not (repeat_no_lead(specimens)
-      and have_own_leads(specimens)
-      and still_stands(old_minimum, before, specimens)) {
-    return
-  }
-
-  same = specimens.filter(one => old_minimum.specimens.any(was => was.lead == one.lead))
-  prove repeat_no_lead(same)
-  prove every was in old_minimum.specimens {
-    any one in same { one.lead == was.lead }
-  }
-
-  as_good_as_before(specimens, old_minimum.specimens, same)
-  prove every one in same { was_listed(one, old_minimum) }
-  prove every counted in new.specimens { was_listed(counted, old_minimum) } by {
-    listed = same.filter(one => one.evidence.species == counted.evidence.species)
-    no_species_does_better(specimens, new.specimens, same, counted.evidence.species)
-    prove are_apart(listed)
-    prove listed.all(one => specimens.has(one) and was_listed(one, old_minimum))
-    prove listed.size >= count_of(counted.evidence.species, new.specimens)
   }
 }
 

@@ -516,18 +516,47 @@ proof fn members_are_renumbered(before: Quarry, after: Quarry) {
   }
 }
 
-proof fn counted_are_renumbered(before: Quarry, after: Quarry) {
+// The twins of the listed specimens show the whole count, so by `keeps_listed` no other is listed.
+proof fn listed_are_renumbered(before: Quarry, after: Quarry) {
   require differ_only_in_numbers(before.inventory, after.inventory),
     differ_only_in_numbers(after.inventory, before.inventory)
   require keeps_numbers(before.inventory, after.inventory)
+  require after.minimum.animals() == before.minimum.animals()
+  require keeps_listed(
+    before.minimum.renumbered(after.inventory),
+    after.sure_specimens(),
+    after.minimum,
+  )
 
-  claim are_unchanged_in(after.sure_specimens(), after.inventory, before.minimum.specimens)
+  claim every counted in after.minimum.specimens {
+    any was in before.minimum.specimens { after.inventory.present_number(was.lead) == counted.lead }
+  }
 
+  (listed, sure) = (before.minimum.renumbered(after.inventory), after.sure_specimens())
   prove every was in before.minimum.specimens {
-    any one in after.sure_specimens() {
-      one.lead == after.inventory.present_number(was.lead) and one.evidence == was.evidence
-    }
+    twin = twin_of(before, was, after)
+    sure.has(twin)
+      and twin.lead == after.inventory.present_number(was.lead)
+      and twin.evidence == was.evidence
   } by {
     has_a_twin(before, was, after)
+  }
+
+  twins: List<SureSpecimen> = before.minimum.specimens.map(was => twin_of(before, was, after))
+  prove are_apart(twins)
+  prove twins.all(twin => sure.has(twin) and was_listed(twin, listed))
+  prove after.minimum.specimens.all(counted => sure.has(counted))
+  prove every counted in after.minimum.specimens { was_listed(counted, listed) } by {
+    species = counted.evidence.species
+    same = twins.filter(twin => twin.evidence.species == species)
+    no_species_does_better(sure, after.minimum.specimens, twins, species)
+    prove are_apart(same)
+    prove same.all(twin => sure.has(twin) and was_listed(twin, listed))
+    prove same.size >= count_of(species, after.minimum.specimens)
+  }
+
+  // No piece is in two specimens, so one that has a twin's lead is that twin.
+  prove every counted in after.minimum.specimens { twins.has(counted) } by {
+    prove any twin in twins { counted.numbers.has(twin.lead) }
   }
 }

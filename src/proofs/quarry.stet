@@ -49,22 +49,3 @@ proof fn leads_are_not_repeated(all: [Specimen]) {
       == rest.filter_map(one => one.if_sure()) + [last].filter_map(one => one.if_sure())
   }
 }
-
-proof fn unchanged_minimum_stands(
-  was: Minimum,
-  counted: Minimum,
-  before: Snapshot,
-  earlier: [SureSpecimen],
-  later: [SureSpecimen],
-  inventory: Inventory,
-) {
-  require counted.specimens == was.specimens.map(one => one.renumbered(inventory))
-  require before.specimens == earlier.map(one => one.renumbered(inventory)),
-    have_own_leads(before.specimens)
-  require was.specimens.all(one => earlier.has(one))
-
-  claim if are_unchanged_in(later, inventory, was.specimens)
-      and show_at_most(later, was.animals()) {
-    still_stands(counted, before, later)
-  }
-}
