@@ -1,4 +1,5 @@
-// Compares the specimens from before and after a sheet, to say what moved the count.
+// Follows the specimens from before a sheet to after it, so that the count keeps the ones it
+// listed.
 part proofs/changes
 
 import ./evidence { Evidence }
@@ -61,8 +62,8 @@ pub fn Snapshot.has_unchanged(self, specimen: SureSpecimen) -> Bool {
 }
 
 // The specimen has the first sure piece of one that was counted, and is still of its species.
-pub spec fn was_listed(specimen: SureSpecimen, old_minimum: Minimum) -> Bool {
-  any was in old_minimum.specimens {
+pub spec fn was_listed(specimen: SureSpecimen, old_list: [SureSpecimen]) -> Bool {
+  any was in old_list {
     specimen.numbers.has(was.lead)
       and was.evidence.species.equals_no_case_ascii(specimen.evidence.species)
   }
@@ -73,15 +74,19 @@ pub spec fn count_of(species: Text, specimens: [SureSpecimen]) -> Int {
 }
 
 // A species lists no other specimen while those that it listed, as they are now, show its count.
-pub spec fn keeps_listed(old_minimum: Minimum, specimens: [SureSpecimen], new: Minimum) -> Bool {
+pub spec fn keeps_listed(
+  old_list: [SureSpecimen],
+  specimens: [SureSpecimen],
+  new: Minimum,
+) -> Bool {
   every counted in new.specimens {
     species = counted.evidence.species
     every listed: List<SureSpecimen> {
       if are_apart(listed)
-          and listed.all(one => specimens.has(one) and was_listed(one, old_minimum))
+          and listed.all(one => specimens.has(one) and was_listed(one, old_list))
           and listed.all(one => one.evidence.species == species)
           and listed.size >= count_of(species, new.specimens) {
-        was_listed(counted, old_minimum)
+        was_listed(counted, old_list)
       }
     }
   }
@@ -89,29 +94,31 @@ pub spec fn keeps_listed(old_minimum: Minimum, specimens: [SureSpecimen], new: M
 
 // Finds the new minimum. It uses as few changed specimens as it can, so that today's finds only get
 // the credit if they're needed, and a species keeps its old specimens while they're still as good.
-pub fn recount(specimens: [SureSpecimen], before: Snapshot, old_minimum: Minimum) -> Minimum {
+pub fn recount(specimens: [SureSpecimen], before: Snapshot, old_list: [SureSpecimen]) -> Minimum {
+  proved require repeat_no_lead(old_list)
   claim every counted in result.specimens { specimens.has(counted) }
   claim show_at_most(specimens, result.animals())
-  claim if repeat_no_lead(specimens) { keeps_listed(old_minimum, specimens, result) }
+  claim if repeat_no_lead(specimens) { keeps_listed(old_list, specimens, result) }
 
   found = minimum.highest(specimens, specimen => before.has_unchanged(specimen))
-  listed = followed(old_minimum, specimens)
+  listed = followed(old_list, specimens)
   kept = most_of(listed, before)
   counted = preferring(kept, found)
-  proof listed_are_kept(old_minimum, specimens, listed, kept, found, counted)
+  proof listed_are_kept(old_list, specimens, listed, kept, found, counted)
   counted
 }
 
 // Returns what has become of the specimens that were counted, unless they've left their species.
-fn followed(old_minimum: Minimum, specimens: [SureSpecimen]) -> List<SureSpecimen> {
-  claim every one in result { specimens.has(one) and was_listed(one, old_minimum) }
+fn followed(old_list: [SureSpecimen], specimens: [SureSpecimen]) -> List<SureSpecimen> {
+  proved require repeat_no_lead(old_list)
+  claim every one in result { specimens.has(one) and was_listed(one, old_list) }
   claim every one in specimens {
-    if was_listed(one, old_minimum) { result.has(one) }
+    if was_listed(one, old_list) { result.has(one) }
   }
 
   claim if repeat_no_lead(specimens) { repeat_no_lead(result) }
 
-  species_of = Map.of(old_minimum.specimens, was => (was.lead, was.evidence.species))
+  species_of = Map.of(old_list, was => (was.lead, was.evidence.species))
   specimens.filter(one => one.numbers.any(number => {
     species_of.get(number) is some(species) and species.equals_no_case_ascii(one.evidence.species)
   }))

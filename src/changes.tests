@@ -4,7 +4,7 @@ import ./helpers { specimen }
 // Returns the names of the specimens that are counted, and of those that raised the count.
 fn evening(before: [SureSpecimen], after: [SureSpecimen]) -> (List<Text>, List<Text>) {
   snapshot = Snapshot.of(before)
-  counted = recount(after, snapshot, minimum.highest(before, _ => false)).specimens
+  counted = recount(after, snapshot, minimum.highest(before, _ => false).specimens).specimens
   new = after.filter(one => snapshot.lead_of(one.lead) is none)
   new_finds = Map.of(new, one => (one.lead, some(one.evidence)))
   (
@@ -47,6 +47,5 @@ test "undoing a fit is credited, even if the evidence looks the same" {
 
 test "the same specimens show the count until it changes" {
   counted = each(femur, tibia)
-  old_minimum = Minimum.of([counted]) else panic("one specimen")
-  expect recount([femur, tibia], Snapshot.of([femur, tibia]), old_minimum).specimens == [counted]
+  expect recount([femur, tibia], Snapshot.of([femur, tibia]), [counted]).specimens == [counted]
 }

@@ -20,6 +20,17 @@ pub fn homes(skeletons: [Skeleton]) -> Map<FieldNumber, Size> {
   home_of
 }
 
+// The same, by each of the specimens' pieces.
+pub fn homes_of_pieces(skeletons: [Skeleton], specimens: [SureSpecimen]) -> Map<FieldNumber, Size> {
+  home_of_lead = homes(skeletons)
+  var home_of = Map<FieldNumber, Size>()
+  for specimen in specimens {
+    for number in specimen.numbers { home_of[number] = home_of_lead[specimen.lead] }
+  }
+
+  home_of
+}
+
 // A specimen that's new or has changed, and the specimens and skeletons that its pieces were in.
 type Mover { member: Member, old_leads: List<FieldNumber>, old_homes: List<Size> }
 

@@ -3,7 +3,7 @@ part proofs/guarantees
 
 import ./changes { count_of, keeps_listed, no_species_does_better, was_listed }
 import ./evidence { Animal, Evidence, are_two_animals, could_leave_both }
-import ./inventory { Inventory, differ_only_in_numbers, keeps_numbers }
+import ./inventory { Inventory, differ_only_in_numbers, keeps_numbers, numbers_stay_apart }
 import ./minimum { are_apart }
 import ./names { FieldNumber }
 import ./quarry { Quarry }

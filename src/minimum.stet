@@ -1,6 +1,5 @@
 // The minimum number of animals. It's never a bare number, but always the specimens that show it.
 import ./evidence { are_two_animals }
-import ./inventory { Inventory }
 import ./search
 import ./specimens { SureSpecimen }
 
@@ -34,13 +33,6 @@ pub fn Minimum.of(specimens: [SureSpecimen]) -> Minimum? {
 }
 
 pub fn Minimum.animals(self) -> Size { @specimens.size }
-
-pub fn Minimum.renumbered(self, later: Inventory) -> Minimum {
-  claim result.specimens == @specimens.map(specimen => specimen.renumbered(later))
-
-  Minimum.of(@specimens.map(specimen => specimen.renumbered(later)))
-    else panic("no two finds come to have one number")
-}
 
 // Case is ignored, since a species may be taken back and declared again in another.
 pub fn Minimum.of_species(self, species: Str) -> List<SureSpecimen> {

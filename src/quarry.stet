@@ -85,35 +85,48 @@ fn sure_among(all: [Specimen]) -> List<SureSpecimen> {
   all.filter_map(specimen => specimen.if_sure())
 }
 
-// The sure specimens, with the numbers that their pieces have in a later inventory.
-pub fn Quarry.snapshot(self, later: Inventory) -> Snapshot {
-  claim result.specimens == @sure_specimens().map(specimen => specimen.renumbered(later))
-  claim if keeps_numbers(@inventory, later) { have_own_leads(result.specimens) }
+// What a quarry had before a sheet, under the numbers that its finds have after it. Whatever
+// compares the two times goes by this, so that renumbering isn't taken for a change.
+pub data Earlier {
+  specimens: List<Specimen>,
+  sure: Snapshot,
+  // The specimens that showed the minimum.
+  listed: List<SureSpecimen>,
+  skeletons: List<Skeleton>,
+}
+
+pub fn Quarry.renumbered(self, later: Inventory) -> Earlier {
+  claim result.specimens == @specimens.map(one => one.renumbered(later))
+  claim identical(result.sure, Snapshot.of(@sure_specimens().map(one => one.renumbered(later))))
+  claim result.listed == @minimum.specimens.map(one => one.renumbered(later))
+  claim if keeps_numbers(@inventory, later) {
+    have_own_leads(result.sure.specimens) and repeat_no_lead(result.listed)
+  }
+
+  claim hold_just(result.skeletons, result.sure.specimens)
+  claim result.skeletons.size == @skeletons.size and every at, skeleton in @skeletons {
+    every member in skeleton.members { result.skeletons[at].members.has(member.renumbered(later)) }
+  }
 
   sure = @sure_specimens()
   proof sure_pieces_are_on_record(@specimens, @inventory)
   proof leads_stay_their_own(sure, @inventory, later)
-  Snapshot.of(sure.map(specimen => specimen.renumbered(later)))
-}
+  proof leads_stay_apart(@minimum.specimens, @inventory, later)
+  renumbered = sure.map(one => one.renumbered(later))
+  skeletons = @skeletons.map(one => one.renumbered(later))
+  prove hold_just(skeletons, renumbered)
 
-fn Quarry.renumbered_skeletons(self, later: Inventory) -> List<Skeleton> {
-  claim hold_just(result, @sure_specimens().map(specimen => specimen.renumbered(later)))
-  claim result.size == @skeletons.size and every at, skeleton in @skeletons {
-    every member in skeleton.members { result[at].members.has(member.renumbered(later)) }
+  Earlier {
+    specimens: @specimens.map(one => one.renumbered(later)),
+    sure: Snapshot.of(renumbered),
+    listed: @minimum.specimens.map(one => one.renumbered(later)),
+    skeletons,
   }
-
-  @skeletons.map(skeleton => skeleton.renumbered(later))
 }
 
 // Returns the position of each piece's skeleton. Uncertain specimens aren't in any.
 pub fn Quarry.skeleton_of_pieces(self) -> Map<FieldNumber, Size> {
-  homes = grouping.homes(@skeletons)
-  var skeleton_of = Map<FieldNumber, Size>()
-  for specimen in @sure_specimens() {
-    for number in specimen.numbers { skeleton_of[number] = homes[specimen.lead] }
-  }
-
-  skeleton_of
+  grouping.homes_of_pieces(@skeletons, @sure_specimens())
 }
 
 const already_entered =
@@ -179,14 +192,18 @@ pub fn Quarry.after(self, sheet: Sheet) -> Quarry {
   claim if succeeds {
     result.minimum == changes.recount(
       result.sure_specimens(),
-      @snapshot(result.inventory),
-      @minimum.renumbered(result.inventory),
+      Snapshot.of(@sure_specimens().map(one => one.renumbered(result.inventory))),
+      @minimum.specimens.map(one => one.renumbered(result.inventory)),
     )
   }
 
   // A species keeps its listed specimens, corrected or refitted, while they still show its count.
   claim if succeeds {
-    keeps_listed(@minimum.renumbered(result.inventory), result.sure_specimens(), result.minimum)
+    keeps_listed(
+      @minimum.specimens.map(one => one.renumbered(result.inventory)),
+      result.sure_specimens(),
+      result.minimum,
+    )
   }
 
   // A specimen stays in its skeleton while it has the same evidence and the same lead piece, under
@@ -219,16 +236,15 @@ pub fn Quarry.after(self, sheet: Sheet) -> Quarry {
   if not messages.is_empty() { fail Mistakes { messages } }
   all = specimens.specimens_in(inventory) catch e { fail Mistakes { messages: ["{e}"] } }
 
-  // What was there before goes by its new numbers, so that renumbering isn't taken for a change.
-  were = @specimens.map(specimen => specimen.renumbered(inventory))
-  shared_parts.check_none_added(were, all) catch e { fail Mistakes { messages: ["{e}"] } }
+  earlier = @renumbered(inventory)
+  shared_parts.check_none_added(earlier.specimens, all) catch e {
+    fail Mistakes { messages: ["{e}"] }
+  }
+
   sure = sure_among(all)
-  before = @snapshot(inventory)
-  counted = @minimum.renumbered(inventory)
-  skeletons = @renumbered_skeletons(inventory)
-  prove every skeleton in skeletons {
+  prove every skeleton in earlier.skeletons {
     every specimen in sure {
-      if skeleton.members.has(Member.of(specimen)) { before.has_unchanged(specimen) }
+      if skeleton.members.has(Member.of(specimen)) { earlier.sure.has_unchanged(specimen) }
     }
   }
 
@@ -236,8 +252,8 @@ pub fn Quarry.after(self, sheet: Sheet) -> Quarry {
     inventory,
     map,
     specimens: all,
-    minimum: changes.recount(sure, before, counted),
-    skeletons: grouping.regroup(skeletons, before, sure, map),
+    minimum: changes.recount(sure, earlier.sure, earlier.listed),
+    skeletons: grouping.regroup(earlier.skeletons, earlier.sure, sure, map),
     sheets: @sheets + [sheet.text],
     log: @log,
   }

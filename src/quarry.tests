@@ -29,7 +29,7 @@ fn after_unchecked(quarry: Quarry, entries: [Text]) -> Quarry {
     inventory,
     map,
     specimens: all,
-    minimum: changes.recount(sure_among(all), before, quarry.minimum),
+    minimum: changes.recount(sure_among(all), before, quarry.minimum.specimens),
     skeletons: grouping.regroup(quarry.skeletons, before, sure_among(all), map),
     sheets: quarry.sheets,
   }

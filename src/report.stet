@@ -65,7 +65,7 @@ pub fn section(title: Str, rows: [List<Text>]) -> Text {
 fn name_list(specimens: [SureSpecimen]) -> Text { specimens.map(one => one.name()).join(", ") }
 
 fn count_changes(before: Quarry, after: Quarry) -> Text {
-  earlier = before.snapshot(after.inventory)
+  earlier = before.renumbered(after.inventory).sure
   later = Snapshot.of(after.sure_specimens())
   finds = after.inventory.finds
   new_finds = Map.of(

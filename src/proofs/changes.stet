@@ -29,16 +29,16 @@ pub proof fn no_species_does_better(
 }
 
 proof fn listed_are_kept(
-  old_minimum: Minimum,
+  old_list: [SureSpecimen],
   specimens: [SureSpecimen],
   followed: [SureSpecimen],
   kept: Minimum,
   found: Minimum,
   new: Minimum,
 ) {
-  require every one in followed { specimens.has(one) and was_listed(one, old_minimum) }
+  require every one in followed { specimens.has(one) and was_listed(one, old_list) }
   require every one in specimens {
-    if was_listed(one, old_minimum) { followed.has(one) }
+    if was_listed(one, old_list) { followed.has(one) }
   }
 
   require if repeat_no_lead(specimens) { repeat_no_lead(followed) }
@@ -47,13 +47,13 @@ proof fn listed_are_kept(
   require new.animals() == found.animals()
   require every one in new.specimens { is_preferred(one, kept, found) }
 
-  claim if repeat_no_lead(specimens) { keeps_listed(old_minimum, specimens, new) }
+  claim if repeat_no_lead(specimens) { keeps_listed(old_list, specimens, new) }
 
   if not repeat_no_lead(specimens) { return }
   prove every counted in new.specimens {
     every listed: List<SureSpecimen> {
       if are_apart(listed)
-          and listed.all(one => specimens.has(one) and was_listed(one, old_minimum))
+          and listed.all(one => specimens.has(one) and was_listed(one, old_list))
           and listed.all(one => one.evidence.species == counted.evidence.species)
           and listed.size >= count_of(counted.evidence.species, new.specimens) {
         kept.specimens.has(counted)

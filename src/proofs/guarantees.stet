@@ -523,7 +523,7 @@ proof fn listed_are_renumbered(before: Quarry, after: Quarry) {
   require keeps_numbers(before.inventory, after.inventory)
   require after.minimum.animals() == before.minimum.animals()
   require keeps_listed(
-    before.minimum.renumbered(after.inventory),
+    before.minimum.specimens.map(one => one.renumbered(after.inventory)),
     after.sure_specimens(),
     after.minimum,
   )
@@ -532,10 +532,12 @@ proof fn listed_are_renumbered(before: Quarry, after: Quarry) {
     any was in before.minimum.specimens { after.inventory.present_number(was.lead) == counted.lead }
   }
 
-  (listed, sure) = (before.minimum.renumbered(after.inventory), after.sure_specimens())
+  listed = before.minimum.specimens.map(one => one.renumbered(after.inventory))
+  sure = after.sure_specimens()
   prove every was in before.minimum.specimens {
     twin = twin_of(before, was, after)
     sure.has(twin)
+      and before.inventory.finds.has(was.lead)
       and twin.lead == after.inventory.present_number(was.lead)
       and twin.evidence == was.evidence
   } by {
@@ -543,7 +545,7 @@ proof fn listed_are_renumbered(before: Quarry, after: Quarry) {
   }
 
   twins: List<SureSpecimen> = before.minimum.specimens.map(was => twin_of(before, was, after))
-  prove are_apart(twins)
+  prove are_apart(twins) by { numbers_stay_apart(before.inventory, after.inventory) }
   prove twins.all(twin => sure.has(twin) and was_listed(twin, listed))
   prove after.minimum.specimens.all(counted => sure.has(counted))
   prove every counted in after.minimum.specimens { was_listed(counted, listed) } by {

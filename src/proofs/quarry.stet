@@ -37,6 +37,15 @@ proof fn leads_stay_their_own(sure: [SureSpecimen], before: Inventory, after: In
   }
 }
 
+proof fn leads_stay_apart(listed: [SureSpecimen], before: Inventory, after: Inventory) {
+  require repeat_no_lead(listed)
+  require every one in listed { before.finds.has(one.lead) }
+
+  claim if keeps_numbers(before, after) { repeat_no_lead(listed.map(one => one.renumbered(after))) }
+
+  numbers_stay_apart(before, after)
+}
+
 proof fn leads_are_not_repeated(all: [Specimen]) {
   claim if share_no_piece(all) { repeat_no_lead(all.filter_map(one => one.if_sure())) }
 
