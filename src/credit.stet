@@ -1,5 +1,5 @@
-// Says which specimens raised a species' count. A specimen's *forms* are what its pieces were part
-// of before the sheet, and it gets no credit if one of those would have served just as well.
+// Says which specimens raised or lowered a species' count. A specimen's *forms* are what its pieces
+// were part of before the sheet, and it gets no credit if one of those would have served as well.
 import ./changes { Snapshot }
 import ./evidence { Evidence, are_two_animals }
 import ./minimum
@@ -8,6 +8,11 @@ import ./specimens { SureSpecimen }
 
 // The sheet's own finds, with what's known for sure of each.
 pub type NewFinds = Map<FieldNumber, Evidence?>
+
+// Returns those of the listed specimens that have changed or gone, whether or not that mattered.
+pub fn lowerers(listed: [SureSpecimen], after: Snapshot) -> List<SureSpecimen> {
+  listed.filter(specimen => not after.has_unchanged(specimen))
+}
 
 // Returns those of the counted specimens that the higher count depends on.
 pub fn raisers(

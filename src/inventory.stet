@@ -101,6 +101,12 @@ pub spec fn keeps_numbers(before: Inventory, after: Inventory) -> Bool {
   }
 }
 
+// Returns the numbers of the finds that have been entered since. They're the last ones, because a
+// find keeps its position even if it's renumbered or withdrawn, as `keeps_numbers` says.
+pub fn Inventory.numbers_since(self, earlier: Inventory) -> List<FieldNumber> {
+  List.filled_by(@finds.size - earlier.finds.size, at => @finds.key_at(earlier.finds.size + at))
+}
+
 // The inventories have the same finds in the same order, with the same fits.
 pub spec fn differ_only_in_numbers(a: Inventory, b: Inventory) -> Bool {
   a.finds.size == b.finds.size and every i in 0..a.finds.size {

@@ -93,6 +93,17 @@ test "a renumbered find keeps its record, its position and its fits" {
   expect inventory.current("Q1") fails Refusal.no_such_find("Q1")
 }
 
+test "an old find isn't taken for a new one when it's renumbered or withdrawn" {
+  earlier = with_three_femurs()
+  var inventory = copy earlier
+  inventory.add("Q4", femur, july(3))
+  inventory.renumber("Q1", "Q9", july(3))
+  inventory.withdraw("Q2", july(3))
+  inventory.add("Q5", femur, july(3))
+  inventory.renumber("Q4", "Q0", july(3))
+  expect inventory.numbers_since(earlier) == ["Q0", "Q5"]
+}
+
 test "only a current find is renumbered, and not to its own number or another's" {
   var inventory = with_three_femurs()
   inventory.withdraw("Q3", july(3))

@@ -34,9 +34,8 @@ pub fn Minimum.of(specimens: [SureSpecimen]) -> Minimum? {
 
 pub fn Minimum.animals(self) -> Size { @specimens.size }
 
-// Case is ignored, since a species may be taken back and declared again in another.
 pub fn Minimum.of_species(self, species: Str) -> List<SureSpecimen> {
-  @specimens.filter(specimen => specimen.evidence.species.equals_no_case_ascii(species))
+  specimens.of_species(@specimens, species)
 }
 
 // No set of these specimens that are all from different animals has more than this many.

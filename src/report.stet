@@ -2,13 +2,12 @@
 import time { Date }
 import unicode
 import ./anatomy { Bone, Kind }
-import ./changes { Snapshot }
-import ./credit
 import ./description { Description }
 import ./joins
-import ./names { FieldNumber }
+import ./outcome { CountChange, Move, MoveKind, Outcome }
 import ./places { Distance }
 import ./quarry { Quarry }
+import ./quarry_map { QuarryMap }
 import ./sheet { Sheet }
 import ./sizes { any_size }
 import ./specimens { Piece, Specimen, SureSpecimen }
@@ -45,16 +44,17 @@ fn counted_specimens(quarry: Quarry) -> Text {
   text
 }
 
-// What a sheet changed. The finds from before it go by the numbers that they have after it.
+// The report on a sheet, given the quarry before and after it.
 pub fn evening(sheet: Sheet, before: Quarry, after: Quarry) -> Text {
+  outcome = Outcome.between(before, after)
   finds = sheet.lines.count(line => line.entry is :find(_, _, _))
   others = (sheet.lines.size - finds).with_noun("other entry", "other entries")
   "{sheet.date}: {finds.with_noun("find", "finds")} and {others}.\n\n"
     + headline(after)
-    + count_changes(before, after)
+    + count_changes(outcome)
     + counted_specimens(after)
-    + skeleton_changes(before, after)
-    + possible_joins(before, after)
+    + section("Provisional skeletons", outcome.moves.map(move => move_row(move)))
+    + possible_joins(outcome, after.map)
     + renumberings(sheet)
 }
 
@@ -62,74 +62,29 @@ pub fn section(title: Str, rows: [List<Text>]) -> Text {
   if rows.is_empty() { "" } else { "\n{title}:\n{indented_table(rows)}" }
 }
 
-fn name_list(specimens: [SureSpecimen]) -> Text { specimens.map(one => one.name()).join(", ") }
+fn count_changes(outcome: Outcome) -> Text {
+  if outcome.rises.is_empty() and outcome.falls.is_empty() { return "\nThe count is unchanged.\n" }
 
-fn count_changes(before: Quarry, after: Quarry) -> Text {
-  earlier = before.renumbered(after.inventory).sure
-  later = Snapshot.of(after.sure_specimens())
-  finds = after.inventory.finds
-  new_finds = Map.of(
-    finds.keys()[before.inventory.finds.size..],
-    number => (number, finds[number].description.evidence()),
-  )
+  section("Raised the count", outcome.rises.map(rise => count_row(rise, "by")))
+    + section("Lowered the count", outcome.falls.map(fall => count_row(fall, "by changes to")))
+}
 
-  var raised = List<List<Text>>(), lowered = List<List<Text>>()
-  for species in after.inventory.species {
-    (was, now) = (before.minimum.of_species(species), after.minimum.of_species(species))
-    if now.size > was.size {
-      raisers = credit.raisers(now, earlier, new_finds)
-      raised.push([species, "{was.size} to {now.size}", "by {name_list(raisers)}"])
-    }
-  }
-
-  // A species whose count fell may have been taken back on the same sheet.
-  for species in before.inventory.species {
-    (was, now) = (before.minimum.of_species(species), after.minimum.of_species(species))
-    if now.size < was.size {
-      changed = was
-        .map(specimen => specimen.renumbered(after.inventory))
-        .filter(specimen => not later.has_unchanged(specimen))
-      lowered.push([species, "{was.size} to {now.size}", "by changes to {name_list(changed)}"])
-    }
-  }
-
-  if raised.is_empty() and lowered.is_empty() { return "\nThe count is unchanged.\n" }
-  section("Raised the count", raised) + section("Lowered the count", lowered)
+fn count_row(change: CountChange, lead_in: Str) -> List<Text> {
+  causes = change.causes.map(one => one.name()).join(", ")
+  [change.species, "{change.was} to {change.now}", "{lead_in} {causes}"]
 }
 
 pub fn skeleton_name(position: Size) -> Text { "S{position + 1}" }
 
-// For each skeleton, the pieces that are in it by `these` and not by `those`.
-fn pieces_only_in(
-  these: Map<FieldNumber, Size>,
-  those: Map<FieldNumber, Size>,
-) -> Map<Size, List<FieldNumber>> {
-  these.keys()
-    .filter(number => those.get(number) != these[number])
-    .group_by(number => these[number])
+table verb(kind: MoveKind) -> Str {
+  :lost    => "loses"
+  :emptied => "is empty without"
+  :gained  => "gains"
+  :begun   => "begins with"
 }
 
-fn skeleton_changes(before: Quarry, after: Quarry) -> Text {
-  was_in = Map.of_pairs(before.skeleton_of_pieces()
-    .map((number, at) => { (after.inventory.present_number(number), at) }))
-
-  now_in = after.skeleton_of_pieces()
-  (gained, lost) = (pieces_only_in(now_in, was_in), pieces_only_in(was_in, now_in))
-
-  var rows = List<List<Text>>()
-  for at, skeleton in after.skeletons {
-    if lost.get(at) is some(numbers) {
-      verb = if skeleton.members.is_empty() { "is empty without" } else { "loses" }
-      rows.push([skeleton_name(at), before.skeletons[at].species, "{verb} {numbers.join(", ")}"])
-    }
-
-    if gained.get(at) is some(numbers) {
-      verb = if at < before.skeletons.size { "gains" } else { "begins with" }
-      rows.push([skeleton_name(at), skeleton.species, "{verb} {numbers.join(", ")}"])
-    }
-  }
-
-  section("Provisional skeletons", rows)
+fn move_row(move: Move) -> List<Text> {
+  [skeleton_name(move.skeleton), move.species, "{verb(move.kind)} {move.pieces.join(", ")}"]
 }
 
 // Every skeleton with its specimens, and then the uncertain finds, which had no say in them.
@@ -161,24 +116,14 @@ pub fn piece_rows(pieces: [Piece]) -> List<List<Text>> {
 const joins_shown = 3
 
 // Matches each specimen that's new, corrected or refitted with those that were already in storage.
-fn possible_joins(before: Quarry, after: Quarry) -> Text {
-  earlier = Map.of(before.specimens, specimen => {
-    was = specimen.renumbered(after.inventory)
-    (copy was.pieces[0].number, was)
-  })
-
-  older = Set.of(after.inventory.finds.keys()[..before.inventory.finds.size])
-  stored = after.specimens.filter(specimen => specimen.pieces.any(piece => older.has(piece.number)))
-
+fn possible_joins(outcome: Outcome, map: QuarryMap) -> Text {
   var text = ""
-  for specimen in after.specimens {
-    first = specimen.pieces[0].number
-    if earlier.get(first) == specimen { continue }
-
-    found = joins.candidates(specimen, stored, after.map)
-    rows = found.first_items(joins_shown).map(one => join_row(stored[one.at], one.distance))
+  for specimen in outcome.changed {
+    found = joins.candidates(specimen, outcome.stored, map)
+    rows = found.first_items(joins_shown).map(one => join_row(outcome.stored[one.at], one.distance))
     text.add(section("{specimen.name()} ({as_matched(specimen)}) might join", rows))
     if found.size > joins_shown {
+      first = specimen.pieces[0].number
       text.add("  and {found.size - joins_shown} more, which `dinos show {first}` lists\n")
     }
   }

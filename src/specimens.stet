@@ -50,6 +50,11 @@ pub fn SureSpecimen.renumbered(self, later: Inventory) -> SureSpecimen {
   }
 }
 
+// Case is ignored, since a species may be taken back and declared again in another.
+pub fn of_species(specimens: [SureSpecimen], species: Str) -> List<SureSpecimen> {
+  specimens.filter(specimen => specimen.evidence.species.equals_no_case_ascii(species))
+}
+
 // Each specimen's lead is one of its pieces, and isn't a piece of any other.
 pub spec fn have_own_leads(specimens: [SureSpecimen]) -> Bool {
   every one in specimens {
