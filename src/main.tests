@@ -4,6 +4,8 @@ import server/scenarios {
   CommandResult, check_all_or_nothing, check_concurrent, read_file, run_command, write_file,
 }
 
+// ### Samples
+
 const first_sheet = """
   date 2026-07-01
   species Allosaurus
@@ -31,7 +33,26 @@ const refit = "correct Q2 parts=4-5\nfit Q1 Q2"
 // Each rib could go with one of those femurs, but neither with the bone of 7-8 m that they make.
 const two_ribs = "find Q5 Allosaurus rib - 6-6.5m -\nfind Q6 Allosaurus rib - 8.5-9m -"
 
-// Runs a test's commands on a machine whose quarry has had its first sheet.
+// A find's description as it's saved.
+const whole_femur = `{"species": {"sure": "Allosaurus"}, "bone": {"sure": "femur"}, `
+  + `"side": {"sure": "left"}, "size": "7-9m", "parts": "whole"}`
+
+// A version from before the map saved this, which didn't keep sheets or former numbers either.
+const empty_without_map = `{"inventory": {"species": [], "finds": {}, "fits": []}, `
+  + `"counted": [], "skeletons": [], "log": []}`
+
+// ### The machine that a test starts with
+
+fn with_no_quarry(scene: fn()) { scenarios.run(main, autostart: false, () => scene()) }
+
+fn with_empty_quarry(scene: fn()) {
+  with_no_quarry(() => {
+    expect run_command("new").exit_code == 0
+    scene()
+  })
+}
+
+// The quarry has had `first_sheet`, which is in first.txt.
 fn with_quarry(scene: fn()) {
   scenarios.run(main, autostart: false, files: [("first.txt", first_sheet)], () => {
     expect run_command("new").exit_code == 0
@@ -40,17 +61,55 @@ fn with_quarry(scene: fn()) {
   })
 }
 
-fn second_sheet(entries: Str) -> Text { "date 2026-07-02\n{entries}\n" }
+// This is for a file that an earlier version saved.
+fn with_saved_quarry(saved: Str, scene: fn()) {
+  scenarios.run(main, autostart: false, files: [("quarry.json", saved)], () => scene())
+}
 
-fn add_entries(entries: Str) -> CommandResult { run_command("add -", input: second_sheet(entries)) }
+// ### Entering sheets
+
+// Every such sheet has the same date, which is the day after `first_sheet`.
+fn dated_sheet(entries: Str) -> Text { "date 2026-07-02\n{entries}\n" }
+
+fn add_entries(entries: Str) -> CommandResult { run_command("add -", input: dated_sheet(entries)) }
 
 // The sheet is refused for a reason that begins with these words, and nothing is saved.
-fn expect_mistake(entries: Str, reason: Str) {
+fn expect_sheet_refused(entries: Str, reason: Str) {
   saved = saved_quarry()
   result = add_entries(entries)
   expect result.exit_code == 1 and result.stdout == ""
   expect result.stderr.starts_with("dinos: nothing on the sheet was entered:\n  {reason}")
   expect saved_quarry() == saved
+}
+
+const already_entered = CommandResult {
+  exit_code: 1,
+  stderr: "dinos: nothing on the sheet was entered:\n"
+    + "  it was already entered in this quarry: if you mean to repeat it, add a comment\n",
+}
+
+// ### The quarry's file
+
+fn saved_quarry() -> Text { read_file("quarry.json") else panic("it was saved") }
+
+// Returns the saved file with another value for one of its lists, which has no lists inside it.
+fn replacing_list(saved: Str, name: Str, value: Str) -> Text {
+  (before, some(rest)) = saved.cut_text("\"{name}\": [") else panic("the list is there")
+  (_, some(after)) = rest.cut(']') else panic("the list ends")
+  "{before}\"{name}\": {value}{after}"
+}
+
+// With this in the quarry's file, commands refuse it for this reason, and leave it alone.
+fn expect_file_refused(damaged: Str, reason: Str) {
+  write_file("quarry.json", damaged)
+  refusal = CommandResult {
+    exit_code: 2,
+    stderr: "dinos: the quarry's file is damaged: {reason}\n",
+  }
+
+  expect run_command("count") == refusal
+  expect add_entries("") == refusal
+  expect saved_quarry() == damaged
 }
 
 test "the count comes with its specimens" with scenarios {
@@ -103,7 +162,7 @@ fn expect_in_report(take finds: List<Str>, entries: Str, expected: Str, fits: St
   var left = finds, first = "date 2026-07-01\nspecies Allosaurus\n"
   while not left.is_empty() { first.add("find {left.remove(each(0..left.size))}\n") }
 
-  scenarios.run(main, autostart: false, files: [("quarry.json", empty_without_map)], () => {
+  with_empty_quarry(() => {
     expect run_command("add -", input: first + fits).exit_code == 0
     expect add_entries(entries).stdout.contains(expected)
   })
@@ -160,7 +219,7 @@ test "the listed specimens stay when one is corrected or refitted" with scenario
     ),
   )
 
-  scenarios.run(main, autostart: false, files: [("quarry.json", empty_without_map)], () => {
+  with_empty_quarry(() => {
     for earlier in [
       "species Allosaurus\nfind Q1 Allosaurus femur left 7-9m 1-2\nfind Q2 Allosaurus femur left 7-9m 1-2",
       "find Q3 Allosaurus tibia left 7-9m whole\nfind Q4 Allosaurus tibia left 7-9m whole",
@@ -351,12 +410,8 @@ test "nothing is near a find that's missing, withdrawn or has no place" with sce
   })
 }
 
-// An earlier version saved this.
-const empty_without_map = `{"inventory": {"species": [], "finds": {}, "fits": []}, `
-  + `"counted": [], "skeletons": [], "log": []}`
-
 test "a mapped quarry is followed through four evenings" with scenarios {
-  scenarios.run(main, autostart: false, files: [("quarry.json", empty_without_map)], () => {
+  with_saved_quarry(empty_without_map, () => {
     first = """
       date 2026-07-14
       species Allosaurus
@@ -460,7 +515,10 @@ test "a mapped quarry is followed through four evenings" with scenarios {
 
     expect run_command("near Q5")
       == CommandResult { exit_code: 1, stderr: "dinos: Q5 has no place on the map\n" }
-    expect_mistake("find Q8 Allosaurus tibia left 7-9m 1 at=1.234,1.2", `line 2: "1.234,1.2" isn't`)
+    expect_sheet_refused(
+      "find Q8 Allosaurus tibia left 7-9m 1 at=1.234,1.2",
+      `line 2: "1.234,1.2" isn't`,
+    )
     fourth = "date 2026-07-17\nfind Q8 Allosaurus tibia left 7-9m 1 at=1,1.2\n"
     expect run_command("add -", input: fourth).stdout == """
       2026-07-17: 1 find and 0 other entries.
@@ -523,8 +581,7 @@ test "a find that's renumbered and changed on one sheet is reported by its new n
 }
 
 test "mistyped numbers are put right over three evenings" with scenarios {
-  scenarios.run(main, autostart: false, () => {
-    expect run_command("new").exit_code == 0
+  with_empty_quarry(() => {
     first_report = """
       2026-07-14: 5 finds and 2 other entries.
 
@@ -602,8 +659,8 @@ test "mistyped numbers are put right over three evenings" with scenarios {
 
       """
 
-    expect_mistake("renumber Q40 Q3", "line 2: Q3 was used on 2026-07-14")
-    expect_mistake("renumber Q40 Q4\nrenumber Q9 Q10", "line 3: there's no find Q9")
+    expect_sheet_refused("renumber Q40 Q3", "line 2: Q3 was used on 2026-07-14")
+    expect_sheet_refused("renumber Q40 Q4\nrenumber Q9 Q10", "line 3: there's no find Q9")
 
     expect run_command("add -", input: """
       date 2026-07-16
@@ -705,7 +762,7 @@ test "two finds are compared" with scenarios {
 }
 
 test "we're told when a fitted piece was left out" with scenarios {
-  scenarios.run(main, autostart: false, files: [("quarry.json", empty_without_map)], () => {
+  with_empty_quarry(() => {
     expect add_entries("""
       species Allosaurus
       find Q1 Allosaurus femur left 7-9m 1-2
@@ -818,7 +875,7 @@ test "a sheet can't leave two pieces of one bone with a part in common" with sce
     ),
   )
 
-  with_quarry(() => expect_mistake(entries, reason))
+  with_quarry(() => expect_sheet_refused(entries, reason))
 }
 
 test "parts are judged at the end of the sheet, and again on later evenings" with scenarios {
@@ -827,8 +884,8 @@ test "parts are judged at the end of the sheet, and again on later evenings" wit
     expect add_entries("fit Q1 Q2\nunfit Q1 Q2").exit_code == 0
     expect add_entries("withdraw Q3\n{entries}").stdout
       .contains("Allosaurus: 1\n  Q1+Q2  femur  left  7-8m  whole\n")
-    expect_mistake("find Q5 Allosaurus? femur left - 1\nfit Q2 Q5", both_have("Q1 and Q5", 1))
-    expect_mistake("correct Q2 parts=2-5", both_have("Q1 and Q2", 2))
+    expect_sheet_refused("find Q5 Allosaurus? femur left - 1\nfit Q2 Q5", both_have("Q1 and Q5", 1))
+    expect_sheet_refused("correct Q2 parts=2-5", both_have("Q1 and Q2", 2))
   })
 }
 
@@ -841,11 +898,8 @@ const mistaken_fit = """
   "counted": ["Q1"], "skeletons": [["Q1"]], "log": []}
   """
 
-const whole_femur = `{"species": {"sure": "Allosaurus"}, "bone": {"sure": "femur"}, `
-  + `"side": {"sure": "left"}, "size": "7-9m", "parts": "whole"}`
-
 test "a saved bone whose pieces share a part counts as it did" with scenarios {
-  scenarios.run(main, autostart: false, files: [("quarry.json", mistaken_fit)], () => {
+  with_saved_quarry(mistaken_fit, () => {
     expect add_entries("find Q3 Allosaurus tibia left 7-9m whole").stdout == """
       2026-07-02: 1 find and 0 other entries.
 
@@ -865,8 +919,8 @@ test "a saved bone whose pieces share a part counts as it did" with scenarios {
 
 test "only pieces that were one bone and shared a part just before are let off" with scenarios {
   (mend, relapse) = each(("unfit Q1 Q2", "fit Q1 Q2"), ("correct Q1 parts=1", "correct Q1 parts=2"))
-  scenarios.run(main, autostart: false, files: [("quarry.json", mistaken_fit)], () => {
-    expect_mistake("find Q3 ? ? ? - 4\nfit Q2 Q3", both_have("Q1 and Q3", 4))
+  with_saved_quarry(mistaken_fit, () => {
+    expect_sheet_refused("find Q3 ? ? ? - 4\nfit Q2 Q3", both_have("Q1 and Q3", 4))
     for entries in [
       "correct Q1 parts=5",
       "correct Q1 parts=2\ncorrect Q2 parts=2",
@@ -876,16 +930,16 @@ test "only pieces that were one bone and shared a part just before are let off" 
       expect add_entries(entries).exit_code == 0
     }
 
-    expect_mistake("correct Q3 parts=2", both_have("Q1 and Q3", 2))
+    expect_sheet_refused("correct Q3 parts=2", both_have("Q1 and Q3", 2))
     expect add_entries(mend).exit_code == 0
-    expect_mistake(relapse, both_have("Q1 and Q2", 2))
+    expect_sheet_refused(relapse, both_have("Q1 and Q2", 2))
   })
 }
 
 test "pieces that shared a part are still let off once they're renumbered" with scenarios {
-  scenarios.run(main, autostart: false, files: [("quarry.json", mistaken_fit)], () => {
+  with_saved_quarry(mistaken_fit, () => {
     expect add_entries("renumber Q1 Q9").stdout.contains("  Q9+Q2  femur")
-    expect_mistake("find Q3 ? ? ? - 4\nfit Q9 Q3\nrenumber Q9 Q8", both_have("Q8 and Q3", 4))
+    expect_sheet_refused("find Q3 ? ? ? - 4\nfit Q9 Q3\nrenumber Q9 Q8", both_have("Q8 and Q3", 4))
     expect add_entries("unfit Q9 Q2").stdout.contains("At least 2 animals")
   })
 }
@@ -907,7 +961,7 @@ test "a sheet's last word on a fit is what's saved" with scenarios {
 
 test "a sheet with mistakes changes nothing" with scenarios {
   with_quarry(() => {
-    saved = read_file("quarry.json")
+    saved = saved_quarry()
     expect add_entries("withdraw Q1\nfind q1 Allosaurus rib - - -\nfit Q2 Q9") == CommandResult {
       exit_code: 1,
       stderr: """
@@ -919,7 +973,7 @@ test "a sheet with mistakes changes nothing" with scenarios {
     }
 
     expect run_command("add -", input: [255]).stderr.contains("isn't UTF-8")
-    expect read_file("quarry.json") == saved
+    expect saved_quarry() == saved
   })
 }
 
@@ -996,8 +1050,8 @@ test "a doubt can't be declared as a species" with scenarios {
     ("juvenile Allosaurus", "juvenile Allosaurus could be the same species as Allosaurus"),
   )
 
-  scenarios.run(main, autostart: false, files: [("quarry.json", empty_without_map)], () => {
-    expect_mistake("species Allosaurus\nspecies {name}", "line 3: {reason}")
+  with_empty_quarry(() => {
+    expect_sheet_refused("species Allosaurus\nspecies {name}", "line 3: {reason}")
   })
 }
 
@@ -1035,8 +1089,7 @@ test "a name that was taken back bars no other, and may be declared again" with 
 }
 
 test "two names that were declared as one are mended, and one is then taken back" with scenarios {
-  scenarios.run(main, autostart: false, () => {
-    expect run_command("new").exit_code == 0
+  with_empty_quarry(() => {
     expect add_entries("species Allosaurus Stegosaurus").exit_code == 0
     expect add_entries("""
       undeclare allosaurus stegosaurus
@@ -1069,7 +1122,7 @@ test "two names that were declared as one are mended, and one is then taken back
 
         """
 
-    expect_mistake("undeclare Stegosaurus", "line 2: Q2 is identified as Stegosaurus")
+    expect_sheet_refused("undeclare Stegosaurus", "line 2: Q2 is identified as Stegosaurus")
     expect add_entries("withdraw Q2\nundeclare Stegosaurus").stdout == """
       2026-07-02: 0 finds and 2 other entries.
 
@@ -1088,7 +1141,7 @@ test "two names that were declared as one are mended, and one is then taken back
 
       """
 
-    expect_mistake("correct Q3 species=Stegosaurus", "line 2: Stegosaurus isn't one of")
+    expect_sheet_refused("correct Q3 species=Stegosaurus", "line 2: Stegosaurus isn't one of")
   })
 }
 
@@ -1131,10 +1184,10 @@ test "a withdrawn number is still taken on a later evening" with scenarios {
 test "a former number is still taken on a later evening, except for its own find" with scenarios {
   with_quarry(() => {
     expect add_entries("renumber Q3 Q5\nfind Q6 ? ? ? - -\nrenumber Q6 Q7").exit_code == 0
-    expect_mistake("find Q3 ? ? ? - -", "line 2: Q3 was used for the find that's now Q5")
-    expect_mistake("renumber Q5 Q6", "line 2: Q6 was used for the find that's now Q7")
+    expect_sheet_refused("find Q3 ? ? ? - -", "line 2: Q3 was used for the find that's now Q5")
+    expect_sheet_refused("renumber Q5 Q6", "line 2: Q6 was used for the find that's now Q7")
     expect add_entries("renumber Q5 Q3").exit_code == 0
-    expect_mistake("find Q5 ? ? ? - -", "line 2: Q5 was used for the find that's now Q3")
+    expect_sheet_refused("find Q5 ? ? ? - -", "line 2: Q5 was used for the find that's now Q3")
   })
 }
 
@@ -1146,15 +1199,9 @@ test "a comment doesn't swallow the entries after a lone carriage return" with s
   })
 }
 
-const already_entered = CommandResult {
-  exit_code: 1,
-  stderr: "dinos: nothing on the sheet was entered:\n"
-    + "  it was already entered in this quarry: if you mean to repeat it, add a comment\n",
-}
-
 test "an old sheet can't undo a later correction" with scenarios {
   july_2 = "date 2026-07-02\ncorrect Q1 size=3-4m\n"
-  scenarios.run(main, autostart: false, files: [("quarry.json", empty_without_map)], () => {
+  with_empty_quarry(() => {
     for sheet in [
       """
         date 2026-07-01
@@ -1174,11 +1221,11 @@ test "an old sheet can't undo a later correction" with scenarios {
 }
 
 test "a sheet is already entered just when its exact text has been saved" with scenarios {
-  resize = second_sheet("correct Q1 size=3-4m")
-  (fit, unfit) = (second_sheet(refit), second_sheet("unfit Q1 Q2"))
+  resize = dated_sheet("correct Q1 size=3-4m")
+  (fit, unfit) = (dated_sheet(refit), dated_sheet("unfit Q1 Q2"))
   sheets: List<Text> = [
     first_sheet,
-    second_sheet(""),
+    dated_sheet(""),
     resize,
     "\u{feff}{resize}",
     "{resize}\n",
@@ -1191,7 +1238,7 @@ test "a sheet is already entered just when its exact text has been saved" with s
     // The records rule these out on some evenings, and not on others.
     fit,
     unfit,
-    second_sheet("correct Q1 size=7-9m"),
+    dated_sheet("correct Q1 size=7-9m"),
   ]
 
   var rng = random.new(u64(each(0..6)))
@@ -1220,8 +1267,8 @@ test "each quarry remembers its own sheets, whether from a file or a pipe" with 
 }
 
 test "four evenings have a needless fit, a doubtful piece and a repeated sheet" with scenarios {
-  scenarios.run(main, autostart: false, files: [("quarry.json", empty_without_map)], () => {
-    expect_mistake(
+  with_empty_quarry(() => {
+    expect_sheet_refused(
       "species Allosaurus\nspecies Theropod incertae sedis",
       `line 3: "Theropod incertae`,
     )
@@ -1367,9 +1414,9 @@ test "four evenings have a needless fit, a doubtful piece and a repeated sheet" 
 
 test "a dry run saves nothing" with scenarios {
   with_quarry(() => {
-    saved = read_file("quarry.json")
-    expect run_command("add - --dry-run", input: second_sheet(refit)).stdout.contains("At least 1 ")
-    expect read_file("quarry.json") == saved
+    saved = saved_quarry()
+    expect run_command("add - --dry-run", input: dated_sheet(refit)).stdout.contains("At least 1 ")
+    expect saved_quarry() == saved
   })
 }
 
@@ -1382,27 +1429,6 @@ test "a quarry is never replaced, or started by accident" with scenarios {
     expect run_command("--quarry other.json new").exit_code == 0
     expect run_command("--quarry other.json count").stdout == "At least 0 animals so far.\n"
   })
-}
-
-fn saved_quarry() -> Text { read_file("quarry.json") else panic("it was saved") }
-
-// Returns the saved file with another value for one of its lists, which has no lists inside it.
-fn with_list(saved: Str, name: Str, value: Str) -> Text {
-  (before, some(rest)) = saved.cut_text("\"{name}\": [") else panic("the list is there")
-  (_, some(after)) = rest.cut(']') else panic("the list ends")
-  "{before}\"{name}\": {value}{after}"
-}
-
-fn expect_refused(damaged: Str, reason: Str) {
-  write_file("quarry.json", damaged)
-  refusal = CommandResult {
-    exit_code: 2,
-    stderr: "dinos: the quarry's file is damaged: {reason}\n",
-  }
-
-  expect run_command("count") == refusal
-  expect add_entries("") == refusal
-  expect saved_quarry() == damaged
 }
 
 test "a saved count is checked against the finds" with scenarios {
@@ -1418,7 +1444,7 @@ test "a saved count is checked against the finds" with scenarios {
     (`["Q3"]`, "its count is lower than its finds show"),
   )
 
-  with_quarry(() => expect_refused(with_list(saved_quarry(), "counted", counted), reason))
+  with_quarry(() => expect_file_refused(replacing_list(saved_quarry(), "counted", counted), reason))
 }
 
 fn broken_rule(fields: Str) -> Text { "\"inventory\": breaks a rule on {fields}" }
@@ -1438,7 +1464,7 @@ test "the saved records are checked against each other" with scenarios {
     ("fits", `[{"first": "Q1", "second": "Q2"}]`, "Q2 can't be counted"),
   )
 
-  with_quarry(() => expect_refused(with_list(saved_quarry(), name, value), reason))
+  with_quarry(() => expect_file_refused(replacing_list(saved_quarry(), name, value), reason))
 }
 
 test "a saved map is checked" with scenarios {
@@ -1451,7 +1477,7 @@ test "a saved map is checked" with scenarios {
 
   with_quarry(() => {
     expect add_entries("place Q1 1,2\nplace Q2 3,4\nplace Q2 -").exit_code == 0
-    expect_refused(saved_quarry().replace(was, now), reason)
+    expect_file_refused(saved_quarry().replace(was, now), reason)
   })
 }
 
@@ -1464,7 +1490,7 @@ test "saved former numbers are checked" with scenarios {
 
   with_quarry(() => {
     expect add_entries("renumber Q3 Q5").exit_code == 0
-    expect_refused(saved_quarry().replace(was, now), broken_rule(fields))
+    expect_file_refused(saved_quarry().replace(was, now), broken_rule(fields))
   })
 }
 
@@ -1482,7 +1508,10 @@ test "a name that's now refused serves a quarry that has it, until it's taken ba
   name = each("maybe Allosaurus", "Theropod-incertae-sedis", "juvenile Allosaurus", "cf-Allosaurus")
   with_quarry(() => {
     skeletons = run_command("skeletons").stdout
-    write_file("quarry.json", with_list(saved_quarry(), "species", "[\"Allosaurus\", \"{name}\"]"))
+    write_file(
+      "quarry.json",
+      replacing_list(saved_quarry(), "species", "[\"Allosaurus\", \"{name}\"]"),
+    )
     expect run_command("count").stdout == first_count
     expect run_command("skeletons").stdout == skeletons
 
@@ -1496,8 +1525,8 @@ test "a name that's now refused serves a quarry that has it, until it's taken ba
 
     expect add_entries("withdraw Q4\nwithdraw Q5\nundeclare {name}\ncorrect Q6 parts=1").stdout
       .contains("At least 2 animals")
-    expect_mistake("species {name}", "line 2: ")
-    expect_mistake("correct Q6 'species={name}'", "line 2: ")
+    expect_sheet_refused("species {name}", "line 2: ")
+    expect_sheet_refused("correct Q6 'species={name}'", "line 2: ")
   })
 }
 
@@ -1511,13 +1540,13 @@ test "a hedge is refused wherever a sheet gives a new name" with scenarios {
     "correct Q1 'species={name}?'",
   )
 
-  with_quarry(() => expect_mistake(entry, "line 2: \"{name}\" isn't a species' name"))
+  with_quarry(() => expect_sheet_refused(entry, "line 2: \"{name}\" isn't a species' name"))
 }
 
 test "any name that a saved quarry has declared can be taken back" with scenarios {
   name = each("cf-Allosaurus", "Allosaurus-fragilis", "cf. Allosaurus", "A?", "A  b", "#1", "Ö", "")
   with_quarry(() => {
-    saved = with_list(saved_quarry(), "species", "[\"{name}\", \"Allosaurus\"]")
+    saved = replacing_list(saved_quarry(), "species", "[\"{name}\", \"Allosaurus\"]")
     write_file("quarry.json", saved)
     expect add_entries("undeclare '{name}'").exit_code == 0
     expect Quarry.decode(saved_quarry()).inventory.species == ["Allosaurus"]
@@ -1526,7 +1555,7 @@ test "any name that a saved quarry has declared can be taken back" with scenario
 
 test "a saved file can't have a number twice" with scenarios {
   with_quarry(
-    () => expect_refused(
+    () => expect_file_refused(
       saved_quarry().replace(`"Q4": {`, `"Q3": {`),
       `"inventory.finds.*, line 76": appears twice`,
     )
@@ -1535,7 +1564,7 @@ test "a saved file can't have a number twice" with scenarios {
 
 test "a saved count may use any specimens that show the minimum" with scenarios {
   with_quarry(() => {
-    write_file("quarry.json", with_list(saved_quarry(), "counted", `["Q2", "Q1"]`))
+    write_file("quarry.json", replacing_list(saved_quarry(), "counted", `["Q2", "Q1"]`))
     expect run_command("count").stdout.starts_with("At least 2 animals so far.")
   })
 }
@@ -1554,7 +1583,7 @@ test "a damaged file is refused and left alone" with scenarios {
       expect result.exit_code == 2 and result.stderr.contains("damaged")
     }
 
-    expect read_file("quarry.json") == damaged
+    expect saved_quarry() == damaged
   })
 }
 
@@ -1562,7 +1591,7 @@ test "whatever fails, a sheet is saved whole or not at all" with scenarios {
   with_quarry(
     () => check_all_or_nothing(
       "add -",
-      input: second_sheet("find Q5 Stegosaurus rib - - -\n{refit}"),
+      input: dated_sheet("find Q5 Stegosaurus rib - - -\n{refit}"),
       reads: ["count"],
     )
   )
@@ -1575,8 +1604,8 @@ test "two sheets at once act as if one came after the other" with scenarios {
       "add -",
       "add -",
       reads: ["count"],
-      first_input: second_sheet("find Q5 Stegosaurus rib - - -"),
-      second_input: second_sheet("find {number} Allosaurus rib - 1-2m -"),
+      first_input: dated_sheet("find Q5 Stegosaurus rib - - -"),
+      second_input: dated_sheet("find {number} Allosaurus rib - 1-2m -"),
     )
   )
 }
@@ -1588,8 +1617,8 @@ test "a number that two sheets ask for at once goes to one find" with scenarios 
       "add -",
       "add -",
       reads: ["skeletons"],
-      first_input: second_sheet("renumber Q1 Q5"),
-      second_input: second_sheet(rival),
+      first_input: dated_sheet("renumber Q1 Q5"),
+      second_input: dated_sheet(rival),
     )
   )
 }
@@ -1599,7 +1628,7 @@ test "the bones are listed" with scenarios {
 }
 
 test "a named quarry is followed through a dry run, an unfit and a withdrawal" with scenarios {
-  scenarios.run(main, autostart: false, () => {
+  with_no_quarry(() => {
     expect run_command("new --quarry east.json")
       == CommandResult { stdout: "Started an empty quarry.\n" }
 
@@ -1749,7 +1778,7 @@ test "an earlier version's file is refused if its count is too low" with scenari
     "counted": [], "skeletons": [["Q1"]], "log": []}
     """
 
-  with_quarry(() => expect_refused(uncounted, "its count is lower than its finds show"))
+  with_quarry(() => expect_file_refused(uncounted, "its count is lower than its finds show"))
 }
 
 test "a line's first mistake is a hedge, then its number or side, then an undeclared name"
@@ -1765,7 +1794,7 @@ test "a line's first mistake is a hedge, then its number or side, then an undecl
     ("species cf-Allosaurus\nspecies cf. Allosaurus", `line 3: "cf. Allosaurus" isn't a species'`),
   )
 
-  with_quarry(() => expect_mistake(entries, reason))
+  with_quarry(() => expect_sheet_refused(entries, reason))
 }
 
 test "any correction gives a doubtful name the spelling that has been declared since"
@@ -1775,5 +1804,15 @@ test "any correction gives a doubtful name the spelling that has been declared s
     expect run_command("show Q5").stdout.starts_with("Q5: diplodocus? rib")
     expect add_entries("correct Q5 parts=1").exit_code == 0
     expect run_command("show Q5").stdout.starts_with("Q5: Diplodocus? rib")
+  })
+}
+
+test "an empty quarry from an earlier version takes a sheet as a new one does" with scenarios {
+  with_saved_quarry(empty_without_map, () => {
+    expect run_command("--quarry new.json new").exit_code == 0
+    result = run_command("add -", input: first_sheet)
+    expect result.exit_code == 0
+    expect run_command("--quarry new.json add -", input: first_sheet) == result
+    expect read_file("new.json") == saved_quarry()
   })
 }
