@@ -16,7 +16,7 @@ const first_sheet = """
   find Q4 Stegosaurus? osteoderm - - -
   """
 
-const first_count = """
+pub const first_count = """
   At least 2 animals so far.
 
   Allosaurus: 2
@@ -28,10 +28,10 @@ const first_count = """
   """
 
 // The first sheet's femurs both have part 3, which has to be corrected if they're one bone.
-const refit = "correct Q2 parts=4-5\nfit Q1 Q2"
+pub const refit = "correct Q2 parts=4-5\nfit Q1 Q2"
 
 // Each rib could go with one of those femurs, but neither with the bone of 7-8 m that they make.
-const two_ribs = "find Q5 Allosaurus rib - 6-6.5m -\nfind Q6 Allosaurus rib - 8.5-9m -"
+pub const two_ribs = "find Q5 Allosaurus rib - 6-6.5m -\nfind Q6 Allosaurus rib - 8.5-9m -"
 
 // A find's description as it's saved.
 const whole_femur = `{"species": {"sure": "Allosaurus"}, "bone": {"sure": "femur"}, `
@@ -45,7 +45,7 @@ const empty_without_map = `{"inventory": {"species": [], "finds": {}, "fits": []
 
 fn with_no_quarry(scene: fn()) { scenarios.run(main, autostart: false, () => scene()) }
 
-fn with_empty_quarry(scene: fn()) {
+pub fn with_empty_quarry(scene: fn()) {
   with_no_quarry(() => {
     expect run_command("new").exit_code == 0
     scene()
@@ -53,7 +53,7 @@ fn with_empty_quarry(scene: fn()) {
 }
 
 // The quarry has had `first_sheet`, which is in first.txt.
-fn with_quarry(scene: fn()) {
+pub fn with_quarry(scene: fn()) {
   scenarios.run(main, autostart: false, files: [("first.txt", first_sheet)], () => {
     expect run_command("new").exit_code == 0
     expect run_command("add first.txt").exit_code == 0
@@ -71,7 +71,9 @@ fn with_saved_quarry(saved: Str, scene: fn()) {
 // Every such sheet has the same date, which is the day after `first_sheet`.
 fn dated_sheet(entries: Str) -> Text { "date 2026-07-02\n{entries}\n" }
 
-fn add_entries(entries: Str) -> CommandResult { run_command("add -", input: dated_sheet(entries)) }
+pub fn add_entries(entries: Str) -> CommandResult {
+  run_command("add -", input: dated_sheet(entries))
+}
 
 // The sheet is refused for a reason that begins with these words, and nothing is saved.
 fn expect_sheet_refused(entries: Str, reason: Str) {
@@ -110,224 +112,6 @@ fn expect_file_refused(damaged: Str, reason: Str) {
   expect run_command("count") == refusal
   expect add_entries("") == refusal
   expect saved_quarry() == damaged
-}
-
-test "the count comes with its specimens" with scenarios {
-  with_quarry(() => expect run_command("count") == CommandResult { stdout: first_count })
-}
-
-test "the count follows a refit and a changed identification" with scenarios {
-  with_quarry(() => {
-    expect add_entries(refit).stdout.contains("At least 1 animal so far.")
-    expect add_entries(two_ribs).stdout.contains("At least 3 animals so far.")
-    expect add_entries("correct Q4 species=Stegosaurus").stdout.contains("Stegosaurus: 1\n  Q4 ")
-  })
-}
-
-test "the evening's report says what raised or lowered the count" with scenarios {
-  with_quarry(() => {
-    expect add_entries("find Q5 Stegosaurus rib - - -\n{refit}").stdout == """
-      2026-07-02: 1 find and 2 other entries.
-
-      At least 2 animals so far.
-
-      Raised the count:
-        Stegosaurus  0 to 1  by Q5
-
-      Lowered the count:
-        Allosaurus  2 to 1  by changes to Q1, Q2
-
-      Allosaurus: 1
-        Q1+Q2  femur  left  7-8m  whole
-
-      Stegosaurus: 1
-        Q5  rib  -  -  -
-
-      Not counted: 1 uncertain specimen.
-
-      Provisional skeletons:
-        S1  Allosaurus   is empty without Q2
-        S2  Allosaurus   gains Q2
-        S3  Stegosaurus  begins with Q5
-
-      """
-
-    expect add_entries("find Q6 Allosaurus tibia right? 7-9m whole").stdout
-      .contains("count is unchanged")
-  })
-}
-
-// The second evening's report has this text, whatever the order of the first evening's finds.
-fn expect_in_report(take finds: List<Str>, entries: Str, expected: Str, fits: Str = "") {
-  var left = finds, first = "date 2026-07-01\nspecies Allosaurus\n"
-  while not left.is_empty() { first.add("find {left.remove(each(0..left.size))}\n") }
-
-  with_empty_quarry(() => {
-    expect run_command("add -", input: first + fits).exit_code == 0
-    expect add_entries(entries).stdout.contains(expected)
-  })
-}
-
-test "a fit that made no difference gets no credit for a rise" with scenarios {
-  expect_in_report(
-    [
-      "Q1 Allosaurus femur left 7-9m 4-5",
-      "Q2 Allosaurus femur left 7-9m 1-3",
-      "Q3 Allosaurus femur left 7-9m 1-3",
-    ],
-    "fit Q1 Q2\nfind Q4 Allosaurus femur left 7-9m 1-3",
-    "  Allosaurus  2 to 3  by Q4\n",
-  )
-}
-
-test "corrections that made no difference get no credit for a rise" with scenarios {
-  expect_in_report(
-    ["Q1 Allosaurus femur left 5-6m whole", "Q2 Allosaurus tibia left 7-8m whole"],
-    "correct Q1 size=4-5m\ncorrect Q2 size=5.5-6.5m\nfind Q3 Allosaurus ulna left 10-11m whole",
-    "  Allosaurus  2 to 3  by Q3\n",
-  )
-}
-
-test "a change that was needed is named, and the needless ones beside it aren't" with scenarios {
-  expect_in_report(
-    [
-      "Q1 Allosaurus rib - 1-2m -",
-      "Q2 Allosaurus rib - 3-4m -",
-      "Q3 Allosaurus rib - 7-9m -",
-      "Q4 Allosaurus rib - 7-9m -",
-    ],
-    "correct Q1 size=3-4m\ncorrect Q2 size=1-2m\ncorrect Q4 size=10-11m",
-    "  Allosaurus  3 to 4  by Q4\n",
-  )
-}
-
-test "a new find that takes an old piece's place in a bone gets the credit" with scenarios {
-  expect_in_report(
-    ["Q1 Allosaurus femur left 7-9m 1-2", "Q2 Allosaurus femur left 7-9m 3-5"],
-    "unfit Q1 Q2\nfind Q3 Allosaurus femur left 7-9m 3-5\nfit Q1 Q3",
-    "  Allosaurus  1 to 2  by Q1+Q3\n",
-    fits: "fit Q1 Q2",
-  )
-}
-
-test "the listed specimens stay when one is corrected or refitted" with scenarios {
-  (entries, rows) = each(
-    ("correct Q1 size=7-8.5m", "  Q1  femur  left  7-8.5m  1-2\n  Q2  femur  left  7-9m    1-2\n"),
-    (
-      "find Q5 Allosaurus femur left 7-9m 3\nfit Q5 Q1",
-      "  Q1+Q5  femur  left  7-9m  1-3\n  Q2     femur  left  7-9m  1-2\n",
-    ),
-  )
-
-  with_empty_quarry(() => {
-    for earlier in [
-      "species Allosaurus\nfind Q1 Allosaurus femur left 7-9m 1-2\nfind Q2 Allosaurus femur left 7-9m 1-2",
-      "find Q3 Allosaurus tibia left 7-9m whole\nfind Q4 Allosaurus tibia left 7-9m whole",
-    ] {
-      expect add_entries(earlier).exit_code == 0
-    }
-
-    expect add_entries(entries).stdout.contains("unchanged.\n\nAllosaurus: 2\n{rows}")
-  })
-}
-
-test "today's fragments are matched with older ones only" with scenarios {
-  with_quarry(() => {
-    report =
-      add_entries("find Q5 Allosaurus tibia ? 8-9m 3\nfind Q6 Allosaurus tibia left - 4").stdout
-    expect report.ends_with("""
-      gains Q6
-
-      Q5 (Allosaurus tibia ? 8-9m 3) might join:
-        Q3  Allosaurus  tibia  right  7-9m  1-2  found 2026-07-01
-
-      """)
-
-    expect add_entries("correct Q6 side=right").stdout
-      .contains("Q6 (Allosaurus tibia right - 4) might join:\n  Q3 ")
-    expect not add_entries("").stdout.contains("might join")
-  })
-}
-
-test "joins go by the places and the reach at the end of the sheet" with scenarios {
-  with_quarry(() => {
-    expect add_entries("""
-      find Q5 ? ? ? - 4
-      find Q6 ? ? ? - 4 at=0,30
-      find Q7 ? ? ? - 4 at=0,12
-      place Q3 100,0
-      """).exit_code
-      == 0
-
-    expect add_entries("""
-      find Q8 Allosaurus tibia right - 3 at=100,0
-      place Q8 0,0
-      reach 12m
-      """).stdout
-      .ends_with("""
-        Q8 (Allosaurus tibia right - 3) might join:
-          Q7  ?           ?      ?      -     4    found 2026-07-02  12.00m away
-          Q3  Allosaurus  tibia  right  7-9m  1-2  found 2026-07-01  100.00m away
-          Q5  ?           ?      ?      -     4    found 2026-07-02
-          and 1 more, which `dinos show Q8` lists
-
-        """)
-
-    expect not add_entries("place Q8 0,29.5").stdout.contains("might join")
-    expect run_command("show Q8").stdout.ends_with("""
-      It might join:
-        Q6  ?           ?      ?      -     4    found 2026-07-02  0.50m away
-        Q3  Allosaurus  tibia  right  7-9m  1-2  found 2026-07-01  104.26m away
-        Q5  ?           ?      ?      -     4    found 2026-07-02
-        Q7  ?           ?      ?      -     4    found 2026-07-02  17.50m away
-
-      """)
-  })
-}
-
-test "a refitted bone is described by what's known of it, and not by its first piece"
-    with scenarios {
-  with_quarry(() => {
-    report = add_entries("""
-      find Q5 ? ? ? - 3
-      find Q6 Allosaurus? tibia right 7-9m 4
-      fit Q5 Q6
-      """).stdout
-
-    expect report.contains("Q5+Q6 (Allosaurus? tibia right 7-9m 3-4) might join:\n  Q3 ")
-    expect run_command("show Q3").stdout.contains("Q5+Q6  Allosaurus?  tibia  right  7-9m  3-4")
-    expect add_entries("find Q7 Allosaurus tibia right - 5\nfit Q6 Q7").stdout
-      .contains("Q5+Q6+Q7 (Allosaurus tibia right - 3-5) might join:")
-  })
-}
-
-test "a find is shown with its history and its possible joins" with scenarios {
-  with_quarry(() => {
-    expect add_entries("correct Q2 parts=4\nfind Q5 ? ? ? - 5\nfit Q2 Q5\nwithdraw Q3").exit_code
-      == 0
-    expect run_command("show q2").stdout == """
-      Q2: Allosaurus femur left 6-8m 4, found 2026-07-01.
-      It's in skeleton S2.
-
-      Earlier descriptions:
-        Allosaurus  femur  left  6-8m  3-5  until 2026-07-02
-
-      Its bone's pieces:
-        Q2  Allosaurus  femur  left  6-8m  4
-        Q5  ?           ?      ?     -     5
-
-      It might join:
-        Q1  Allosaurus  femur  left  7-9m  1-3  found 2026-07-01
-
-      """
-
-    expect run_command("show Q1").stdout.contains("one of the specimens that show the minimum")
-    expect run_command("show Q3").stdout.contains("withdrawn on 2026-07-02")
-    expect run_command("show Q4").stdout.contains("isn't counted")
-    expect run_command("show Q9")
-      == CommandResult { exit_code: 1, stderr: "dinos: there's no find Q9\n" }
-    expect run_command("show Q1+Q2").exit_code == 2
-  })
 }
 
 test "a find is shown with its place and its earlier ones, even once withdrawn" with scenarios {
@@ -745,108 +529,6 @@ test "each renumbering is reported, and is shown even once the find is withdrawn
   })
 }
 
-test "two finds are compared" with scenarios {
-  with_quarry(() => {
-    expect run_command("compare Q1 Q2").stdout == """
-      Q1: Allosaurus femur left 7-9m 1-3
-      Q2: Allosaurus femur left 6-8m 3-5
-      They're from two animals, since both have the same part of the same bone.
-
-      """
-
-    expect run_command("compare Q1 Q3").stdout.contains("could be from one animal")
-    expect run_command("compare Q1 Q4").stdout.contains("uncertain")
-    expect add_entries(refit).exit_code == 0
-    expect run_command("compare Q1 Q2").stdout == "Q1 and Q2 are one bone.\n"
-  })
-}
-
-test "we're told when a fitted piece was left out" with scenarios {
-  with_empty_quarry(() => {
-    expect add_entries("""
-      species Allosaurus
-      find Q1 Allosaurus femur left 7-9m 1-2
-      find Q2 Allosaurus? femur left 7-9m 3-5
-      find Q3 Allosaurus femur left 7-9m 3-5
-      find Q4 ? rib - - whole
-      fit Q1 Q2
-      """).stdout
-      .contains("At least 1 animal so far.")
-
-    expect run_command("compare Q2 Q3").stdout == """
-      Q1+Q2: Allosaurus femur left 7-9m 1-2
-      Q3: Allosaurus femur left 7-9m 3-5
-      They could be from one animal.
-      Uncertain, so left out: Q2.
-
-      """
-
-    expect run_command("skeletons").stdout == """
-      1 provisional skeleton.
-
-      S1, Allosaurus, 7-9m:
-        Q1+Q2  femur  left  7-9m  1-2
-        Q3     femur  left  7-9m  3-5
-
-      Uncertain, so in no skeleton:
-        Q4  ?  rib  -  -  whole
-
-      Fitted but uncertain, so left out of the grouping:
-        Q2  Allosaurus?  femur  left  7-9m  3-5
-
-      """
-  })
-}
-
-test "a report can be printed again" with scenarios {
-  with_quarry(() => {
-    report = add_entries(refit).stdout
-    expect run_command("log 2026-07-02").stdout == report
-    expect run_command("log").stdout == run_command("log 2026-07-01").stdout + "\n----\n\n" + report
-    expect run_command("log 2026-07-03").stdout == "No reports.\n"
-  })
-}
-
-test "the skeletons are listed" with scenarios {
-  with_quarry(() => {
-    expect run_command("skeletons").stdout == """
-      2 provisional skeletons.
-
-      S1, Allosaurus, 6-8m:
-        Q2  femur  left  6-8m  3-5
-
-      S2, Allosaurus, 7-9m:
-        Q1  femur  left   7-9m  1-3
-        Q3  tibia  right  7-9m  1-2
-
-      Uncertain, so in no skeleton:
-        Q4  Stegosaurus?  osteoderm  -  -  -
-
-      """
-  })
-}
-
-test "skeletons that outnumber the minimum come with a warning" with scenarios {
-  with_quarry(() => {
-    expect add_entries("find Q5 Allosaurus rib - 6-6.5m -").exit_code == 0
-    expect add_entries("correct Q5 size=6-8m\ncorrect Q2 parts=4-5").stdout
-      .contains("At least 1 animal so far.")
-    expect run_command("skeletons").stdout.starts_with(
-      "2 provisional skeletons.\nThat's more than the minimum, so don't take it for a count of animals.\n"
-    )
-  })
-}
-
-test "a specimen keeps its skeleton on the evening that its companion leaves" with scenarios {
-  correction = each("species=Stegosaurus", "size=2-3m")
-  with_quarry(() => {
-    entries = "correct Q1 {correction}\nfind Q5 Allosaurus tibia right 7-9m 3\nfit Q3 Q5"
-    expect add_entries(entries).exit_code == 0
-    expect run_command("show Q3").stdout.contains("It's in skeleton S2")
-    expect run_command("show Q1").stdout.contains("It's in skeleton S3")
-  })
-}
-
 test "pieces of one bone are corrected together" with scenarios {
   with_quarry(() => {
     expect add_entries(refit).exit_code == 0
@@ -1158,20 +840,6 @@ test "a species that one sheet declares again is reported as one, in any case" w
       "correct Q4 species=?\nundeclare {name}\nspecies {name}\n{last_entry}"
     ).stdout.contains("so far.\n\n{change}\n\nAllosaurus: 2\n")
   })
-}
-
-test "declaring a species again in another case gets no credit for a rise" with scenarios {
-  expect_in_report(
-    ["Q1 Allosaurus femur left 7-9m whole"],
-    """
-      correct Q1 species=?
-      undeclare Allosaurus
-      species ALLOSAURUS
-      correct Q1 species=Allosaurus
-      find Q2 Allosaurus femur left 7-9m whole
-      """,
-    "  ALLOSAURUS  1 to 2  by Q2\n",
-  )
 }
 
 test "a withdrawn number is still taken on a later evening" with scenarios {
@@ -1621,10 +1289,6 @@ test "a number that two sheets ask for at once goes to one find" with scenarios 
       second_input: dated_sheet(rival),
     )
   )
-}
-
-test "the bones are listed" with scenarios {
-  with_quarry(() => expect run_command("bones").stdout.contains("femur"))
 }
 
 test "a named quarry is followed through a dry run, an unfit and a withdrawal" with scenarios {
