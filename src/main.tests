@@ -38,7 +38,7 @@ const whole_femur = `{"species": {"sure": "Allosaurus"}, "bone": {"sure": "femur
   + `"side": {"sure": "left"}, "size": "7-9m", "parts": "whole"}`
 
 // A version from before the map saved this, which didn't keep sheets or former numbers either.
-const empty_without_map = `{"inventory": {"species": [], "finds": {}, "fits": []}, `
+pub const empty_without_map = `{"inventory": {"species": [], "finds": {}, "fits": []}, `
   + `"counted": [], "skeletons": [], "log": []}`
 
 // ### The machine that a test starts with
@@ -62,7 +62,7 @@ pub fn with_quarry(scene: fn()) {
 }
 
 // This is for a file that an earlier version saved.
-fn with_saved_quarry(saved: Str, scene: fn()) {
+pub fn with_saved_quarry(saved: Str, scene: fn()) {
   scenarios.run(main, autostart: false, files: [("quarry.json", saved)], () => scene())
 }
 
@@ -76,7 +76,7 @@ pub fn add_entries(entries: Str) -> CommandResult {
 }
 
 // The sheet is refused for a reason that begins with these words, and nothing is saved.
-fn expect_sheet_refused(entries: Str, reason: Str) {
+pub fn expect_sheet_refused(entries: Str, reason: Str) {
   saved = saved_quarry()
   result = add_entries(entries)
   expect result.exit_code == 1 and result.stdout == ""
@@ -112,421 +112,6 @@ fn expect_file_refused(damaged: Str, reason: Str) {
   expect run_command("count") == refusal
   expect add_entries("") == refusal
   expect saved_quarry() == damaged
-}
-
-test "a find is shown with its place and its earlier ones, even once withdrawn" with scenarios {
-  with_quarry(() => {
-    expect add_entries("find Q5 ? rib - - whole at=12.0,3\nplace Q5 12,3.00\nplace Q1 -").exit_code
-      == 0
-    expect run_command("show Q5").stdout
-      == "Q5: ? rib - - whole, found 2026-07-02.\nIt lay at 12,3.\nIt's uncertain, so it isn't counted.\n"
-    expect not run_command("show Q1").stdout.contains("place")
-
-    expect add_entries("place Q5 -\nplace Q5 -").exit_code == 0
-    expect run_command("show Q5").stdout.ends_with(
-      "2026-07-02.\nIt's uncertain, so it isn't counted.\n\nEarlier places:\n  12,3  until 2026-07-02\n"
-    )
-
-    sheet =
-      "date 2026-07-03\nplace Q5 -7.25,0\nplace Q5 12.50,-3\ncorrect Q5 side=left\nwithdraw Q5"
-    expect run_command("add -", input: sheet).stdout.contains("0 finds and 4 other entries")
-    expect run_command("show Q5").stdout == """
-      Q5: ? rib left - whole, found 2026-07-02.
-      It lay at 12.5,-3.
-      It was withdrawn on 2026-07-03.
-
-      Earlier descriptions:
-        ?  rib  -  -  whole  until 2026-07-03
-
-      Earlier places:
-        12,3     until 2026-07-02
-        -7.25,0  until 2026-07-03
-
-      """
-  })
-}
-
-test "what lay within reach of any piece is listed, nearest first" with scenarios {
-  with_quarry(() => {
-    expect add_entries("""
-      find Q5 ? ? ? - 5 at=20,0
-      fit Q3 Q5
-      find Q10 Allosaurus rib - - 1 at=0,-1
-      find Q6 Allosaurus rib - - 1 at=21,0
-      find Q7 Allosaurus rib - - 1 at=5,0.01
-      find Q8 Allosaurus rib - - 1 at=0,0
-      withdraw Q8
-      place Q3 0,0
-      place Q1 -3,4
-      place Q4 20,0
-      """).exit_code
-      == 0
-
-    expect run_command("near {each("Q3", "q5")}") == CommandResult {
-      stdout: """
-        Within 5m of Q3+Q5:
-          Q4   Stegosaurus?  osteoderm  -     -     -    found 2026-07-01  0.00m away
-          Q10  Allosaurus    rib        -     -     1    found 2026-07-02  1.00m away
-          Q6   Allosaurus    rib        -     -     1    found 2026-07-02  1.00m away
-          Q1   Allosaurus    femur      left  7-9m  1-3  found 2026-07-01  5.00m away
-
-        """,
-    }
-
-    // A piece with no place of its own goes by the rest of its bone.
-    expect add_entries("place Q5 -\nreach 0.990m").exit_code == 1
-    expect add_entries("place Q5 -\nreach 0.90m").exit_code == 0
-    expect run_command("near Q5") == CommandResult { stdout: "Nothing within 0.9m of Q3+Q5.\n" }
-  })
-}
-
-test "nothing is near a find that's missing, withdrawn or has no place" with scenarios {
-  (number, reason) = each(
-    ("Q9", "there's no find Q9"),
-    ("Q3", "Q3 has been withdrawn"),
-    ("Q2", "Q1+Q2 has no place on the map"),
-  )
-
-  with_quarry(() => {
-    expect add_entries("{refit}\nplace Q3 0,0\nplace Q4 0,0\nwithdraw Q3").exit_code == 0
-    expect run_command("near {number}")
-      == CommandResult { exit_code: 1, stderr: "dinos: {reason}\n" }
-  })
-}
-
-test "a mapped quarry is followed through four evenings" with scenarios {
-  with_saved_quarry(empty_without_map, () => {
-    first = """
-      date 2026-07-14
-      species Allosaurus
-      find Q1 Allosaurus femur left 7-9m 1-2 at=0,0
-      find Q2 Allosaurus femur left 7-9m 1-2 at=6,0
-      find Q3 Allosaurus femur left 7-9m 1-2
-      find Q4 Allosaurus tibia left 7-9m whole at=20.50,-3
-      find Q5 Allosaurus ulna left 7-9m whole at=40,0
-      """
-
-    expect run_command("add -", input: first).stdout == """
-      2026-07-14: 5 finds and 1 other entry.
-
-      At least 3 animals so far.
-
-      Raised the count:
-        Allosaurus  0 to 3  by Q1, Q2, Q3
-
-      Allosaurus: 3
-        Q1  femur  left  7-9m  1-2
-        Q2  femur  left  7-9m  1-2
-        Q3  femur  left  7-9m  1-2
-
-      Provisional skeletons:
-        S1  Allosaurus  begins with Q1
-        S2  Allosaurus  begins with Q2
-        S3  Allosaurus  begins with Q3, Q4
-        S4  Allosaurus  begins with Q5
-
-      """
-
-    second = """
-      date 2026-07-15
-      find Q6 Allosaurus femur left 7-9m 3-5 at=5.7,0.4
-      find Q7 Allosaurus rib - 7-9m whole at=-3,4
-      """
-
-    expect run_command("add -", input: second).stdout == """
-      2026-07-15: 2 finds and 0 other entries.
-
-      At least 3 animals so far.
-
-      The count is unchanged.
-
-      Allosaurus: 3
-        Q1  femur  left  7-9m  1-2
-        Q2  femur  left  7-9m  1-2
-        Q3  femur  left  7-9m  1-2
-
-      Provisional skeletons:
-        S1  Allosaurus  gains Q7
-        S2  Allosaurus  gains Q6
-
-      Q6 (Allosaurus femur left 7-9m 3-5) might join:
-        Q2  Allosaurus  femur  left  7-9m  1-2  found 2026-07-14  0.50m away
-        Q1  Allosaurus  femur  left  7-9m  1-2  found 2026-07-14  5.71m away
-        Q3  Allosaurus  femur  left  7-9m  1-2  found 2026-07-14
-
-      """
-
-    third = """
-      date 2026-07-16
-      fit Q2 Q6
-      place Q4 1,1
-      place Q5 -
-      place Q1 0,0
-      reach 5.80m
-      """
-
-    expect run_command("add -", input: third).stdout == """
-      2026-07-16: 0 finds and 5 other entries.
-
-      At least 3 animals so far.
-
-      The count is unchanged.
-
-      Allosaurus: 3
-        Q1     femur  left  7-9m  1-2
-        Q2+Q6  femur  left  7-9m  whole
-        Q3     femur  left  7-9m  1-2
-
-      """
-
-    expect run_command("near q1").stdout == """
-      Within 5.8m of Q1:
-        Q4     Allosaurus  tibia  left  7-9m  whole  found 2026-07-14  1.41m away
-        Q7     Allosaurus  rib    -     7-9m  whole  found 2026-07-15  5.00m away
-        Q2+Q6  Allosaurus  femur  left  7-9m  whole  found 2026-07-14  5.71m away
-
-      """
-
-    expect run_command("show Q4").stdout == """
-      Q4: Allosaurus tibia left 7-9m whole, found 2026-07-14.
-      It lay at 1,1.
-      It's in skeleton S3.
-
-      Earlier places:
-        20.5,-3  until 2026-07-16
-
-      """
-
-    expect run_command("near Q5")
-      == CommandResult { exit_code: 1, stderr: "dinos: Q5 has no place on the map\n" }
-    expect_sheet_refused(
-      "find Q8 Allosaurus tibia left 7-9m 1 at=1.234,1.2",
-      `line 2: "1.234,1.2" isn't`,
-    )
-    fourth = "date 2026-07-17\nfind Q8 Allosaurus tibia left 7-9m 1 at=1,1.2\n"
-    expect run_command("add -", input: fourth).stdout == """
-      2026-07-17: 1 find and 0 other entries.
-
-      At least 3 animals so far.
-
-      The count is unchanged.
-
-      Allosaurus: 3
-        Q1     femur  left  7-9m  1-2
-        Q2+Q6  femur  left  7-9m  whole
-        Q3     femur  left  7-9m  1-2
-
-      Provisional skeletons:
-        S1  Allosaurus  gains Q8
-
-      """
-  })
-}
-
-test "a renumbered find isn't new or corrected, and is only known by its new number"
-    with scenarios {
-  with_quarry(() => {
-    expect add_entries("find Q5 Allosaurus tibia right - 3").exit_code == 0
-    skeletons = run_command("skeletons").stdout
-    expect add_entries("renumber q2 q7\nrenumber Q3 Q8\nrenumber Q4 Q9").stdout == """
-      2026-07-02: 0 finds and 3 other entries.
-
-      At least 2 animals so far.
-
-      The count is unchanged.
-
-      Allosaurus: 2
-        Q1  femur  left  7-9m  1-3
-        Q7  femur  left  6-8m  3-5
-
-      Not counted: 1 uncertain specimen.
-
-      Renumbered:
-        Q2 is now Q7
-        Q3 is now Q8
-        Q4 is now Q9
-
-      """
-
-    expect run_command("skeletons").stdout
-      == skeletons.replace("Q2", "Q7").replace("Q3", "Q8").replace("Q4", "Q9")
-    expect run_command(each("show Q2", "near Q2", "compare Q1 Q2"))
-      == CommandResult { exit_code: 1, stderr: "dinos: there's no find Q2\n" }
-  })
-}
-
-test "a find that's renumbered and changed on one sheet is reported by its new number"
-    with scenarios {
-  with_quarry(() => {
-    report = add_entries("renumber Q2 Q7\nwithdraw Q7").stdout
-    expect report.contains("2 to 1  by changes to Q7\n")
-      and report.contains("is empty without Q7\n")
-  })
-}
-
-test "mistyped numbers are put right over three evenings" with scenarios {
-  with_empty_quarry(() => {
-    first_report = """
-      2026-07-14: 5 finds and 2 other entries.
-
-      At least 2 animals so far.
-
-      Raised the count:
-        Allosaurus  0 to 2  by Q1, Q20+Q3
-
-      Allosaurus: 2
-        Q1      femur  left  7-9m  1-2
-        Q20+Q3  femur  left  7-9m  1-3
-
-      Not counted: 1 uncertain specimen.
-
-      Provisional skeletons:
-        S1  Allosaurus  begins with Q1, Q40
-        S2  Allosaurus  begins with Q20, Q3
-
-      """
-
-    expect run_command("add -", input: """
-      date 2026-07-14
-      species Allosaurus
-      find Q1 Allosaurus femur left 7-9m 1-2 at=0,0
-      find Q20 Allosaurus femur left 7-9m 1-2 at=6,0
-      find Q3 Allosaurus femur left 7-9m 3 at=6,1
-      find Q40 Allosaurus tibia left 7-9m whole at=0,1
-      find Q50 Allosaurus? femur left 7-9m 4-5
-      fit Q20 Q3
-      """).stdout
-      == first_report
-
-    expect run_command("add -", input: """
-      date 2026-07-15
-      place Q20 6,0.5
-      renumber q20 q2
-      renumber Q50 Q5
-      """).stdout
-      == """
-        2026-07-15: 0 finds and 3 other entries.
-
-        At least 2 animals so far.
-
-        The count is unchanged.
-
-        Allosaurus: 2
-          Q1     femur  left  7-9m  1-2
-          Q2+Q3  femur  left  7-9m  1-3
-
-        Not counted: 1 uncertain specimen.
-
-        Renumbered:
-          Q20 is now Q2
-          Q50 is now Q5
-
-        """
-
-    expect run_command("show Q2").stdout == """
-      Q2: Allosaurus femur left 7-9m 1-2, found 2026-07-14.
-      It lay at 6,0.5.
-      It's in skeleton S2, and is one of the specimens that show the minimum.
-
-      Earlier places:
-        6,0  until 2026-07-15
-
-      Earlier numbers:
-        Q20  until 2026-07-15
-
-      Its bone's pieces:
-        Q2  Allosaurus  femur  left  7-9m  1-2
-        Q3  Allosaurus  femur  left  7-9m  3
-
-      It might join:
-        Q5  Allosaurus?  femur  left  7-9m  4-5  found 2026-07-14
-
-      """
-
-    expect_sheet_refused("renumber Q40 Q3", "line 2: Q3 was used on 2026-07-14")
-    expect_sheet_refused("renumber Q40 Q4\nrenumber Q9 Q10", "line 3: there's no find Q9")
-
-    expect run_command("add -", input: """
-      date 2026-07-16
-      renumber Q40 Q4
-      find Q60 Allosaurus femur left 7-9m 2 at=20,0
-      renumber Q60 Q6
-      place Q6 21,0
-      """).stdout
-      == """
-        2026-07-16: 1 find and 3 other entries.
-
-        At least 3 animals so far.
-
-        Raised the count:
-          Allosaurus  2 to 3  by Q6
-
-        Allosaurus: 3
-          Q1     femur  left  7-9m  1-2
-          Q2+Q3  femur  left  7-9m  1-3
-          Q6     femur  left  7-9m  2
-
-        Not counted: 1 uncertain specimen.
-
-        Provisional skeletons:
-          S3  Allosaurus  begins with Q6
-
-        Q6 (Allosaurus femur left 7-9m 2) might join:
-          Q5  Allosaurus?  femur  left  7-9m  4-5  found 2026-07-14
-
-        Renumbered:
-          Q40 is now Q4
-          Q60 is now Q6
-
-        """
-
-    expect run_command("skeletons").stdout == """
-      3 provisional skeletons.
-
-      S1, Allosaurus, 7-9m:
-        Q1  femur  left  7-9m  1-2
-        Q4  tibia  left  7-9m  whole
-
-      S2, Allosaurus, 7-9m:
-        Q2+Q3  femur  left  7-9m  1-3
-
-      S3, Allosaurus, 7-9m:
-        Q6  femur  left  7-9m  2
-
-      Uncertain, so in no skeleton:
-        Q5  Allosaurus?  femur  left  7-9m  4-5
-
-      """
-
-    expect run_command("log 2026-07-14").stdout == first_report
-  })
-}
-
-test "each renumbering is reported, and is shown even once the find is withdrawn" with scenarios {
-  with_quarry(() => {
-    expect add_entries("place Q3 1,2\nplace Q3 3,4\nrenumber Q3 Q300\nrenumber Q300 Q3").stdout
-      .ends_with("specimen.\n\nRenumbered:\n  Q3 is now Q300\n  Q300 is now Q3\n")
-
-    sheet = "date 2026-06-30\nrenumber Q3 Q5\nrenumber Q4 Q6\ncorrect Q5 parts=1\nwithdraw Q5"
-    expect run_command("add -", input: sheet).exit_code == 0
-    expect run_command("show Q5").stdout == """
-      Q5: Allosaurus tibia right 7-9m 1, found 2026-07-01.
-      It lay at 3,4.
-      It was withdrawn on 2026-06-30.
-
-      Earlier descriptions:
-        Allosaurus  tibia  right  7-9m  1-2  until 2026-06-30
-
-      Earlier places:
-        1,2  until 2026-07-02
-
-      Earlier numbers:
-        Q3    until 2026-07-02
-        Q300  until 2026-07-02
-        Q3    until 2026-06-30
-
-      """
-  })
 }
 
 test "pieces of one bone are corrected together" with scenarios {
@@ -839,23 +424,6 @@ test "a species that one sheet declares again is reported as one, in any case" w
     expect add_entries(
       "correct Q4 species=?\nundeclare {name}\nspecies {name}\n{last_entry}"
     ).stdout.contains("so far.\n\n{change}\n\nAllosaurus: 2\n")
-  })
-}
-
-test "a withdrawn number is still taken on a later evening" with scenarios {
-  with_quarry(() => {
-    expect add_entries("withdraw Q3").exit_code == 0
-    expect add_entries("find Q3 Allosaurus rib - - -").stderr.contains("numbers are never reused")
-  })
-}
-
-test "a former number is still taken on a later evening, except for its own find" with scenarios {
-  with_quarry(() => {
-    expect add_entries("renumber Q3 Q5\nfind Q6 ? ? ? - -\nrenumber Q6 Q7").exit_code == 0
-    expect_sheet_refused("find Q3 ? ? ? - -", "line 2: Q3 was used for the find that's now Q5")
-    expect_sheet_refused("renumber Q5 Q6", "line 2: Q6 was used for the find that's now Q7")
-    expect add_entries("renumber Q5 Q3").exit_code == 0
-    expect_sheet_refused("find Q5 ? ? ? - -", "line 2: Q5 was used for the find that's now Q3")
   })
 }
 
