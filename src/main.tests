@@ -34,7 +34,7 @@ pub const refit = "correct Q2 parts=4-5\nfit Q1 Q2"
 pub const two_ribs = "find Q5 Allosaurus rib - 6-6.5m -\nfind Q6 Allosaurus rib - 8.5-9m -"
 
 // A find's description as it's saved.
-const whole_femur = `{"species": {"sure": "Allosaurus"}, "bone": {"sure": "femur"}, `
+pub const whole_femur = `{"species": {"sure": "Allosaurus"}, "bone": {"sure": "femur"}, `
   + `"side": {"sure": "left"}, "size": "7-9m", "parts": "whole"}`
 
 // A version from before the map saved this, which didn't keep sheets or former numbers either.
@@ -92,10 +92,10 @@ const already_entered = CommandResult {
 
 // ### The quarry's file
 
-fn saved_quarry() -> Text { read_file("quarry.json") else panic("it was saved") }
+pub fn saved_quarry() -> Text { read_file("quarry.json") else panic("it was saved") }
 
 // Returns the saved file with another value for one of its lists, which has no lists inside it.
-fn replacing_list(saved: Str, name: Str, value: Str) -> Text {
+pub fn replacing_list(saved: Str, name: Str, value: Str) -> Text {
   (before, some(rest)) = saved.cut_text("\"{name}\": [") else panic("the list is there")
   (_, some(after)) = rest.cut(']') else panic("the list ends")
   "{before}\"{name}\": {value}{after}"
@@ -112,118 +112,6 @@ fn expect_file_refused(damaged: Str, reason: Str) {
   expect run_command("count") == refusal
   expect add_entries("") == refusal
   expect saved_quarry() == damaged
-}
-
-test "pieces of one bone are corrected together" with scenarios {
-  with_quarry(() => {
-    expect add_entries(refit).exit_code == 0
-    expect add_entries("correct Q1 side=right").stderr.contains("Q1 and Q2 would be one bone")
-    expect add_entries("correct Q1 side=right\ncorrect Q2 side=right").exit_code == 0
-  })
-}
-
-fn both_have(pieces: Str, part: Int) -> Text {
-  "{pieces} would be one bone, but both have part {part}: correct one of them, or undo the fit\n"
-}
-
-test "a sheet can't leave two pieces of one bone with a part in common" with scenarios {
-  (entries, reason) = each(
-    ("fit Q2 Q1", both_have("Q1 and Q2", 3)),
-    ("find Q5 ? ? ? - 2,5\nfit Q5 Q3", both_have("Q3 and Q5", 2)),
-    ("find Q5 ? ? ? - -\nfit Q1 Q5\nfit Q5 Q2", both_have("Q1 and Q2", 3)),
-    ("{refit}\ncorrect Q1 parts=whole", both_have("Q1 and Q2", 4)),
-    (
-      "find Q5 Allosaurus rib - - 5\nfind Q6 Allosaurus rib - - 5\nfit Q5 Q6",
-      both_have("Q5 and Q6", 5),
-    ),
-    (
-      "find Q5 Allosaurus tibia left 10-12m 1-3\nfind Q6 Allosaurus tibia left 12-15m 3-5\nfit Q5 Q6",
-      both_have("Q5 and Q6", 3),
-    ),
-  )
-
-  with_quarry(() => expect_sheet_refused(entries, reason))
-}
-
-test "parts are judged at the end of the sheet, and again on later evenings" with scenarios {
-  entries = each("fit Q1 Q2\ncorrect Q1 parts=1-2", "correct Q1 parts=1-2\nfit Q1 Q2")
-  with_quarry(() => {
-    expect add_entries("fit Q1 Q2\nunfit Q1 Q2").exit_code == 0
-    expect add_entries("withdraw Q3\n{entries}").stdout
-      .contains("Allosaurus: 1\n  Q1+Q2  femur  left  7-8m  whole\n")
-    expect_sheet_refused("find Q5 Allosaurus? femur left - 1\nfit Q2 Q5", both_have("Q1 and Q5", 1))
-    expect_sheet_refused("correct Q2 parts=2-5", both_have("Q1 and Q2", 2))
-  })
-}
-
-// An earlier version saved this, with two whole femurs as one bone.
-const mistaken_fit = """
-  \{"inventory": \{"species": ["Allosaurus"], "finds": \{
-    "Q1": \{"found": "2026-07-01", "description": {whole_femur}, "earlier": []},
-    "Q2": \{"found": "2026-07-01", "description": {whole_femur}, "earlier": []}},
-    "fits": [\{"first": "Q1", "second": "Q2"}]},
-  "counted": ["Q1"], "skeletons": [["Q1"]], "log": []}
-  """
-
-test "a saved bone whose pieces share a part counts as it did" with scenarios {
-  with_saved_quarry(mistaken_fit, () => {
-    expect add_entries("find Q3 Allosaurus tibia left 7-9m whole").stdout == """
-      2026-07-02: 1 find and 0 other entries.
-
-      At least 1 animal so far.
-
-      The count is unchanged.
-
-      Allosaurus: 1
-        Q1+Q2  femur  left  7-9m  whole
-
-      Provisional skeletons:
-        S1  Allosaurus  gains Q3
-
-      """
-  })
-}
-
-test "only pieces that were one bone and shared a part just before are let off" with scenarios {
-  (mend, relapse) = each(("unfit Q1 Q2", "fit Q1 Q2"), ("correct Q1 parts=1", "correct Q1 parts=2"))
-  with_saved_quarry(mistaken_fit, () => {
-    expect_sheet_refused("find Q3 ? ? ? - 4\nfit Q2 Q3", both_have("Q1 and Q3", 4))
-    for entries in [
-      "correct Q1 parts=5",
-      "correct Q1 parts=2\ncorrect Q2 parts=2",
-      "find Q3 ? ? ? - 4\nfit Q2 Q3",
-      "{mend}\n{relapse}",
-    ] {
-      expect add_entries(entries).exit_code == 0
-    }
-
-    expect_sheet_refused("correct Q3 parts=2", both_have("Q1 and Q3", 2))
-    expect add_entries(mend).exit_code == 0
-    expect_sheet_refused(relapse, both_have("Q1 and Q2", 2))
-  })
-}
-
-test "pieces that shared a part are still let off once they're renumbered" with scenarios {
-  with_saved_quarry(mistaken_fit, () => {
-    expect add_entries("renumber Q1 Q9").stdout.contains("  Q9+Q2  femur")
-    expect_sheet_refused("find Q3 ? ? ? - 4\nfit Q9 Q3\nrenumber Q9 Q8", both_have("Q8 and Q3", 4))
-    expect add_entries("unfit Q9 Q2").stdout.contains("At least 2 animals")
-  })
-}
-
-test "a sheet's last word on a fit is what's saved" with scenarios {
-  (entries, is_one_bone) = each(
-    ("fit Q2 Q1", true),
-    ("fit Q1 Q2\nunfit Q2 Q1", false),
-    ("fit Q1 Q2\nunfit Q1 Q2\nfit Q2 Q1", true),
-  )
-
-  with_quarry(() => {
-    expect add_entries("correct Q2 parts=4-5\n{two_ribs}\n{entries}").exit_code == 0
-    expect run_command("compare Q1 Q2").stdout.contains("are one bone") == is_one_bone
-    expect run_command("count").stdout
-      .starts_with(if is_one_bone { "At least 3 " } else { "At least 2 " })
-  })
 }
 
 test "a sheet with mistakes changes nothing" with scenarios {
@@ -299,131 +187,6 @@ test "an entry that the records rule out is explained" with scenarios {
     }
 
     expect saved_quarry() == saved
-  })
-}
-
-test "a hedged or narrower name can't add an animal, however it's written" with scenarios {
-  name = each("cf-Allosaurus", "Theropoda-indet", "Theropoda indeterminate", "Allosaurus-fragilis")
-  with_quarry(() => {
-    expect add_entries("species {name}\nfind Q5 '{name}' rib - 7-9m 1").exit_code == 1
-    expect run_command("count").stdout == first_count
-  })
-}
-
-test "a doubt can't be declared as a species" with scenarios {
-  (name, reason) = each(
-    ("maybe Allosaurus", `"maybe Allosaurus" isn't a species' name`),
-    ("Theropod incertae sedis", `"Theropod incertae sedis" isn't a species' name`),
-    ("juvenile Allosaurus", "juvenile Allosaurus could be the same species as Allosaurus"),
-  )
-
-  with_empty_quarry(() => {
-    expect_sheet_refused("species Allosaurus\nspecies {name}", "line 3: {reason}")
-  })
-}
-
-test "finds that aren't surely of a species keep its name when it's taken back" with scenarios {
-  with_quarry(() => {
-    expect add_entries("""
-      find Q5 Stegosaurus rib - - -
-      find Q6 Stegosaurus rib - - -
-      withdraw Q5
-      correct Q6 species=Allosaurus
-      """).exit_code
-      == 0
-
-    commands: List<Str> = ["show Q4", "show Q5", "show Q6", "count", "skeletons", "log 2026-07-01"]
-    printed = commands.map(command => run_command(command))
-    expect printed[..3].all(result => result.stdout.contains("Stegosaurus"))
-    expect add_entries("undeclare STEGOSAURUS").stdout
-      == "2026-07-02: 0 finds and 1 other entry.\n\n"
-        + first_count.replace("so far.\n", "so far.\n\nThe count is unchanged.\n")
-    expect commands.map(command => run_command(command)) == printed
-  })
-}
-
-test "a name that was taken back bars no other, and may be declared again" with scenarios {
-  name = each("Stegosaurus", "STEGOSAURUS", "Stegosaurus stenops")
-  entries = "species {name}\ncorrect Q4 'species={name}'"
-  is_one_sheet = each(false, true)
-  with_quarry(() => {
-    if not is_one_sheet { expect add_entries("undeclare Stegosaurus").exit_code == 0 }
-    expect add_entries(
-      if is_one_sheet { "undeclare Stegosaurus\n{entries}" } else { entries }
-    ).exit_code == 0
-    expect run_command("count").stdout.contains("\n{name}: 1\n  Q4 ")
-  })
-}
-
-test "two names that were declared as one are mended, and one is then taken back" with scenarios {
-  with_empty_quarry(() => {
-    expect add_entries("species Allosaurus Stegosaurus").exit_code == 0
-    expect add_entries("""
-      undeclare allosaurus stegosaurus
-      species Allosaurus
-      species Stegosaurus
-      find Q1 Allosaurus femur left 7-9m 1-3
-      find Q2 Stegosaurus ulna left 5-6m whole
-      find Q3 Stegosaurus? tibia left 5-6m whole
-      """).stdout
-      == """
-        2026-07-02: 3 finds and 3 other entries.
-
-        At least 2 animals so far.
-
-        Raised the count:
-          Allosaurus   0 to 1  by Q1
-          Stegosaurus  0 to 1  by Q2
-
-        Allosaurus: 1
-          Q1  femur  left  7-9m  1-3
-
-        Stegosaurus: 1
-          Q2  ulna  left  5-6m  whole
-
-        Not counted: 1 uncertain specimen.
-
-        Provisional skeletons:
-          S1  Stegosaurus  begins with Q2
-          S2  Allosaurus   begins with Q1
-
-        """
-
-    expect_sheet_refused("undeclare Stegosaurus", "line 2: Q2 is identified as Stegosaurus")
-    expect add_entries("withdraw Q2\nundeclare Stegosaurus").stdout == """
-      2026-07-02: 0 finds and 2 other entries.
-
-      At least 1 animal so far.
-
-      Lowered the count:
-        Stegosaurus  1 to 0  by changes to Q2
-
-      Allosaurus: 1
-        Q1  femur  left  7-9m  1-3
-
-      Not counted: 1 uncertain specimen.
-
-      Provisional skeletons:
-        S1  Stegosaurus  is empty without Q2
-
-      """
-
-    expect_sheet_refused("correct Q3 species=Stegosaurus", "line 2: Stegosaurus isn't one of")
-  })
-}
-
-test "a species that one sheet declares again is reported as one, in any case" with scenarios {
-  name = each("Stegosaurus", "STEGOSAURUS")
-  (last_entry, change) = each(
-    ("correct Q4 species=Stegosaurus", "The count is unchanged."),
-    ("", "Lowered the count:\n  Stegosaurus  1 to 0  by changes to Q4"),
-  )
-
-  with_quarry(() => {
-    expect add_entries("correct Q4 species=Stegosaurus").exit_code == 0
-    expect add_entries(
-      "correct Q4 species=?\nundeclare {name}\nspecies {name}\n{last_entry}"
-    ).stdout.contains("so far.\n\n{change}\n\nAllosaurus: 2\n")
   })
 }
 
@@ -730,65 +493,6 @@ test "saved former numbers are checked" with scenarios {
   })
 }
 
-test "a saved quarry that has a name that's now refused can be corrected" with scenarios {
-  name = each("cf-Allosaurus", "Allosaurus-fragilis")
-  with_quarry(() => {
-    expect add_entries("find Q5 Stegosaurus rib - - -").exit_code == 0
-    write_file("quarry.json", saved_quarry().replace("Stegosaurus", name))
-    expect run_command("count").stdout.starts_with("At least 3 animals")
-    expect add_entries("correct Q5 species=Allosaurus?").stdout.contains("At least 2 animals")
-  })
-}
-
-test "a name that's now refused serves a quarry that has it, until it's taken back" with scenarios {
-  name = each("maybe Allosaurus", "Theropod-incertae-sedis", "juvenile Allosaurus", "cf-Allosaurus")
-  with_quarry(() => {
-    skeletons = run_command("skeletons").stdout
-    write_file(
-      "quarry.json",
-      replacing_list(saved_quarry(), "species", "[\"Allosaurus\", \"{name}\"]"),
-    )
-    expect run_command("count").stdout == first_count
-    expect run_command("skeletons").stdout == skeletons
-
-    expect add_entries("""
-      species {name}
-      find Q5 '{name.upper_ascii()}' rib - - -
-      find Q6 '{name}?' rib - - -
-      correct Q4 'species={name}'
-      """).stdout
-      .contains("\n{name}: 1\n")
-
-    expect add_entries("withdraw Q4\nwithdraw Q5\nundeclare {name}\ncorrect Q6 parts=1").stdout
-      .contains("At least 2 animals")
-    expect_sheet_refused("species {name}", "line 2: ")
-    expect_sheet_refused("correct Q6 'species={name}'", "line 2: ")
-  })
-}
-
-test "a hedge is refused wherever a sheet gives a new name" with scenarios {
-  name = each("cf-Allosaurus", "Allosaurus perhaps")
-  entry = each(
-    "species {name}",
-    "find Q5 '{name}' rib - - -",
-    "find Q5 '{name}?' rib - - -",
-    "correct Q1 'species={name}'",
-    "correct Q1 'species={name}?'",
-  )
-
-  with_quarry(() => expect_sheet_refused(entry, "line 2: \"{name}\" isn't a species' name"))
-}
-
-test "any name that a saved quarry has declared can be taken back" with scenarios {
-  name = each("cf-Allosaurus", "Allosaurus-fragilis", "cf. Allosaurus", "A?", "A  b", "#1", "Ö", "")
-  with_quarry(() => {
-    saved = replacing_list(saved_quarry(), "species", "[\"{name}\", \"Allosaurus\"]")
-    write_file("quarry.json", saved)
-    expect add_entries("undeclare '{name}'").exit_code == 0
-    expect Quarry.decode(saved_quarry()).inventory.species == ["Allosaurus"]
-  })
-}
-
 test "a saved file can't have a number twice" with scenarios {
   with_quarry(
     () => expect_file_refused(
@@ -1011,32 +715,6 @@ test "an earlier version's file is refused if its count is too low" with scenari
     """
 
   with_quarry(() => expect_file_refused(uncounted, "its count is lower than its finds show"))
-}
-
-test "a line's first mistake is a hedge, then its number or side, then an undeclared name"
-    with scenarios {
-  (entries, reason) = each(
-    ("find Q1 cf-Allosaurus rib - - -", `line 2: "cf-Allosaurus" isn't a species' name`),
-    ("find Q1 Alosaurus rib - - -", "line 2: Q1 was used on"),
-    ("correct Q9 species=cf-Allosaurus?", `line 2: "cf-Allosaurus" isn't a species' name`),
-    ("correct Q9 species=Alosaurus", "line 2: there's no find Q9"),
-    ("correct Q1 species=cf-Allosaurus side=-", `line 2: "cf-Allosaurus" isn't a species' name`),
-    ("correct Q1 species=Alosaurus side=-", "line 2: that bone needs a side"),
-    // A line that can't be read comes before all of those, wherever it is.
-    ("species cf-Allosaurus\nspecies cf. Allosaurus", `line 3: "cf. Allosaurus" isn't a species'`),
-  )
-
-  with_quarry(() => expect_sheet_refused(entries, reason))
-}
-
-test "any correction gives a doubtful name the spelling that has been declared since"
-    with scenarios {
-  with_quarry(() => {
-    expect add_entries("find Q5 diplodocus? rib - - -\nspecies Diplodocus").exit_code == 0
-    expect run_command("show Q5").stdout.starts_with("Q5: diplodocus? rib")
-    expect add_entries("correct Q5 parts=1").exit_code == 0
-    expect run_command("show Q5").stdout.starts_with("Q5: Diplodocus? rib")
-  })
 }
 
 test "an empty quarry from an earlier version takes a sheet as a new one does" with scenarios {
