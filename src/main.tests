@@ -1,12 +1,9 @@
 // These tests run the real main on a simulated machine.
-import random
-import server/scenarios {
-  CommandResult, check_all_or_nothing, check_concurrent, read_file, run_command, write_file,
-}
+import server/scenarios { CommandResult, read_file, run_command }
 
 // ### Samples
 
-const first_sheet = """
+pub const first_sheet = """
   date 2026-07-01
   species Allosaurus
   species Stegosaurus
@@ -69,7 +66,7 @@ pub fn with_saved_quarry(saved: Str, scene: fn()) {
 // ### Entering sheets
 
 // Every such sheet has the same date, which is the day after `first_sheet`.
-fn dated_sheet(entries: Str) -> Text { "date 2026-07-02\n{entries}\n" }
+pub fn dated_sheet(entries: Str) -> Text { "date 2026-07-02\n{entries}\n" }
 
 pub fn add_entries(entries: Str) -> CommandResult {
   run_command("add -", input: dated_sheet(entries))
@@ -84,7 +81,7 @@ pub fn expect_sheet_refused(entries: Str, reason: Str) {
   expect saved_quarry() == saved
 }
 
-const already_entered = CommandResult {
+pub const already_entered = CommandResult {
   exit_code: 1,
   stderr: "dinos: nothing on the sheet was entered:\n"
     + "  it was already entered in this quarry: if you mean to repeat it, add a comment\n",
@@ -99,170 +96,6 @@ pub fn replacing_list(saved: Str, name: Str, value: Str) -> Text {
   (before, some(rest)) = saved.cut_text("\"{name}\": [") else panic("the list is there")
   (_, some(after)) = rest.cut(']') else panic("the list ends")
   "{before}\"{name}\": {value}{after}"
-}
-
-// With this in the quarry's file, commands refuse it for this reason, and leave it alone.
-fn expect_file_refused(damaged: Str, reason: Str) {
-  write_file("quarry.json", damaged)
-  refusal = CommandResult {
-    exit_code: 2,
-    stderr: "dinos: the quarry's file is damaged: {reason}\n",
-  }
-
-  expect run_command("count") == refusal
-  expect add_entries("") == refusal
-  expect saved_quarry() == damaged
-}
-
-test "a sheet with mistakes changes nothing" with scenarios {
-  with_quarry(() => {
-    saved = saved_quarry()
-    expect add_entries("withdraw Q1\nfind q1 Allosaurus rib - - -\nfit Q2 Q9") == CommandResult {
-      exit_code: 1,
-      stderr: """
-        dinos: nothing on the sheet was entered:
-          line 3: Q1 was used on 2026-07-01, and numbers are never reused
-          line 4: there's no find Q9
-
-        """,
-    }
-
-    expect run_command("add -", input: [255]).stderr.contains("isn't UTF-8")
-    expect saved_quarry() == saved
-  })
-}
-
-test "an entry that the records rule out is explained" with scenarios {
-  (entries, reason) = each(
-    ("withdraw Q3\nfit Q1 Q3", "Q3 has been withdrawn"),
-    ("withdraw Q3\nplace Q3 1,2", "Q3 has been withdrawn"),
-    ("withdraw Q3\nplace Q3 -", "Q3 has been withdrawn"),
-    ("\nplace Q5 1,2\nfind Q5 ? ? ? - -", "there's no find Q5"),
-    ("withdraw Q3\nrenumber Q3 Q5", "Q3 has been withdrawn"),
-    ("\nrenumber Q5 Q6\nfind Q5 ? ? ? - -", "there's no find Q5"),
-    ("renumber Q3 Q5\nplace Q3 1,2", "there's no find Q3"),
-    ("\nplace Q5 1,2\nrenumber Q3 Q5", "there's no find Q5"),
-    ("\nrenumber Q3 q3", "Q3 already has that number"),
-    ("\nrenumber Q3 Q1", "Q1 was used on 2026-07-01, and numbers are never reused"),
-    (
-      "renumber Q3 Q5\nrenumber Q1 Q3",
-      "Q3 was used for the find that's now Q5, and numbers are never reused",
-    ),
-    ("\nfit Q1 Q1", "Q1 can't fit itself"),
-    ("\nunfit Q2 Q1", "no fit of Q1 and Q2 is on record"),
-    ("fit Q1 Q2\nwithdraw Q2", "Q1 and Q2 fit together, so unfit them first"),
-    (
-      "find Q5 ? ? ? - -\nfind q5 ? ? ? - -",
-      "Q5 was used on 2026-07-02, and numbers are never reused",
-    ),
-    (
-      "\ncorrect Q1 species=Alosaurus",
-      "Alosaurus isn't one of this quarry's species: check the spelling, or add a species line",
-    ),
-    (
-      "\nspecies allosaurus fragilis",
-      "allosaurus fragilis could be the same species as Allosaurus, which would count one animal twice",
-    ),
-    ("\nundeclare Allo", "Allo isn't one of this quarry's species, so it can't be taken back"),
-    (
-      "undeclare Stegosaurus\nundeclare Stegosaurus",
-      "Stegosaurus isn't one of this quarry's species, so it can't be taken back",
-    ),
-    ("\nundeclare allosaurus", "Q1 is identified as Allosaurus, so correct or withdraw it first"),
-    (
-      "find Q5 Stegosaurus ? ? - -\nundeclare Stegosaurus\nwithdraw Q5",
-      "Q5 is identified as Stegosaurus, so correct or withdraw it first",
-    ),
-    (
-      "undeclare Stegosaurus\ncorrect Q4 species=Stegosaurus",
-      "Stegosaurus isn't one of this quarry's species: check the spelling, or add a species line",
-    ),
-  )
-
-  with_quarry(() => {
-    saved = saved_quarry()
-    expect add_entries(entries) == CommandResult {
-      exit_code: 1,
-      stderr: "dinos: nothing on the sheet was entered:\n  line 3: {reason}\n",
-    }
-
-    expect saved_quarry() == saved
-  })
-}
-
-test "a comment doesn't swallow the entries after a lone carriage return" with scenarios {
-  with_quarry(() => {
-    sheet = "date 2026-07-02  # The east wall\rfind Q5 Stegosaurus rib - - -\r"
-    expect run_command("add -", input: sheet).exit_code == 0
-    expect run_command("count").stdout.starts_with("At least 3 animals")
-  })
-}
-
-test "an old sheet can't undo a later correction" with scenarios {
-  july_2 = "date 2026-07-02\ncorrect Q1 size=3-4m\n"
-  with_empty_quarry(() => {
-    for sheet in [
-      """
-        date 2026-07-01
-        species Allosaurus
-        find Q1 Allosaurus femur left 7-9m 1-2
-        find Q2 Allosaurus femur left 7-9m 3-5
-        """,
-      july_2,
-      "date 2026-07-03\ncorrect Q1 size=7-9m\n",
-    ] {
-      expect run_command("add -", input: sheet).exit_code == 0
-    }
-
-    expect run_command(each("add -", "add - --dry-run"), input: july_2) == already_entered
-    expect run_command("count").stdout.starts_with("At least 1 animal so far.")
-  })
-}
-
-test "a sheet is already entered just when its exact text has been saved" with scenarios {
-  resize = dated_sheet("correct Q1 size=3-4m")
-  (fit, unfit) = (dated_sheet(refit), dated_sheet("unfit Q1 Q2"))
-  sheets: List<Text> = [
-    first_sheet,
-    dated_sheet(""),
-    resize,
-    "\u{feff}{resize}",
-    "{resize}\n",
-    "{resize}# \"Ö\" \\ \u{1}",
-    resize.trim_end(),
-    resize.replace("\n", "\r\n"),
-    resize.replace("07-02", "07-03"),
-    resize.replace(" size", "  size"),
-    resize.upper_ascii(),
-    // The records rule these out on some evenings, and not on others.
-    fit,
-    unfit,
-    dated_sheet("correct Q1 size=7-9m"),
-  ]
-
-  var rng = random.new(u64(each(0..6)))
-  with_quarry(() => {
-    var accepted: List<Text> = [first_sheet]
-    for _ in 0..50 {
-      (sheet, is_dry_run) = (sheets[rng.below(sheets.size)], rng.below(3) == 0)
-      saved = saved_quarry()
-      result = run_command(if is_dry_run { "add - --dry-run" } else { "add -" }, input: sheet)
-      expect (result == already_entered) == accepted.has(sheet)
-      if result.exit_code == 0 and not is_dry_run {
-        accepted.push(sheet)
-      } else {
-        expect saved_quarry() == saved
-      }
-    }
-  })
-}
-
-test "each quarry remembers its own sheets, whether from a file or a pipe" with scenarios {
-  with_quarry(() => {
-    expect run_command("--quarry other.json new").exit_code == 0
-    expect run_command("--quarry other.json add -", input: first_sheet).exit_code == 0
-    expect run_command("--quarry other.json add first.txt") == already_entered
-  })
 }
 
 test "four evenings have a needless fit, a doubtful piece and a repeated sheet" with scenarios {
@@ -411,158 +244,6 @@ test "four evenings have a needless fit, a doubtful piece and a repeated sheet" 
   })
 }
 
-test "a dry run saves nothing" with scenarios {
-  with_quarry(() => {
-    saved = saved_quarry()
-    expect run_command("add - --dry-run", input: dated_sheet(refit)).stdout.contains("At least 1 ")
-    expect saved_quarry() == saved
-  })
-}
-
-test "a quarry is never replaced, or started by accident" with scenarios {
-  with_quarry(() => {
-    expect run_command("new").exit_code == 2
-    expect run_command("count").stdout == first_count
-    expect run_command("--quarry other.json add first.txt").stderr.contains("there's no quarry")
-    expect read_file("other.json") is none
-    expect run_command("--quarry other.json new").exit_code == 0
-    expect run_command("--quarry other.json count").stdout == "At least 0 animals so far.\n"
-  })
-}
-
-test "a saved count is checked against the finds" with scenarios {
-  (counted, reason) = each(
-    (`["Q1", "Q1"]`, "its count has one animal twice"),
-    (`["Q1", "Q2", "Q1"]`, "its count has one animal twice"),
-    (`["Q1", "Q3"]`, "its count has one animal twice"),
-    (`["Q1", "Q2", "Q4"]`, "Q4 can't be counted"),
-    (`["Q1", "Q9"]`, "Q9 can't be counted"),
-    (`[]`, "its count is lower than its finds show"),
-    (`["Q1"]`, "its count is lower than its finds show"),
-    // No specimen can be added to this one, and yet it isn't the largest.
-    (`["Q3"]`, "its count is lower than its finds show"),
-  )
-
-  with_quarry(() => expect_file_refused(replacing_list(saved_quarry(), "counted", counted), reason))
-}
-
-fn broken_rule(fields: Str) -> Text { "\"inventory\": breaks a rule on {fields}" }
-
-test "the saved records are checked against each other" with scenarios {
-  contradiction =
-    "Q1 and Q3 would be one bone, but they differ in bone: correct one of them, or undo the fit"
-  (name, value, reason) = each(
-    ("species", `["allosaurus", "Stegosaurus"]`, broken_rule(`"species" and "finds"`)),
-    ("species", `["Allosaurus", "Allosaurus"]`, broken_rule(`"species"`)),
-    ("species", `["Allosaurus", "ALLOSAURUS"]`, broken_rule(`"species"`)),
-    ("species", `["Allosaurus", "Allosaurus fragilis"]`, broken_rule(`"species"`)),
-    ("fits", `[{"first": "Q4", "second": "Q4"}]`, broken_rule(`"fits"`)),
-    ("fits", `[{"first": "Q2", "second": "Q1"}]`, broken_rule(`"fits"`)),
-    ("fits", `[{"first": "Q1", "second": "Q9"}]`, broken_rule(`"finds" and "fits"`)),
-    ("fits", `[{"first": "Q1", "second": "Q3"}]`, contradiction),
-    ("fits", `[{"first": "Q1", "second": "Q2"}]`, "Q2 can't be counted"),
-  )
-
-  with_quarry(() => expect_file_refused(replacing_list(saved_quarry(), name, value), reason))
-}
-
-test "a saved map is checked" with scenarios {
-  (was, now, reason) = each(
-    (`"Q1": "1,2"`, `"Q9": "1,2"`, "its map has Q9, which isn't on record"),
-    (`"Q2": [`, `"Q9": [`, "its map has Q9, which isn't on record"),
-    (`"1,2"`, `"10000,2"`, `"map.places.*, line 85": isn't valid`),
-    (`"5m"`, `"0m"`, `"map.reach": isn't valid`),
-  )
-
-  with_quarry(() => {
-    expect add_entries("place Q1 1,2\nplace Q2 3,4\nplace Q2 -").exit_code == 0
-    expect_file_refused(saved_quarry().replace(was, now), reason)
-  })
-}
-
-test "saved former numbers are checked" with scenarios {
-  (was, now, fields) = each(
-    (`"Q3": "Q5"`, `"Q3": "Q9"`, `"finds" and "present_numbers"`),
-    (`"Q3": "Q5"`, `"Q3": "Q5", "Q1": "Q5"`, `"finds" and "present_numbers"`),
-    (`"Q3": "Q5"`, "", `"present_numbers" and "earlier_numbers"`),
-  )
-
-  with_quarry(() => {
-    expect add_entries("renumber Q3 Q5").exit_code == 0
-    expect_file_refused(saved_quarry().replace(was, now), broken_rule(fields))
-  })
-}
-
-test "a saved file can't have a number twice" with scenarios {
-  with_quarry(
-    () => expect_file_refused(
-      saved_quarry().replace(`"Q4": {`, `"Q3": {`),
-      `"inventory.finds.*, line 76": appears twice`,
-    )
-  )
-}
-
-test "a saved count may use any specimens that show the minimum" with scenarios {
-  with_quarry(() => {
-    write_file("quarry.json", replacing_list(saved_quarry(), "counted", `["Q2", "Q1"]`))
-    expect run_command("count").stdout.starts_with("At least 2 animals so far.")
-  })
-}
-
-test "a damaged file is refused and left alone" with scenarios {
-  with_quarry(() => {
-    saved = saved_quarry()
-    damaged = each(
-      "",
-      saved.first_bytes(200),
-      saved.replace("3-5", "4-5"),
-      saved.replace("6-8m", "7-8m").replace("tibia", "femur").replace("right", "left"),
-    )
-    write_file("quarry.json", damaged)
-    for result in [run_command("count"), add_entries("withdraw Q3")] {
-      expect result.exit_code == 2 and result.stderr.contains("damaged")
-    }
-
-    expect saved_quarry() == damaged
-  })
-}
-
-test "whatever fails, a sheet is saved whole or not at all" with scenarios {
-  with_quarry(
-    () => check_all_or_nothing(
-      "add -",
-      input: dated_sheet("find Q5 Stegosaurus rib - - -\n{refit}"),
-      reads: ["count"],
-    )
-  )
-}
-
-test "two sheets at once act as if one came after the other" with scenarios {
-  number = each("Q5", "Q6")
-  with_quarry(
-    () => check_concurrent(
-      "add -",
-      "add -",
-      reads: ["count"],
-      first_input: dated_sheet("find Q5 Stegosaurus rib - - -"),
-      second_input: dated_sheet("find {number} Allosaurus rib - 1-2m -"),
-    )
-  )
-}
-
-test "a number that two sheets ask for at once goes to one find" with scenarios {
-  rival = each("renumber Q2 Q5", "renumber Q1 Q6", "find Q5 Stegosaurus rib - - -")
-  with_quarry(
-    () => check_concurrent(
-      "add -",
-      "add -",
-      reads: ["skeletons"],
-      first_input: dated_sheet("renumber Q1 Q5"),
-      second_input: dated_sheet(rival),
-    )
-  )
-}
-
 test "a named quarry is followed through a dry run, an unfit and a withdrawal" with scenarios {
   with_no_quarry(() => {
     expect run_command("new --quarry east.json")
@@ -704,25 +385,5 @@ test "a named quarry is followed through a dry run, an unfit and a withdrawal" w
 
         """,
     }
-  })
-}
-
-test "an earlier version's file is refused if its count is too low" with scenarios {
-  uncounted = """
-    \{"inventory": \{"species": ["Allosaurus"], "finds": \{
-      "Q1": \{"found": "2026-07-01", "description": {whole_femur}, "earlier": []}}, "fits": []},
-    "counted": [], "skeletons": [["Q1"]], "log": []}
-    """
-
-  with_quarry(() => expect_file_refused(uncounted, "its count is lower than its finds show"))
-}
-
-test "an empty quarry from an earlier version takes a sheet as a new one does" with scenarios {
-  with_saved_quarry(empty_without_map, () => {
-    expect run_command("--quarry new.json new").exit_code == 0
-    result = run_command("add -", input: first_sheet)
-    expect result.exit_code == 0
-    expect run_command("--quarry new.json add -", input: first_sheet) == result
-    expect read_file("new.json") == saved_quarry()
   })
 }
