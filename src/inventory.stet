@@ -1,9 +1,10 @@
 // The quarry's records: its species, its finds, and which of those fit together.
 import json { Json }
 import time { Date }
-import ./description { Correction, Description, Guess }
+import ./description { Correction, Description }
 import ./evidence { Evidence }
 import ./names { FieldNumber }
+import ./species_names { spelling_of }
 
 pub data Find {
   found: Date,
@@ -54,7 +55,9 @@ pub type Inventory {
 
   // allow(slow-guard): a quarry has only a few species.
   claim every i in 0..@species.size {
-    every j in 0..i { not names.are_nested_as_written(@species[i], @species[j]) }
+    every j in 0..i {
+      not species_names.are_nested_as_written(@species[i], @species[j])
+    }
   }
 
   // A number that was given up leads to a find, and no other find has it.
@@ -150,9 +153,6 @@ pub type Refusal =
   | fits_itself(FieldNumber)
   | no_such_fit(Fit)
   | still_fitted(Fit)
-  | no_such_species(Text)
-  | not_a_name(Text)
-  | nested_species(Text, Text)
   | not_declared(Text)
   | species_in_use(Text, FieldNumber)
 
@@ -168,11 +168,6 @@ pub Refusal is Shown {
       :fits_itself(number) => "{number} can't fit itself"
       :no_such_fit(fit) => "no fit of {fit.first} and {fit.second} is on record"
       :still_fitted(fit) => "{fit.first} and {fit.second} fit together, so unfit them first"
-      :no_such_species(name) =>
-        "{name} isn't one of this quarry's species: check the spelling, or add a species line"
-      :not_a_name(name) => names.not_a_name(name)
-      :nested_species(name, other) =>
-        "{name} could be the same species as {other}, which would count one animal twice"
       :not_declared(name) => "{name} isn't one of this quarry's species, so it can't be taken back"
       :species_in_use(name, number) =>
         "{number} is identified as {name}, so correct or withdraw it first"
@@ -182,12 +177,8 @@ pub Refusal is Shown {
 
 // Species have to be declared, or else each misspelling would be one more animal.
 pub fn Inventory.declare_species(edit self, name: Str) {
-  if @spelling_of(name) is not none { return }
-  @check_name(:sure(name))
-  if @species.first_where(other => names.might_be_one_species(name, other)) is some(other) {
-    fail Refusal.nested_species(name, other)
-  }
-
+  if spelling_of(@species, name) is not none { return }
+  species_names.check_new(@species, name)
   @species.push(name)
 }
 
@@ -206,7 +197,7 @@ pub fn Inventory.undeclare_species(edit self, name: Str) {
 
   claim identical(@finds, old @finds) and @fits == old @fits
 
-  declared = @spelling_of(name) else fail Refusal.not_declared(name)
+  declared = spelling_of(@species, name) else fail Refusal.not_declared(name)
   for number, find in @finds {
     if find.withdrawn is none and find.description.species == :sure(declared) {
       fail Refusal.species_in_use(declared, number)
@@ -214,31 +205,6 @@ pub fn Inventory.undeclare_species(edit self, name: Str) {
   }
 
   @species.retain(other => other != declared)
-}
-
-fn Inventory.spelling_of(self, name: Str) -> Text? {
-  @species.first_where(declared => declared.equals_no_case_ascii(name))
-}
-
-// A quarry may have a name from before one of its words was refused, and can go on using it.
-fn Inventory.check_name(self, species: Guess<Text>) {
-  if species is :sure(name) | :doubtful(name) {
-    if @spelling_of(name) is none and not names.is_species_name(name) {
-      fail Refusal.not_a_name(name)
-    }
-  }
-}
-
-// A doubtful name isn't counted, so it needn't be declared.
-fn Inventory.respelled(self, take description: Description) -> Description {
-  match description.species {
-    :sure(name) =>
-      description.species = :sure(@spelling_of(name) else fail Refusal.no_such_species(name))
-    :doubtful(name) => description.species = :doubtful(@spelling_of(name) else name)
-    :unknown => {}
-  }
-
-  description
 }
 
 fn Inventory.check_unused(self, number: FieldNumber) {
@@ -251,9 +217,12 @@ pub fn Inventory.add(edit self, number: FieldNumber, description: Description, t
   claim if succeeds { @finds.has(number) }
   claim every other, find in old @finds { @finds.get(other) == find }
 
-  @check_name(description.species)
-  @check_unused(number)
-  @finds[number] = Find { found: today, description: @respelled(description) }
+  checked = species_names.checked(@species, description.species, () => {
+    @check_unused(number)
+    description
+  })
+
+  @finds[number] = Find { found: today, description: checked }
 }
 
 // Returns a find that hasn't been withdrawn.
@@ -264,14 +233,15 @@ pub fn Inventory.current(self, number: FieldNumber) -> Find {
 }
 
 pub fn Inventory.correct(edit self, number: FieldNumber, correction: Correction, today: Date) {
-  if correction.species is some(species) { @check_name(species) }
-  var find = @current(number)
-  description = @respelled(find.description.corrected(correction))
+  description = species_names.checked(@species, correction.species, () => {
+    @current(number).description.corrected(correction)
+  })
+
+  edit find = @finds[number]
   if description == find.description { return }
 
   find.earlier.push(Superseded { until: today, description: find.description })
   find.description = description
-  @finds[number] = find
 }
 
 pub fn Inventory.withdraw(edit self, number: FieldNumber, today: Date) {

@@ -1,4 +1,5 @@
 import ./helpers { described, july }
+import ./species_names { BadName }
 
 const femur = described("Allosaurus femur left 7-9m 1-3")
 
@@ -27,17 +28,15 @@ test "a species keeps the spelling that it was declared with" {
 
 test "a misspelled or narrower name can't become another species" {
   var inventory = with_one_femur()
-  expect inventory.add(
-    "Q2",
-    described("Alosaurus rib - - -"),
-    july(2),
-  ) fails Refusal.no_such_species("Alosaurus")
+  expect inventory.add("Q2", described("Alosaurus rib - - -"), july(2)) fails BadName.undeclared(
+    "Alosaurus"
+  )
   expect inventory.correct(
     "Q1",
     Correction { species: :sure("Alosaurus") },
     july(2),
-  ) fails Refusal.no_such_species("Alosaurus")
-  expect inventory.declare_species("Allosaurus fragilis") fails Refusal.nested_species(_, _)
+  ) fails BadName.undeclared("Alosaurus")
+  expect inventory.declare_species("Allosaurus fragilis") fails BadName.nested(_, _)
 }
 
 test "a correction keeps what it replaced" {

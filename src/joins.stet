@@ -1,9 +1,9 @@
 // Suggests fragments that are worth trying against each other. A suggestion changes no count.
 import ./anatomy { whole }
 import ./description { Description, Guess, disagreement }
-import ./names { might_be_one_species }
 import ./quarry_map { Neighbour, QuarryMap }
 import ./sizes { any_size }
+import ./species_names { might_be_one_species }
 import ./specimens { Specimen }
 
 // Whether the two could be fragments of one bone, going by all that's sure about their pieces.

@@ -6,6 +6,7 @@ import ./description { Correction, Description, Guess, WrongSide }
 import ./names { FieldNumber }
 import ./places { Place, Reach }
 import ./sizes { SizeRange }
+import ./species_names { BadName }
 
 // `text` is exactly as it was given, with its comments and line endings.
 pub data Sheet { text: Text, date: Date, lines: List<Line> }
@@ -63,6 +64,7 @@ pub fn read_sheet(text: Str) -> Sheet {
     } catch e {
       messages.push(match e {
         Misread(misread) => "line {number}: {misread.message}"
+        BadName(bad) => "line {number}: {bad}"
         WrongSide(wrong) => "line {number}: {wrong}"
       })
     }
@@ -80,7 +82,7 @@ fn read_date(words: [Text]) -> Date? {
 fn read_entry(words: [Text]) -> Entry {
   keyword = words[0].lower_ascii()
   match (keyword[..], words[1..]) {
-    ("species", [_, ..]) => :species(read_species(words[1..].join(" ")))
+    ("species", [_, ..]) => :species(species_names.read(words[1..].join(" ")))
     // The name isn't checked, since a saved quarry may have one that can no longer be declared.
     ("undeclare", [_, ..]) => :undeclare(words[1..].join(" "))
     ("find", [number, species, bone, side, size, parts, ..]) => {
@@ -96,7 +98,7 @@ fn read_entry(words: [Text]) -> Entry {
       :find(
         read_number(number),
         blank.corrected(Correction {
-          species: read_guess(species, name => read_species(name)),
+          species: read_guess(species, name => species_names.read(name)),
           bone: read_guess(bone, name => read_bone(name)),
           side: read_guess(side, name => read_side(name)),
         }),
@@ -148,7 +150,8 @@ fn read_correction(words: [Text]) -> Correction {
     (written, rest) = word.cut('=')
     field = written.lower_ascii()
     match (field[..], rest) {
-      ("species", some(value)) => correction.species = read_guess(value, name => read_species(name))
+      ("species", some(value)) =>
+        correction.species = read_guess(value, name => species_names.read(name))
       ("bone", some(value)) => correction.bone = read_guess(value, name => read_bone(name))
       ("side", some(value)) => correction.side = read_guess(value, name => read_side(name))
       ("size", some(value)) => correction.size = read_size(value)
@@ -169,7 +172,7 @@ fn misread(word: Str, expected: Str) -> Misread {
   Misread { message: "\"{word}\" isn't {expected}" }
 }
 
-fn read_guess<T>(word: Str, read_value: fn(Str) -> T fails Misread) -> Guess<T> {
+fn read_guess<T, E>(word: Str, read_value: fn(Str) -> T fails E) -> Guess<T> {
   if word == "?" { return :unknown }
   if word.strip_suffix("?") is some(guess) {
     :doubtful(read_value(guess))
@@ -181,12 +184,6 @@ fn read_guess<T>(word: Str, read_value: fn(Str) -> T fails Misread) -> Guess<T> 
 fn read_number(word: Str) -> FieldNumber {
   names.field_number(word)
     else fail misread(word, "a field number: use letters, digits and - . / _")
-}
-
-// Hedges are left to the inventory, which lets off the names that it already has.
-fn read_species(word: Str) -> Text {
-  if not names.is_written_as_a_name(word) { fail Misread { message: names.not_a_name(word) } }
-  word
 }
 
 fn read_bone(word: Str) -> Bone {

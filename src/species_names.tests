@@ -37,7 +37,13 @@ test "a name is refused just when one of its words is a hedge" {
   expect is_species_name(written(words)) == not is_hedge
 }
 
-test "a name might be a species whose words begin it, however each is joined" {
+// Whether taking words off the ends of the name can leave the other.
+fn trims_to(name: [Str], other: [Str]) -> Bool {
+  name == other
+    or (name.size > 1 and (trims_to(name[1..], other) or trims_to(name[..name.size - 1], other)))
+}
+
+test "a name might be a species whose words it has in a row, however each is joined" {
   lists: List<List<Str>> = [
     ["Allo"],
     ["Allosaurus"],
@@ -46,10 +52,12 @@ test "a name might be a species whose words begin it, however each is joined" {
     ["Allosaurus", "jimmadseni"],
     ["Diplodocid", "A"],
     ["Diplodocid", "A1"],
+    ["fragilis"],
+    ["juvenile", "Allosaurus"],
   ]
 
   (a, b) = (lists[each(0..lists.size)], lists[each(0..lists.size)])
-  are_nested = every at in 0..min(a.size, b.size) { a[at] == b[at] }
+  are_nested = trims_to(a, b) or trims_to(b, a)
   expect might_be_one_species(written(a), written(b)) == are_nested
 }
 
@@ -64,12 +72,6 @@ fn word_lists() -> List<List<Str>> {
   lists
 }
 
-// Whether taking words off the ends of the name can leave the other.
-fn trims_to(name: [Str], other: [Str]) -> Bool {
-  name == other
-    or (name.size > 1 and (trims_to(name[1..], other) or trims_to(name[..name.size - 1], other)))
-}
-
 test "two names might be one species just when one has the other's words in a row" {
   (between, is_in_capitals) = (each(" ", "-", "--"), each(false, true))
   for a in word_lists() {
@@ -80,4 +82,9 @@ test "two names might be one species just when one has the other's words in a ro
       expect might_be_one_species(b.join("-"), name) == are_nested
     }
   }
+}
+
+test "a saved name with no words might be itself, and no other" {
+  name = each("", "-")
+  expect might_be_one_species(name, name) and not might_be_one_species(name, "Allosaurus")
 }
