@@ -1,6 +1,5 @@
 // Where a find lay, and how far that is from another. All lengths are in centimetres.
-
-type Metres = Decimal(2)
+import ./metres { Metres, metres_text }
 
 pub type Offset = Int where -999_999 <= it <= 999_999
 
@@ -44,10 +43,6 @@ fn read_centimetres(metres: Str) -> Int? {
   if metres.bytes.any(c => c.is_letter()) { return none }
   if metres.cut('.').1 is some(decimals) and decimals.size > 2 { return none }
   (try Metres.read(metres)).units
-}
-
-fn metres_text(centimetres: Int) -> Text {
-  Metres.units(centimetres).text().without_trailing_zeros()
 }
 
 // It's kept as its square, which is a whole number, so that distances compare exactly.

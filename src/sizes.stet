@@ -1,6 +1,5 @@
 // A size range says how long the whole animal was, so any two bones can be compared by it.
-
-type Metres = Decimal(2)
+import ./metres { Metres, metres_text }
 
 // The ends are in centimetres, and both are included.
 pub data SizeRange { low: Int, high: Int } where 0 <= low <= high
@@ -45,15 +44,15 @@ pub SizeRange is FromText {
   }
 }
 
-fn metres_text(centimetres: Int) -> Text {
-  Metres.units(centimetres).text().without_trailing_zeros()
-}
-
 test "a size range reads back as it's printed" (size: SizeRange) {
   expect SizeRange.read("{size}") == size
 }
 
 expect SizeRange.read("7.5-10m") == SizeRange { low: 750, high: 1000 }
+
+test "a size may have an exponent or a third decimal that's 0, though a place can't" {
+  expect SizeRange.read(each("7.500-10m", "7.5-1e1m")) == SizeRange { low: 750, high: 1000 }
+}
 
 test "what isn't a size range is refused" {
   text = each("", "m", "8m", "7-9", "700-900mm", "9-7m", "-1-2m", "1--2m", "1.001-2m", "?")
