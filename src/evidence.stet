@@ -6,7 +6,7 @@ import ./sizes { SizeRange }
 pub data Evidence { species: Text, bone: Bone, side: Side, size: SizeRange, parts: Parts }
   where bone.can_have(side)
 
-// A place in a skeleton that only one bone can fill.
+// A bone and a side of which an animal has just one, such as its left femur.
 pub data Slot { bone: Bone, side: Side }
 
 // Returns none for a rib, a tooth or any other bone that an animal has many of.

@@ -140,7 +140,7 @@ fn settle(
     is_housed(regrouped, member) == (is_housed(old regrouped, member) or has_mover(movers, member))
   }
 
-  // Those that can rejoin their companions go first, before anything else takes their places. Of
+  // Those that can rejoin their companions go first, before anything else crowds them out. Of
   // those, the ones that suit the skeleton as it was have the first call on it. The rest may still
   // stay, as when a whole skeleton is given to another species.
   unsuited = rejoin(edit regrouped, earlier, movers, (mover, home) => mover.suits(home))
@@ -239,14 +239,14 @@ fn skeleton_to_join(
     }
   }
 
-  if here.is_empty() { return best_fit(skeletons, bone, _ => true) }
+  if here.is_empty() { return closest_in_size(skeletons, bone, _ => true) }
 
-  nearest_fit(skeletons, scatters, bone, here, reach)
-    else best_fit(skeletons, bone, at => scatters[at].is_empty())
+  nearest_within_reach(skeletons, scatters, bone, here, reach)
+    else closest_in_size(skeletons, bone, at => scatters[at].is_empty())
 }
 
 // Of the skeletons within reach that could take the bone, returns the oldest of the nearest.
-fn nearest_fit(
+fn nearest_within_reach(
   skeletons: [Skeleton],
   scatters: [List<Place>],
   bone: Evidence,
@@ -282,7 +282,7 @@ fn nearest_fit(
 
 // Of the eligible skeletons that could take the bone, returns the oldest whose size range it
 // narrows least.
-fn best_fit(skeletons: [Skeleton], bone: Evidence, is_eligible: fn(Size) -> Bool) -> Size? {
+fn closest_in_size(skeletons: [Skeleton], bone: Evidence, is_eligible: fn(Size) -> Bool) -> Size? {
   var best: (Int, Size)? = none
   for at, skeleton in skeletons {
     if not is_eligible(at) or skeleton.members.is_empty() or not skeleton.accepts(bone) { continue }

@@ -14,7 +14,7 @@ fn specimen_with(quarry: Quarry, number: FieldNumber) -> Specimen {
     else panic("each find is in a specimen")
 }
 
-// A find's record, its place in the count, and all that might join it.
+// A find's record, its standing in the count, and all that might join it.
 pub fn show(quarry: Quarry, number: FieldNumber) -> Text {
   find = quarry.inventory.finds.get(number) else fail Refusal.no_such_find(number)
   heading = "{number}: {find.description}, found {find.found}.\n"

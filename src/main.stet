@@ -5,7 +5,7 @@ import time { Date }
 import ./inventory { Refusal }
 import ./lookup { NoPlace }
 import ./names { FieldNumber }
-import ./quarry { Damaged, Evening, Quarry }
+import ./quarry { Damaged, LoggedReport, Quarry }
 import ./report
 import ./sheet { Mistakes, Sheet }
 
@@ -72,7 +72,7 @@ fn add(path: Path, entries: Sheet, is_dry_run: Bool) -> Text {
     before = Quarry.decode(contents else fail NoQuarry {})
     var after = before.after(entries)
     text = report.evening(entries, before, after)
-    after.log.push(Evening { date: entries.date, report: text })
+    after.log.push(LoggedReport { date: entries.date, report: text })
     after.encode().into_bytes()
   })
 

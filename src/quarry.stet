@@ -25,7 +25,7 @@ pub type Quarry {
   pub readonly skeletons: List<Skeleton> = [],
   // The text of each sheet that has been accepted.
   pub readonly sheets: List<Text> = [],
-  pub log: List<Evening> = [],
+  pub log: List<LoggedReport> = [],
 }
   // These hold for a quarry that's loaded, as well as for one that has just had a sheet.
   claim @specimens == specimens.specimens_in(@inventory)
@@ -56,7 +56,7 @@ pub type Quarry {
   claim hold_just(@skeletons, sure_among(@specimens))
 
 // A report as it was printed, since what a sheet changed can't be worked out again later.
-pub data Evening { date: Date, report: Text }
+pub data LoggedReport { date: Date, report: Text }
 
 pub fn Quarry.new() -> Quarry {
   inventory = Inventory.new()

@@ -9,7 +9,7 @@ data Saved {
   map: QuarryMap = QuarryMap {},
   counted: List<FieldNumber>,
   skeletons: List<List<FieldNumber>>,
-  log: List<Evening>,
+  log: List<LoggedReport>,
   sheets: List<Text> = [],
 }
 

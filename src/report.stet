@@ -153,12 +153,8 @@ fn renumberings(sheet: Sheet) -> Text {
 }
 
 pub fn log(quarry: Quarry, date: Date?) -> Text {
-  evenings = quarry.log.filter(one => date is none or date == one.date)
-  if evenings.is_empty() {
-    "No reports.\n"
-  } else {
-    evenings.map(one => one.report).join("\n----\n\n")
-  }
+  logged = quarry.log.filter(one => date is none or date == one.date)
+  if logged.is_empty() { "No reports.\n" } else { logged.map(one => one.report).join("\n----\n\n") }
 }
 
 table heading(kind: Kind) -> Str {

@@ -78,7 +78,7 @@ type Score = (Int, Int)
 type Link { position: Size, previous: Size?, length: ProofOnly<Int> }
 type Closed { score: Score = (0, 0), last: Size? = none }
 
-// `open` has places in the pile's `members`.
+// `open` has positions in the pile's `members`.
 type Draft { closed: Closed, open: BitSet }
 
 type Pile { members: List<Candidate> = [], drafts: List<Draft> = [] }
@@ -355,8 +355,8 @@ fn promising(take drafts: List<Draft>, members: [Candidate]) -> List<Draft> {
     }
 
     total = draft.closed.score.0 + draft.open.count()
-    is_outdone = any place, other in kept {
-      totals[place] >= total and might_outdo(other, draft) and outdoes(other, draft, members)
+    is_outdone = any position, other in kept {
+      totals[position] >= total and might_outdo(other, draft) and outdoes(other, draft, members)
     }
 
     if not is_outdone {

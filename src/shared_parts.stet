@@ -44,29 +44,29 @@ pub spec fn adds_none(before: [Specimen], after: [Specimen]) -> Bool {
 pub fn check_none_added(before: [Specimen], after: [Specimen]) {
   claim if succeeds { adds_none(before, after) }
 
-  places = places_in(before)
-  prove every a, mine in places {
-    every b, theirs in places {
+  memberships = memberships_in(before)
+  prove every a, mine in memberships {
+    every b, theirs in memberships {
       if a != b and did_share(mine, theirs) { share_a_part(before, a, b) }
     }
   }
 
-  for specimen in after { check_bone(specimen.pieces, places) }
+  for specimen in after { check_bone(specimen.pieces, memberships) }
 }
 
-fn check_bone(pieces: [Piece], places: Map<FieldNumber, Place>) {
+fn check_bone(pieces: [Piece], memberships: Map<FieldNumber, Membership>) {
   claim succeeds == every i in 0..pieces.size {
-    every j in 0..i { may_be_one_bone(pieces[j], pieces[i], places) }
+    every j in 0..i { may_be_one_bone(pieces[j], pieces[i], memberships) }
   }
 
-  were = pieces.map(piece => places.get(piece.number))
+  were = pieces.map(piece => memberships.get(piece.number))
   for i, later in pieces {
     invariant every done in 0..i {
-      every j in 0..done { may_be_one_bone(pieces[j], pieces[done], places) }
+      every j in 0..done { may_be_one_bone(pieces[j], pieces[done], memberships) }
     }
 
     for j, earlier in pieces[..i] {
-      invariant every done in 0..j { may_be_one_bone(pieces[done], later, places) }
+      invariant every done in 0..j { may_be_one_bone(pieces[done], later, memberships) }
 
       (mine, theirs) = (earlier.find.description.parts, later.find.description.parts)
       if mine.first_shared(theirs) is some(part) and not did_share(were[j], were[i]) {
@@ -76,33 +76,33 @@ fn check_bone(pieces: [Piece], places: Map<FieldNumber, Place>) {
   }
 }
 
-spec fn may_be_one_bone(a: Piece, b: Piece, places: Map<FieldNumber, Place>) -> Bool {
+spec fn may_be_one_bone(a: Piece, b: Piece, memberships: Map<FieldNumber, Membership>) -> Bool {
   not a.find.description.parts.overlaps(b.find.description.parts)
-    or did_share(places.get(a.number), places.get(b.number))
+    or did_share(memberships.get(a.number), memberships.get(b.number))
 }
 
 // Which specimen a piece is in, by position, and which of its parts the piece has.
-type Place { specimen: Size, parts: Parts }
+type Membership { specimen: Size, parts: Parts }
 
-fn places_in(specimens: [Specimen]) -> Map<FieldNumber, Place> {
-  claim every number, place in result {
-    place.specimen < specimens.size and any piece in specimens[place.specimen].pieces {
-      piece.number == number and piece.find.description.parts == place.parts
+fn memberships_in(specimens: [Specimen]) -> Map<FieldNumber, Membership> {
+  claim every number, membership in result {
+    membership.specimen < specimens.size and any piece in specimens[membership.specimen].pieces {
+      piece.number == number and piece.find.description.parts == membership.parts
     }
   }
 
-  var places = Map<FieldNumber, Place>()
+  var memberships = Map<FieldNumber, Membership>()
   for at, specimen in specimens {
     for piece in specimen.pieces {
-      places[piece.number] = Place { specimen: at, parts: piece.find.description.parts }
+      memberships[piece.number] = Membership { specimen: at, parts: piece.find.description.parts }
     }
   }
 
-  places
+  memberships
 }
 
-// A new find had no place.
-fn did_share(a: Place?, b: Place?) -> Bool {
+// A find that's new on this sheet wasn't in any specimen.
+fn did_share(a: Membership?, b: Membership?) -> Bool {
   (some(mine), some(theirs)) = (a, b) else return false
   mine.specimen == theirs.specimen and mine.parts.overlaps(theirs.parts)
 }
