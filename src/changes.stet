@@ -1,5 +1,4 @@
-// Follows the specimens from before a sheet to after it, so that the count keeps the ones it
-// listed.
+// Follows the specimens across a sheet, so that the count keeps the ones that it listed.
 part proofs/changes
 
 import ./evidence { Evidence }

@@ -42,8 +42,8 @@ pub fn raisers(
   needed = needed_among(counted.map(one => Witness.of(one)), before)
   if needed.all(one => has_new_find(one, new_finds)) { return needed }
 
-  // A refitted bone has several earlier forms, and only a search is sure to find a mix that will
-  // do.
+  // An older change was named. But a refitted bone has several earlier forms, and only a search is
+  // sure to find a mix that would have done without it.
   witnesses = shown_without_older_changes(counted, before, new_finds) else return needed
   needed_among(witnesses, before)
 }

@@ -98,9 +98,8 @@ fn is_species_name(text: Str) -> Bool {
 // Whether one name has the other's words in a row, as "Allosaurus fragilis" and "juvenile
 // Allosaurus" have those of "Allosaurus".
 pub fn might_be_one_species(a: Str, b: Str) -> Bool {
-  // A sheet must never declare what a saved file can't have. This adds nothing for names that a
-  // sheet can give, but an edited file may have one with no words, such as "-", which still matches
-  // itself.
+  // This is the test that a saved file is held to, so no sheet can declare what a file can't have.
+  // It also matches a saved name that has no words, such as "-", with itself.
   if are_nested_as_written(a, b) { return true }
 
   (these, those) = (words_in(a), words_in(b))
