@@ -43,6 +43,7 @@ proof fn leads_stay_apart(listed: [SureSpecimen], before: Inventory, after: Inve
 
   claim if keeps_numbers(before, after) { repeat_no_lead(listed.map(one => one.renumbered(after))) }
 
+  // The leads are different finds, and two finds never come to have one number.
   numbers_stay_apart(before, after)
 }
 
